@@ -1,0 +1,104 @@
+// One beat of a turn: who does what, how far Maam walks, and what there is to see and hear.
+import ./arena { Air, Barrier, Place }
+import ./cast { Cue, Helper, Obstacle, Promise, Spots, Task }
+
+// How the arena stands as a turn begins. Where the player is has no bearing on it.
+pub data Stage { air: Air, spots: Spots, entourage: Place, crew: Place? }
+
+pub fn Stage.place_of(self, obstacle: Obstacle) -> Place? {
+  match obstacle {
+    :steward => :gate
+    :entourage => @entourage
+    :crew => @crew
+    :crowd => :ringside
+  }
+}
+
+// A cue that's there to be noticed.
+pub data Sign { cue: Cue, from: Place }
+
+pub data Beat {
+  spots: Spots,
+  kept: List<Promise> = [],
+  done: List<Task> = [],
+  opened: List<Obstacle> = [],  // These gave way on this very beat.
+  open: List<Obstacle> = [],    // These gave way on this beat or the one before.
+  maam: Place = :street,
+  is_escorted: Bool = false,
+  signs: List<Sign> = [],
+}
+
+// Returns what stops this helper from noticing the sign, or none if nothing does.
+pub fn Beat.barrier(self, stage: Stage, who: Helper, sign: Sign) -> Barrier? {
+  // The entourage lowers its banners while it makes way.
+  banners: Place? = if @open.has(:entourage) { none } else { stage.entourage }
+  arena.barrier(cast.medium(sign.cue), sign.from, @spots.of(who), stage.air, banners)
+}
+
+pub fn Beat.is_noticed(self, stage: Stage, who: Helper, cue: Cue) -> Bool {
+  @signs.any(sign => sign.cue == cue and @barrier(stage, who, sign) is none)
+}
+
+// Lists whoever would stop Maam from entering a place.
+pub fn blocking(stage: Stage, open: [Obstacle], place: Place) -> List<Obstacle> {
+  Obstacle.all.filter(obstacle => stage.place_of(obstacle) == place and not open.has(obstacle))
+}
+
+// Returns where Maam is after one more step on Awa's arm.
+fn step(stage: Stage, open: [Obstacle], maam: Place) -> Place {
+  ahead = arena.next_on_route(maam) else return maam
+  if blocking(stage, open, ahead).is_empty() { ahead } else { maam }
+}
+
+// Returns the beat after this one. On it, people keep the promises in `kept`, and do what they've
+// just been `asked`.
+pub fn Beat.next(self, stage: Stage, kept: [Promise], asked: [Task] = []) -> Beat {
+  claim result.kept == kept
+
+  done = kept.map(promise => promise.task) + asked
+  opened = Obstacle.all.filter(obstacle => done.any(task => task.deed == :clear(obstacle)))
+  open = opened + @opened
+  is_escorted = @is_escorted or done.any(task => task.deed == :bring)
+  maam = if is_escorted { step(stage, open, @maam) } else { @maam }
+
+  var spots = @spots
+  for obstacle in opened { spots.put(obstacle.opener, workplace(stage, obstacle)) }
+  if is_escorted { spots.put(:awa, maam) }
+
+  signs =
+    done.flat_map(task => signals(stage, task, @spots.of(task.who))) + sights(stage, open, maam)
+  Beat { spots, kept, done, opened, open, maam, is_escorted, signs }
+}
+
+// Where a helper goes to clear an obstacle.
+fn workplace(stage: Stage, obstacle: Obstacle) -> Place {
+  if obstacle == :crowd { return :drums }
+  stage.place_of(obstacle) else stage.spots.of(obstacle.opener)  // There may be no crew tonight.
+}
+
+// What a task gives others to notice, for one beat. `from` is where its doer was standing.
+fn signals(stage: Stage, task: Task, from: Place) -> List<Sign> {
+  match task.deed {
+    :shout(word) => [Sign { cue: :word(word), from }]
+    :whistle => [Sign { cue: :whistle, from }]
+    :wave => [Sign { cue: :wave(task.who), from }, Sign { cue: :any_wave, from }]
+    :clear(:entourage) => [Sign { cue: :song, from: stage.entourage }]
+    :clear(:crowd) => [Sign { cue: :drum, from: :drums }]
+    :clear(:steward) | :clear(:crew) | :bring => []
+  }
+}
+
+// What stays in view for as long as it's so.
+fn sights(stage: Stage, open: [Obstacle], maam: Place) -> List<Sign> {
+  var signs = List<Sign>()
+  for obstacle in open {
+    if stage.place_of(obstacle) is some(from) { signs.push(Sign { cue: :clear(obstacle), from }) }
+  }
+
+  if maam != :street {
+    signs.push(Sign { cue: :maam_at(maam), from: maam })
+    signs.push(Sign { cue: :maam_coming, from: maam })
+  }
+
+  signs
+}
