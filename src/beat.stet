@@ -53,7 +53,25 @@ fn step(stage: Stage, open: [Obstacle], maam: Place) -> Place {
 // Returns the beat after this one. On it, people keep the promises in `kept`, and do what they've
 // just been `asked`.
 pub fn Beat.next(self, stage: Stage, kept: [Promise], asked: [Task] = []) -> Beat {
-  claim result.kept == kept
+  claim result.kept == kept and result.done == kept.map(promise => promise.task) + asked
+
+  // A way is open only if someone cleared it on this beat or the one before.
+  claim every obstacle: Obstacle {
+    result.opened.has(obstacle) == result.done.any(task => task.deed == :clear(obstacle))
+      and result.open.has(obstacle) == (result.opened.has(obstacle) or @opened.has(obstacle))
+  }
+
+  // Maam takes a step just when she has Awa's arm and the whole way ahead is open.
+  claim result.is_escorted == (@is_escorted or result.done.any(task => task.deed == :bring))
+  claim if arena.next_on_route(@maam) is some(ahead)
+      and result.is_escorted
+      and every obstacle: Obstacle {
+        stage.place_of(obstacle) != ahead or result.open.has(obstacle)
+      } {
+    result.maam == ahead
+  } else {
+    result.maam == @maam
+  }
 
   done = kept.map(promise => promise.task) + asked
   opened = Obstacle.all.filter(obstacle => done.any(task => task.deed == :clear(obstacle)))

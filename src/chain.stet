@@ -42,6 +42,29 @@ fn due(stage: Stage, promises: [Promise], beats: [Beat]) -> List<Promise> {
   })
 }
 
+spec fn was_cleared(beats: [Beat], obstacle: Obstacle) -> Bool {
+  any each in beats { each.done.any(task => task.deed == :clear(obstacle)) }
+}
+
+// Maam has had to enter `place` to be where she is.
+spec fn has_entered(maam: Place, place: Place) -> Bool {
+  match place {
+    :gate => maam is :gate | :yard | :tunnel | :ringside
+    :yard => maam is :yard | :tunnel | :ringside
+    :tunnel => maam is :tunnel | :ringside
+    :ringside => maam is :ringside
+    :street | :stands | :drums => false
+  }
+}
+
+spec fn passed_nobody(stage: Stage, beats: [Beat], maam: Place) -> Bool {
+  every obstacle: Obstacle {
+    if stage.place_of(obstacle) is some(place) and has_entered(maam, place) {
+      was_cleared(beats, obstacle)
+    }
+  }
+}
+
 // This ends because each promise comes due at most once, and Maam only walks forward.
 pub fn run(stage: Stage, promises: [Promise], spark: Spark) -> Chain {
   claim result.stage == stage and result.promises == promises
@@ -60,6 +83,14 @@ pub fn run(stage: Stage, promises: [Promise], spark: Spark) -> Chain {
     not first_notices(stage, result.beats, result.beats.size - 1, promise)
   }
 
+  // After the first beat, nobody does anything but keep promises.
+  claim every at in 1..result.beats.size {
+    result.beats[at].done == result.beats[at].kept.map(promise => promise.task)
+  }
+
+  // Maam never gets past anyone who wasn't persuaded to make way.
+  claim passed_nobody(stage, result.beats, result.maam())
+
   var first = Beat { spots: stage.spots }.next(stage, [], spark.asked)
   if spark.shout is some(sign) { first.signs.push(sign) }
   var beats: List<Beat> = [first]
@@ -71,6 +102,10 @@ pub fn run(stage: Stage, promises: [Promise], spark: Spark) -> Chain {
           == (promises.has(promise) and first_notices(stage, beats, at - 1, promise))
       }
     }
+
+    invariant every at in 1..beats.size { beats[at].done == beats[at].kept.map(each => each.task) }
+    invariant every obstacle in beats[beats.size - 1].opened { was_cleared(beats, obstacle) }
+    invariant passed_nobody(stage, beats, beats[beats.size - 1].maam)
 
     latest = beats[beats.size - 1]
     next = latest.next(stage, due(stage, promises, beats))
