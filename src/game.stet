@@ -134,3 +134,13 @@ fn Game.agree(edit self, who: Helper, favors: [Favor]) -> List<Task> {
 
   asked
 }
+
+// The words that somebody is listening for, oldest first.
+pub fn Game.agreed_words(self) -> List<Text> {
+  var words = List<Text>()
+  for promise in @promises {
+    if promise.cue is :word(word) { _ = words.push_unique(word) }
+  }
+
+  words
+}

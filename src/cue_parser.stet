@@ -1,0 +1,101 @@
+// Reads the part of a request that follows "when".
+import ./drums
+import ./cast { Cue, Obstacle }
+import ./game { Game }
+import ./vocabulary {
+  Puzzle, figure_named, first_helper, first_obstacle, first_place, is_in, mentions, without,
+}
+
+pub const say_verbs = "shout shouts say says yell yells call calls cry cries"
+
+const fillers =
+  "a an the my our i me you she he her his it is are has as that can see sees hear hears"
+
+const plainly_clear = "clear cleared open opens free"
+const giving_way = "distracts distracted busy part parts way move moves aside away leaves gone"
+
+// Skipping one of these would turn the sentence into its opposite.
+const negatives =
+  "not never dont doesnt isnt cant unless until before closed closes shut stops ends"
+
+pub fn reject_negatives(words: [Text]) {
+  for at, word in words {
+    is_shouted = at > 0 and is_in(words[at - 1], say_verbs)
+    if is_in(word, negatives) and not is_shouted { fail Puzzle.negative(word) }
+  }
+}
+
+// Returns the word to be shouted, given all that follows "shout".
+pub fn cue_word(words: [Text]) -> Text {
+  named = if words.size == 1 { copy words } else { without(words, "the word out") }
+  [word] = named else fail Puzzle.not_one_word
+  if vocabulary.is_reserved(word) { fail Puzzle.reserved(word) }
+  word
+}
+
+// Fails with a Puzzle.
+pub fn parse(words: [Text], game: Game) -> Cue {
+  if words.find_where(word => is_in(word, say_verbs) or word == "word") is some(at) {
+    return :word(cue_word(words[at + 1..]))
+  }
+
+  content = without(words, fillers)
+  if content is [word] and game.agreed_words().has(word) { return :word(word) }
+  if signal(words) is some(cue) { return cue }
+  if content.any(word => figure_named(word) is :saliou | :rival) { fail Puzzle.procession_cue }
+  if event(words, content, game) is some(cue) { return cue }
+
+  // What's left is a word for shouting, as in "when lion" or "when she hears lion".
+  [word] = content else fail Puzzle.no_cue
+  if words.size > 1 and not mentions(words, "hear hears") { fail Puzzle.no_cue }
+  if figure_named(word) is not none { fail Puzzle.no_cue }
+  :word(cue_word(content))
+}
+
+// A cue that someone gives on purpose.
+fn signal(words: [Text]) -> Cue? {
+  if words is ["i", verb, ..] and is_in(verb, "wave whistle sing drum") { fail Puzzle.hands_full }
+  if mentions(words, "signal cue") { fail Puzzle.not_one_word }
+  if mentions(words, "wave waves waving scarf") {
+    return if first_helper(words) is some(who) { :wave(who) } else { :any_wave }
+  }
+
+  if mentions(words, "whistle whistles whistling") { return :whistle }
+  if mentions(words, "song sing sings singing") { return :song }
+  if mentions(words, "drum drums drumming play plays rhythm") { return :drum }
+  none
+}
+
+// A way that opens, or Maam's progress. `content` is the words without their fillers.
+fn event(words: [Text], content: [Text], game: Game) -> Cue? {
+  is_about_maam = content.any(word => figure_named(word) is :maam | :helper(:awa))
+  if mentions(content, plainly_clear) { return :clear(try obstacle_meant(content, game)) }
+  if not is_about_maam {
+    is_bare = content.size == 1 and (first_obstacle(content) is not none or words == ["gate"])
+    if is_bare or mentions(content, giving_way) { return :clear(try obstacle_meant(content, game)) }
+    if first_obstacle(content) is not none or first_helper(content) is not none { return none }
+  }
+
+  if first_place(content) is some(place) {
+    is_on_route = place is :gate | :yard | :tunnel | :ringside
+    could_be_maam = is_about_maam or content.size == 1 or mentions(words, "she her")
+    return if is_on_route and could_be_maam { :maam_at(place) } else { none }
+  }
+
+  if is_about_maam or (content.is_empty() and words.has("her")) { :maam_coming } else { none }
+}
+
+// A place stands for whoever will be blocking it at the last word.
+fn obstacle_meant(words: [Text], game: Game) -> Obstacle? {
+  if first_obstacle(words) is some(obstacle) { return obstacle }
+  if first_place(words) is some(place) {
+    stage = game.stage_on(drums.last_turn)
+    return Obstacle.all.first_where(obstacle => stage.place_of(obstacle) == place)
+  }
+
+  if first_helper(words) is some(who) {
+    return Obstacle.all.first_where(obstacle => obstacle.opener == who)
+  }
+
+  if mentions(words, plainly_clear) and not words.has("they") { :steward } else { none }
+}

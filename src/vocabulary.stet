@@ -1,0 +1,100 @@
+// The names that the player can use, and the ways that a sentence can fail to make sense.
+import ./arena { Place }
+import ./cast { Helper, Obstacle }
+
+pub type Figure = helper(Helper) | obstacle(Obstacle) | maam | saliou | rival
+
+// Commands that take no turn.
+pub type Aside = help | look | map | who | promises | hint | solution | undo | again | next | quit
+
+pub type Puzzle =
+  | unknown
+  | no_helper
+  | two_helpers
+  | no_deed(Helper)
+  | no_cue
+  | no_place
+  | not_one_word
+  | reserved(Text)
+  | negative(Text)
+  | post_on_cue
+  | hands_full
+  | procession_cue
+  | no_need_to_walk(Helper)
+
+pub table aside_named(word: Str) -> Aside? {
+  "help"               => :help
+  "look" or "l"        => :look
+  "map"                => :map
+  "who" or "people"    => :who
+  "promises" or "plan" => :promises
+  "hint"               => :hint
+  "solution"           => :solution
+  "undo"               => :undo
+  "again" or "restart" => :again
+  "next"               => :next
+  "quit" or "exit"     => :quit
+  else                 => none
+}
+
+// On the last turn these still mean what they always did, so none of them can be a cue.
+pub fn is_reserved(word: Str) -> Bool { word == "wait" or aside_named(word) is not none }
+
+pub table helper_named(word: Str) -> Helper? {
+  "awa" or "cousin"                => :awa
+  "fatou" or "seller" or "vendor"  => :fatou
+  "pape" or "boy"                  => :pape
+  "yacine" or "singer"             => :yacine
+  "samba" or "uncle" or "champion" => :samba
+  "mbaye" or "drummer"             => :mbaye
+  else                             => none
+}
+
+pub table obstacle_named(word: Str) -> Obstacle? {
+  "steward" or "diop" or "guard" => :steward
+  "entourage" or "banners"       => :entourage
+  "crew" or "television" or "tv" or "camera" or "cameras" => :crew
+  "crowd"                        => :crowd
+  else                           => none
+}
+
+pub table place_named(word: Str) -> Place? {
+  "street" or "outside" => :street
+  "gate" or "gates"     => :gate
+  "yard"                => :yard
+  "stands"              => :stands
+  "tunnel"              => :tunnel
+  "ringside" or "ring"  => :ringside
+  "drums"               => :drums
+  else                  => none
+}
+
+pub fn figure_named(word: Str) -> Figure? {
+  if helper_named(word) is some(who) { return :helper(who) }
+  if obstacle_named(word) is some(obstacle) { return :obstacle(obstacle) }
+  match word {
+    "maam" | "mame" | "coumba" | "grandmother" | "grandma" | "granny" => :maam
+    "saliou" | "brother" | "procession" => :saliou
+    "rival" | "ngor" | "baobab" => :rival
+    else => none
+  }
+}
+
+// Tests whether `word` is in `list`, which has spaces between its words.
+pub fn is_in(word: Str, list: Str) -> Bool { list.words().any(each => each == word) }
+
+pub fn mentions(words: [Text], list: Str) -> Bool { words.any(word => is_in(word, list)) }
+
+pub fn without(words: [Text], list: Str) -> List<Text> {
+  words.filter(word => not is_in(word, list))
+}
+
+pub fn first_helper(words: [Text]) -> Helper? {
+  words.filter_map(word => helper_named(word)).first()
+}
+
+pub fn first_place(words: [Text]) -> Place? { words.filter_map(word => place_named(word)).first() }
+
+pub fn first_obstacle(words: [Text]) -> Obstacle? {
+  words.filter_map(word => obstacle_named(word)).first()
+}
