@@ -1,0 +1,229 @@
+// Turns the player's words into a command. It goes by key words, so that a whole polite sentence
+// and three breathless words can mean the same.
+import ./cast { Cue, Deed, Helper, Obstacle }
+import ./cue_parser { say_verbs }
+import ./drums
+import ./game { Act, Favor, Game }
+import ./vocabulary {
+  Aside, Figure, Puzzle, figure_named, first_obstacle, first_place, helper_named, is_in, mentions,
+  without,
+}
+
+pub type Command = aside(Aside) | about(Figure) | act(Act)
+
+const cue_markers = "when whenever once if after upon soon"
+const ask_verbs = "ask tell"
+const walk_verbs = "go walk run head climb move find"
+const stay_verbs = "stay wait remain stand"
+const repeat_verbs = "repeat echo relay"
+const clear_verbs = "distract clear part offer serve pour interview talk speak"
+const courtesies = "please then a an the my our coffee water praise old master"
+
+// `words` mustn't be empty. Fails with a Puzzle.
+pub fn parse(words: [Text], game: Game) -> Command {
+  require words.size > 0
+
+  if words is [word] {
+    if vocabulary.aside_named(word) is some(aside) { return :aside(aside) }
+    if word == "wait" { return :act(:wait) }
+    if game.turn == drums.last_turn { return :act(:shout(word)) }
+  }
+
+  verb = words[0]
+  rest = words[1..]
+  if is_in(verb, say_verbs) { return :act(:shout(cue_parser.cue_word(rest))) }
+  if is_in(verb, "wave whistle") { fail Puzzle.hands_full }
+  if is_in(verb, stay_verbs) and first_place(rest) is none { return :act(:wait) }
+  if is_in(verb, walk_verbs) or is_in(verb, stay_verbs) { return walk(rest, game) }
+  if is_in(verb, "look examine x talk speak greet who") { return examine(rest) }
+  if words is [word] and vocabulary.place_named(word) is some(place) { return :act(:go(place)) }
+  request(with_cue_last(words), game)
+}
+
+fn walk(words: [Text], game: Game) -> Command {
+  // The walk is part of asking, so "go to Awa and tell her to wave" is just a request.
+  if vocabulary.first_helper(words) is some(who) {
+    at = words.find_where(word => is_in(word, ask_verbs)) else fail Puzzle.no_need_to_walk(who)
+    return :act(:ask(who, favors(who, words[at + 1..], game)))
+  }
+
+  :act(:go(first_place(words) else fail Puzzle.no_place))
+}
+
+fn examine(words: [Text]) -> Command {
+  if words.filter_map(word => figure_named(word)).first() is some(figure) { return :about(figure) }
+  if words.has("map") or first_place(words) is not none { :aside(:map) } else { :aside(:look) }
+}
+
+// Rewrites "when I shout lion, ask Awa to wave" as "ask Awa to wave when I shout lion".
+fn with_cue_last(words: [Text]) -> List<Text> {
+  if not is_in(words[0], cue_markers) and words[0] != "as" { return copy words }
+  at = words.find_where(word => is_in(word, ask_verbs))
+    else words.find_last_where(word => helper_named(word) is not none)
+    else fail Puzzle.no_helper
+  words[at..] + words[..at]
+}
+
+fn request(words: [Text], game: Game) -> Command {
+  is_asking = mentions(words, ask_verbs)
+  start = words.find_where(word => not is_in(word, "{ask_verbs} get have {courtesies}"))
+    else fail (if is_asking { Puzzle.no_helper } else { Puzzle.unknown })
+  figure =
+    figure_named(words[start]) else fail (if is_asking { Puzzle.no_helper } else { Puzzle.unknown })
+  rest = words[start + 1..]
+  :helper(who) = figure else return :about(figure)
+  if rest.first() == "about" { return examine(rest + [words[start]]) }
+  if rest.all(word => helper_named(word) == who) { return :about(figure) }
+  :act(:ask(who, favors(who, rest, game)))
+}
+
+// Reads one or more clauses that are joined by "and".
+fn favors(who: Helper, words: [Text], game: Game) -> List<Favor> {
+  cue_parser.reject_negatives(words)
+  var found = List<Favor>()
+  for clause in words.split_where(word => word == "and") {
+    // The first clause of "go and fetch Maam" asks for nothing.
+    if without(clause, "her him to go please").all(word => helper_named(word) == who) { continue }
+    if names_another(who, clause) { fail Puzzle.two_helpers }
+    found.append(clause_favors(who, clause, game))
+  }
+
+  if found.is_empty() { fail Puzzle.no_deed(who) }
+
+  // In "sing and wave when I shout lion", the one cue is for both.
+  var later: Cue? = none
+  for at in reverse 0..found.size {
+    if found[at] is :on_cue(_, cue) { later = cue }
+    if found[at] is :now(deed) and later is some(cue) { found[at] = :on_cue(deed, cue) }
+  }
+
+  found
+}
+
+// Tests whether someone else is named as the one who's to do the deed.
+fn names_another(who: Helper, clause: [Text]) -> Bool {
+  end = clause.find_where(word => is_verb(who, word) or is_in(word, cue_markers)) else clause.size
+  clause[..end].any(word => helper_named(word) is some(other) and other != who)
+}
+
+fn is_verb(who: Helper, word: Str) -> Bool {
+  deed_named(who, word, []) is not none
+    or is_in(word, "{say_verbs} {repeat_verbs} {walk_verbs} {stay_verbs} forget")
+}
+
+// `objects` is the words after the verb.
+fn deed_named(who: Helper, verb: Str, objects: [Text]) -> Deed? {
+  if is_in(verb, clear_verbs) {
+    own = Obstacle.all.first_where(obstacle => obstacle.opener == who) else :steward
+    return :clear(first_obstacle(objects.first_items(3)) else own)
+  }
+
+  match verb {
+    "bring" | "fetch" | "escort" | "take" | "lead" | "guide" => :bring
+    "sing" => :clear(:entourage)
+    "drum" | "play" | "beat" => :clear(:crowd)
+    "whistle" => :whistle
+    "wave" => :wave
+    else => none
+  }
+}
+
+// The words that finish a deed's own phrase, and so can't begin its cue.
+table objects_of(deed: Deed) -> Str {
+  :bring                => "maam coumba grandmother grandma granny her in through gate saliou brother ringside"
+  :clear(:steward)      => "steward diop guard him coffee cup gate"
+  :clear(:entourage)    => "entourage rival ngor praises"
+  :clear(:crew)         => "crew television tv camera cameras interview"
+  :clear(:crowd)        => "crowd rhythm drum drums sabar"
+  :wave                 => "scarf"
+  :whistle or :shout(_) => "loudly"
+}
+
+fn clause_favors(who: Helper, clause: [Text], game: Game) -> List<Favor> {
+  marker = clause.find_where(word => is_in(word, cue_markers))
+  head = without(clause[..marker else clause.size], "as please")
+  at = head.find_where(word => is_verb(who, word)) else {
+    // "Pape stands" needs no verb.
+    if marker is none
+        and without(head, "to the") is [word]
+        and vocabulary.place_named(word) is some(place) {
+      return [:post(place)]
+    }
+
+    fail Puzzle.no_deed(who)
+  }
+
+  verb = head[at]
+  objects = head[at + 1..]
+  if verb == "forget" { return [:forget] }
+  if is_in(verb, walk_verbs) or is_in(verb, stay_verbs) {
+    // In "run to the stands to wave" and "go fetch Maam", another deed follows.
+    next = objects.find_where(word => is_verb(who, word))
+    where_to = first_place(objects[..next else objects.size])
+    if next is some(deed_at) and not objects.has("for") {
+      rest = objects[deed_at..] + clause[marker else clause.size..]
+      posts: List<Favor> = if where_to is some(place) { [:post(place)] } else { [] }
+      return posts + clause_favors(who, rest, game)
+    }
+
+    if marker is not none { fail Puzzle.post_on_cue }
+    if where_to is some(place) { return [:post(place)] }
+    return if is_in(verb, stay_verbs) { [:stay] } else { fail Puzzle.no_place }
+  }
+
+  stated: Cue? = if marker is some(start) {
+    cue_parser.parse(clause[start + 1..], game)
+  } else {
+    none
+  }
+
+  is_terse = not head[..at].has("to")
+  deed_favors(who, verb, objects, stated, is_terse, game)
+}
+
+// `stated` is the cue that followed "when", if there was one.
+fn deed_favors(
+  who: Helper,
+  verb: Str,
+  objects: [Text],
+  stated: Cue?,
+  is_terse: Bool,
+  game: Game,
+) -> List<Favor> {
+  if is_in(verb, repeat_verbs) {
+    cue = stated else cue_parser.parse(objects, game)
+    :word(word) = cue else fail Puzzle.not_one_word
+    return [:on_cue(:shout(word), cue)]
+  }
+
+  var found = List<Favor>(), rest = copy objects
+  if rest.find("from") is some(at)
+      and first_place(rest[at..]) is some(place)
+      and is_in(verb, "wave whistle {say_verbs}") {
+    found.push(:post(place))
+    rest.truncate(at)
+  }
+
+  deed = deed_named(who, verb, rest) else {
+    // In "Pape shout go lion", the first word is his and the second is his cue.
+    end = if stated is none and is_terse { min(1, rest.size) } else { rest.size }
+    word = cue_parser.cue_word(rest[..end])
+    rest.remove_range(0, end)
+    :shout(word)
+  }
+
+  cue = stated else implied_cue(deed, rest, is_terse, game)
+  found.push(if cue is some(agreed) { :on_cue(deed, agreed) } else { :now(deed) })
+  found
+}
+
+// Returns the cue in "Fatou distract lion" or "to wave on the whistle", which have no "when".
+fn implied_cue(deed: Deed, words: [Text], is_terse: Bool, game: Game) -> Cue? {
+  if words is [word] and game.agreed_words().has(word) { return :word(word) }
+  last_object = words.find_last_where(word => is_in(word, objects_of(deed)))
+  tail = words[if last_object is some(at) { at + 1 } else { 0 }..]
+  if without(tail, "now right away here").is_empty() { return none }
+  if tail[0] == "on" { return cue_parser.parse(tail[1..], game) }
+  if not is_terse { fail Puzzle.no_cue }
+  cue_parser.parse(tail, game)
+}

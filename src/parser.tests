@@ -1,0 +1,83 @@
+import ./evening
+
+fn read_line(text: Str) -> Command { parse(drums.words_of(text), Game.new(evening.first())) }
+fn asks(who: Helper, take wanted: List<Favor>) -> Command { :act(:ask(who, wanted)) }
+
+const lion = Cue.word("lion")
+
+test "the spec's first example, and shorter ways to say it" {
+  text = each(
+    "ask the coffee seller to distract the steward when you shout lion",
+    "When I shout 'Lion!', ask Fatou to offer the steward a coffee.",
+    "go to Fatou and ask her to distract Diop if I say lion",
+    "tell Fatou to distract the steward on lion",
+    "fatou distract steward lion",
+    "fatou distract lion",
+  )
+  expect read_line(text) == asks(:fatou, [:on_cue(:clear(:steward), lion)])
+}
+
+test "the spec's second example, and shorter ways to say it" {
+  text = each(
+    "tell a cousin to bring her through once the gate is clear",
+    "tell cousin Awa to go and fetch Grandmother as soon as the gate's clear",
+    "As soon as the gate is clear, Awa, go fetch Maam",
+    "awa bring gate clear",
+    "awa bring clear",
+  )
+  expect read_line(text) == asks(:awa, [:on_cue(:bring, :clear(:steward))])
+}
+
+test "a post and a promise in one breath" {
+  text = each(
+    "tell Pape to go to the stands and wave when he sees Maam",
+    "tell Pape to run to the stands to wave when he sees Maam",
+    "ask the water boy to wave from the stands when he sees Maam",
+    "pape stands and wave maam",
+  )
+  expect read_line(text) == asks(:pape, [:post(:stands), :on_cue(:wave, :maam_coming)])
+}
+
+expect read_line("yacine sing and wave when lion")
+  == asks(:yacine, [:on_cue(:clear(:entourage), lion), :on_cue(:wave, lion)])
+
+expect read_line("mbaye drum maam") == asks(:mbaye, [:on_cue(:clear(:crowd), :maam_coming)])
+expect read_line("ask Mbaye to play Maam's rhythm") == asks(:mbaye, [:now(:clear(:crowd))])
+expect read_line("awa bring maam") == asks(:awa, [:now(:bring)])
+expect read_line("uncle distract song") == asks(:samba, [:on_cue(:clear(:crew), :song)])
+expect read_line("ask Fatou to distract the crowd") == asks(:fatou, [:now(:clear(:crowd))])
+
+expect read_line("ask Awa to shout go when I shout lion")
+  == asks(:awa, [:on_cue(:shout("go"), lion)])
+
+expect read_line("awa shout go lion") == asks(:awa, [:on_cue(:shout("go"), lion)])
+expect read_line("awa repeat lion") == asks(:awa, [:on_cue(:shout("lion"), lion)])
+expect read_line("tell Awa to wait here") == asks(:awa, [:stay])
+expect read_line("tell Awa to forget it") == asks(:awa, [:forget])
+
+expect read_line(each("go to the gate", "gate", "wait at the gate")) == :act(:go(:gate))
+expect read_line("shout lion") == :act(:shout("lion"))
+expect read_line("wait") == :act(:wait)
+expect read_line("look around") == :aside(:look)
+
+expect read_line(each("talk to Uncle Samba", "uncle samba", "ask Awa about Samba"))
+  == :about(:helper(:samba))
+
+expect read_line("ask the steward to open the gate") == :about(:obstacle(:steward))
+
+expect read_line("xyzzy") fails :unknown
+expect read_line("ask someone to help") fails :no_helper
+expect read_line("ask Awa to dance") fails :no_deed(:awa)
+expect read_line("ask Awa not to wave") fails :negative("not")
+expect read_line("ask Awa to wave and Pape to whistle") fails :two_helpers
+expect read_line("tell Pape to go to the gate when I shout lion") fails :post_on_cue
+expect read_line("ask Fatou to distract the steward quickly") fails :no_cue
+expect read_line("find Fatou") fails :no_need_to_walk(:fatou)
+expect read_line("go north") fails :no_place
+
+test "on the last turn a lone word is shouted, even if it names a place" {
+  var game = Game.new(evening.first())
+  while game.turn < drums.last_turn { _ = game.play(:wait) }
+  expect parse(["gate"], game) == :act(:shout("gate"))
+  expect parse(["map"], game) == :aside(:map)
+}
