@@ -1,23 +1,84 @@
 // One sitting at the game: a line comes in, and paragraphs go out.
-import ./drums { Turn }
+import ./drums
+import ./evening
+import ./game { Act, Game }
+import ./parser
+import ./vocabulary { Aside }
+import ./wording
 
-pub type Session { pub readonly turn: Turn = 1, pub readonly has_quit: Bool = false }
+pub type Session {
+  pub readonly game: Game,
+  earlier: List<Game> = [],  // These are for undo.
+  pub readonly has_quit: Bool = false,
+}
 
-pub fn Session.new() -> Session { Session {} }
+type TooLong { count: Int }
 
-pub fn Session.opening(self) -> List<Text> { ["ONE WORD OVER THE DRUMS", drums.banner(@turn)] }
+pub fn Session.new() -> Session { Session { game: Game.new(evening.first()) } }
+
+pub fn Session.opening(self) -> List<Text> { ["ONE WORD OVER THE DRUMS", @prompt()] }
+
+fn Session.prompt(self) -> Text {
+  if @game.is_over() { "[The drums rest]  AGAIN, UNDO or QUIT" } else { drums.banner(@game.turn) }
+}
+
+spec fn is_overlong(game: Game, words: [Text]) -> Bool {
+  not game.is_over() and words.size > drums.word_limit(game.turn)
+}
 
 pub fn Session.respond(edit self, line: Str) -> List<Text> {
-  words = drums.words_of(line)
-  if words.size > drums.word_limit(@turn) {
-    return ["The drums swallow that.", drums.banner(@turn)]
+  // An overlong command costs nothing, and changes nothing.
+  claim if is_overlong(old @game, drums.words_of(line)) { identical(self, old self) }
+
+  reply = @hear(drums.words_of(line)) catch e {
+    limit = drums.word_limit(@game.turn)
+    ["The drums swallow it: that's {e.count} words, with room for {limit}. No time is lost."]
   }
 
-  if words == ["quit"] or @turn == drums.last_turn {
-    @has_quit = true
-    return []
+  if @has_quit { reply } else { reply + [@prompt()] }
+}
+
+fn Session.hear(edit self, words: [Text]) -> List<Text> {
+  claim fails == is_overlong(old @game, words)
+  claim if fails { identical(self, old self) }
+
+  if not @game.is_over() and words.size > drums.word_limit(@game.turn) {
+    fail TooLong { count: words.size }
   }
 
-  @turn += 1
-  [drums.banner(@turn)]
+  if words.is_empty() { return [] }
+  command = parser.parse(words, @game) catch puzzle { return [wording.puzzle(puzzle)] }
+  match command {
+    :aside(aside) => @step_aside(aside)
+    :about(_) => []
+    :act(act) => @take_turn(act)
+  }
+}
+
+fn Session.take_turn(edit self, act: Act) -> List<Text> {
+  if @game.is_over() { return ["This evening is over."] }
+  before = copy @game
+  _ = @game.play(act) catch reason { return [wording.refusal(reason)] }
+  @earlier.push(before)
+  if act is :ask(who, favors) { favors.map(favor => wording.agreement(who, favor)) } else { [] }
+}
+
+fn Session.step_aside(edit self, aside: Aside) -> List<Text> {
+  match aside {
+    :undo => {
+      @game = @earlier.pop() else return ["There's nothing to take back."]
+      ["You take that back."]
+    }
+    :again => @begin(Game.new(@game.evening))
+    :quit => {
+      @has_quit = true
+      ["Ba beneen yoon. Until next time."]
+    }
+    else => []
+  }
+}
+
+fn Session.begin(edit self, take fresh: Game) -> List<Text> {
+  @earlier.push(replace(edit @game, fresh))
+  ["The evening begins."]
 }

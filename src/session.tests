@@ -1,0 +1,50 @@
+pub const winning_lines: List<Text> = [
+  "ask the coffee seller to distract the steward when you shout lion",
+  "tell a cousin to bring her through once the gate is clear",
+  "ask Pape to wave when he sees Maam",
+  "ask Yacine to sing when she sees Maam",
+  "Mbaye, drum when Pape waves",
+  "go to the gate",
+  "wait",
+  "wait",
+  "wait",
+  "Lion!",
+]
+
+fn after(lines: [Text]) -> Session {
+  var sitting = Session.new()
+  for line in lines { _ = sitting.respond(line) }
+  sitting
+}
+
+fn Session.say(edit self, line: Str) -> Text { @respond(line).join("\n") }
+
+expect after(winning_lines).game.is_won()
+
+test "on every turn, a command at the limit is heard and one word more isn't" {
+  turn = each(1..=10)
+  limit = [16, 14, 12, 9, 7, 5, 4, 3, 2, 1][turn - 1]
+  var sitting = after(winning_lines[..turn - 1])
+  before = copy sitting.game
+  expect sitting.say("wait ".repeat(limit + 1))
+    .contains("that's {limit + 1} words, with room for {limit}")
+  expect sitting.game == before
+  _ = sitting.say("wait ".repeat(limit))
+  expect sitting.game.turn == turn + 1 or sitting.game.is_over()
+}
+
+test "a blank line, a misunderstanding and a refusal are all free" {
+  line = each("", "?!", "xyzzy", "ask Awa to whistle", "go to the yard")
+  expect after([line]).game == Session.new().game
+}
+
+test "undo takes back the last word, or a restart" {
+  expect after(winning_lines[..9] + ["loin", "undo", "lion"]).game.is_won()
+  expect after(winning_lines + ["again"]).game == Session.new().game
+  expect after(winning_lines + ["again", "undo"]).game.is_won()
+}
+
+test "no turn can be taken once the evening is over" {
+  var sitting = after(winning_lines)
+  expect sitting.say("go to the gate").contains("over") and sitting.game.is_won()
+}
