@@ -3,6 +3,7 @@ import ./drums
 import ./evening
 import ./game { Act, Game }
 import ./parser
+import ./story
 import ./vocabulary { Aside }
 import ./wording
 
@@ -16,7 +17,15 @@ type TooLong { count: Int }
 
 pub fn Session.new() -> Session { Session { game: Game.new(evening.first()) } }
 
-pub fn Session.opening(self) -> List<Text> { ["ONE WORD OVER THE DRUMS", @prompt()] }
+pub fn Session.opening(self) -> List<Text> { story.prologue + @evening_opening() + [@prompt()] }
+
+fn Session.evening_opening(self) -> List<Text> {
+  tonight = @game.evening
+  heading: List<Text> = [
+    "Evening {tonight.number} of {evening.season_length}. {story.air(tonight.air)}",
+  ]
+  heading + story.scene(@game)
+}
 
 fn Session.prompt(self) -> Text {
   if @game.is_over() { "[The drums rest]  AGAIN, UNDO or QUIT" } else { drums.banner(@game.turn) }
@@ -58,16 +67,25 @@ fn Session.hear(edit self, words: [Text]) -> List<Text> {
 fn Session.take_turn(edit self, act: Act) -> List<Text> {
   if @game.is_over() { return ["This evening is over."] }
   before = copy @game
-  _ = @game.play(act) catch reason { return [wording.refusal(reason)] }
+  set_off = @game.play(act) catch reason { return [wording.refusal(reason)] }
   @earlier.push(before)
-  if act is :ask(who, favors) { favors.map(favor => wording.agreement(who, favor)) } else { [] }
+
+  var reply = List<Text>()
+  if act is :ask(who, favors) {
+    agreed = favors.map(favor => wording.agreement(who, favor)).join(" ")
+    reply.push("You find {who.title} {@game.you.at}. {agreed}")
+  }
+
+  reply += story.chain_told(set_off, if act is :shout(word) { word } else { none })
+  if @game.is_over() { return reply + story.ending(@game) }
+  reply + story.too_soon(set_off) + story.scene(@game)
 }
 
 fn Session.step_aside(edit self, aside: Aside) -> List<Text> {
   match aside {
     :undo => {
       @game = @earlier.pop() else return ["There's nothing to take back."]
-      ["You take that back."]
+      ["You take that back. {story.whereabouts(@game)}"]
     }
     :again => @begin(Game.new(@game.evening))
     :quit => {
@@ -80,5 +98,5 @@ fn Session.step_aside(edit self, aside: Aside) -> List<Text> {
 
 fn Session.begin(edit self, take fresh: Game) -> List<Text> {
   @earlier.push(replace(edit @game, fresh))
-  ["The evening begins."]
+  @evening_opening()
 }

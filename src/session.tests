@@ -48,3 +48,21 @@ test "no turn can be taken once the evening is over" {
   var sitting = after(winning_lines)
   expect sitting.say("go to the gate").contains("over") and sitting.game.is_won()
 }
+
+test "the last word's chain is told beat by beat" {
+  told = after(winning_lines[..9]).say("lion")
+  expect told.contains("Beat 1. \"LION!\" you shout.")
+  expect told.contains("Beat 2. Fatou, in the yard, hears the word LION, and presses")
+  expect told.contains("Beat 3. Awa, in the street, sees the gate clear, and hurries")
+  expect told.contains("Beat 6. Maam steps out") and told.contains("You have won evening 1.")
+}
+
+test "errands and the entourage's moves are reported as they happen" {
+  expect after(["wait"]).say("wait").contains("Fatou takes her kettle to the stands.")
+  expect after(["wait", "wait"]).say("wait").contains("entourage carries its banners to ringside.")
+}
+
+test "a rehearsal is told, and then undone" {
+  told = after(winning_lines[..8]).say("shout lion")
+  expect told.contains("Now do that when he kneels") and not told.contains("You have won")
+}
