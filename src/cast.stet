@@ -15,7 +15,7 @@ pub table Obstacle | title: Str              | opener: Helper {
   steward          | "the steward"           | :fatou
   entourage        | "the rival's entourage" | :yacine
   crew             | "the television crew"   | :samba
-  crowd            | "the ringside crowd"    | :mbaye
+  crowd            | "the crowd"             | :mbaye
 }
 
 pub type Deed = bring | clear(Obstacle) | whistle | wave | shout(Text)

@@ -2,6 +2,7 @@
 import ./drums
 import ./evening
 import ./game { Act, Game }
+import ./guide
 import ./parser
 import ./story
 import ./vocabulary { Aside }
@@ -24,7 +25,7 @@ fn Session.evening_opening(self) -> List<Text> {
   heading: List<Text> = [
     "Evening {tonight.number} of {evening.season_length}. {story.air(tonight.air)}",
   ]
-  heading + story.scene(@game)
+  heading + [guide.obstacles(@game)] + story.scene(@game)
 }
 
 fn Session.prompt(self) -> Text {
@@ -59,7 +60,7 @@ fn Session.hear(edit self, words: [Text]) -> List<Text> {
   command = parser.parse(words, @game) catch puzzle { return [wording.puzzle(puzzle)] }
   match command {
     :aside(aside) => @step_aside(aside)
-    :about(_) => []
+    :about(figure) => guide.about(@game, figure)
     :act(act) => @take_turn(act)
   }
 }
@@ -83,6 +84,11 @@ fn Session.take_turn(edit self, act: Act) -> List<Text> {
 
 fn Session.step_aside(edit self, aside: Aside) -> List<Text> {
   match aside {
+    :help => guide.help
+    :look => guide.look(@game)
+    :map => guide.map(@game)
+    :who => guide.who(@game)
+    :promises => guide.promises(@game)
     :undo => {
       @game = @earlier.pop() else return ["There's nothing to take back."]
       ["You take that back. {story.whereabouts(@game)}"]
@@ -92,7 +98,7 @@ fn Session.step_aside(edit self, aside: Aside) -> List<Text> {
       @has_quit = true
       ["Ba beneen yoon. Until next time."]
     }
-    else => []
+    :hint | :solution | :next => []
   }
 }
 

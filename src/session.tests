@@ -66,3 +66,9 @@ test "a rehearsal is told, and then undone" {
   told = after(winning_lines[..8]).say("shout lion")
   expect told.contains("Now do that when he kneels") and not told.contains("You have won")
 }
+
+test "asking for information is free, even on the last turn" {
+  var sitting = after(winning_lines[..9])
+  expect sitting.respond(each("help", "look", "map", "who", "promises")).size > 1
+  expect sitting.game == after(winning_lines[..9]).game
+}

@@ -11,7 +11,7 @@ pub const prologue: List<Text> = [
   "ONE WORD OVER THE DRUMS",
   "Dakar, an hour before sunset. Your brother Saliou Faye, the Lion of Yarakh, is about to meet "
     + "Ngor Sarr, the Baobab of Mbao, in the biggest bout of his life. He has never wrestled "
-    + "without your grandmother's blessing, and he won't begin tonight.",
+    + "without your grandmother's blessing, and tonight is no exception.",
   "But the arena filled early, the gates are shut, and Maam Coumba is outside them, on a bench, "
     + "in her best white boubou. \"The blessing comes last,\" she says, \"when he kneels. Not "
     + "before. So you have until then to think of something.\"",

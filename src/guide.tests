@@ -1,0 +1,23 @@
+const opening = Game.new(evening.first())
+
+fn has_row(paragraphs: [Text], row: Str) -> Bool {
+  paragraphs.join("\n").lines().any(line => line.words().list().join(" ") == row)
+}
+
+expect obstacles(opening).ends_with(
+  "the steward at the gate, the rival's entourage in the tunnel and the crowd at ringside."
+)
+
+expect has_row(map(opening), "gate street, yard street, yard, stands")
+expect has_row(map(opening), "drums no other place stands, ringside")
+expect has_row(who(opening), "Fatou coffee seller distract the steward gate yard")
+
+expect about(opening, :helper(:fatou))[1]
+  == "Fatou is at the gate now, in the stands from turn 3 and in the yard from turn 8."
+
+test "a post shows in place of the errands" {
+  var game = copy opening
+  _ = game.play(:ask(:pape, [:post(:gate)]))
+  expect has_row(who(game), "Pape water boy whistle gate gate")
+  expect about(game, :helper(:pape))[1] == "Pape is at the gate for the rest of the evening."
+}
