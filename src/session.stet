@@ -1,10 +1,12 @@
 // One sitting at the game: a line comes in, and paragraphs go out.
+import ./chain { Chain }
 import ./drums
 import ./evening
 import ./game { Act, Game }
 import ./guide
 import ./parser
 import ./story
+import ./verdict
 import ./vocabulary { Aside }
 import ./wording
 
@@ -78,8 +80,21 @@ fn Session.take_turn(edit self, act: Act) -> List<Text> {
   }
 
   reply += story.chain_told(set_off, if act is :shout(word) { word } else { none })
-  if @game.is_over() { return reply + story.ending(@game) }
+  if @game.is_over() { return reply + story.ending(@game) + @reckoning(set_off) }
   reply + story.too_soon(set_off) + story.scene(@game)
+}
+
+// Explains each link that failed, even on an evening that was won in spite of it.
+fn Session.reckoning(self, finale: Chain) -> List<Text> {
+  failed = verdict.explain(finale).map(line => "- {line}")
+  if failed.is_empty() { return ["Every link held."] }
+  heading = if @game.is_won() {
+    "Not every link held, though it didn't matter:"
+  } else {
+    "*** The evening is lost, with Maam still {finale.maam().at}. Here is why. ***"
+  }
+
+  [heading] + failed
 }
 
 fn Session.step_aside(edit self, aside: Aside) -> List<Text> {

@@ -72,3 +72,13 @@ test "asking for information is free, even on the last turn" {
   expect sitting.respond(each("help", "look", "map", "who", "promises")).size > 1
   expect sitting.game == after(winning_lines[..9]).game
 }
+
+test "the ending explains a loss, and any link that a win didn't need" {
+  lost = after(winning_lines[..9]).say("tiger")
+  expect lost.contains("lost, with Maam still in the street")
+    and lost.contains("nobody shouted that word")
+  expect after(winning_lines[..9]).say("lion").contains("Every link held.")
+
+  won = after(winning_lines[..6] + ["samba wave lion", "gate", "wait"]).say("lion")
+  expect won.contains("You have won") and won.contains("- Uncle Samba was to wave")
+}

@@ -1,0 +1,77 @@
+import ./beat { Stage }
+import ./samples { promise, sample_plan, sample_stage }
+
+fn told(stage: Stage, plan: [Promise], word: Str = "lion", from: Place = :gate) -> List<Text> {
+  explain(chain.run(stage, plan, chain.shout(word, from)))
+}
+
+expect told(sample_stage(), sample_plan()).is_empty()
+
+test "a word out of earshot comes first, and then all that followed from it" {
+  expect told(sample_stage(), sample_plan(), from: :tunnel) == [
+    "Fatou was to distract the steward when she heard the word LION. It came from the tunnel, but she was at the gate, and a voice doesn't carry that far.",
+    "Awa was to bring Maam in when she saw the gate clear. It never came, because Fatou never got her own cue.",
+    "Yacine was to sing the entourage aside when she saw Maam on her way. But Maam never set out.",
+    "Pape was to wave when he saw Maam on her way. But Maam never set out.",
+    "Mbaye was to drum the crowd apart when he saw Pape wave. It never came, because Pape never got his own cue.",
+  ]
+}
+
+expect told(sample_stage(), sample_plan(), "loin")[0].ends_with("But nobody shouted that word.")
+expect told(Stage { ..sample_stage(), air: :dust }, sample_plan())[0].ends_with("the dust hid it.")
+
+expect told(Stage { ..sample_stage(), air: :loudspeakers }, sample_plan(), from: :yard)[0]
+  .ends_with("drowned it.")
+
+expect told(sample_stage(), []) == [
+  "Awa had made no promise to bring Maam in.",
+  "Fatou had made no promise to distract the steward.",
+  "Yacine had made no promise to sing the entourage aside.",
+  "Mbaye had made no promise to drum the crowd apart.",
+]
+
+test "a way that opened too early" {
+  var plan = sample_plan()
+  plan[3] = promise(:pape, :wave, :clear(:steward))
+  expect told(sample_stage(), plan) == [
+    "The crowd gave way on beats 4 and 5, but Maam was still in the tunnel, and the way closed again.",
+  ]
+}
+
+test "a cue that nobody was going to give" {
+  expect told(sample_stage(), sample_plan() + [promise(:samba, :wave, :whistle)]) == [
+    "Uncle Samba was to wave when he heard Pape's whistle. But nobody had promised that, so it never came.",
+  ]
+}
+
+// Random promises seldom get Maam anywhere, so they're mixed with most of a plan that works.
+test "whoever stopped Maam is named, and a cue that came is never said not to have" (
+  stage: Stage,
+  extra: List<Promise>,
+  dropped: u8,
+) {
+  var plan = sample_plan()
+  _ = plan.remove(Int(dropped) % plan.size)
+  set_off = chain.run(stage, plan + extra, chain.shout("lion", stage.spots.of(:fatou)))
+  found = faults(set_off)
+  for fault in found {
+    :unkept(unkept, miss) = fault else continue
+    did_come = set_off.beats.any(each => each.signs.any(sign => sign.cue == unkept.cue))
+    expect did_come == (miss is not none)
+  }
+
+  ahead = arena.next_on_route(set_off.maam()) else return
+  is_escorted = set_off.beats.any(each => each.is_escorted)
+  expect found.any(fault => {
+    deed: Deed = match fault {
+      :unkept(Promise { task, .. }, _) | :unasked(task) => task.deed
+      :too_early(obstacle, _) => :clear(obstacle)
+    }
+
+    if is_escorted {
+      deed is :clear(obstacle) and stage.place_of(obstacle) == ahead
+    } else {
+      deed == :bring
+    }
+  })
+}
