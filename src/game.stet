@@ -124,8 +124,8 @@ fn Game.agree(edit self, who: Helper, favors: [Favor]) -> List<Task> {
   var asked = List<Task>()
   for favor in favors {
     match favor {
-      :now(deed) => _ = asked.push_unique(Task { who, deed })
-      :on_cue(deed, cue) => _ = @promises.push_unique(Promise { task: Task { who, deed }, cue })
+      :now(deed) => asked.push_unique(Task { who, deed })
+      :on_cue(deed, cue) => @promises.push_unique(Promise { task: Task { who, deed }, cue })
       :post(place) => @posts[Int(who)] = place
       :stay => @posts[Int(who)] = @stage().spots.of(who)
       :forget => @promises.retain(promise => promise.task.who != who)
@@ -139,7 +139,7 @@ fn Game.agree(edit self, who: Helper, favors: [Favor]) -> List<Task> {
 pub fn Game.agreed_words(self) -> List<Text> {
   var words = List<Text>()
   for promise in @promises {
-    if promise.cue is :word(word) { _ = words.push_unique(word) }
+    if promise.cue is :word(word) { words.push_unique(word) }
   }
 
   words

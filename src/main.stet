@@ -3,12 +3,15 @@ import cli
 import io
 import unicode
 import unicode/wrapping
+import ./evening
 import ./session { Session }
 
 const page_width = 78
 
 // A text adventure at a Dakar wrestling arena. Type "help" once it starts.
-data Options {}
+data Options {
+  evening: evening.Number = 1,  // which evening of the season to play
+}
 
 Options is cli.Cli
 
@@ -31,8 +34,8 @@ fn show(paragraphs: [Text]) {
 }
 
 fn main() -> u8 {
-  _ = cli.read<Options>("one-word") catch e { return cli.report(e) }
-  var sitting = Session.new(), input = io.stdin()
+  options = cli.read<Options>("one-word") catch e { return cli.report(e) }
+  var sitting = Session.new(options.evening), input = io.stdin()
   show(sitting.opening())
   while not sitting.has_quit {
     next = input.read_line() catch e { return io.report(2, "one-word: {e}") }

@@ -17,3 +17,11 @@ test "nothing is read after quit" with scenarios {
     expect not run_command("", input: "quit\nwait\n").stdout.contains("[Turn 2")
   })
 }
+
+test "the evening can be chosen, from within the season" with scenarios {
+  with_game(() => {
+    expect run_command("--evening 4").stdout.contains("Evening 4 of 99. The harmattan")
+    expect run_command("--evening 0").exit_code == 2
+    expect run_command("--evening 100").exit_code == 2
+  })
+}

@@ -5,6 +5,7 @@ import ./evening
 import ./game { Act, Game }
 import ./guide
 import ./parser
+import ./season
 import ./story
 import ./verdict
 import ./vocabulary { Aside }
@@ -18,7 +19,9 @@ pub type Session {
 
 type TooLong { count: Int }
 
-pub fn Session.new() -> Session { Session { game: Game.new(evening.first()) } }
+pub fn Session.new(number: evening.Number = 1) -> Session {
+  Session { game: Game.new(season.deal(number).evening) }
+}
 
 pub fn Session.opening(self) -> List<Text> { story.prologue + @evening_opening() + [@prompt()] }
 
@@ -31,7 +34,11 @@ fn Session.evening_opening(self) -> List<Text> {
 }
 
 fn Session.prompt(self) -> Text {
-  if @game.is_over() { "[The drums rest]  AGAIN, UNDO or QUIT" } else { drums.banner(@game.turn) }
+  if @game.is_over() {
+    "[The drums rest]  NEXT evening, AGAIN, UNDO or QUIT"
+  } else {
+    drums.banner(@game.turn)
+  }
 }
 
 spec fn is_overlong(game: Game, words: [Text]) -> Bool {
@@ -109,11 +116,12 @@ fn Session.step_aside(edit self, aside: Aside) -> List<Text> {
       ["You take that back. {story.whereabouts(@game)}"]
     }
     :again => @begin(Game.new(@game.evening))
+    :next => @begin(Game.new(season.deal(@game.evening.number % evening.season_length + 1).evening))
     :quit => {
       @has_quit = true
       ["Ba beneen yoon. Until next time."]
     }
-    :hint | :solution | :next => []
+    :hint | :solution => []
   }
 }
 

@@ -82,3 +82,8 @@ test "the ending explains a loss, and any link that a win didn't need" {
   won = after(winning_lines[..6] + ["samba wave lion", "gate", "wait"]).say("lion")
   expect won.contains("You have won") and won.contains("- Uncle Samba was to wave")
 }
+
+test "the next evening follows, and after the last comes the first" {
+  expect after(winning_lines).say("next").contains("Evening 2 of 99.")
+  expect Session.new(99).say("next").contains("Evening 1 of 99.")
+}
