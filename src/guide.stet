@@ -30,7 +30,7 @@ pub const help: List<Text> = [
     + "each beat, and waits if she has to. But a way stays open for only two beats, so it mustn't "
     + "open too early: cue it from her progress.",
   "These are free, though they too must fit between the beats: LOOK, MAP, WHO, PROMISES, TALK TO "
-    + "someone, UNDO, AGAIN, NEXT (evening), QUIT.",
+    + "someone, HINT, SOLUTION, UNDO, AGAIN, NEXT (evening), QUIT.",
 ]
 
 table description(place: Place) -> Str {

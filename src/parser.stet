@@ -16,7 +16,7 @@ const ask_verbs = "ask tell"
 const walk_verbs = "go walk run head climb move find"
 const stay_verbs = "stay wait remain stand"
 const repeat_verbs = "repeat echo relay"
-const clear_verbs = "distract clear part offer serve pour interview talk speak"
+const clear_verbs = "distract clear part talk speak"
 const courtesies = "please then a an the my our coffee water praise old master"
 
 // `words` mustn't be empty. Fails with a Puzzle.
@@ -120,6 +120,8 @@ fn deed_named(who: Helper, verb: Str, objects: [Text]) -> Deed? {
 
   match verb {
     "bring" | "fetch" | "escort" | "take" | "lead" | "guide" => :bring
+    "offer" | "serve" | "pour" => :clear(:steward)
+    "interview" => :clear(:crew)
     "sing" => :clear(:entourage)
     "drum" | "play" | "beat" => :clear(:crowd)
     "whistle" => :whistle
@@ -220,8 +222,12 @@ fn deed_favors(
 // Returns the cue in "Fatou distract lion" or "to wave on the whistle", which have no "when".
 fn implied_cue(deed: Deed, words: [Text], is_terse: Bool, game: Game) -> Cue? {
   if words is [word] and game.agreed_words().has(word) { return :word(word) }
-  last_object = words.find_last_where(word => is_in(word, objects_of(deed)))
-  tail = words[if last_object is some(at) { at + 1 } else { 0 }..]
+  phrase = "{objects_of(deed)} the a an of to with at for"
+
+  // In "Maam's rhythm", she's no cue.
+  start = if words.find("rhythm") is some(at) { at } else { 0 }
+  end = words[start..].find_where(word => not is_in(word, phrase)) else return none
+  tail = words[start + end..]
   if without(tail, "now right away here").is_empty() { return none }
   if tail[0] == "on" { return cue_parser.parse(tail[1..], game) }
   if not is_terse { fail Puzzle.no_cue }

@@ -81,3 +81,11 @@ test "on the last turn a lone word is shouted, even if it names a place" {
   expect parse(["gate"], game) == :act(:shout("gate"))
   expect parse(["map"], game) == :aside(:map)
 }
+
+test "a deed's own words end where its cue begins" {
+  expect read_line("fatou serve maam gate")
+    == asks(:fatou, [:on_cue(:clear(:steward), :maam_at(:gate))])
+  expect read_line("ask Fatou to clear the gate") == asks(:fatou, [:now(:clear(:steward))])
+  expect read_line("samba interview entourage")
+    == asks(:samba, [:on_cue(:clear(:crew), :clear(:entourage))])
+}

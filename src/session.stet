@@ -1,4 +1,5 @@
 // One sitting at the game: a line comes in, and paragraphs go out.
+import ./advice
 import ./chain { Chain }
 import ./drums
 import ./evening
@@ -35,7 +36,7 @@ fn Session.evening_opening(self) -> List<Text> {
 
 fn Session.prompt(self) -> Text {
   if @game.is_over() {
-    "[The drums rest]  NEXT evening, AGAIN, UNDO or QUIT"
+    "[The drums rest]  NEXT evening, AGAIN, UNDO, SOLUTION or QUIT"
   } else {
     drums.banner(@game.turn)
   }
@@ -111,6 +112,8 @@ fn Session.step_aside(edit self, aside: Aside) -> List<Text> {
     :map => guide.map(@game)
     :who => guide.who(@game)
     :promises => guide.promises(@game)
+    :hint => advice.hint(@game)
+    :solution => advice.solution(season.deal(@game.evening.number).solution)
     :undo => {
       @game = @earlier.pop() else return ["There's nothing to take back."]
       ["You take that back. {story.whereabouts(@game)}"]
@@ -121,7 +124,6 @@ fn Session.step_aside(edit self, aside: Aside) -> List<Text> {
       @has_quit = true
       ["Ba beneen yoon. Until next time."]
     }
-    :hint | :solution => []
   }
 }
 

@@ -87,3 +87,25 @@ test "the next evening follows, and after the last comes the first" {
   expect after(winning_lines).say("next").contains("Evening 2 of 99.")
   expect Session.new(99).say("next").contains("Evening 1 of 99.")
 }
+
+test "a hint follows from the promises so far" {
+  expect Session.new().say("hint").contains("Nobody is listening")
+  expect after(winning_lines[..4]).say("hint").contains("Mbaye had made no promise")
+  expect after(winning_lines[..5]).say("hint").contains("LION at the gate when Saliou kneels. Yes")
+
+  // On the last turn it's too late to stand anywhere else.
+  stranded = after(winning_lines[..8] + ["street"]).say("hint")
+  expect stranded.contains("LION in the street") and stranded.contains("doesn't carry that far")
+}
+
+test "every evening is won by typing its solution" {
+  set_time_limit(300s)
+  for number in 1..=99 {
+    var sitting = Session.new(number)
+    for line in sitting.respond("solution")[1].lines() {
+      _ = sitting.respond(line.cut('.').1 else panic("the lines are numbered"))
+    }
+
+    expect (number, sitting.game.is_won()) == (number, true)
+  }
+}
