@@ -1,4 +1,6 @@
+import ./cast { Cue, Helper }
 import ./evening
+import ./game { Favor }
 
 fn read_line(text: Str) -> Command { parse(drums.words_of(text), Game.new(evening.first())) }
 fn asks(who: Helper, take wanted: List<Favor>) -> Command { :act(:ask(who, wanted)) }

@@ -1,0 +1,168 @@
+// Reads what a helper is being asked to do: the part of a request that follows their name.
+import ./cast { Cue, Deed, Helper, Obstacle }
+import ./cue_parser { say_verbs }
+import ./game { Favor, Game }
+import ./vocabulary { Puzzle, first_obstacle, first_place, helper_named, is_in, without }
+
+pub const cue_markers = "when whenever once if after upon soon"
+pub const walk_verbs = "go walk run head climb move find"
+pub const stay_verbs = "stay wait remain stand"
+const repeat_verbs = "repeat echo relay"
+const clear_verbs = "distract clear part talk speak"
+
+// Reads one or more clauses that are joined by "and". Fails with a Puzzle.
+pub fn favors(who: Helper, words: [Text], game: Game) -> List<Favor> {
+  cue_parser.reject_negatives(words)
+  var found = List<Favor>()
+  for clause in words.split_where(word => word == "and") {
+    // The first clause of "go and fetch Maam" asks for nothing.
+    if without(clause, "her him to go please").all(word => helper_named(word) == who) { continue }
+    if names_another(who, clause) { fail Puzzle.two_helpers }
+    found.append(clause_favors(who, clause, game))
+  }
+
+  if found.is_empty() { fail Puzzle.no_deed(who) }
+
+  // In "sing and wave when I shout lion", the one cue is for both.
+  var later: Cue? = none
+  for at in reverse 0..found.size {
+    if found[at] is :on_cue(_, cue) { later = cue }
+    if found[at] is :now(deed) and later is some(cue) { found[at] = :on_cue(deed, cue) }
+  }
+
+  found
+}
+
+// Tests whether someone else is named as the one who's to do the deed.
+fn names_another(who: Helper, clause: [Text]) -> Bool {
+  end = clause.find_where(word => is_verb(who, word) or is_in(word, cue_markers)) else clause.size
+  clause[..end].any(word => helper_named(word) is some(other) and other != who)
+}
+
+fn is_verb(who: Helper, word: Str) -> Bool {
+  deed_named(who, word, []) is not none
+    or is_in(word, "{say_verbs} {repeat_verbs} {walk_verbs} {stay_verbs} forget")
+}
+
+// `objects` is the words after the verb.
+fn deed_named(who: Helper, verb: Str, objects: [Text]) -> Deed? {
+  if is_in(verb, clear_verbs) {
+    own = Obstacle.all.first_where(obstacle => obstacle.opener == who) else :steward
+    return :clear(first_obstacle(objects.first_items(3)) else own)
+  }
+
+  match verb {
+    "bring" | "fetch" | "escort" | "take" | "lead" | "guide" => :bring
+    "offer" | "serve" | "pour" => :clear(:steward)
+    "interview" => :clear(:crew)
+    "sing" => :clear(:entourage)
+    "drum" | "play" | "beat" => :clear(:crowd)
+    "whistle" => :whistle
+    "wave" => :wave
+    else => none
+  }
+}
+
+// The words that finish a deed's own phrase, and so can't begin its cue.
+table objects_of(deed: Deed) -> Str {
+  :bring                => "maam coumba grandmother grandma granny her in through gate saliou brother ringside"
+  :clear(:steward)      => "steward diop guard him coffee cup gate"
+  :clear(:entourage)    => "entourage rival ngor praises"
+  :clear(:crew)         => "crew television tv camera cameras interview"
+  :clear(:crowd)        => "crowd rhythm drum drums sabar"
+  :wave                 => "scarf"
+  :whistle or :shout(_) => "loudly"
+}
+
+fn clause_favors(who: Helper, clause: [Text], game: Game) -> List<Favor> {
+  marker = clause.find_where(word => is_in(word, cue_markers))
+  head = without(clause[..marker else clause.size], "as please")
+  at = head.find_where(word => is_verb(who, word)) else {
+    // "Pape stands" needs no verb.
+    if marker is none
+        and without(head, "to the") is [word]
+        and vocabulary.place_named(word) is some(place) {
+      return [:post(place)]
+    }
+
+    fail Puzzle.no_deed(who)
+  }
+
+  verb = head[at]
+  objects = head[at + 1..]
+  if verb == "forget" { return [:forget] }
+  if is_in(verb, walk_verbs) or is_in(verb, stay_verbs) {
+    // In "run to the stands to wave" and "go fetch Maam", another deed follows.
+    next = objects.find_where(word => is_verb(who, word))
+    where_to = first_place(objects[..next else objects.size])
+    if next is some(deed_at) and not objects.has("for") {
+      rest = objects[deed_at..] + clause[marker else clause.size..]
+      posts: List<Favor> = if where_to is some(place) { [:post(place)] } else { [] }
+      return posts + clause_favors(who, rest, game)
+    }
+
+    if marker is not none { fail Puzzle.post_on_cue }
+    if where_to is some(place) { return [:post(place)] }
+    return if is_in(verb, stay_verbs) { [:stay] } else { fail Puzzle.no_place }
+  }
+
+  stated: Cue? = if marker is some(start) {
+    cue_parser.parse(clause[start + 1..], game)
+  } else {
+    none
+  }
+
+  is_terse = not head[..at].has("to")
+  deed_favors(who, verb, objects, stated, is_terse, game)
+}
+
+// `stated` is the cue that followed "when", if there was one.
+fn deed_favors(
+  who: Helper,
+  verb: Str,
+  objects: [Text],
+  stated: Cue?,
+  is_terse: Bool,
+  game: Game,
+) -> List<Favor> {
+  if is_in(verb, repeat_verbs) {
+    cue = stated else cue_parser.parse(objects, game)
+    :word(word) = cue else fail Puzzle.not_one_word
+    return [:on_cue(:shout(word), cue)]
+  }
+
+  var found = List<Favor>(), rest = copy objects
+  if rest.find("from") is some(at)
+      and first_place(rest[at..]) is some(place)
+      and is_in(verb, "wave whistle {say_verbs}") {
+    found.push(:post(place))
+    rest.truncate(at)
+  }
+
+  deed = deed_named(who, verb, rest) else {
+    // In "Pape shout go lion", the first word is his and the second is his cue.
+    end = if stated is none and is_terse { min(1, rest.size) } else { rest.size }
+    word = cue_parser.cue_word(rest[..end])
+    rest.remove_range(0, end)
+    :shout(word)
+  }
+
+  cue = stated else implied_cue(deed, rest, is_terse, game)
+  found.push(if cue is some(agreed) { :on_cue(deed, agreed) } else { :now(deed) })
+  found
+}
+
+// Returns the cue in "Fatou distract lion" or "to wave on the whistle", which have no "when".
+fn implied_cue(deed: Deed, words: [Text], is_terse: Bool, game: Game) -> Cue? {
+  if words is [word] and game.agreed_words().has(word) { return :word(word) }
+  phrase = "{objects_of(deed)} the a an of to with at for"
+
+  // In "Maam's rhythm", she's no cue.
+  start = if words.find("rhythm") is some(at) { at } else { 0 }
+  end = words[start..].find_where(word => not is_in(word, phrase)) else return none
+  tail = words[start + end..]
+  if without(tail, "now right away here").is_empty() { return none }
+  if tail[0] == "on" { return cue_parser.parse(tail[1..], game) }
+  if not is_terse { fail Puzzle.no_cue }
+  cue_parser.parse(tail, game)
+}
