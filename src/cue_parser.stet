@@ -12,7 +12,9 @@ const fillers =
   "a an the my our i me you she he her his it is are has as that can see sees hear hears"
 
 const plainly_clear = "clear cleared open opens free"
-const giving_way = "distracts distracted busy part parts way move moves aside away leaves gone"
+
+const giving_way =
+  "distracts distracted drinks drinking busy part parts way move moves aside away leaves gone"
 
 // Skipping one of these would turn the sentence into its opposite.
 const negatives =
@@ -36,11 +38,18 @@ pub fn cue_word(words: [Text]) -> Text {
 // Fails with a Puzzle.
 pub fn parse(words: [Text], game: Game) -> Cue {
   if words.find_where(word => is_in(word, say_verbs) or word == "word") is some(at) {
-    return :word(cue_word(words[at + 1..]))
+    said = words[at + 1..]
+    end = said.find_last_where(word => word == "from") else 0  // As in "lion from the gate".
+    return :word(cue_word(if end > 0 { said[..end] } else { said }))
   }
 
+  if mentions(words, "or when once") { fail Puzzle.two_cues }
+
   content = without(words, fillers)
-  if content is [word] and game.agreed_words().has(word) { return :word(word) }
+  if content is [word] and game.agreed_words().has(word) and not mentions(words, "see sees") {
+    return :word(word)
+  }
+
   if signal(words) is some(cue) { return cue }
   if content.any(word => figure_named(word) is :saliou | :rival) { fail Puzzle.procession_cue }
   if event(words, content, game) is some(cue) { return cue }

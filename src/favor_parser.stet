@@ -2,23 +2,25 @@
 import ./cast { Cue, Deed, Helper, Obstacle }
 import ./cue_parser { say_verbs }
 import ./game { Favor, Game }
-import ./vocabulary { Puzzle, first_obstacle, first_place, helper_named, is_in, without }
+import ./vocabulary {
+  Puzzle, first_obstacle, first_place, figure_named, helper_named, is_in, without,
+}
 
 pub const cue_markers = "when whenever once if after upon soon"
 pub const walk_verbs = "go walk run head climb move find"
 pub const stay_verbs = "stay wait remain stand"
-const repeat_verbs = "repeat echo relay"
+const repeat_verbs = "repeat echo relay pass"
 const clear_verbs = "distract clear part talk speak"
 
-// Reads one or more clauses that are joined by "and". Fails with a Puzzle.
+// Reads one or more clauses that are joined by "and" or "then". Fails with a Puzzle.
 pub fn favors(who: Helper, words: [Text], game: Game) -> List<Favor> {
   cue_parser.reject_negatives(words)
   var found = List<Favor>()
-  for clause in words.split_where(word => word == "and") {
+  for clause in words.split_where(word => is_in(word, "and then")) {
     // The first clause of "go and fetch Maam" asks for nothing.
     if without(clause, "her him to go please").all(word => helper_named(word) == who) { continue }
     if names_another(who, clause) { fail Puzzle.two_helpers }
-    found.append(clause_favors(who, clause, game))
+    found.append(clause_favors(who, with_deed_first(who, clause, game), game))
   }
 
   if found.is_empty() { fail Puzzle.no_deed(who) }
@@ -55,10 +57,10 @@ fn deed_named(who: Helper, verb: Str, objects: [Text]) -> Deed? {
     "bring" | "fetch" | "escort" | "take" | "lead" | "guide" => :bring
     "offer" | "serve" | "pour" => :clear(:steward)
     "interview" => :clear(:crew)
-    "sing" => :clear(:entourage)
+    "sing" | "praise" => :clear(:entourage)
     "drum" | "play" | "beat" => :clear(:crowd)
     "whistle" => :whistle
-    "wave" => :wave
+    "wave" | "signal" => :wave
     else => none
   }
 }
@@ -74,49 +76,74 @@ table objects_of(deed: Deed) -> Str {
   :whistle or :shout(_) => "loudly"
 }
 
+// Rewrites "when I shout lion, wave" as "wave when I shout lion". The deed begins at the first
+// verb that has a whole cue before it.
+fn with_deed_first(who: Helper, clause: [Text], game: Game) -> List<Text> {
+  marker = clause.find_where(word => is_in(word, cue_markers)) else return clause
+  if not without(clause[..marker], "that as please").is_empty() { return clause }
+  for at in marker + 1..clause.size {
+    if not is_verb(who, clause[at]) { continue }
+    _ = cue_parser.parse(clause[marker + 1..at], game) catch _ { continue }
+    return clause[at..] + clause[marker..at]
+  }
+
+  clause
+}
+
 fn clause_favors(who: Helper, clause: [Text], game: Game) -> List<Favor> {
   marker = clause.find_where(word => is_in(word, cue_markers))
   head = without(clause[..marker else clause.size], "as please")
+  stated: Cue? = if marker is some(at) { cue_parser.parse(clause[at + 1..], game) } else { none }
+  if stated is some(cue) and deed_by_object(who, head) is some(deed) { return [:on_cue(deed, cue)] }
+  head_favors(who, head, stated, game)
+}
+
+// With a vague verb, as in "keep the steward busy" or "walk Maam in", the object gives the deed.
+fn deed_by_object(who: Helper, head: [Text]) -> Deed? {
+  vague = "bring take lead walk move"
+  if head.any(word => is_verb(who, word) and not is_in(word, vague)) { return none }
+  for word in head {
+    if figure_named(word) is :obstacle(obstacle) { return :clear(obstacle) }
+    if figure_named(word) is :maam { return :bring }
+  }
+
+  none
+}
+
+// `head` is a clause up to its "when", and `stated` is the cue after that, if there was one.
+fn head_favors(who: Helper, head: [Text], stated: Cue?, game: Game) -> List<Favor> {
   at = head.find_where(word => is_verb(who, word)) else {
     // "Pape stands" needs no verb.
-    if marker is none
-        and without(head, "to the") is [word]
-        and vocabulary.place_named(word) is some(place) {
-      return [:post(place)]
-    }
-
-    fail Puzzle.no_deed(who)
+    [word] = without(head, "to the") else fail Puzzle.no_deed(who)
+    place = vocabulary.place_named(word) else fail Puzzle.no_deed(who)
+    return if stated is none { [:post(place)] } else { fail Puzzle.post_on_cue }
   }
 
   verb = head[at]
   objects = head[at + 1..]
-  if verb == "forget" { return [:forget] }
-  if is_in(verb, walk_verbs) or is_in(verb, stay_verbs) {
-    // In "run to the stands to wave" and "go fetch Maam", another deed follows.
-    next = objects.find_where(word => is_verb(who, word))
-    where_to = first_place(objects[..next else objects.size])
-    if next is some(deed_at) and not objects.has("for") {
-      rest = objects[deed_at..] + clause[marker else clause.size..]
-      posts: List<Favor> = if where_to is some(place) { [:post(place)] } else { [] }
-      return posts + clause_favors(who, rest, game)
-    }
-
-    if marker is not none { fail Puzzle.post_on_cue }
-    if where_to is some(place) { return [:post(place)] }
-    return if is_in(verb, stay_verbs) { [:stay] } else { fail Puzzle.no_place }
+  if verb == "forget" {
+    return if stated is none { [:forget] } else { fail Puzzle.no_deed(who) }
   }
 
-  stated: Cue? = if marker is some(start) {
-    cue_parser.parse(clause[start + 1..], game)
-  } else {
-    none
+  if not is_in(verb, "{walk_verbs} {stay_verbs}") {
+    return deed_favors(who, verb, objects, stated, not head[..at].has("to"), game)
   }
 
-  is_terse = not head[..at].has("to")
-  deed_favors(who, verb, objects, stated, is_terse, game)
+  if objects.has("for") { fail Puzzle.no_cue }  // "Wait for the song" doesn't say what to do then.
+
+  // In "run to the stands to wave" and "go fetch Maam", another deed follows.
+  next = objects.find_where(word => is_verb(who, word))
+  place = first_place(objects[..next else objects.size])
+  posts: List<Favor> = if place is some(post) { [:post(post)] } else { [] }
+  if next is some(deed_at) {
+    return posts + head_favors(who, objects[deed_at..], stated, game)
+  }
+
+  if stated is not none { fail Puzzle.post_on_cue }
+  if place is not none { return posts }
+  if is_in(verb, stay_verbs) { [:stay] } else { fail Puzzle.no_place }
 }
 
-// `stated` is the cue that followed "when", if there was one.
 fn deed_favors(
   who: Helper,
   verb: Str,
@@ -132,9 +159,9 @@ fn deed_favors(
   }
 
   var found = List<Favor>(), rest = copy objects
-  if rest.find("from") is some(at)
+  if rest.find_where(word => is_in(word, "from in")) is some(at)
       and first_place(rest[at..]) is some(place)
-      and is_in(verb, "wave whistle {say_verbs}") {
+      and is_in(verb, "wave signal whistle {say_verbs}") {
     found.push(:post(place))
     rest.truncate(at)
   }

@@ -20,13 +20,15 @@ pub fn parse(words: [Text], game: Game) -> Command {
   if words is [word] {
     if vocabulary.aside_named(word) is some(aside) { return :aside(aside) }
     if word == "wait" { return :act(:wait) }
-    if game.turn == drums.last_turn { return :act(:shout(word)) }
+    is_rehearsal = game.agreed_words().has(word) and vocabulary.place_named(word) is none
+    if game.turn == drums.last_turn or is_rehearsal { return :act(:shout(word)) }
   }
 
+  if words is ["i", _, ..] { return parse(words[1..], game) }
   verb = words[0]
   rest = words[1..]
   if is_in(verb, say_verbs) { return :act(:shout(cue_parser.cue_word(rest))) }
-  if is_in(verb, "wave whistle") { fail Puzzle.hands_full }
+  if is_in(verb, "wave whistle take inventory i") { fail Puzzle.hands_full }
   if is_in(verb, stay_verbs) and first_place(rest) is none { return :act(:wait) }
   if is_in(verb, walk_verbs) or is_in(verb, stay_verbs) { return walk(rest, game) }
   if is_in(verb, "look examine x talk speak greet who") { return examine(rest) }

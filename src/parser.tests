@@ -91,3 +91,35 @@ test "a deed's own words end where its cue begins" {
   expect read_line("samba interview entourage")
     == asks(:samba, [:on_cue(:clear(:crew), :clear(:entourage))])
 }
+
+test "a vague verb takes its meaning from its object" {
+  text = each("keep the steward busy", "give the steward a coffee", "bring coffee to the steward")
+  expect read_line("ask Fatou to {text} when I shout lion from the gate")
+    == asks(:fatou, [:on_cue(:clear(:steward), lion)])
+  expect read_line("tell Awa to {each("walk", "help", "get")} Maam in when lion")
+    == asks(:awa, [:on_cue(:bring, lion)])
+}
+
+test "the cue can come between the name and the deed" {
+  expect read_line("Fatou, when I shout lion, distract the steward")
+    == asks(:fatou, [:on_cue(:clear(:steward), lion)])
+  expect read_line("tell Mbaye that when Pape waves, play the drum")
+    == asks(:mbaye, [:on_cue(:clear(:crowd), :wave(:pape))])
+}
+
+test "no part of a request is silently dropped" {
+  expect read_line("ask Pape to wave in the stands when lion")
+    == asks(:pape, [:post(:stands), :on_cue(:wave, lion)])
+  expect read_line("awa wave when lion then bring Maam when clear")
+    == asks(:awa, [:on_cue(:wave, lion), :on_cue(:bring, :clear(:steward))])
+  expect read_line("ask Pape to wave when he hears lion or the song") fails :two_cues
+  expect read_line("tell Pape to wait for the song then wave") fails :no_cue
+}
+
+test "an agreed word can be rehearsed by itself" {
+  var game = Game.new(evening.first())
+  expect parse(["lion"], game) fails :unknown
+  _ = game.play(:ask(:awa, [:on_cue(:bring, lion)]))
+  expect parse(["lion"], game) == :act(:shout("lion"))
+  expect read_line("I shout lion") == :act(:shout("lion"))
+}

@@ -13,6 +13,7 @@ pub type Puzzle =
   | two_helpers
   | no_deed(Helper)
   | no_cue
+  | two_cues
   | no_place
   | not_one_word
   | reserved(Text)

@@ -102,6 +102,7 @@ pub fn puzzle(what: Puzzle) -> Text {
     :no_cue =>
       "When, exactly? A cue can be a word (WHEN I SHOUT LION), a wave, the whistle, the song, the "
         + "drum, a way that opens (WHEN THE GATE IS CLEAR), or Maam (WHEN MAAM REACHES THE YARD)."
+    :two_cues => "A promise has one cue. Join two promises with AND."
     :no_place => "Where? There's {listed(arena.Place.all.map(place => Text(place.title)))}."
     :not_one_word => "Name a single word to shout, as in SHOUT LION."
     :reserved(word) => "You'll need {loud(word)} as a command, so choose another word to shout."
