@@ -67,6 +67,12 @@ fn Session.hear(edit self, words: [Text]) -> List<Text> {
   }
 
   if words.is_empty() { return [] }
+  if @game.is_over() {
+    // The drums no longer limit a line's length, and the parser relies on that limit.
+    if words is [word] and vocabulary.aside_named(word) is some(aside) { return @step_aside(aside) }
+    return ["This evening is over."]
+  }
+
   command = parser.parse(words, @game) catch puzzle { return [wording.puzzle(puzzle)] }
   match command {
     :aside(aside) => @step_aside(aside)
@@ -76,7 +82,8 @@ fn Session.hear(edit self, words: [Text]) -> List<Text> {
 }
 
 fn Session.take_turn(edit self, act: Act) -> List<Text> {
-  if @game.is_over() { return ["This evening is over."] }
+  require not @game.is_over()
+
   before = copy @game
   set_off = @game.play(act) catch reason { return [wording.refusal(reason)] }
   @earlier.push(before)

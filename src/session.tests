@@ -109,3 +109,50 @@ test "every evening is won by typing its solution" {
     expect (number, sitting.game.is_won()) == (number, true)
   }
 }
+
+test "a very long line does no harm once the drums have stopped" {
+  expect after(winning_lines).say("pape {"go ".repeat(100_000)}").contains("This evening is over.")
+}
+
+const lexicon =
+  "ask tell awa fatou pape yacine samba mbaye maam steward entourage crew crowd to the "
+    + "when as and then on from in for about i she her go stay forget bring distract sing drum wave "
+    + "whistle shout repeat hears sees word lion clear song rhythm gate yard stands tunnel drums now "
+    + "not look hint undo wait élan"
+
+// Most lines begin with a name, since few others get far into the parser.
+fn jumble(picks: [u8], limit: Size) -> Text {
+  known = lexicon.words().list()
+  var words = picks.first_items(limit).map(pick => Text(known[Int(pick) % known.size]))
+  if picks.first() is some(first) and first % 4 != 0 { words[0] = known[2 + Int(first) % 6] }
+  words.join(" ")
+}
+
+test "any jumble of words gets an answer, and takes a turn at most" (lines: List<List<u8>>) {
+  var sitting = Session.new()
+  for picks in lines {
+    turn = sitting.game.turn
+    line = jumble(picks, drums.word_limit(turn))
+    reply = sitting.respond(line)
+    expect line.is_empty() or reply.size > 1
+    expect not reply[0].contains("drums swallow")
+    expect turn - 1 <= sitting.game.turn <= turn + 1
+  }
+}
+
+test "every three words get an answer" {
+  set_time_limit(180s)
+  opening = Game.new(evening.first())
+  for first in ["awa", "when", "go", "ask", "shout", "i"] {
+    for second in lexicon.words() {
+      for third in lexicon.words() {
+        var sitting = Session { game: opening }
+        expect sitting.respond("{first} {second} {third}").size > 1
+      }
+    }
+  }
+}
+
+test "any text at all gets a prompt" (turn: drums.Turn, line: Text) {
+  expect after(winning_lines[..turn - 1]).respond(line).size > 0
+}

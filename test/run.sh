@@ -13,3 +13,16 @@ expect_text usage
 { yes lion | head -n 1000000 | tr '\n' ' '; printf '\nwait\n'; } | "$PROGRAM" > out
 expect_text 'The drums swallow'
 expect_text '[Turn 2 of 10]'
+
+# Bytes that aren't text, and terminal escapes, are neither fatal nor echoed.
+printf 'shout \377\033lion\r\n' | "$PROGRAM" > out
+expect_text '"LION!" you shout'
+
+# An evening of each kind is won by its own solution, and its pages fit an 80-column terminal.
+for evening in 1 2 3 4 5 6; do
+  printf 'help\nlook\nmap\nwho\n' > lines
+  echo solution | "$PROGRAM" --evening "$evening" | sed -n 's/^ *[0-9][0-9]*\. //p' >> lines
+  "$PROGRAM" --evening "$evening" < lines > out
+  expect_text "You have won evening $evening."
+  if grep '.\{81\}' out; then echo "those lines are too wide"; exit 1; fi
+done
