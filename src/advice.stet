@@ -34,7 +34,7 @@ pub fn hint(game: Game) -> List<Text> {
   supposing = "You think it through. Suppose that you shout {loud(best.word)} {best.stand.at} when Saliou kneels."
   if best.set_off.maam() == :ringside { return ["{supposing} Yes: she reaches him."] }
   failed = verdict.explain(best.set_off).map(line => "- {line}")
-  ["{supposing} Maam would be left {best.set_off.maam().at}, and you'd be saying:"] + failed
+  ["{supposing} Maam would be left {best.set_off.maam().at}. Afterward you'd hear why:"] + failed
 }
 
 fn shortfall(set_off: Chain) -> (Int, Int) {

@@ -95,7 +95,9 @@ pub fn Game.play(edit self, act: Act) -> Chain {
   claim if fails { identical(self, old self) }
 
   // Every promise that stands is in play, wherever you are.
-  claim if succeeds { result.promises == @promises }
+  claim if succeeds {
+    result.promises == @promises and result.stage == @stage_on(old @turn)
+  }
 
   // Only the last turn ends the evening, and any other moves it on by one.
   claim if succeeds {

@@ -74,6 +74,8 @@ pub fn map(game: Game) -> List<Text> {
       + "reaches everywhere. Nobody can see into or out of the place where the entourage has its "
       + "banners, until it makes way. At the last word that will be "
       + "{game.evening.entourage.at(drums.last_turn).title}.",
+    "To clear Maam's way, Fatou goes to the gate, Yacine to the entourage and Uncle Samba to the "
+      + "crew. So that's where the song is heard from, and where they'll be for any later cue.",
   ]
 }
 

@@ -52,8 +52,8 @@ test "no turn can be taken once the evening is over" {
 test "the last word's chain is told beat by beat" {
   told = after(winning_lines[..9]).say("lion")
   expect told.contains("Beat 1. \"LION!\" you shout.")
-  expect told.contains("Beat 2. Fatou, in the yard, hears the word LION, and presses")
-  expect told.contains("Beat 3. Awa, in the street, sees the gate clear, and hurries")
+  expect told.contains("Beat 2. Fatou, in the yard, hears the word LION. She presses")
+  expect told.contains("Beat 3. Awa, in the street, sees the gate clear. She hurries")
   expect told.contains("Beat 6. Maam steps out") and told.contains("You have won evening 1.")
 }
 
@@ -155,4 +155,9 @@ test "every three words get an answer" {
 
 test "any text at all gets a prompt" (turn: drums.Turn, line: Text) {
   expect after(winning_lines[..turn - 1]).respond(line).size > 0
+}
+
+test "one cue for two deeds is told once" {
+  told = after(["ask Awa to wave and shout go when I shout lion"]).say("shout lion")
+  expect told.contains("hears the word LION. She waves a scarf high overhead. She also shouts")
 }

@@ -1,7 +1,7 @@
 // The evening as it's told: the procession, the comings and goings, and each chain.
 import ./arena { Air, Place }
 import ./beat { Beat, Stage }
-import ./cast { Deed, Helper, Task }
+import ./cast { Cue, Deed, Helper, Task }
 import ./chain { Chain }
 import ./drums { Turn }
 import ./game { Game }
@@ -106,9 +106,9 @@ pub fn scene(game: Game) -> List<Text> {
 fn doing(task: Task) -> Text {
   match task.deed {
     :bring => "hurries to the bench and gives Maam her arm"
-    :clear(:steward) => "presses a scalding café Touba on the steward and asks after his whole family, by name. The gate is clear"
+    :clear(:steward) => "presses a scalding café Touba on the steward, and asks after his whole family by name. The gate is clear"
     :clear(:entourage) => "walks up to the entourage and sings Ngor's line, seven generations without a slip. They lower their banners and draw aside to hear it"
-    :clear(:crew) => "lets it be known that he's ready to talk about the final of 1986. The television crew runs to him, cables and all"
+    :clear(:crew) => "strolls up to the television crew, ready at last to talk about the final of 1986. They haul their cables aside to set up the shot"
     :clear(:crowd) => "lifts his stick, and forty sabars turn to the rhythm that's played for an honored elder. The ringside crowd parts of its own accord"
     :whistle => "whistles through two fingers"
     :wave => "waves a scarf high overhead"
@@ -126,10 +126,20 @@ table arrival(place: Place) -> Str {
 
 fn telling(before: Beat, now: Beat) -> List<Text> {
   var lines = List<Text>()
-  for promise in now.kept {
-    who = promise.task.who
-    noticing = "{wording.sense(promise.cue)}s {wording.cue(promise.cue)}"
-    lines.push("{who.title}, {before.spots.of(who).at}, {noticing}, and {doing(promise.task)}.")
+  for who in Helper.all {
+    var sentences = List<Text>(), last_cue: Cue? = none
+    for promise in now.kept.filter(promise => promise.task.who == who) {
+      if promise.cue != last_cue {
+        noticing = "{wording.sense(promise.cue)}s {wording.cue(promise.cue)}"
+        sentences.push("{who.title}, {before.spots.of(who).at}, {noticing}.")
+      }
+
+      also = if promise.cue == last_cue { " also" } else { "" }
+      sentences.push("{capitalized(who.they)}{also} {doing(promise.task)}.")
+      last_cue = promise.cue
+    }
+
+    if not sentences.is_empty() { lines.push(sentences.join(" ")) }
   }
 
   for task in now.done[now.kept.size..] { lines.push("{task.who.title} {doing(task)}.") }
@@ -143,7 +153,7 @@ pub fn chain_told(set_off: Chain, shouted: Str?) -> List<Text> {
   for at, now in set_off.beats {
     var lines = telling(before, now)
     if at == 0 and shouted is some(word) { lines.insert(0, "\"{loud(word)}!\" you shout.") }
-    if not lines.is_empty() { paragraphs.push("Beat {at + 1}. {lines.join(" ")}") }
+    if not lines.is_empty() { paragraphs.push("Beat {at + 1}. {lines.join("\n")}") }
     before = now
   }
 
