@@ -13,3 +13,18 @@
 4. I win only if my grandmother really gets to my brother, past everyone who's in her way.
 5. The ending tells me about every link that failed, and why.
 6. Every evening can be won, with commands that fit between the beats.
+
+## Other rules that a player would notice
+- Punctuation separates words, but an apostrophe doesn't. Case and accents are ignored.
+- Free commands have to fit between the beats too. A command that's misunderstood or refused is free.
+- Asking someone includes the walk to them. One turn can ask one person for several things.
+- A request with no cue is done at once, and isn't a promise.
+- A cue word works whoever shouts it. It can't be a command such as `help` or `wait`.
+- The procession can't be a cue, so that the last word is always the player's.
+- On the last turn, any word but a free command is shouted, and `wait` keeps silent.
+- A way stays open for two beats. Maam walks one place a beat, and waits at a way that's shut.
+- Nobody can see into or out of the entourage's place until it makes way, and the player can't walk
+  in on it.
+- Only Awa and Pape leave their errands for a post, which can't be at ringside or the drums.
+- An evening's number always gives the same evening. It can be won with a turn to spare.
+- Nothing is saved. `undo` goes back any number of turns, and over `again` and `next`.
