@@ -26,5 +26,5 @@
 - Nobody can see into or out of the entourage's place until it makes way, and the player can't walk
   in on it.
 - Only Awa and Pape leave their errands for a post, which can't be at ringside or the drums.
-- An evening's number always gives the same evening. It can be won with a turn to spare.
+- An evening's number always gives the same evening. It can be won with at most seven favors.
 - Nothing is saved. `undo` goes back any number of turns, and over `again` and `next`.

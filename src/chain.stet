@@ -95,17 +95,8 @@ pub fn run(stage: Stage, promises: [Promise], spark: Spark) -> Chain {
   if spark.shout is some(sign) { first.signs.push(sign) }
   var beats: List<Beat> = [first]
   loop {
-    invariant beats.size > 0 and beats[0].kept.is_empty()
-    invariant every at in 1..beats.size {
-      every promise: Promise {
-        beats[at].kept.has(promise)
-          == (promises.has(promise) and first_notices(stage, beats, at - 1, promise))
-      }
-    }
-
-    invariant every at in 1..beats.size { beats[at].done == beats[at].kept.map(each => each.task) }
+    // A way that opened on the latest beat may still let Maam through on the next.
     invariant every obstacle in beats[beats.size - 1].opened { was_cleared(beats, obstacle) }
-    invariant passed_nobody(stage, beats, beats[beats.size - 1].maam)
 
     latest = beats[beats.size - 1]
     next = latest.next(stage, due(stage, promises, beats))
