@@ -1,11 +1,5 @@
 # Notes
 
-## Open questions
-- The spec doesn't say whether a promise is used up once it's kept. Here it stands all evening, so
-  that a plan can be rehearsed. It's kept at most once in a turn, the first time its cue is noticed.
-- The spec doesn't say why the grandmother can't simply be brought in early. Here the blessing has to
-  come last, so if she gets in before the last turn, she goes back out to wait.
-
 ## Rules that must always hold
 1. A command that's too long is refused, and costs me nothing. One that fits is never called too long.
 2. The drums never give me more words than on the turn before, and on the last turn I get just one.
@@ -19,6 +13,9 @@
 - Free commands have to fit between the beats too. A command that's misunderstood or refused is free.
 - Asking someone includes the walk to them. One turn can ask one person for several things.
 - A request with no cue is done at once, and isn't a promise.
+- A promise stands all evening, so a plan can be rehearsed. It's kept at most once in a turn, the
+  first time its cue is noticed.
+- The blessing comes last, so if Maam gets in before the last turn, she goes back out to wait.
 - A cue word works whoever shouts it. It can't be a command such as `help` or `wait`.
 - The procession can't be a cue, so that the last word is always the player's.
 - On the last turn, any word but a free command is shouted, and `wait` keeps silent.
