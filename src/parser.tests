@@ -123,3 +123,29 @@ test "an agreed word can be rehearsed by itself" {
   expect parse(["lion"], game) == :act(:shout("lion"))
   expect read_line("I shout lion") == :act(:shout("lion"))
 }
+
+test "a cue that comes first can have a verb in it" {
+  expect read_line("Yacine, when the gate is clear, sing")
+    == asks(:yacine, [:on_cue(:clear(:entourage), :clear(:steward))])
+  expect read_line("tell Yacine that once the gate is clear she should sing")
+    == asks(:yacine, [:on_cue(:clear(:entourage), :clear(:steward))])
+  expect read_line("Awa, when the gate is clear, bring Maam in")
+    == asks(:awa, [:on_cue(:bring, :clear(:steward))])
+  expect read_line("Samba, when the gate is clear, clear the crew")
+    == asks(:samba, [:on_cue(:clear(:crew), :clear(:steward))])
+  expect read_line("Mbaye, once the tunnel is clear, drum")
+    == asks(:mbaye, [:on_cue(:clear(:crowd), :clear(:entourage))])
+  expect read_line("Pape, when you see the crowd part, whistle")
+    == asks(:pape, [:on_cue(:whistle, :clear(:crowd))])
+}
+
+expect read_line("Yacine, when the gate is {each("clear", "open")}") fails :no_deed(:yacine)
+
+test "a deed after its cue can begin with a word that cues use" {
+  expect read_line("Fatou, when I shout lion, clear the gate")
+    == asks(:fatou, [:on_cue(:clear(:steward), lion)])
+  expect read_line("Fatou, when Maam is at the gate, clear the gate")
+    == asks(:fatou, [:on_cue(:clear(:steward), :maam_at(:gate))])
+  expect read_line("samba when gate clear crew")
+    == asks(:samba, [:on_cue(:clear(:crew), :clear(:steward))])
+}
