@@ -1,0 +1,151 @@
+// Builds requests from phrases whose meanings are known, and checks that each is heard as it was
+// meant. The cues are full of words that could also be deeds.
+import ./cast { Cue, Deed, Helper }
+import ./drums
+import ./evening
+import ./game { Act, Favor, Game }
+import ./parser
+
+const opening = Game.new(evening.first())
+
+const cues: List<(Text, Cue)> = [
+  ("I shout lion", :word("lion")),
+  ("lion", :word("lion")),
+  ("you shout go", :word("go")),
+  ("I call out go", :word("go")),
+  ("I say the word wave", :word("wave")),
+  ("I shout clear from the gate", :word("clear")),
+  ("you hear me shout please", :word("please")),
+  ("someone shouts lion", :word("lion")),
+  ("Awa shouts go", :word("go")),
+  ("you hear Awa shout go", :word("go")),
+  ("you hear the crowd shout lion", :word("lion")),
+  ("the gate is clear", :clear(:steward)),
+  ("the gate's clear", :clear(:steward)),
+  ("the gate is open", :clear(:steward)),
+  ("the gate is finally clear", :clear(:steward)),
+  ("the gate is clear for Maam", :clear(:steward)),
+  ("the coast's clear", :clear(:steward)),
+  ("Maam's way is clear", :clear(:steward)),
+  ("it's all clear", :clear(:steward)),
+  ("clear", :clear(:steward)),
+  ("you see the gate clear", :clear(:steward)),
+  ("you see Fatou clear the gate", :clear(:steward)),
+  ("you see the steward move away", :clear(:steward)),
+  ("the tunnel is clear", :clear(:entourage)),
+  ("you see the entourage make way", :clear(:entourage)),
+  ("you see the entourage clear the tunnel", :clear(:entourage)),
+  ("you see the crew move off", :clear(:crew)),
+  ("the television crew is clear", :clear(:crew)),
+  ("you see the crowd part", :clear(:crowd)),
+  ("the crowd starts to part", :clear(:crowd)),
+  ("ringside is clear", :clear(:crowd)),
+  ("Pape waves", :wave(:pape)),
+  ("you see Pape wave", :wave(:pape)),
+  ("you see Uncle Samba wave", :wave(:samba)),
+  ("Awa waves", :wave(:awa)),
+  ("you see a wave", :any_wave),
+  ("you see someone wave", :any_wave),
+  ("you hear the whistle", :whistle),
+  ("you hear Pape whistle", :whistle),
+  ("you hear someone whistle", :whistle),
+  ("you hear Yacine sing", :song),
+  ("you hear her sing", :song),
+  ("the song starts", :song),
+  ("you hear the drum beat", :drum),
+  ("you hear the drums play", :drum),
+  ("you hear Mbaye play the drum", :drum),
+  ("you see Maam", :maam_coming),
+  ("you see her", :maam_coming),
+  ("you see Maam walk in", :maam_coming),
+  ("you see Maam pass the steward", :maam_coming),
+  ("you see Awa bring Maam", :maam_coming),
+  ("Maam is at the gate", :maam_at(:gate)),
+  ("she reaches the yard", :maam_at(:yard)),
+  ("you see Maam pass the gate", :maam_at(:gate)),
+]
+
+const deeds: List<(Helper, Text, Deed)> = [
+  (:awa, "bring Maam in", :bring),
+  (:awa, "take her in", :bring),
+  (:awa, "go fetch Maam", :bring),
+  (:awa, "walk Maam in", :bring),
+  (:awa, "help Maam in", :bring),
+  (:awa, "shout go", :shout("go")),
+  (:awa, "call out the word tiger", :shout("tiger")),
+  (:fatou, "distract the steward", :clear(:steward)),
+  (:fatou, "clear the gate", :clear(:steward)),
+  (:fatou, "keep the steward busy", :clear(:steward)),
+  (:fatou, "give the steward a coffee", :clear(:steward)),
+  (:pape, "whistle", :whistle),
+  (:pape, "wave", :wave),
+  (:pape, "wave your scarf", :wave),
+  (:pape, "wave at Mbaye", :wave),
+  (:yacine, "sing", :clear(:entourage)),
+  (:yacine, "sing to clear the tunnel", :clear(:entourage)),
+  (:samba, "clear the crew", :clear(:crew)),
+  (:samba, "draw off the crew", :clear(:crew)),
+  (:samba, "talk to the crew", :clear(:crew)),
+  (:mbaye, "drum", :clear(:crowd)),
+  (:mbaye, "play the drum", :clear(:crowd)),
+  (:mbaye, "part the crowd", :clear(:crowd)),
+]
+
+// Returns the line and what it was taken to ask for, unless that's what was meant. A meaning of
+// none is a refusal.
+fn misheard(line: Str, meant: Act?) -> Text? {
+  command = parser.parse(drums.words_of(line), opening) catch puzzle {
+    return if meant is none { none } else { "{line}: {puzzle}" }
+  }
+
+  if command is :act(act) and meant == act { none } else { "{line}: {command}" }
+}
+
+fn expect_heard(line: Str, who: Helper, favors: List<Favor>) {
+  expect misheard(line, Act.ask(who, favors)) == none
+}
+
+fn expect_refused(line: Str) { expect misheard(line, none) == none }
+
+test "any deed is promised on any cue, whichever comes first" {
+  set_time_limit(120s)
+  for (cue_text, cue) in cues {
+    for (who, deed_text, deed) in deeds {
+      promised: List<Favor> = [:on_cue(deed, cue)]
+      expect_heard("{who.title}, {deed_text} when {cue_text}", who, promised)
+      expect_heard("{who.title}, when {cue_text}, {deed_text}", who, promised)
+    }
+  }
+}
+
+test "a cue can come first in any kind of sentence" {
+  set_time_limit(120s)
+  who = each(Helper.pape, :samba)
+  name = who.title
+  for (cue_text, cue) in cues {
+    lines: List<Text> = [
+      "{name}, once {cue_text}, please wave",
+      "{name}, as soon as {cue_text}, wave at once",
+      "{name}, if {cue_text}, then wave",
+      "{name}, when {cue_text}, I want you to wave",
+      "{name}, when {cue_text}, wave if you can",
+      "tell {name} that when {cue_text} he should wave",
+      "ask {name}, when {cue_text}, to wave",
+      "go to {name} and tell him that when {cue_text} he must wave",
+      "when {cue_text}, please ask {name} to wave",
+      "when {cue_text}, {name}, wave at Mbaye",
+      "as soon as {cue_text}, have {name} wave",
+    ]
+    for line in lines { expect_heard(line, who, [:on_cue(:wave, cue)]) }
+  }
+}
+
+test "a cue by itself asks for nothing" {
+  who = each(Helper.all)
+  for (cue_text, _) in cues { expect_refused("{who.title}, when {cue_text}") }
+}
+
+test "a deed isn't mistaken for a cue when the real cue makes no sense" {
+  cue_text = each("it rains", "Saliou kneels", "Yacine is ready", "I shout big lion")
+  expect_refused("Pape, when {cue_text}, {each("wave", "wave, then whistle", "shout go")}")
+}
