@@ -2,11 +2,10 @@
 import ./drums
 import ./cast { Cue, Obstacle }
 import ./game { Game }
+import ./verbs { say_verbs }
 import ./vocabulary {
   Puzzle, figure_named, first_helper, first_obstacle, first_place, is_in, mentions, without,
 }
-
-pub const say_verbs = "shout shouts say says yell yells call calls cry cries"
 
 const fillers =
   "a an the my our i me you she he her his it is are has as that can see sees hear hears"

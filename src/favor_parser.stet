@@ -1,16 +1,11 @@
 // Reads what a helper is being asked to do: the part of a request that follows their name.
-import ./cast { Cue, Deed, Helper, Obstacle }
-import ./cue_parser { say_verbs }
+import ./cast { Cue, Deed, Helper }
+import ./cue_parser
 import ./game { Favor, Game }
-import ./vocabulary {
-  Puzzle, first_obstacle, first_place, figure_named, helper_named, is_in, without,
-}
+import ./verbs { deed_named, is_verb, repeat_verbs, say_verbs, stay_verbs, walk_verbs }
+import ./vocabulary { Puzzle, first_place, figure_named, helper_named, is_in, without }
 
 pub const cue_markers = "when whenever once if after upon soon"
-pub const walk_verbs = "go walk run head climb move find"
-pub const stay_verbs = "stay wait remain stand"
-const repeat_verbs = "repeat echo relay pass"
-const clear_verbs = "distract clear part talk speak"
 
 // Reads one or more clauses that are joined by "and" or "then". Fails with a Puzzle.
 pub fn favors(who: Helper, words: [Text], game: Game) -> List<Favor> {
@@ -39,30 +34,6 @@ pub fn favors(who: Helper, words: [Text], game: Game) -> List<Favor> {
 fn names_another(who: Helper, clause: [Text]) -> Bool {
   end = clause.find_where(word => is_verb(who, word) or is_in(word, cue_markers)) else clause.size
   clause[..end].any(word => helper_named(word) is some(other) and other != who)
-}
-
-fn is_verb(who: Helper, word: Str) -> Bool {
-  deed_named(who, word, []) is not none
-    or is_in(word, "{say_verbs} {repeat_verbs} {walk_verbs} {stay_verbs} forget")
-}
-
-// `objects` is the words after the verb.
-fn deed_named(who: Helper, verb: Str, objects: [Text]) -> Deed? {
-  if is_in(verb, clear_verbs) {
-    own = Obstacle.all.first_where(obstacle => obstacle.opener == who) else :steward
-    return :clear(first_obstacle(objects.first_items(3)) else own)
-  }
-
-  match verb {
-    "bring" | "fetch" | "escort" | "take" | "lead" | "guide" => :bring
-    "offer" | "serve" | "pour" => :clear(:steward)
-    "interview" => :clear(:crew)
-    "sing" | "praise" => :clear(:entourage)
-    "drum" | "play" | "beat" => :clear(:crowd)
-    "whistle" => :whistle
-    "wave" | "signal" => :wave
-    else => none
-  }
 }
 
 // The words that finish a deed's own phrase, and so can't begin its cue.

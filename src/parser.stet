@@ -1,9 +1,10 @@
 // Turns the player's words into a command. It goes by key words, so that a whole polite sentence
 // and three breathless words can mean the same.
-import ./cue_parser { say_verbs }
+import ./cue_parser
 import ./drums
-import ./favor_parser { cue_markers, favors, stay_verbs, walk_verbs }
+import ./favor_parser { cue_markers, favors }
 import ./game { Act, Game }
+import ./verbs { say_verbs, stay_verbs, walk_verbs }
 import ./vocabulary {
   Aside, Figure, Puzzle, figure_named, first_place, helper_named, is_in, mentions,
 }
