@@ -7,7 +7,9 @@ import ./vocabulary {
   Puzzle, figure_named, first_helper, first_obstacle, first_place, is_in, mentions, without,
 }
 
-const fillers =
+pub const cue_markers = "when whenever once if after upon soon"
+
+pub const fillers =
   "a an the my our i me you she he her his it is are has as that can see sees hear hears"
 
 const plainly_clear = "clear cleared open opens free"
@@ -24,6 +26,19 @@ pub fn reject_negatives(words: [Text]) {
     is_shouted = at > 0 and is_in(words[at - 1], say_verbs)
     if is_in(word, negatives) and not is_shouted { fail Puzzle.negative(word) }
   }
+}
+
+// Finds the "when" that begins a cue. "At once" and "if you can" begin none.
+pub fn find_marker(words: [Text]) -> Size? {
+  for at, word in words {
+    if not is_in(word, cue_markers) { continue }
+    next = without(words[at + 1..], "as you can will would please possible").first()
+    if word == "when" or (next is some(told) and not is_in(told, "{cue_markers} and then")) {
+      return at
+    }
+  }
+
+  none
 }
 
 // Returns the word to be shouted, given all that follows "shout".

@@ -1,21 +1,29 @@
 // Reads what a helper is being asked to do: the part of a request that follows their name.
 import ./cast { Cue, Deed, Helper }
-import ./cue_parser
+import ./cue_parser { cue_markers }
 import ./game { Favor, Game }
+import ./leading_cue
 import ./verbs { deed_named, is_verb, repeat_verbs, say_verbs, stay_verbs, walk_verbs }
 import ./vocabulary { Puzzle, first_place, figure_named, helper_named, is_in, without }
-
-pub const cue_markers = "when whenever once if after upon soon"
 
 // Reads one or more clauses that are joined by "and" or "then". Fails with a Puzzle.
 pub fn favors(who: Helper, words: [Text], game: Game) -> List<Favor> {
   cue_parser.reject_negatives(words)
-  var found = List<Favor>()
-  for clause in words.split_where(word => is_in(word, "and then")) {
+  var found = List<Favor>(), rest = copy words, leading: Cue? = none
+  while not rest.is_empty() {
+    if leading_cue.read(who, rest, game) is some(opening) {
+      leading = opening.cue
+      rest.remove_range(0, opening.deed_at)
+    }
+
+    end = rest.find_where(word => is_in(word, "and then")) else rest.size
+    clause = copy rest[..end]
+    rest.remove_range(0, min(end + 1, rest.size))
+
     // The first clause of "go and fetch Maam" asks for nothing.
     if without(clause, "her him to go please").all(word => helper_named(word) == who) { continue }
     if names_another(who, clause) { fail Puzzle.two_helpers }
-    found.append(clause_favors(who, with_deed_first(who, clause, game), game))
+    found.append(clause_favors(who, clause, leading.take(), game))
   }
 
   if found.is_empty() { fail Puzzle.no_deed(who) }
@@ -47,24 +55,16 @@ table objects_of(deed: Deed) -> Str {
   :whistle or :shout(_) => "loudly"
 }
 
-// Rewrites "when I shout lion, wave" as "wave when I shout lion". The deed begins at the first
-// verb that has a whole cue before it.
-fn with_deed_first(who: Helper, clause: [Text], game: Game) -> List<Text> {
-  marker = clause.find_where(word => is_in(word, cue_markers)) else return clause
-  if not without(clause[..marker], "that as please").is_empty() { return clause }
-  for at in marker + 1..clause.size {
-    if not is_verb(who, clause[at]) { continue }
-    _ = cue_parser.parse(clause[marker + 1..at], game) catch _ { continue }
-    return clause[at..] + clause[marker..at]
+fn clause_favors(who: Helper, clause: [Text], leading: Cue?, game: Game) -> List<Favor> {
+  end = clause.find_where(word => is_in(word, cue_markers)) else clause.size
+  head = without(clause[..end], "as please")
+  var stated = leading
+  if cue_parser.find_marker(clause) is some(at) {
+    if leading is not none { fail Puzzle.two_cues }
+    stated = cue_parser.parse(clause[at + 1..], game)
   }
 
-  clause
-}
-
-fn clause_favors(who: Helper, clause: [Text], game: Game) -> List<Favor> {
-  marker = clause.find_where(word => is_in(word, cue_markers))
-  head = without(clause[..marker else clause.size], "as please")
-  stated: Cue? = if marker is some(at) { cue_parser.parse(clause[at + 1..], game) } else { none }
+  if stated is none and end < clause.size { fail Puzzle.no_cue }
   if stated is some(cue) and deed_by_object(who, head) is some(deed) { return [:on_cue(deed, cue)] }
   head_favors(who, head, stated, game)
 }

@@ -1,9 +1,10 @@
 // Turns the player's words into a command. It goes by key words, so that a whole polite sentence
 // and three breathless words can mean the same.
-import ./cue_parser
+import ./cue_parser { cue_markers }
 import ./drums
-import ./favor_parser { cue_markers, favors }
+import ./favor_parser { favors }
 import ./game { Act, Game }
+import ./leading_cue
 import ./verbs { say_verbs, stay_verbs, walk_verbs }
 import ./vocabulary {
   Aside, Figure, Puzzle, figure_named, first_place, helper_named, is_in, mentions,
@@ -56,9 +57,23 @@ fn examine(words: [Text]) -> Command {
 fn with_cue_last(words: [Text]) -> List<Text> {
   if not is_in(words[0], cue_markers) and words[0] != "as" { return copy words }
   at = words.find_where(word => is_in(word, ask_verbs))
+    else find_addressed(words)
     else words.find_last_where(word => helper_named(word) is not none)
     else fail Puzzle.no_helper
-  words[at..] + words[..at]
+  who = vocabulary.first_helper(words[at..]) else return words[at..] + words[..at]
+  words[at..] + leading_cue.without_links(who, words[..at], "and get have {courtesies}")
+}
+
+// Finds the last name that isn't an object, as Mbaye's is in "when Awa waves, Pape, wave at Mbaye".
+fn find_addressed(words: [Text]) -> Size? {
+  for at in reverse 1..words.size {
+    who = helper_named(words[at]) else continue
+    before =
+      words[..at].last_where(word => helper_named(word) != who and not is_in(word, courtesies))
+    if not is_in(before else "", "at to for with") { return at }
+  }
+
+  none
 }
 
 fn request(words: [Text], game: Game) -> Command {

@@ -24,6 +24,7 @@ test "the spec's second example, and shorter ways to say it" {
     "tell a cousin to bring her through once the gate is clear",
     "tell cousin Awa to go and fetch Grandmother as soon as the gate's clear",
     "As soon as the gate is clear, Awa, go fetch Maam",
+    "Awa, as soon as the gate is clear, go and fetch Maam",
     "awa bring gate clear",
     "awa bring clear",
   )

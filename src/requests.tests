@@ -59,6 +59,7 @@ const cues: List<(Text, Cue)> = [
   ("you see her", :maam_coming),
   ("you see Maam walk in", :maam_coming),
   ("you see Maam pass the steward", :maam_coming),
+  ("you see Maam get past the steward", :maam_coming),
   ("you see Awa bring Maam", :maam_coming),
   ("Maam is at the gate", :maam_at(:gate)),
   ("she reaches the yard", :maam_at(:yard)),
@@ -125,7 +126,7 @@ test "a cue can come first in any kind of sentence" {
   for (cue_text, cue) in cues {
     lines: List<Text> = [
       "{name}, once {cue_text}, please wave",
-      "{name}, as soon as {cue_text}, wave at once",
+      "{name}, whenever {cue_text}, wave at once",
       "{name}, if {cue_text}, then wave",
       "{name}, when {cue_text}, I want you to wave",
       "{name}, when {cue_text}, wave if you can",
@@ -134,7 +135,7 @@ test "a cue can come first in any kind of sentence" {
       "go to {name} and tell him that when {cue_text} he must wave",
       "when {cue_text}, please ask {name} to wave",
       "when {cue_text}, {name}, wave at Mbaye",
-      "as soon as {cue_text}, have {name} wave",
+      "after {cue_text}, have {name} wave",
     ]
     for line in lines { expect_heard(line, who, [:on_cue(:wave, cue)]) }
   }
@@ -148,4 +149,17 @@ test "a cue by itself asks for nothing" {
 test "a deed isn't mistaken for a cue when the real cue makes no sense" {
   cue_text = each("it rains", "Saliou kneels", "Yacine is ready", "I shout big lion")
   expect_refused("Pape, when {cue_text}, {each("wave", "wave, then whistle", "shout go")}")
+}
+
+test "words that could be the cue's or the deed's are refused" {
+  expect_refused(
+    each(
+      "Pape, when you see Awa wave",
+      "Pape, when you see Awa wave then whistle",
+      "Pape, when you see Maam go to the gate to wave",
+      "Awa, when you see Maam take her in then wave",
+      "Pape, when you hear the drum call wave",
+      "samba when gate clear",
+    )
+  )
 }

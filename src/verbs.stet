@@ -8,6 +8,10 @@ pub const stay_verbs = "stay wait remain stand"
 pub const repeat_verbs = "repeat echo relay pass"
 const clear_verbs = "distract clear part talk speak"
 
+// These name no deed, but can begin one, as in "keep the steward busy".
+pub const vague_verbs =
+  "keep give get help make let show draw send hold occupy stall delay divert charm chat ask tell"
+
 pub fn is_verb(who: Helper, word: Str) -> Bool {
   deed_named(who, word, []) is not none
     or is_in(word, "{say_verbs} {repeat_verbs} {walk_verbs} {stay_verbs} forget")

@@ -1,0 +1,154 @@
+// Finds the end of a cue that comes before its deed. Commas aren't heard, and many words can be
+// part of either: the first "clear" in "when the gate is clear clear the crew" isn't the deed.
+import ./cast { Cue, Helper }
+import ./cue_parser { cue_markers, fillers }
+import ./game { Game }
+import ./verbs { deed_named, is_verb, say_verbs, stay_verbs, vague_verbs, walk_verbs }
+import ./vocabulary {
+  Puzzle, figure_named, first_helper, first_place, helper_named, is_in, mentions, obstacle_named,
+  place_named, without,
+}
+
+// These can come between a name, a cue and a deed, and belong to none of them.
+const links =
+  "please then that as to only just also now quickly i want need you he she should must can could "
+    + "will would"
+
+// A cue doesn't end with one of these, unless it's the word that's shouted.
+const unfinished = "the a an my his someone somebody anyone anybody they people all coast"
+
+pub data Opening { cue: Cue, deed_at: Size }
+
+// Whose word a verb is, when it follows words that could be a whole cue.
+type Owner = cue | deed | cue_if_a_deed_follows
+
+// Returns none unless the words begin with a cue. Fails with a Puzzle if no deed follows it.
+pub fn read(who: Helper, words: [Text], game: Game) -> Opening? {
+  marker = try cue_parser.find_marker(words)
+  if not words[..marker].all(word => is_link(who, word) or is_in(word, "her him {cue_markers}")) {
+    return none
+  }
+
+  rest = words[marker + 1..]
+  if deed_start(who, rest, 1, game) is some(at) {
+    cue_words = without_links(who, rest[..at])
+    if is_doubtful(cue_words, rest[cue_words.size..at]) { fail Puzzle.no_deed(who) }
+    return Opening { cue: cue_parser.parse(cue_words, game), deed_at: marker + 1 + at }
+  }
+
+  _ = cue_parser.parse(
+    rest[..rest.find_where(word => is_in(word, "and then")) else rest.size],
+    game,
+  )
+  fail Puzzle.no_deed(who)
+}
+
+fn is_link(who: Helper, word: Str) -> Bool { is_in(word, links) or helper_named(word) == who }
+
+// Drops the "she should" from "I shout lion she should", and any word in `extra` too.
+pub fn without_links(who: Helper, words: [Text], extra: Str = "") -> List<Text> {
+  var kept = copy words
+  while kept.size > 1 and not ends_with_shouted_word(kept) {
+    last = kept[kept.size - 1]
+    if not is_link(who, last) and not is_in(last, extra) { break }
+    kept.truncate(kept.size - 1)
+  }
+
+  kept
+}
+
+fn ends_with_shouted_word(words: [Text]) -> Bool {
+  words.size > 1 and is_in(words[words.size - 2], "{say_verbs} word out")
+}
+
+// The deed begins at the first verb that has a whole cue before it, and doesn't go on with that
+// cue.
+fn deed_start(who: Helper, words: [Text], from: Size, game: Game) -> Size? {
+  end = words.find("and") else words.size
+  var has_lost_deed = false
+  for at in from..end {
+    // In "when it rains, wave, then whistle", the wave mustn't become the cue.
+    if is_in(words[at], "then to") and has_lost_deed { return none }
+    if not is_verb(who, words[at]) and not is_in(words[at], vague_verbs) { continue }
+    before = without_links(who, words[..at])
+    cue = cue_parser.parse(before, game) catch _ {
+      if not could_be_subject(words[at - 1]) and words[at] != "clear" { has_lost_deed = true }
+      continue
+    }
+
+    match owner(who, cue, words[..at], words[at..end]) {
+      :cue => {}
+      :deed => return at
+      :cue_if_a_deed_follows => return deed_start(who, words, at + 1, game) else at
+    }
+  }
+
+  none
+}
+
+fn could_be_subject(word: Str) -> Bool {
+  figure_named(word) is not none or is_in(word, "{fillers} {unfinished} {say_verbs} word to")
+}
+
+// `before` could be read as `cue`, and `rest` begins with the verb.
+fn owner(who: Helper, cue: Cue, before: [Text], rest: [Text]) -> Owner {
+  verb = rest[0]
+  last = before[before.size - 1]
+  second = rest.get(1) else ""
+  if ends_with_shouted_word(before) {
+    return if last == "out" { :cue_if_a_deed_follows } else { :deed }
+  }
+
+  if is_in(last, unfinished) { return :cue }
+  if is_in(verb, "shouts says yells calls cries") and not is_in(last, "he she") { return :cue }
+  if is_in(verb, "clear part") {
+    if is_in(last, "is are") or is_in(second, "of for") { return :cue }
+    if is_verb(who, second) { return :cue_if_a_deed_follows }
+  }
+
+  if cue == :drum and verb == "drum" { return :cue_if_a_deed_follows }
+  owner_after_subject(who, cue, before, rest)
+}
+
+// A cue such as "you see the crowd" has no verb yet, so it takes one that suits its subject.
+fn owner_after_subject(who: Helper, cue: Cue, before: [Text], rest: [Text]) -> Owner {
+  subject = without(before, "{fillers} {links} start starts begin begins about")
+  verb = rest[0]
+  next = without(rest[1..], "the a an").first() else ""
+  is_heard = mentions(before, "hear hears") and is_in(verb, "{say_verbs} sing")
+
+  // Nothing but a helper can "clear the crew".
+  if obstacle_named(next) is not none and verb != "pass" { return :deed }
+
+  if subject is ["drum" | "drums"] | ["mbaye", "drum" | "drums"] {
+    // "The drum call, wave" doesn't ask anyone to call out WAVE.
+    is_call = verb == "call" and deed_named(who, next, []) is not none
+    return if is_call or is_in(verb, "beat play") { :cue } else { :deed }
+  }
+
+  if subject is [name] and place_named(name) is not none and verb == "clear" { return :cue }
+  if subject is [name] and obstacle_named(name) is not none {
+    gives_way = is_in(verb, "clear part move") or is_in(next, "way aside away coffee")
+    return if is_heard or gives_way { :cue } else { :deed }
+  }
+
+  if cue != :maam_coming or subject.any(word => figure_named(word) is none) { return :deed }
+  is_awa = first_helper(subject) == :awa
+  if is_awa and (verb == "wave" or deed_named(who, verb, []) is :bring) { return :cue }
+  if is_heard or is_in(next, "past by through") { return :cue }
+  could_be_hers = is_in(verb, "walk go move head pass stand wait take get make help")
+    or (is_awa and is_in(verb, say_verbs))
+    or (verb == "wave" and next != "signal" and is_verb(who, next))
+  if could_be_hers { :cue_if_a_deed_follows } else { :deed }
+}
+
+// "When you see Awa wave then whistle" may ask for a wave, and "when you see Maam go to the gate to
+// wave" may ask for a post. `between` is the words from the cue to the deed.
+fn is_doubtful(cue_words: [Text], between: [Text]) -> Bool {
+  at = cue_words.find_where(word => figure_named(word) is :maam | :helper(:awa)) else return false
+  [verb, ..] = cue_words[at + 1..] else return false
+  if is_in(verb, "wave take help") { return between.has("then") }
+  is_in(verb, "{walk_verbs} {stay_verbs}")
+    and first_place(cue_words[at + 1..]) is not none
+    and mentions(between, "to then")
+}
