@@ -150,3 +150,10 @@ test "a deed after its cue can begin with a word that cues use" {
   expect read_line("samba when gate clear crew")
     == asks(:samba, [:on_cue(:clear(:crew), :clear(:steward))])
 }
+
+test "a cue that comes first is for each deed after it that has none of its own" {
+  expect read_line("Pape, when I shout lion, whistle and wave")
+    == asks(:pape, [:on_cue(:whistle, lion), :on_cue(:wave, lion)])
+  expect read_line("Pape, when I shout lion, whistle and wave when Yacine sings")
+    == asks(:pape, [:on_cue(:whistle, lion), :on_cue(:wave, :song)])
+}
