@@ -163,3 +163,69 @@ test "words that could be the cue's or the deed's are refused" {
     )
   )
 }
+
+const lion = Cue.word("lion")
+
+test "two deeds share a cue, whichever comes first" {
+  set_time_limit(120s)
+  (cue_text, cue) = each(cues[0], ("the gate is clear", Cue.clear(:steward)))
+  for (who, first_text, first) in deeds {
+    for (other, second_text, second) in deeds {
+      if other != who and second != :wave { continue }
+      both = "{first_text} and {second_text}"
+      promised: List<Favor> = [:on_cue(first, cue), :on_cue(second, cue)]
+      expect_heard("{who.title}, {both} when {cue_text}", who, promised)
+      expect_heard("{who.title}, when {cue_text}, {both}", who, promised)
+      expect_heard("when {cue_text}, ask {who.title} to {both}", who, promised)
+    }
+  }
+}
+
+test "any cue that comes first is for three deeds, and for none before it" {
+  for (cue_text, cue) in cues {
+    expect_heard("Pape, when {cue_text}, whistle, then wave and shout go", :pape, [
+      :on_cue(:whistle, cue),
+      :on_cue(:wave, cue),
+      :on_cue(:shout("go"), cue),
+    ])
+    expect_heard("Pape, whistle, and when {cue_text}, wave", :pape, [
+      :now(:whistle),
+      :on_cue(:wave, cue),
+    ])
+  }
+}
+
+test "a deed's own cue is for that deed alone, after a cue that came first" {
+  start = each("Pape, when I shout lion,", "when I shout lion, ask Pape to")
+  own = each("wave when Yacine sings", "wave on the song", "wave song")
+  whistle = Favor.on_cue(:whistle, lion)
+  shout = Favor.on_cue(:shout("go"), lion)
+  wave = Favor.on_cue(:wave, :song)
+  expect_heard("{start} whistle and shout go and {own}", :pape, [whistle, shout, wave])
+  expect_heard("{start} whistle and {own} and shout go", :pape, [whistle, wave, shout])
+  expect_heard("{start} whistle and when Yacine sings wave and shout go", :pape, [
+    whistle,
+    wave,
+    :on_cue(:shout("go"), :song),
+  ])
+}
+
+test "posts and other favors are heard alike, whichever side the cue is on" {
+  wave = Favor.on_cue(:wave, lion)
+  cases: List<(Text, Act?)> = [
+    ("go to the stands and wave", Act.ask(:pape, [:post(:stands), wave])),
+    ("stay here and wave", Act.ask(:pape, [:stay, wave])),
+    ("forget it and wave", Act.ask(:pape, [:forget, wave])),
+    ("whistle now and wave", Act.ask(:pape, [:now(:whistle), wave])),
+    ("repeat it and wave twice", Act.ask(:pape, [:on_cue(:shout("lion"), lion), wave])),
+    ("wave wildly and pass it on", Act.ask(:pape, [wave, :on_cue(:shout("lion"), lion)])),
+    ("wave and go to the stands", none),
+    ("wave and forget it", none),
+    ("wave and dance", none),
+  ]
+  for (favors, meant) in cases {
+    expect misheard("Pape, {favors} when I shout lion", meant) == none
+    expect misheard("Pape, when I shout lion, {favors}", meant) == none
+    expect misheard("when I shout lion, tell Pape to {favors}", meant) == none
+  }
+}
