@@ -1,47 +1,94 @@
 // Reads what a helper is being asked to do: the part of a request that follows their name.
 import ./cast { Cue, Deed, Helper }
-import ./cue_parser { cue_markers }
+import ./clauses { Clause, Group }
+import ./cue_parser
 import ./game { Favor, Game }
-import ./leading_cue
 import ./verbs { deed_named, is_verb, repeat_verbs, say_verbs, stay_verbs, walk_verbs }
-import ./vocabulary { Puzzle, first_place, figure_named, helper_named, is_in, without }
+import ./vocabulary { Puzzle, first_place, figure_named, is_in, without }
 
-// Reads one or more clauses that are joined by "and" or "then". Fails with a Puzzle.
-pub fn favors(who: Helper, words: [Text], game: Game) -> List<Favor> {
+// These describe a deed, so what follows its verb is no cue if it has one of them.
+const describers =
+  "a an your his to for with like it word out inside monsieur too twice again hard high loud"
+
+// Reads one or more clauses that are joined by "and" or "then". `preface` is the words of any cue
+// that came before the helper's name. Fails with a Puzzle.
+pub fn favors(who: Helper, words: [Text], game: Game, preface: List<Text>? = none) -> List<Favor> {
   cue_parser.reject_negatives(words)
-  var found = List<Favor>(), rest = copy words, leading: Cue? = none
-  while not rest.is_empty() {
-    if leading_cue.read(who, rest, game) is some(opening) {
-      leading = opening.cue
-      rest.remove_range(0, opening.deed_at)
-    }
-
-    end = rest.find_where(word => is_in(word, "and then")) else rest.size
-    clause = copy rest[..end]
-    rest.remove_range(0, min(end + 1, rest.size))
-
-    // The first clause of "go and fetch Maam" asks for nothing.
-    if without(clause, "her him to go please").all(word => helper_named(word) == who) { continue }
-    if names_another(who, clause) { fail Puzzle.two_helpers }
-    found.append(clause_favors(who, clause, leading.take(), game))
+  var leading: Cue? = none
+  if preface is some(cue_words) {
+    cue_parser.reject_negatives(cue_words)
+    leading = cue_parser.parse(cue_words, game)
   }
 
-  if found.is_empty() { fail Puzzle.no_deed(who) }
+  groups = clauses.split(who, words, leading, game)
+  if groups.all(group => group.clauses.is_empty()) { fail Puzzle.no_deed(who) }
+  var found = List<Favor>()
+  for group in groups { found.append(group_favors(who, group, game)) }
+  found
+}
 
-  // In "sing and wave when I shout lion", the one cue is for both.
-  var later: Cue? = none
-  for at in reverse 0..found.size {
-    if found[at] is :on_cue(_, cue) { later = cue }
-    if found[at] is :now(deed) and later is some(cue) { found[at] = :on_cue(deed, cue) }
+// A deed with no cue of its own shares the one that came first. If none did, it shares the next, as
+// in "sing and wave when I shout lion".
+fn group_favors(who: Helper, group: Group, game: Game) -> List<Favor> {
+  if group.leading is some(cue) and group.clauses is [only] and only.stated is none {
+    return cued_favors(who, only.head, cue, game)
+  }
+
+  var found = List<Favor>()
+  for at, clause in reverse group.clauses {
+    shared = group.leading else found.filter_map(favor => cue_of(favor)).first()
+    found = clause_favors(who, clause, shared, at == group.clauses.size - 1, game) + found
+  }
+
+  // In "when I shout lion, wave when Yacine sings", both cues are for the one deed.
+  if group.leading is some(cue) and not found.any(favor => cue_of(favor) == cue) {
+    fail Puzzle.two_cues
   }
 
   found
 }
 
-// Tests whether someone else is named as the one who's to do the deed.
-fn names_another(who: Helper, clause: [Text]) -> Bool {
-  end = clause.find_where(word => is_verb(who, word) or is_in(word, cue_markers)) else clause.size
-  clause[..end].any(word => helper_named(word) is some(other) and other != who)
+fn cue_of(favor: Favor) -> Cue? {
+  if favor is :on_cue(_, cue) { cue } else { none }
+}
+
+fn clause_favors(
+  who: Helper,
+  clause: Clause,
+  shared: Cue?,
+  is_last: Bool,
+  game: Game,
+) -> List<Favor> {
+  head = clause.head
+  if clause.stated is some(cue) { return cued_favors(who, head, cue, game) }
+  cue = shared else return head_favors(who, head, none, game)
+  if has_own_time(who, head, is_last, game) { return head_favors(who, head, none, game) }
+
+  // A post can't wait for a cue, but can be taken up first, as in "go to the stands and wave".
+  if is_last { return cued_favors(who, head, cue, game) }
+  cued_favors(who, head, cue, game) catch _ { head_favors(who, head, none, game) }
+}
+
+// Tests whether a clause with no "when" still says when, as "wave now", "wave on the song" and
+// "wave song" do, and "wave your scarf" doesn't.
+fn has_own_time(who: Helper, head: [Text], is_last: Bool, game: Game) -> Bool {
+  if head is [.., "now"] | [.., "right", "away"] { return true }
+  at = head.find_where(word => is_verb(who, word) and not is_in(word, walk_verbs)) else return false
+  objects = head[at + 1..]
+  if objects.find("on") is some(on) and on < objects.size - 1 { return true }
+  if only_describe(objects, game) { return false }
+
+  // The last deed can have any words after it, as it could if its cue came next.
+  alone = head_favors(who, head, none, game) catch _ { return not is_last }
+  alone.any(favor => cue_of(favor) is not none)
+}
+
+fn only_describe(objects: [Text], game: Game) -> Bool {
+  if objects is [word] and game.agreed_words().has(word) { return false }
+  objects.is_empty()
+    or objects.any(word => is_in(word, describers) or word.ends_with("ly"))
+    or (objects.first() == "at" and objects.any(word => figure_named(word) is not none))
+    or (objects is [.., "the", last] and vocabulary.place_named(last) is not none)
 }
 
 // The words that finish a deed's own phrase, and so can't begin its cue.
@@ -55,18 +102,9 @@ table objects_of(deed: Deed) -> Str {
   :whistle or :shout(_) => "loudly"
 }
 
-fn clause_favors(who: Helper, clause: [Text], leading: Cue?, game: Game) -> List<Favor> {
-  end = clause.find_where(word => is_in(word, cue_markers)) else clause.size
-  head = without(clause[..end], "as please")
-  var stated = leading
-  if cue_parser.find_marker(clause) is some(at) {
-    if leading is not none { fail Puzzle.two_cues }
-    stated = cue_parser.parse(clause[at + 1..], game)
-  }
-
-  if stated is none and end < clause.size { fail Puzzle.no_cue }
-  if stated is some(cue) and deed_by_object(who, head) is some(deed) { return [:on_cue(deed, cue)] }
-  head_favors(who, head, stated, game)
+fn cued_favors(who: Helper, head: [Text], cue: Cue, game: Game) -> List<Favor> {
+  if deed_by_object(who, head) is some(deed) { return [:on_cue(deed, cue)] }
+  head_favors(who, head, cue, game)
 }
 
 // With a vague verb, as in "keep the steward busy" or "walk Maam in", the object gives the deed.
@@ -81,7 +119,7 @@ fn deed_by_object(who: Helper, head: [Text]) -> Deed? {
   none
 }
 
-// `head` is a clause up to its "when", and `stated` is the cue after that, if there was one.
+// `head` is a clause without its cue, and `stated` is that cue, if it has one.
 fn head_favors(who: Helper, head: [Text], stated: Cue?, game: Game) -> List<Favor> {
   at = head.find_where(word => is_verb(who, word)) else {
     // "Pape stands" needs no verb.

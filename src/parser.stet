@@ -35,7 +35,8 @@ pub fn parse(words: [Text], game: Game) -> Command {
   if is_in(verb, walk_verbs) or is_in(verb, stay_verbs) { return walk(rest, game) }
   if is_in(verb, "look examine x talk speak greet who") { return examine(rest) }
   if words is [word] and vocabulary.place_named(word) is some(place) { return :act(:go(place)) }
-  request(with_cue_last(words), game)
+  if is_in(verb, cue_markers) or verb == "as" { return request_after_cue(words, game) }
+  request(words, none, game)
 }
 
 fn walk(words: [Text], game: Game) -> Command {
@@ -53,15 +54,16 @@ fn examine(words: [Text]) -> Command {
   if words.has("map") or first_place(words) is not none { :aside(:map) } else { :aside(:look) }
 }
 
-// Rewrites "when I shout lion, ask Awa to wave" as "ask Awa to wave when I shout lion".
-fn with_cue_last(words: [Text]) -> List<Text> {
-  if not is_in(words[0], cue_markers) and words[0] != "as" { return copy words }
+// Reads "when I shout lion, ask Awa to wave".
+fn request_after_cue(words: [Text], game: Game) -> Command {
   at = words.find_where(word => is_in(word, ask_verbs))
     else find_addressed(words)
     else words.find_last_where(word => helper_named(word) is not none)
     else fail Puzzle.no_helper
-  who = vocabulary.first_helper(words[at..]) else return words[at..] + words[..at]
-  words[at..] + leading_cue.without_links(who, words[..at], "and get have {courtesies}")
+  who = vocabulary.first_helper(words[at..]) else return request(words[at..], none, game)
+  marker = cue_parser.find_marker(words[..at]) else 0  // "As" is no marker anywhere else.
+  preface = leading_cue.without_links(who, words[..at][marker + 1..], "and get have {courtesies}")
+  request(words[at..], preface, game)
 }
 
 // Finds the last name that isn't an object, as Mbaye's is in "when Awa waves, Pape, wave at Mbaye".
@@ -76,7 +78,7 @@ fn find_addressed(words: [Text]) -> Size? {
   none
 }
 
-fn request(words: [Text], game: Game) -> Command {
+fn request(words: [Text], preface: List<Text>?, game: Game) -> Command {
   is_asking = mentions(words, ask_verbs)
   start = words.find_where(word => not is_in(word, "{ask_verbs} get have {courtesies}"))
     else fail (if is_asking { Puzzle.no_helper } else { Puzzle.unknown })
@@ -85,6 +87,6 @@ fn request(words: [Text], game: Game) -> Command {
   rest = words[start + 1..]
   :helper(who) = figure else return :about(figure)
   if rest.first() == "about" { return examine(rest + [words[start]]) }
-  if rest.all(word => helper_named(word) == who) { return :about(figure) }
-  :act(:ask(who, favors(who, rest, game)))
+  if preface is none and rest.all(word => helper_named(word) == who) { return :about(figure) }
+  :act(:ask(who, favors(who, rest, game, preface)))
 }
