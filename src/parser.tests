@@ -157,3 +157,12 @@ test "a cue that comes first is for each deed after it that has none of its own"
   expect read_line("Pape, when I shout lion, whistle and wave when Yacine sings")
     == asks(:pape, [:on_cue(:whistle, lion), :on_cue(:wave, :song)])
 }
+
+test "one deed can't have two cues" {
+  text = each(
+    "the gate or the yard is clear",
+    "the gate and the yard are clear",
+    "Maam is in the yard and the gate is clear",
+  )
+  expect read_line("ask Yacine to sing when {text}") fails :two_cues
+}
