@@ -229,3 +229,62 @@ test "posts and other favors are heard alike, whichever side the cue is on" {
     expect misheard("when I shout lion, tell Pape to {favors}", meant) == none
   }
 }
+
+test "two cues for one deed are refused, however they're joined" {
+  set_time_limit(120s)
+  known = each("the gate is open", "I shout tiger")
+  joiner = each("and", "and then", "or", "and when", "and also")
+  for (other, _) in cues {
+    for both in ["{known} {joiner} {other}", "{other} {joiner} {known}"] {
+      expect_refused("ask Pape to wave when {both}")
+      expect_refused("Fatou, distract the steward when {both} and wave when Maam comes")
+      expect_refused("Yacine, when {both}, sing")
+      expect_refused("when {both}, ask Mbaye to drum")
+    }
+  }
+}
+
+test "half of a second cue is no deed either" {
+  expect_refused(
+    each(
+      "Pape, wave when Maam is at the gate and the yard",
+      "Pape, wave when Maam is in the yard and the stands",
+      "Pape, wave when you hear the song and the whistle",
+      "Pape, wave when you hear the song and whistle",
+      "Pape, wave when you hear the song and Pape's whistle",
+      "Pape, whistle when Awa waves and shouts go",
+      "Pape, whistle when you see Awa wave and shout go",
+      "Pape, wave when the gate is clear after Maam comes",
+      "Yacine, sing when the gate is open and clear",
+      "Yacine, sing when Maam comes and the crowd starts to part",
+      "Fatou, wave when Maam comes and the steward has his coffee and shout go when lion",
+      "yacine sing gate and yard clear",
+    )
+  )
+}
+
+test "any deed can follow a cue and an \"and\"" {
+  set_time_limit(120s)
+  cue_text = each("I shout lion", "lion")
+  link = each("and", "then", "and please", "and you should", "and I want you to")
+  for (who, deed_text, deed) in deeds {
+    expect_heard("{who.title}, wave when {cue_text} {link} {deed_text} when Maam comes", who, [
+      :on_cue(:wave, lion),
+      :on_cue(deed, :maam_coming),
+    ])
+  }
+}
+
+test "a deed or a post with no cue can follow a promise" {
+  wave = Favor.on_cue(:wave, :song)
+  cases: List<(Text, Favor)> = [
+    ("and shout go", :now(:shout("go"))),
+    ("then whistle", :now(:whistle)),
+    ("and stands", :post(:stands)),
+    ("and go to the yard", :post(:yard)),
+    ("and stay", :stay),
+  ]
+  for (text, favor) in cases {
+    expect_heard("Pape, wave when you hear the song {text}", :pape, [wave, favor])
+  }
+}
