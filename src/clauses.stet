@@ -3,8 +3,8 @@ import ./cast { Cue, Helper }
 import ./cue_parser { cue_markers }
 import ./game { Game }
 import ./leading_cue
-import ./verbs { is_verb }
-import ./vocabulary { Puzzle, helper_named, is_in, without }
+import ./verbs { cue_say_verbs, is_verb, say_verbs, vague_verbs }
+import ./vocabulary { Puzzle, figure_named, helper_named, is_in, mentions, place_named, without }
 
 // `head` is a clause up to its "when", and `stated` is the cue after that, if there was one.
 pub data Clause { head: List<Text>, stated: Cue? }
@@ -13,26 +13,107 @@ pub data Clause { head: List<Text>, stated: Cue? }
 // no cue.
 pub data Group { leading: Cue?, clauses: List<Clause> = [] }
 
-// `leading` is any cue that came before the helper's name. Fails with a Puzzle.
-pub fn split(who: Helper, words: [Text], leading: Cue?, game: Game) -> List<Group> {
-  var groups = List<Group>(), group = Group { leading }, rest = copy words
-  while not rest.is_empty() {
-    if leading_cue.read(who, rest, game) is some(opening) {
+// `leading` is any cue that came before the helper's name, and `terse_cue` finds the cue in a
+// clause with no "when". Fails with a Puzzle.
+pub fn split(
+  who: Helper,
+  words: [Text],
+  leading: Cue?,
+  game: Game,
+  terse_cue: fn([Text]) -> Cue?,
+) -> List<Group> {
+  var groups = List<Group>(), group = Group { leading }, start = 0
+  var last_cue: Cue? = none  // This is the cue just before `start`, if there is one.
+  while start < words.size {
+    if leading_cue.read(who, words[start..], game) is some(opening) {
+      deed_at = opening.deed_at else {
+        next = min(clause_end(words, start) + 1, words.size)
+        is_second = last_cue is not none or is_more_cue(who, opening.cue, words, next, game)
+        fail (if is_second { Puzzle.two_cues } else { Puzzle.no_deed(who) })
+      }
+
       groups.push(replace(edit group, Group { leading: opening.cue }))
-      rest.remove_range(0, opening.deed_at)
+      last_cue = opening.cue
+      start += deed_at
+    } else if last_cue is some(cue) and is_more_cue(who, cue, words, start, game) {
+      fail Puzzle.two_cues
     }
 
-    end = rest.find_where(word => is_in(word, "and then")) else rest.size
-    clause = copy rest[..end]
-    rest.remove_range(0, min(end + 1, rest.size))
+    end = clause_end(words, start)
+    said = words[start..end]
+    start = end + 1
 
     // The first clause of "go and fetch Maam" asks for nothing.
-    if without(clause, "her him to go please").all(word => helper_named(word) == who) { continue }
-    if names_another(who, clause) { fail Puzzle.two_helpers }
-    group.clauses.push(read_clause(clause, group.leading is not none, game))
+    if without(said, "her him to go please").all(word => helper_named(word) == who) { continue }
+    if names_another(who, said) { fail Puzzle.two_helpers }
+    clause = read_clause(said, group.leading is not none, game)
+    last_cue = clause.stated else terse_cue(clause.head)
+    group.clauses.push(clause)
   }
 
   groups + [group]
+}
+
+fn clause_end(words: [Text], start: Int) -> Int {
+  start + (words[start..].find_where(word => is_in(word, "and then")) else (words.size - start))
+}
+
+// Tests whether the clause at `start` could be more of the cue before it, and not a deed.
+fn is_more_cue(who: Helper, cue: Cue, words: [Text], start: Int, game: Game) -> Bool {
+  clause = words[start..clause_end(words, start)]
+  marker = cue_parser.find_marker(clause)
+  head = clause[..marker else clause.size]
+  if head.is_empty() { return marker is not none }
+  at = head.find_where(word => is_verb(who, word) or is_in(word, vague_verbs))
+    else return marker is none and is_verbless_cue(who, cue, head, game)
+
+  subject = head[..at]
+  verb = head[at]
+  last = subject.last() else ""
+  if is_in(verb, cue_say_verbs) and marker is none { return true }
+  if is_in(last, "i me is are see sees hear hears {leading_cue.unfinished}") { return true }
+  if names_another(who, clause) { return false }
+  if marker is not none { return subject.first() is some(first) and begins_cue(first) }
+
+  // Some of these could be either, such as "and you shout go" and "and Pape's whistle".
+  subject.any(word => begins_cue(word))
+    or (last == "you" and is_in(verb, say_verbs))
+    or (helper_named(last) is not none and is_in(verb, "whistle wave drum sing"))
+    or (is_in(verb, "clear part") and is_in(head.get(at + 1) else "for", "for of again too"))
+    or shares_words(words[..start], head)
+}
+
+fn begins_cue(word: Str) -> Bool {
+  figure_named(word) is :maam | :obstacle(_)
+    or place_named(word) is not none
+    or is_in(word, "the it way path everything see sees hear hears")
+}
+
+// A place by itself is a post, unless it could be part of a list, as in "at the gate and the yard".
+fn is_verbless_cue(who: Helper, cue: Cue, head: [Text], game: Game) -> Bool {
+  if without(head, "the") is [name] and place_named(name) is some(place) {
+    if place is :street | :stands { return head.size > 1 and cue is :maam_at(_) }
+    return head.size > 1 or cue is :maam_at(_) | :clear(_)
+  }
+
+  if without(head, "to the") is [name] and place_named(name) is not none { return false }
+  is_cue = cue_parser.is_cue(head, game)
+  if names_another(who, head) or (head.size > 1 and is_cue) { return is_cue }
+  head.any(word => begins_cue(word) or is_in(word, "song open"))
+}
+
+// In "the song and whistle" and "you see Awa wave and shout go", what looks like a deed may share
+// the cue's "the" or its subject.
+fn shares_words(before: [Text], head: [Text]) -> Bool {
+  [.., subject, last, "and"] = before else return false
+  if subject == "the" and is_in(last, "song whistle drum drums") {
+    return head is ["whistle" | "drum"]
+  }
+
+  helper_named(subject) is not none
+    and is_in(last, "wave sing whistle")
+    and mentions(before, "see sees hear hears")
+    and is_in(head[0], "wave {say_verbs}")
 }
 
 // Tests whether someone else is named as the one who's to do the deed.

@@ -51,6 +51,36 @@ pub fn cue_word(words: [Text]) -> Text {
 
 // Fails with a Puzzle.
 pub fn parse(words: [Text], game: Game) -> Cue {
+  if mentions(words, "and then") { fail Puzzle.two_cues }
+  cue = likeliest_cue(words, game)
+  for at, word in words {
+    if is_in(word, "or but while {cue_markers}")
+        and are_two_cues(words[..at], words[at + 1..], game) {
+      fail Puzzle.two_cues
+    }
+  }
+
+  cue
+}
+
+pub fn is_cue(words: [Text], game: Game) -> Bool {
+  _ = likeliest_cue(words, game) catch _ { return false }
+  true
+}
+
+// "Awa or Pape shouts lion" is one cue, and so are "Maam comes if possible" and "I shout lion from
+// the gate or the yard".
+fn are_two_cues(left: [Text], right: [Text], game: Game) -> Bool {
+  if left.has("from") and without(right, "from the").size == 1 { return false }
+  first = likeliest_cue(left, game) catch _ { return false }
+  second = likeliest_cue(right, game) catch _ { return false }
+  if second is not :word(_) { return first != second }
+  is_shouter = without(left, "the my you hear hears").all(word => figure_named(word) is not none)
+  first != second and right.size > 1 and not is_shouter
+}
+
+// Goes by key words, so a second cue among them would go unnoticed.
+fn likeliest_cue(words: [Text], game: Game) -> Cue {
   if words.find_where(word => is_in(word, say_verbs) or word == "word") is some(at) {
     said = words[at + 1..]
     end = said.find_last_where(word => word == "from") else 0  // As in "lion from the gate".

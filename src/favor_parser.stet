@@ -20,7 +20,7 @@ pub fn favors(who: Helper, words: [Text], game: Game, preface: List<Text>? = non
     leading = cue_parser.parse(cue_words, game)
   }
 
-  groups = clauses.split(who, words, leading, game)
+  groups = clauses.split(who, words, leading, game, head => terse_cue(who, head, game))
   if groups.all(group => group.clauses.is_empty()) { fail Puzzle.no_deed(who) }
   var found = List<Favor>()
   for group in groups { found.append(group_favors(who, group, game)) }
@@ -50,6 +50,11 @@ fn group_favors(who: Helper, group: Group, game: Game) -> List<Favor> {
 
 fn cue_of(favor: Favor) -> Cue? {
   if favor is :on_cue(_, cue) { cue } else { none }
+}
+
+fn terse_cue(who: Helper, head: [Text], game: Game) -> Cue? {
+  alone = head_favors(who, head, none, game) catch _ { return none }
+  alone.filter_map(favor => cue_of(favor)).first()
 }
 
 fn clause_favors(

@@ -3,26 +3,27 @@
 import ./cast { Cue, Helper }
 import ./cue_parser { cue_markers, fillers }
 import ./game { Game }
-import ./verbs { deed_named, is_verb, say_verbs, stay_verbs, vague_verbs, walk_verbs }
+import ./verbs {
+  cue_say_verbs, deed_named, is_verb, say_verbs, stay_verbs, vague_verbs, walk_verbs,
+}
 import ./vocabulary {
   Puzzle, figure_named, first_helper, first_place, helper_named, is_in, mentions, obstacle_named,
   place_named, without,
 }
 
 // These can come between a name, a cue and a deed, and belong to none of them.
-const links =
-  "please then that as to only just also now quickly i want need you he she should must can could "
-    + "will would"
+const links = "please then that as to only just also both first now i want need you he she should must can could "
+  + "will would quickly"
 
 // A cue doesn't end with one of these, unless it's the word that's shouted.
-const unfinished = "the a an my his someone somebody anyone anybody they people all coast"
+pub const unfinished = "the a an my his someone somebody anyone anybody they people all coast"
 
-pub data Opening { cue: Cue, deed_at: Size }
+pub data Opening { cue: Cue, deed_at: Size? }  // A cue may have no deed after it.
 
 // Whose word a verb is, when it follows words that could be a whole cue.
 type Owner = cue | deed | cue_if_a_deed_follows
 
-// Returns none unless the words begin with a cue. Fails with a Puzzle if no deed follows it.
+// Returns none unless the words begin with a cue. Fails with a Puzzle.
 pub fn read(who: Helper, words: [Text], game: Game) -> Opening? {
   marker = try cue_parser.find_marker(words)
   if not words[..marker].all(word => is_link(who, word) or is_in(word, "her him {cue_markers}")) {
@@ -36,11 +37,8 @@ pub fn read(who: Helper, words: [Text], game: Game) -> Opening? {
     return Opening { cue: cue_parser.parse(cue_words, game), deed_at: marker + 1 + at }
   }
 
-  _ = cue_parser.parse(
-    rest[..rest.find_where(word => is_in(word, "and then")) else rest.size],
-    game,
-  )
-  fail Puzzle.no_deed(who)
+  end = rest.find_where(word => is_in(word, "and then")) else rest.size
+  Opening { cue: cue_parser.parse(rest[..end], game), deed_at: none }
 }
 
 fn is_link(who: Helper, word: Str) -> Bool { is_in(word, links) or helper_named(word) == who }
@@ -79,6 +77,7 @@ fn deed_start(who: Helper, words: [Text], from: Size, game: Game) -> Size? {
     match owner(who, cue, words[..at], words[at..end]) {
       :cue => {}
       :deed => return at
+      :cue_if_a_deed_follows if words[at..end].has("or") => {}
       :cue_if_a_deed_follows => return deed_start(who, words, at + 1, game) else at
     }
   }
@@ -96,11 +95,12 @@ fn owner(who: Helper, cue: Cue, before: [Text], rest: [Text]) -> Owner {
   last = before[before.size - 1]
   second = rest.get(1) else ""
   if ends_with_shouted_word(before) {
-    return if last == "out" { :cue_if_a_deed_follows } else { :deed }
+    if last != "out" { return :deed }
+    return if rest.size == 1 or is_in(verb, walk_verbs) { :cue } else { :cue_if_a_deed_follows }
   }
 
   if is_in(last, unfinished) { return :cue }
-  if is_in(verb, "shouts says yells calls cries") and not is_in(last, "he she") { return :cue }
+  if is_in(verb, cue_say_verbs) and not is_in(last, "he she") { return :cue }
   if is_in(verb, "clear part") {
     if is_in(last, "is are") or is_in(second, "of for") { return :cue }
     if is_verb(who, second) { return :cue_if_a_deed_follows }

@@ -258,6 +258,7 @@ test "half of a second cue is no deed either" {
       "Yacine, sing when the gate is open and clear",
       "Yacine, sing when Maam comes and the crowd starts to part",
       "Fatou, wave when Maam comes and the steward has his coffee and shout go when lion",
+      "Pape, wave when the gate is clear while Maam is in the yard",
       "yacine sing gate and yard clear",
     )
   )
@@ -288,3 +289,13 @@ test "a deed or a post with no cue can follow a promise" {
     expect_heard("Pape, wave when you hear the song {text}", :pape, [wave, favor])
   }
 }
+
+test "\"or\" needn't mean a second cue" {
+  cue_text = each("Awa or Pape shouts lion", "I shout lion from the gate or the yard")
+  expect_heard("Yacine, wave when {cue_text}", :yacine, [:on_cue(:wave, lion)])
+}
+
+expect misheard("pape wave clear and stands", Act.ask(:pape, [
+  :on_cue(:wave, :clear(:steward)),
+  :post(:stands),
+])) == none

@@ -3,6 +3,7 @@ import ./cast { Deed, Helper, Obstacle }
 import ./vocabulary { first_obstacle, is_in }
 
 pub const say_verbs = "shout shouts say says yell yells call calls cry cries"
+pub const cue_say_verbs = "shouts says yells calls cries"  // These tell what someone else does.
 pub const walk_verbs = "go walk run head climb move find"
 pub const stay_verbs = "stay wait remain stand"
 pub const repeat_verbs = "repeat echo relay pass"
