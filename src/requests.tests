@@ -74,6 +74,7 @@ const deeds: List<(Helper, Text, Deed)> = [
   (:awa, "help Maam in", :bring),
   (:awa, "shout go", :shout("go")),
   (:awa, "call out the word tiger", :shout("tiger")),
+  (:awa, "bring Maam along", :bring),
   (:fatou, "distract the steward", :clear(:steward)),
   (:fatou, "clear the gate", :clear(:steward)),
   (:fatou, "keep the steward busy", :clear(:steward)),
@@ -84,11 +85,16 @@ const deeds: List<(Helper, Text, Deed)> = [
   (:pape, "wave at Mbaye", :wave),
   (:yacine, "sing", :clear(:entourage)),
   (:yacine, "sing to clear the tunnel", :clear(:entourage)),
+  (:yacine, "sing the entourage aside", :clear(:entourage)),
+  (:yacine, "sing her song", :clear(:entourage)),
+  (:samba, "clear the way", :clear(:crew)),
+  (:samba, "distract them", :clear(:crew)),
   (:samba, "clear the crew", :clear(:crew)),
   (:samba, "draw off the crew", :clear(:crew)),
   (:samba, "talk to the crew", :clear(:crew)),
   (:mbaye, "drum", :clear(:crowd)),
   (:mbaye, "play the drum", :clear(:crowd)),
+  (:mbaye, "drum the crowd apart", :clear(:crowd)),
   (:mbaye, "part the crowd", :clear(:crowd)),
 ]
 
@@ -299,3 +305,39 @@ expect misheard("pape wave clear and stands", Act.ask(:pape, [
   :on_cue(:wave, :clear(:steward)),
   :post(:stands),
 ])) == none
+
+test "a cue needs no \"when\" to come first, if it needs none to come last" {
+  (cue_text, cue) = each(
+    ("on lion", lion),
+    ("on the whistle", Cue.whistle),
+    ("on Pape's wave", Cue.wave(:pape)),
+    ("as Maam comes", Cue.maam_coming),
+    ("while the gate is clear", Cue.clear(:steward)),
+    ("the moment the gate is clear", Cue.clear(:steward)),
+    ("gate clear", Cue.clear(:steward)),
+    ("maam", Cue.maam_coming),
+  )
+  promised: List<Favor> = [:on_cue(:clear(:entourage), cue), :on_cue(:wave, cue)]
+  expect_heard("Yacine, sing and wave {cue_text}", :yacine, promised)
+  expect_heard("Yacine, {cue_text}, sing and wave", :yacine, promised)
+}
+
+test "words before a deed that may or may not be its cue are refused" {
+  expect_refused(
+    each(
+      "Yacine, the gate is clear, sing",
+      "Yacine, the gate is clear",
+      "yacine lion sing",
+      "Awa, on my signal, bring Maam",
+    )
+  )
+}
+
+test "words before a deed that are no cue are passed over" {
+  expect_heard("Awa, {each("hurry,", "kindly", "try to", "Maam needs you,")} bring her in", :awa, [
+    :now(:bring),
+  ])
+  expect_heard("If you can, ask Awa to wave when I shout lion", :awa, [:on_cue(:wave, lion)])
+}
+
+expect misheard("On the song, ask Awa to wave", Act.ask(:awa, [:on_cue(:wave, :song)])) == none
