@@ -25,7 +25,12 @@ pub fn split(
   var groups = List<Group>(), group = Group { leading }, start = 0
   var last_cue: Cue? = none  // This is the cue just before `start`, if there is one.
   while start < words.size {
-    if leading_cue.read(who, words[start..], game) is some(opening) {
+    var found = leading_cue.read(who, words[start..], game)
+    if found is none and start == 0 and leading is none and not mentions(words, cue_markers) {
+      found = leading_cue.read_unmarked(who, words, game, terse_cue)
+    }
+
+    if found is some(opening) {
       deed_at = opening.deed_at else {
         next = min(clause_end(words, start) + 1, words.size)
         is_second = last_cue is not none or is_more_cue(who, opening.cue, words, next, game)

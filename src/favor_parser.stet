@@ -8,7 +8,8 @@ import ./vocabulary { Puzzle, first_place, figure_named, is_in, without }
 
 // These describe a deed, so what follows its verb is no cue if it has one of them.
 const describers =
-  "a an your his to for with like it word out inside monsieur too twice again hard high loud"
+  "a an your his to for with like it word out inside monsieur too twice again hard high loud "
+    + "aside apart away along off up over him them"
 
 // Reads one or more clauses that are joined by "and" or "then". `preface` is the words of any cue
 // that came before the helper's name. Fails with a Puzzle.
@@ -90,10 +91,11 @@ fn has_own_time(who: Helper, head: [Text], is_last: Bool, game: Game) -> Bool {
 
 fn only_describe(objects: [Text], game: Game) -> Bool {
   if objects is [word] and game.agreed_words().has(word) { return false }
+  if objects is ["at", "the", "song" | "whistle" | "drum"] { return false }
   objects.is_empty()
     or objects.any(word => is_in(word, describers) or word.ends_with("ly"))
+    or objects is [.., "the", _] | ["her", "song"]
     or (objects.first() == "at" and objects.any(word => figure_named(word) is not none))
-    or (objects is [.., "the", last] and vocabulary.place_named(last) is not none)
 }
 
 // The words that finish a deed's own phrase, and so can't begin its cue.

@@ -25,11 +25,7 @@ type Owner = cue | deed | cue_if_a_deed_follows
 
 // Returns none unless the words begin with a cue. Fails with a Puzzle.
 pub fn read(who: Helper, words: [Text], game: Game) -> Opening? {
-  marker = try cue_parser.find_marker(words)
-  if not words[..marker].all(word => is_link(who, word) or is_in(word, "her him {cue_markers}")) {
-    return none
-  }
-
+  marker = try opening_marker(who, words)
   rest = words[marker + 1..]
   if deed_start(who, rest, 1, game) is some(at) {
     cue_words = without_links(who, rest[..at])
@@ -39,6 +35,55 @@ pub fn read(who: Helper, words: [Text], game: Game) -> Opening? {
 
   end = rest.find_where(word => is_in(word, "and then")) else rest.size
   Opening { cue: cue_parser.parse(rest[..end], game), deed_at: none }
+}
+
+// "On" begins a cue only in a clause that has no "when".
+fn opening_marker(who: Helper, words: [Text]) -> Size? {
+  clause = words[..words.find_where(word => is_in(word, "and then")) else words.size]
+  marker = try (cue_parser.find_marker(clause) else clause.find("on"))
+  is_first = words[..marker].all(word => is_link(who, word) or is_in(word, "her him {cue_markers}"))
+  if is_first { marker } else { none }
+}
+
+// Reads the cue in "Yacine maam sing" or "Pape, as Maam comes, wave", in a request with no "when".
+// Fails with a Puzzle if it can't tell whether the words before the deed are a cue.
+pub fn read_unmarked(
+  who: Helper,
+  words: [Text],
+  game: Game,
+  terse_cue: fn([Text]) -> Cue?,
+) -> Opening? {
+  start = try words.find_where(word => not is_link(who, word) or is_in(word, "i as"))
+  rest = words[start..]
+  first_verb = try rest.find_where(word => is_verb(who, word) or is_in(word, vague_verbs))
+  if first_verb == 0 { return none }
+  at = deed_start(who, rest, 1, game) else {
+    if is_in(rest[first_verb - 1], "is are") { fail Puzzle.no_deed(who) }
+    return none
+  }
+
+  order = rest[at..rest.find("and") else rest.size]
+  if terse_cue(order) is not none { return none }
+  cue_words = without_links(who, rest[..at])
+  cue = cue_parser.parse(cue_words, game)
+  if cue_words is [word] and cue is :word(_) and not game.agreed_words().has(word) {
+    if at > 1 or word.ends_with("ly") or is_in(word, "hurry quick come do try ok hey") {
+      return none
+    }
+
+    fail Puzzle.no_cue
+  }
+
+  // In "Awa, Maam needs you, bring her", they only say what the deed is about.
+  deed = deed_named(who, rest[at], [])
+  is_object = (deed is :bring and cue == :maam_coming)
+    or (deed is :clear(obstacle) and cue == :clear(obstacle))
+  if is_object { return none }
+  if cue_words.size > 2 and not mentions(cue_words[..2], "as while moment time") {
+    fail Puzzle.no_cue
+  }
+
+  Opening { cue, deed_at: start + at }
 }
 
 fn is_link(who: Helper, word: Str) -> Bool { is_in(word, links) or helper_named(word) == who }

@@ -7,7 +7,7 @@ import ./game { Act, Game }
 import ./leading_cue
 import ./verbs { say_verbs, stay_verbs, walk_verbs }
 import ./vocabulary {
-  Aside, Figure, Puzzle, figure_named, first_place, helper_named, is_in, mentions,
+  Aside, Figure, Puzzle, figure_named, first_helper, first_place, helper_named, is_in, mentions,
 }
 
 pub type Command = aside(Aside) | about(Figure) | act(Act)
@@ -35,13 +35,17 @@ pub fn parse(words: [Text], game: Game) -> Command {
   if is_in(verb, walk_verbs) or is_in(verb, stay_verbs) { return walk(rest, game) }
   if is_in(verb, "look examine x talk speak greet who") { return examine(rest) }
   if words is [word] and vocabulary.place_named(word) is some(place) { return :act(:go(place)) }
-  if is_in(verb, cue_markers) or verb == "as" { return request_after_cue(words, game) }
+  if is_in(verb, "{cue_markers} as")
+      or (is_in(verb, "on while") and first_helper(rest) is not none) {
+    return request_after_cue(words, game)
+  }
+
   request(words, none, game)
 }
 
 fn walk(words: [Text], game: Game) -> Command {
   // The walk is part of asking, so "go to Awa and tell her to wave" is just a request.
-  if vocabulary.first_helper(words) is some(who) {
+  if first_helper(words) is some(who) {
     at = words.find_where(word => is_in(word, ask_verbs)) else fail Puzzle.no_need_to_walk(who)
     return :act(:ask(who, favors(who, words[at + 1..], game)))
   }
@@ -60,8 +64,12 @@ fn request_after_cue(words: [Text], game: Game) -> Command {
     else find_addressed(words)
     else words.find_last_where(word => helper_named(word) is not none)
     else fail Puzzle.no_helper
-  who = vocabulary.first_helper(words[at..]) else return request(words[at..], none, game)
-  marker = cue_parser.find_marker(words[..at]) else 0  // "As" is no marker anywhere else.
+  who = first_helper(words[at..]) else return request(words[at..], none, game)
+  found = cue_parser.find_marker(words[..at])
+
+  // "If you can".
+  if found is none and words[0] == "if" { return request(words[at..], none, game) }
+  marker = found else 0
   preface = leading_cue.without_links(who, words[..at][marker + 1..], "and get have {courtesies}")
   request(words[at..], preface, game)
 }
