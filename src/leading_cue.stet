@@ -2,7 +2,7 @@
 // part of either: the first "clear" in "when the gate is clear clear the crew" isn't the deed.
 import ./cast { Cue, Helper }
 import ./cue_parser { cue_markers, fillers }
-import ./game { Game }
+import ./game { Game, can_be_posted }
 import ./verbs {
   cue_say_verbs, deed_named, is_verb, say_verbs, stay_verbs, vague_verbs, walk_verbs,
 }
@@ -63,7 +63,9 @@ pub fn read_unmarked(
   }
 
   order = rest[at..rest.find("and") else rest.size]
-  if terse_cue(order) is not none { return none }
+  is_post =
+    is_in(order[0], "{walk_verbs} {stay_verbs}") and not order[1..].any(word => is_verb(who, word))
+  if is_post or terse_cue(order) is not none { return none }
   cue_words = without_links(who, rest[..at])
   cue = cue_parser.parse(cue_words, game)
   if cue_words is [word] and cue is :word(_) and not game.agreed_words().has(word) {
@@ -71,6 +73,11 @@ pub fn read_unmarked(
       return none
     }
 
+    fail Puzzle.no_cue
+  }
+
+  // "Pape gate wave" may be telling him where to wait.
+  if can_be_posted(who) and cue_words is [word] and place_named(word) is not none {
     fail Puzzle.no_cue
   }
 

@@ -328,6 +328,7 @@ test "words before a deed that may or may not be its cue are refused" {
       "Yacine, the gate is clear, sing",
       "Yacine, the gate is clear",
       "yacine lion sing",
+      "pape gate wave",
       "Awa, on my signal, bring Maam",
     )
   )
@@ -337,6 +338,7 @@ test "words before a deed that are no cue are passed over" {
   expect_heard("Awa, {each("hurry,", "kindly", "try to", "Maam needs you,")} bring her in", :awa, [
     :now(:bring),
   ])
+  expect_heard("Awa, outside, stay", :awa, [:stay])
   expect_heard("If you can, ask Awa to wave when I shout lion", :awa, [:on_cue(:wave, lion)])
 }
 
