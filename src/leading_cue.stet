@@ -178,9 +178,14 @@ fn owner_after_subject(who: Helper, cue: Cue, before: [Text], rest: [Text]) -> O
     return if is_call or is_in(verb, "beat play") { :cue } else { :deed }
   }
 
-  if subject is [name] and place_named(name) is not none and verb == "clear" { return :cue }
+  if subject is [name] and place_named(name) is not none and verb == "clear" {
+    return if place_named(next) is none and next != "way" { :cue } else { :deed }
+  }
+
   if subject is [name] and obstacle_named(name) is not none {
-    gives_way = is_in(verb, "clear part move") or is_in(next, "way aside away coffee")
+    gives_way = is_in(verb, "clear part move")
+      or is_in(next, "way aside away")
+      or (verb == "take" and next == "coffee")
     return if is_heard or gives_way { :cue } else { :deed }
   }
 

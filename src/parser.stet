@@ -8,6 +8,7 @@ import ./leading_cue
 import ./verbs { say_verbs, stay_verbs, walk_verbs }
 import ./vocabulary {
   Aside, Figure, Puzzle, figure_named, first_helper, first_place, helper_named, is_in, mentions,
+  without,
 }
 
 pub type Command = aside(Aside) | about(Figure) | act(Act)
@@ -65,9 +66,14 @@ fn request_after_cue(words: [Text], game: Game) -> Command {
     else words.find_last_where(word => helper_named(word) is not none)
     else fail Puzzle.no_helper
   who = first_helper(words[at..]) else return request(words[at..], none, game)
-  found = cue_parser.find_marker(words[..at])
 
-  // "If you can".
+  // In "when I shout lion, wave, Pape", the deed comes before the name too.
+  if without(words[at..], "{ask_verbs} {courtesies}").all(word => helper_named(word) == who) {
+    return request(words[at..] + words[..at], none, game)
+  }
+
+  // "If you can" is no cue, but "as Maam comes" is.
+  found = cue_parser.find_marker(words[..at])
   if found is none and words[0] == "if" { return request(words[at..], none, game) }
   marker = found else 0
   preface = leading_cue.without_links(who, words[..at][marker + 1..], "and get have {courtesies}")
@@ -95,6 +101,6 @@ fn request(words: [Text], preface: List<Text>?, game: Game) -> Command {
   rest = words[start + 1..]
   :helper(who) = figure else return :about(figure)
   if rest.first() == "about" { return examine(rest + [words[start]]) }
-  if preface is none and rest.all(word => helper_named(word) == who) { return :about(figure) }
+  if rest.all(word => helper_named(word) == who) { return :about(figure) }
   :act(:ask(who, favors(who, rest, game, preface)))
 }

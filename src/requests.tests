@@ -141,6 +141,7 @@ test "a cue can come first in any kind of sentence" {
       "go to {name} and tell him that when {cue_text} he must wave",
       "when {cue_text}, please ask {name} to wave",
       "when {cue_text}, {name}, wave at Mbaye",
+      "when {cue_text}, wave, {name}",
       "after {cue_text}, have {name} wave",
     ]
     for line in lines { expect_heard(line, who, [:on_cue(:wave, cue)]) }
@@ -343,3 +344,9 @@ test "words before a deed that are no cue are passed over" {
 }
 
 expect misheard("On the song, ask Awa to wave", Act.ask(:awa, [:on_cue(:wave, :song)])) == none
+
+test "a cue of one word ends where a deed with its own object begins" {
+  distract = Deed.clear(:steward)
+  expect_heard("fatou when yard clear the gate", :fatou, [:on_cue(distract, :maam_at(:yard))])
+  expect_heard("fatou when crowd serve coffee", :fatou, [:on_cue(distract, :clear(:crowd))])
+}
