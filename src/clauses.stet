@@ -4,7 +4,9 @@ import ./cue_parser { cue_markers }
 import ./game { Game }
 import ./leading_cue
 import ./verbs { cue_say_verbs, is_verb, say_verbs, vague_verbs }
-import ./vocabulary { Puzzle, figure_named, helper_named, is_in, mentions, place_named, without }
+import ./vocabulary {
+  Puzzle, figure_named, first_clause, helper_named, is_in, mentions, place_named, without,
+}
 
 // `head` is a clause up to its "when", and `stated` is the cue after that, if there was one.
 pub data Clause { head: List<Text>, stated: Cue? }
@@ -32,7 +34,7 @@ pub fn split(
 
     if found is some(opening) {
       deed_at = opening.deed_at else {
-        next = min(clause_end(words, start) + 1, words.size)
+        next = min(start + first_clause(words[start..]).size + 1, words.size)
         is_second = last_cue is not none or is_more_cue(who, opening.cue, words, next, game)
         fail (if is_second { Puzzle.two_cues } else { Puzzle.no_deed(who) })
       }
@@ -44,9 +46,8 @@ pub fn split(
       fail Puzzle.two_cues
     }
 
-    end = clause_end(words, start)
-    said = words[start..end]
-    start = end + 1
+    said = first_clause(words[start..])
+    start += said.size + 1
 
     // The first clause of "go and fetch Maam" asks for nothing.
     if without(said, "her him to go please").all(word => helper_named(word) == who) { continue }
@@ -59,13 +60,9 @@ pub fn split(
   groups + [group]
 }
 
-fn clause_end(words: [Text], start: Int) -> Int {
-  start + (words[start..].find_where(word => is_in(word, "and then")) else (words.size - start))
-}
-
 // Tests whether the clause at `start` could be more of the cue before it, and not a deed.
 fn is_more_cue(who: Helper, cue: Cue, words: [Text], start: Int, game: Game) -> Bool {
-  clause = words[start..clause_end(words, start)]
+  clause = first_clause(words[start..])
   marker = cue_parser.find_marker(clause)
   head = clause[..marker else clause.size]
   if head.is_empty() { return marker is not none }

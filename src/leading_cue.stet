@@ -7,13 +7,14 @@ import ./verbs {
   cue_say_verbs, deed_named, is_verb, say_verbs, stay_verbs, vague_verbs, walk_verbs,
 }
 import ./vocabulary {
-  Puzzle, figure_named, first_helper, first_place, helper_named, is_in, mentions, obstacle_named,
-  place_named, without,
+  Puzzle, figure_named, first_clause, first_helper, first_place, helper_named, is_in, mentions,
+  obstacle_named, place_named, without,
 }
 
 // These can come between a name, a cue and a deed, and belong to none of them.
-const links = "please then that as to only just also both first now i want need you he she should must can could "
-  + "will would quickly"
+const links =
+  "please then that as to only just also both first now quickly i want need you he she should "
+    + "must can could will would"
 
 // A cue doesn't end with one of these, unless it's the word that's shouted.
 pub const unfinished = "the a an my his someone somebody anyone anybody they people all coast"
@@ -33,13 +34,12 @@ pub fn read(who: Helper, words: [Text], game: Game) -> Opening? {
     return Opening { cue: cue_parser.parse(cue_words, game), deed_at: marker + 1 + at }
   }
 
-  end = rest.find_where(word => is_in(word, "and then")) else rest.size
-  Opening { cue: cue_parser.parse(rest[..end], game), deed_at: none }
+  Opening { cue: cue_parser.parse(first_clause(rest), game), deed_at: none }
 }
 
 // "On" begins a cue only in a clause that has no "when".
 fn opening_marker(who: Helper, words: [Text]) -> Size? {
-  clause = words[..words.find_where(word => is_in(word, "and then")) else words.size]
+  clause = first_clause(words)
   marker = try (cue_parser.find_marker(clause) else clause.find("on"))
   is_first = words[..marker].all(word => is_link(who, word) or is_in(word, "her him {cue_markers}"))
   if is_first { marker } else { none }
@@ -68,6 +68,8 @@ pub fn read_unmarked(
   if is_post or terse_cue(order) is not none { return none }
   cue_words = without_links(who, rest[..at])
   cue = cue_parser.parse(cue_words, game)
+
+  // A new word may be one to listen for, or just a "hurry".
   if cue_words is [word] and cue is :word(_) and not game.agreed_words().has(word) {
     if at > 1 or word.ends_with("ly") or is_in(word, "hurry quick come do try ok hey") {
       return none

@@ -90,6 +90,11 @@ pub fn without(words: [Text], list: Str) -> List<Text> {
   words.filter(word => not is_in(word, list))
 }
 
+// Returns the words as far as any "and" or "then".
+pub fn first_clause(words: [Text]) -> [Text] {
+  words[..words.find_where(word => is_in(word, "and then")) else words.size]
+}
+
 pub fn first_helper(words: [Text]) -> Helper? {
   words.filter_map(word => helper_named(word)).first()
 }
