@@ -7,12 +7,20 @@
 4. I win only if my grandmother really gets to my brother, past everyone who's in her way.
 5. The ending tells me about every link that failed, and why.
 6. Every evening can be won, with commands that fit between the beats.
+7. A request that fits between the beats makes the same promises whether I say its cue before the
+   deeds or after them.
+8. Nobody does or promises a deed that I didn't ask for because of the words of my cue.
 
 ## Other rules that a player would notice
 - Punctuation separates words, but an apostrophe doesn't. Case and accents are ignored.
 - Free commands have to fit between the beats too. A command that's misunderstood or refused is free.
 - Asking someone includes the walk to them. One turn can ask one person for several things.
 - A request with no cue is done at once, and isn't a promise.
+- A cue that comes first is for each deed after it that has no cue of its own and doesn't say "now",
+  as far as the next cue that comes first. Otherwise a deed with no cue shares the next deed's.
+- A deed has one cue. Two cues for it are refused, and so is a cue with no deed.
+- A post is taken up at once. With the cue on either side, `go to the stands and wave` is a post and
+  a promise, and `wave and go to the stands` is refused.
 - A promise stands all evening, so a plan can be rehearsed. It's kept at most once in a turn, the
   first time its cue is noticed.
 - The blessing comes last, so if Maam gets in before the last turn, she goes back out to wait.
