@@ -1,4 +1,5 @@
 // The arena: its places, and what can be seen and heard from where.
+import ./senses
 
 pub table Place | title: Str   | at: Str {
   street        | "the street" | "in the street"
@@ -53,6 +54,10 @@ pub fn barrier(medium: Medium, from: Place, to: Place, air: Air, banners: Place?
   // Nobody misses what happens beside them, and nobody misses the drum.
   claim if from == to or medium == :drum { result is none }
 
+  // A cue arrives just when the player has been told that it will, and what's blamed is there.
+  claim (result is none) == senses.carries(medium, from, to, air, banners)
+  claim if result is some(blamed) { senses.stops(blamed, medium, from, to, air, banners) }
+
   if from == to { return none }
   is_by_drums = from == :drums or to == :drums
   match medium {
@@ -81,6 +86,10 @@ pub proof fn works_both_ways(medium: Medium, a: Place, b: Place, air: Air, banne
 
 // Lists the other places that a cue reaches, if no banners are in its way.
 pub fn reach(medium: Medium, from: Place, air: Air) -> List<Place> {
+  claim every to: Place {
+    result.has(to) == (to != from and senses.carries(medium, from, to, air, none))
+  }
+
   Place.all.filter(to => to != from and barrier(medium, from, to, air, none) is none)
 }
 
