@@ -1,11 +1,14 @@
 // One beat of a turn: who does what, how far Maam walks, and what there is to see and hear.
 import ./arena { Air, Barrier, Place }
 import ./cast { Cue, Helper, Obstacle, Promise, Spots, Task }
+import ./senses
 
 // How the arena stands as a turn begins. Where the player is has no bearing on it.
 pub data Stage { air: Air, spots: Spots, entourage: Place, crew: Place? }
 
 pub fn Stage.place_of(self, obstacle: Obstacle) -> Place? {
+  claim every place: Place { (result == place) == senses.stands_at(self, obstacle, place) }
+
   match obstacle {
     :steward => :gate
     :entourage => @entourage
@@ -30,6 +33,9 @@ pub data Beat {
 
 // Returns what stops this helper from noticing the sign, or none if nothing does.
 pub fn Beat.barrier(self, stage: Stage, who: Helper, sign: Sign) -> Barrier? {
+  claim (result is none) == senses.reaches(stage, self, who, sign)
+  claim if result is some(blamed) { senses.is_hidden_by(blamed, stage, self, who, sign) }
+
   // The entourage lowers its banners while it makes way.
   banners: Place? = if @open.has(:entourage) { none } else { stage.entourage }
   arena.barrier(cast.medium(sign.cue), sign.from, @spots.of(who), stage.air, banners)
@@ -73,19 +79,44 @@ pub fn Beat.next(self, stage: Stage, kept: [Promise], asked: [Task] = []) -> Bea
     result.maam == @maam
   }
 
+  // Every cue that's given is there to notice, from the right place, and no other is.
+  claim every sign: Sign {
+    result.signs.has(sign) == senses.is_given(stage, self, result, sign)
+  }
+
+  claim every who: Helper {
+    result.spots.of(who) == senses.spot_after(stage, self, result, who)
+  }
+
   done = kept.map(promise => promise.task) + asked
   opened = Obstacle.all.filter(obstacle => done.any(task => task.deed == :clear(obstacle)))
   open = opened + @opened
   is_escorted = @is_escorted or done.any(task => task.deed == :bring)
   maam = if is_escorted { step(stage, open, @maam) } else { @maam }
 
-  var spots = @spots
-  for obstacle in opened { spots.put(obstacle.opener, workplace(stage, obstacle)) }
+  var spots = at_work(stage, @spots, opened)
   if is_escorted { spots.put(:awa, maam) }
 
-  signs =
-    done.flat_map(task => signals(stage, task, @spots.of(task.who))) + sights(stage, open, maam)
+  signs = all_signals(stage, @spots, done) + sights(stage, open, maam)
   Beat { spots, kept, done, opened, open, maam, is_escorted, signs }
+}
+
+// Returns where everyone is once these obstacles' openers have gone to them.
+fn at_work(stage: Stage, before: Spots, opened: [Obstacle]) -> Spots {
+  claim every who: Helper {
+    result.of(who) == senses.spot_at_work(stage, before, opened, who)
+  }
+
+  var spots = before
+  for at, obstacle in opened {
+    invariant every who: Helper {
+      spots.of(who) == senses.spot_at_work(stage, before, opened[..at], who)
+    }
+
+    spots.put(obstacle.opener, workplace(stage, obstacle))
+  }
+
+  spots
 }
 
 // Where a helper goes to clear an obstacle.
@@ -94,8 +125,20 @@ fn workplace(stage: Stage, obstacle: Obstacle) -> Place {
   stage.place_of(obstacle) else stage.spots.of(obstacle.opener)  // There may be no crew tonight.
 }
 
+fn all_signals(stage: Stage, spots: Spots, done: [Task]) -> List<Sign> {
+  claim every sign: Sign {
+    result.has(sign) == any task in done { senses.is_signal(stage, task, spots.of(task.who), sign) }
+  }
+
+  done.flat_map(task => signals(stage, task, spots.of(task.who)))
+}
+
 // What a task gives others to notice, for one beat. `from` is where its doer was standing.
 fn signals(stage: Stage, task: Task, from: Place) -> List<Sign> {
+  claim every sign: Sign {
+    result.has(sign) == senses.is_signal(stage, task, from, sign)
+  }
+
   match task.deed {
     :shout(word) => [Sign { cue: :word(word), from }]
     :whistle => [Sign { cue: :whistle, from }]
@@ -108,8 +151,14 @@ fn signals(stage: Stage, task: Task, from: Place) -> List<Sign> {
 
 // What stays in view for as long as it's so.
 fn sights(stage: Stage, open: [Obstacle], maam: Place) -> List<Sign> {
+  claim every sign: Sign { result.has(sign) == senses.is_sight(stage, open, maam, sign) }
+
   var signs = List<Sign>()
-  for obstacle in open {
+  for at, obstacle in open {
+    invariant every sign: Sign {
+      signs.has(sign) == senses.is_sight(stage, open[..at], :street, sign)
+    }
+
     if stage.place_of(obstacle) is some(from) { signs.push(Sign { cue: :clear(obstacle), from }) }
   }
 

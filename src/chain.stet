@@ -2,6 +2,7 @@
 import ./arena { Place }
 import ./beat { Beat, Sign, Stage }
 import ./cast { Cue, Helper, Obstacle, Promise, Task }
+import ./senses
 
 // What starts a turn's chain.
 pub data Spark { shout: Sign? = none, asked: List<Task> = [] }
@@ -17,7 +18,7 @@ pub type Chain {
 // There was a sign of the agreed cue, and nothing was between it and the one who promised.
 spec fn could_notice(stage: Stage, beat: Beat, promise: Promise) -> Bool {
   any sign in beat.signs {
-    sign.cue == promise.cue and beat.barrier(stage, promise.task.who, sign) is none
+    sign.cue == promise.cue and senses.reaches(stage, beat, promise.task.who, sign)
   }
 }
 
