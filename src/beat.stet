@@ -56,37 +56,60 @@ fn step(stage: Stage, open: [Obstacle], maam: Place) -> Place {
   if blocking(stage, open, ahead).is_empty() { ahead } else { maam }
 }
 
+// A way is open only if someone cleared it on this beat or the one before.
+pub spec fn ways_follow(before: Beat, now: Beat) -> Bool {
+  every obstacle: Obstacle {
+    now.opened.has(obstacle) == now.done.any(task => task.deed == :clear(obstacle))
+      and now.open.has(obstacle) == (now.opened.has(obstacle) or before.opened.has(obstacle))
+  }
+}
+
+pub spec fn is_way_open(stage: Stage, open: [Obstacle], place: Place) -> Bool {
+  every obstacle: Obstacle {
+    not senses.stands_at(stage, obstacle, place) or open.has(obstacle)
+  }
+}
+
+// Maam takes a step just when she has Awa's arm and the whole way ahead is open.
+pub spec fn maam_follows(stage: Stage, before: Beat, now: Beat) -> Bool {
+  now.is_escorted == (before.is_escorted or now.done.any(task => task.deed == :bring))
+    and if arena.next_on_route(before.maam) is some(ahead)
+        and now.is_escorted
+        and is_way_open(stage, now.open, ahead) {
+          now.maam == ahead
+        } else {
+          now.maam == before.maam
+        }
+}
+
+// Every cue that's given is there to notice, from the right place, and no other is. `shout` is the
+// player's.
+pub spec fn signs_follow(stage: Stage, before: Beat, now: Beat, shout: Sign?) -> Bool {
+  every sign: Sign {
+    now.signs.has(sign) == (shout == sign or senses.is_given(stage, before, now, sign))
+  }
+}
+
+pub spec fn spots_follow(stage: Stage, before: Beat, now: Beat) -> Bool {
+  every who: Helper {
+    now.spots.of(who) == senses.spot_after(stage, before, now, who)
+  }
+}
+
 // Returns the beat after this one. On it, people keep the promises in `kept`, and do what they've
-// just been `asked`.
-pub fn Beat.next(self, stage: Stage, kept: [Promise], asked: [Task] = []) -> Beat {
+// just been `asked`, and the player may `shout`.
+pub fn Beat.next(
+  self,
+  stage: Stage,
+  kept: [Promise],
+  asked: [Task] = [],
+  shout: Sign? = none,
+) -> Beat {
   claim result.kept == kept and result.done == kept.map(promise => promise.task) + asked
-
-  // A way is open only if someone cleared it on this beat or the one before.
-  claim every obstacle: Obstacle {
-    result.opened.has(obstacle) == result.done.any(task => task.deed == :clear(obstacle))
-      and result.open.has(obstacle) == (result.opened.has(obstacle) or @opened.has(obstacle))
-  }
-
-  // Maam takes a step just when she has Awa's arm and the whole way ahead is open.
-  claim result.is_escorted == (@is_escorted or result.done.any(task => task.deed == :bring))
-  claim if arena.next_on_route(@maam) is some(ahead)
-      and result.is_escorted
-      and every obstacle: Obstacle {
-        stage.place_of(obstacle) != ahead or result.open.has(obstacle)
-      } {
-    result.maam == ahead
-  } else {
-    result.maam == @maam
-  }
-
-  // Every cue that's given is there to notice, from the right place, and no other is.
-  claim every sign: Sign {
-    result.signs.has(sign) == senses.is_given(stage, self, result, sign)
-  }
-
-  claim every who: Helper {
-    result.spots.of(who) == senses.spot_after(stage, self, result, who)
-  }
+  claim ways_follow(self, result)
+  claim maam_follows(stage, self, result)
+  claim signs_follow(stage, self, result, shout)
+  claim spots_follow(stage, self, result)
 
   done = kept.map(promise => promise.task) + asked
   opened = Obstacle.all.filter(obstacle => done.any(task => task.deed == :clear(obstacle)))
@@ -97,7 +120,8 @@ pub fn Beat.next(self, stage: Stage, kept: [Promise], asked: [Task] = []) -> Bea
   var spots = at_work(stage, @spots, opened)
   if is_escorted { spots.put(:awa, maam) }
 
-  signs = all_signals(stage, @spots, done) + sights(stage, open, maam)
+  var signs = all_signals(stage, @spots, done) + sights(stage, open, maam)
+  if shout is some(sign) { signs.push(sign) }
   Beat { spots, kept, done, opened, open, maam, is_escorted, signs }
 }
 

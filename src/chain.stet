@@ -9,16 +9,51 @@ pub data Spark { shout: Sign? = none, asked: List<Task> = [] }
 
 pub fn shout(word: Str, from: Place) -> Spark { Spark { shout: Sign { cue: :word(word), from } } }
 
+// The claims are on the type, so that they hold of any chain that's told, judged or explained.
 pub type Chain {
   pub readonly stage: Stage,
   pub readonly promises: List<Promise>,
+  pub readonly spark: Spark,
   pub readonly beats: List<Beat>,
 } where beats.size > 0
+  // The first beat is just the spark, and each other follows from the one before.
+  claim @beats[0].kept.is_empty() and @beats[0].done == @spark.asked
+  claim follows(@stage, Beat { spots: @stage.spots }, @beats[0], @spark.shout)
+  claim every at in 1..@beats.size { follows(@stage, @beats[at - 1], @beats[at], none) }
+  // A promise is kept on the beat after its cue is first noticed, and at no other time.
+  claim every at in 1..@beats.size {
+    every promise: Promise {
+      @beats[at].kept.has(promise)
+        == (@promises.has(promise) and first_notices(@stage, @beats, at - 1, promise))
+    }
+  }
+  // After the first beat, nobody does anything but keep promises.
+  claim every at in 1..@beats.size {
+    @beats[at].done == @beats[at].kept.map(promise => promise.task)
+  }
+  // The chain never stops while somebody is about to keep one, or Maam is about to take a step.
+  claim every promise in @promises { not first_notices(@stage, @beats, @beats.size - 1, promise) }
+  claim not could_walk_on(@stage, @beats[@beats.size - 1])
+  // Maam never gets past anyone who wasn't persuaded to make way.
+  claim passed_nobody(@stage, @beats, @beats[@beats.size - 1].maam)
+
+spec fn follows(stage: Stage, before: Beat, now: Beat, shout: Sign?) -> Bool {
+  beat.ways_follow(before, now)
+    and beat.maam_follows(stage, before, now)
+    and beat.signs_follow(stage, before, now, shout)
+    and beat.spots_follow(stage, before, now)
+}
+
+spec fn could_walk_on(stage: Stage, last: Beat) -> Bool {
+  last.is_escorted
+    and arena.next_on_route(last.maam) is some(ahead)
+    and beat.is_way_open(stage, last.opened, ahead)
+}
 
 // There was a sign of the agreed cue, and nothing was between it and the one who promised.
-spec fn could_notice(stage: Stage, beat: Beat, promise: Promise) -> Bool {
-  any sign in beat.signs {
-    sign.cue == promise.cue and senses.reaches(stage, beat, promise.task.who, sign)
+spec fn could_notice(stage: Stage, now: Beat, promise: Promise) -> Bool {
+  any sign in now.signs {
+    sign.cue == promise.cue and senses.reaches(stage, now, promise.task.who, sign)
   }
 }
 
@@ -68,32 +103,9 @@ spec fn passed_nobody(stage: Stage, beats: [Beat], maam: Place) -> Bool {
 
 // This ends because each promise comes due at most once, and Maam only walks forward.
 pub fn run(stage: Stage, promises: [Promise], spark: Spark) -> Chain {
-  claim result.stage == stage and result.promises == promises
+  claim result.stage == stage and result.promises == promises and result.spark == spark
 
-  // A promise is kept on the beat after its cue is first noticed, and at no other time.
-  claim result.beats[0].kept.is_empty()
-  claim every at in 1..result.beats.size {
-    every promise: Promise {
-      result.beats[at].kept.has(promise)
-        == (promises.has(promise) and first_notices(stage, result.beats, at - 1, promise))
-    }
-  }
-
-  // The chain never stops while somebody is about to keep one.
-  claim every promise in promises {
-    not first_notices(stage, result.beats, result.beats.size - 1, promise)
-  }
-
-  // After the first beat, nobody does anything but keep promises.
-  claim every at in 1..result.beats.size {
-    result.beats[at].done == result.beats[at].kept.map(promise => promise.task)
-  }
-
-  // Maam never gets past anyone who wasn't persuaded to make way.
-  claim passed_nobody(stage, result.beats, result.maam())
-
-  var first = Beat { spots: stage.spots }.next(stage, [], spark.asked)
-  if spark.shout is some(sign) { first.signs.push(sign) }
+  first = Beat { spots: stage.spots }.next(stage, [], spark.asked, spark.shout)
   var beats: List<Beat> = [first]
   loop {
     // A way that opened on the latest beat may still let Maam through on the next.
@@ -105,7 +117,7 @@ pub fn run(stage: Stage, promises: [Promise], spark: Spark) -> Chain {
     beats.push(next)
   }
 
-  Chain { stage, promises, beats }
+  Chain { stage, promises, spark, beats }
 }
 
 // How far Maam got.
