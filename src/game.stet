@@ -1,6 +1,6 @@
 // One evening in play: what the player may do with a turn, and what comes of it.
 import ./arena { Place }
-import ./beat { Stage }
+import ./beat { Sign, Stage }
 import ./cast { Cue, Deed, Helper, Promise, Task }
 import ./chain { Chain, Spark }
 import ./drums { Turn }
@@ -27,12 +27,38 @@ pub type Game {
   pub readonly posts: [Place?; 6] = [none; 6],
   pub readonly finale: Chain? = none,  // This is the last turn's chain, once that has been played.
 }
+  // The evening is decided on the last turn, by the promises that stand and the arena as it is
+  // then.
+  claim if @finale is some(last) {
+    @turn == drums.last_turn
+      and last.promises == @promises
+      and is_staged(@evening, @posts, drums.last_turn, last.stage)
+  }
+  claim every promise in @promises { is_possible(@evening, promise) }
+
+// Everyone is at their post, or else where their errands have taken them by this turn.
+pub spec fn is_staged(tonight: Evening, posts: [Place?; 6], turn: Turn, stage: Stage) -> Bool {
+  stage.air == tonight.air
+    and stage.crew == tonight.crew
+    and stage.entourage == tonight.entourage.at(turn)
+    and every who: Helper {
+      stage.spots.of(who) == (posts[Int(who)] else tonight.rounds[Int(who)].at(turn))
+    }
+}
+
+// Nobody promises another's job, or waits for a crew that isn't there.
+spec fn is_possible(tonight: Evening, promise: Promise) -> Bool {
+  promise.task.who.can(promise.task.deed)
+    and (promise.cue != :clear(:crew) or tonight.crew is not none)
+}
 
 pub fn Game.new(take evening: Evening) -> Game { Game { evening } }
 
 pub fn Game.post_of(self, who: Helper) -> Place? { @posts[Int(who)] }
 
 pub fn Game.stage_on(self, turn: Turn) -> Stage {
+  claim is_staged(@evening, @posts, turn, result)
+
   var stage = @evening.stage(turn)
   for who in Helper.all {
     if @post_of(who) is some(post) { stage.spots.put(who, post) }
@@ -64,7 +90,19 @@ fn Game.destination(self, act: Act) -> Place {
   }
 }
 
+spec fn is_fair(tonight: Evening, who: Helper, favor: Favor) -> Bool {
+  if favor is :on_cue(deed, cue) {
+    is_possible(tonight, Promise { task: Task { who, deed }, cue })
+  } else {
+    true
+  }
+}
+
 pub fn Game.refusal(self, act: Act) -> Refusal? {
+  claim if result is none and act is :ask(who, favors) {
+    every favor in favors { is_fair(@evening, who, favor) }
+  }
+
   to = @destination(act)
   if to != @you and to == @stage().entourage { return :rites(to) }
   :ask(who, favors) = act else return none
@@ -88,6 +126,47 @@ fn Game.favor_refusal(self, who: Helper, favor: Favor) -> Refusal? {
   }
 }
 
+// The promise is among these favors, and no "forget it" comes after it.
+spec fn is_agreed(who: Helper, favors: [Favor], promise: Promise) -> Bool {
+  last = favors.last() else return false
+  if last == :on_cue(promise.task.deed, promise.cue) and promise.task.who == who { return true }
+  last != :forget and is_agreed(who, favors[..favors.size - 1], promise)
+}
+
+spec fn stands_after(before: [Promise], who: Helper, favors: [Favor], promise: Promise) -> Bool {
+  is_released = promise.task.who == who and favors.has(:forget)
+  is_agreed(who, favors, promise) or (before.has(promise) and not is_released)
+}
+
+// `spot` is where the helper was found, and `post` is the one that they had.
+spec fn post_after(post: Place?, spot: Place, favors: [Favor]) -> Place? {
+  last = favors.last() else return post
+  earlier = post_after(post, spot, favors[..favors.size - 1])
+  match last {
+    :post(place) => place
+    :stay => earlier else spot
+    :now(_) | :on_cue(..) | :forget => earlier
+  }
+}
+
+// The promises are the earlier ones and those just agreed, and only this helper's post may change.
+spec fn is_recorded(before: Game, after: Game, who: Helper, favors: [Favor]) -> Bool {
+  errand = before.evening.rounds[Int(who)].at(before.turn)
+  (every promise: Promise {
+    after.promises.has(promise) == stands_after(before.promises, who, favors, promise)
+  })
+    and after.posts[Int(who)] == post_after(before.posts[Int(who)], errand, favors)
+    and every other: Helper {
+      other == who or after.posts[Int(other)] == before.posts[Int(other)]
+    }
+}
+
+spec fn are_asked(tasks: [Task], who: Helper, favors: [Favor]) -> Bool {
+  every task: Task {
+    tasks.has(task) == (task.who == who and favors.has(:now(task.deed)))
+  }
+}
+
 // Takes a turn, and returns what it set off. It fails with a Refusal.
 pub fn Game.play(edit self, act: Act) -> Chain {
   require not @is_over()
@@ -97,6 +176,27 @@ pub fn Game.play(edit self, act: Act) -> Chain {
   // Every promise that stands is in play, wherever you are.
   claim if succeeds {
     result.promises == @promises and result.stage == @stage_on(old @turn)
+  }
+
+  // You shout from where you stand, and nothing else starts a chain but what you ask for at once.
+  claim if succeeds {
+    match act {
+      :wait => @you == old @you and result.spark == Spark {}
+      :go(place) => @you == place and result.spark == Spark {}
+      :shout(word) => @you == old @you
+        and result.spark == Spark { shout: Sign { cue: :word(word), from: old @you } }
+      :ask(who, favors) => @you == (old self).stage().spots.of(who)
+        and result.spark.shout is none
+        and are_asked(result.spark.asked, who, favors)
+    }
+  }
+
+  // Promises and posts change only when you ask, and then just as you asked.
+  claim @evening == old @evening
+  claim if succeeds and act is :ask(who, favors) {
+    is_recorded(old self, self, who, favors)
+  } else {
+    @promises == old @promises and @posts == old @posts
   }
 
   // Only the last turn ends the evening, and any other moves it on by one.
@@ -123,8 +223,25 @@ pub fn Game.play(edit self, act: Act) -> Chain {
 
 // Records what the helper agrees to, and returns what's to be done at once.
 fn Game.agree(edit self, who: Helper, favors: [Favor]) -> List<Task> {
+  proved require not @is_over()
+  proved require every favor in favors { is_fair(@evening, who, favor) }
+  claim is_recorded(old self, self, who, favors) and are_asked(result, who, favors)
+  claim identical(self, Game { ..old self, promises: @promises, posts: @posts })
+
   var asked = List<Task>()
-  for favor in favors {
+  for at, favor in favors {
+    invariant are_asked(asked, who, favors[..at])
+    invariant every promise in @promises { is_possible(@evening, promise) }
+    invariant every promise: Promise {
+      @promises.has(promise) == stands_after(old @promises, who, favors[..at], promise)
+    }
+
+    invariant @posts[Int(who)]
+      == post_after((old @posts)[Int(who)], @evening.rounds[Int(who)].at(@turn), favors[..at])
+    invariant every other: Helper {
+      other == who or @posts[Int(other)] == (old @posts)[Int(other)]
+    }
+
     match favor {
       :now(deed) => asked.push_unique(Task { who, deed })
       :on_cue(deed, cue) => @promises.push_unique(Promise { task: Task { who, deed }, cue })
