@@ -51,7 +51,7 @@ spec fn could_walk_on(stage: Stage, last: Beat) -> Bool {
 }
 
 // There was a sign of the agreed cue, and nothing was between it and the one who promised.
-spec fn could_notice(stage: Stage, now: Beat, promise: Promise) -> Bool {
+pub spec fn could_notice(stage: Stage, now: Beat, promise: Promise) -> Bool {
   any sign in now.signs {
     sign.cue == promise.cue and senses.reaches(stage, now, promise.task.who, sign)
   }
@@ -83,7 +83,7 @@ spec fn was_cleared(beats: [Beat], obstacle: Obstacle) -> Bool {
 }
 
 // Maam has had to enter `place` to be where she is.
-spec fn has_entered(maam: Place, place: Place) -> Bool {
+pub spec fn has_entered(maam: Place, place: Place) -> Bool {
   match place {
     :gate => maam is :gate | :yard | :tunnel | :ringside
     :yard => maam is :yard | :tunnel | :ringside
@@ -127,4 +127,39 @@ pub fn Chain.was_kept(self, promise: Promise) -> Bool { @beats.any(each => each.
 
 pub fn Chain.was_noticed(self, who: Helper, cue: Cue) -> Bool {
   @beats.any(each => each.is_noticed(@stage, who, cue))
+}
+
+// Over a whole turn, a promise is kept just if its maker could see or hear the cue at some point.
+pub proof fn kept_just_when_noticed(set_off: Chain, promise: Promise) {
+  claim set_off.was_kept(promise)
+    == (set_off.promises.has(promise)
+      and any each in set_off.beats { could_notice(set_off.stage, each, promise) })
+
+  if set_off.beats.find_where(each => could_notice(set_off.stage, each, promise)) is some(at) {
+    prove first_notices(set_off.stage, set_off.beats, at, promise)
+    if set_off.promises.has(promise) { prove set_off.beats[at + 1].kept.has(promise) }
+  }
+}
+
+pub spec fn is_on_route(place: Place) -> Bool { place is not :stands | :drums }
+
+// Maam keeps to her route, and skips no place on it.
+pub proof fn walks_the_route(set_off: Chain, at: Int, place: Place) {
+  require 0 <= at < set_off.beats.size
+  decreases at
+  claim is_on_route(set_off.beats[at].maam)
+  claim if has_entered(set_off.beats[at].maam, place) {
+    any each in set_off.beats { each.maam == place }
+  }
+
+  if at > 0 { walks_the_route(set_off, at - 1, place) }
+}
+
+// She never turns back.
+pub proof fn never_turns_back(set_off: Chain, at: Int, place: Place) {
+  require 0 <= at < set_off.beats.size
+  decreases set_off.beats.size - at
+  claim if has_entered(set_off.beats[at].maam, place) { has_entered(set_off.maam(), place) }
+
+  if at + 1 < set_off.beats.size { never_turns_back(set_off, at + 1, place) }
 }

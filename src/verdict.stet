@@ -3,18 +3,34 @@ import ./arena { Barrier, Place }
 import ./beat { Sign }
 import ./cast { Cue, Deed, Helper, Obstacle, Promise, Task }
 import ./chain { Chain }
+import ./facts
 import ./wording { capitalized }
 
 // The cue came, but `barrier` kept it from someone who was standing at `spot`.
 pub data Miss { sign: Sign, spot: Place, barrier: Barrier }
 
-pub type Fault =
-  | unkept(Promise, Miss?)  // There's no Miss if the cue never came at all.
-  | unasked(Task)
-  | too_early(Obstacle, Int)  // It last gave way on this beat, counting from 0.
+// Why a promise wasn't kept. In every case but the first, its cue never came at all.
+pub type Reason =
+  | missed(Miss)
+  | never_set_out
+  | not_that_far
+  | giver_waited(Helper)  // This helper had promised to give the cue, but never got their own.
+  | not_shouted
+  | not_promised
+
+// The way last opened on beat `at`, counting from 0, and had closed with Maam no nearer than
+// `maam`.
+pub data Lapse { obstacle: Obstacle, at: Size, maam: Place }
+
+pub type Fault = unkept(Promise, Reason) | unasked(Task) | too_early(Lapse)
 
 // Returns the first time that the promise's cue was there, but was out of reach.
 fn first_miss(set_off: Chain, promise: Promise) -> Miss? {
+  proved require set_off.promises.has(promise) and not set_off.was_kept(promise)
+  claim if result is some(miss) { facts.was_missed(set_off, promise, miss) }
+  claim if result is none { not facts.came(set_off, promise.cue) }
+
+  proof chain.kept_just_when_noticed(set_off, promise)
   who = promise.task.who
   for each in set_off.beats {
     for sign in each.signs {
@@ -25,6 +41,23 @@ fn first_miss(set_off: Chain, promise: Promise) -> Miss? {
   }
 
   none
+}
+
+fn reason_for(set_off: Chain, promise: Promise) -> Reason {
+  proved require set_off.promises.has(promise) and not set_off.was_kept(promise)
+  claim if facts.can_come(set_off.stage, promise.cue) { facts.is_why(set_off, promise, result) }
+
+  if first_miss(set_off, promise) is some(miss) { return :missed(miss) }
+  cue = promise.cue
+  proof facts.maam_is_seen(set_off, cue)
+  if cue == :maam_coming { return :never_set_out }
+  if cue is :maam_at(_) { return :not_that_far }
+  if set_off.promises.first_where(other => gives(other.task, cue)) is some(giver) {
+    proof facts.kept_gives_cue(set_off, giver, cue)
+    return :giver_waited(giver.task.who)
+  }
+
+  if cue is :word(_) { :not_shouted } else { :not_promised }
 }
 
 // Lists the obstacles that are still between Maam and the ring, nearest first.
@@ -56,7 +89,7 @@ pub fn faults(set_off: Chain) -> List<Fault> {
         == (set_off.promises[..at].has(other) and not set_off.was_kept(other))
     }
 
-    if not set_off.was_kept(promise) { found.push(:unkept(promise, first_miss(set_off, promise))) }
+    if not set_off.was_kept(promise) { found.push(:unkept(promise, reason_for(set_off, promise))) }
   }
 
   found + gaps(set_off)
@@ -70,7 +103,9 @@ fn gaps(set_off: Chain) -> List<Fault> {
   if not is_promised(set_off, :bring) { found.push(:unasked(Task { who: :awa, deed: :bring })) }
   for obstacle in obstacles_ahead(set_off) {
     if set_off.beats.find_last_where(each => each.opened.has(obstacle)) is some(at) {
-      found.push(:too_early(obstacle, at))
+      // The chain may have ended before the way closed, with Maam already at a standstill.
+      maam = set_off.beats[min(at + 1, set_off.beats.size - 1)].maam
+      found.push(:too_early(Lapse { obstacle, at, maam }))
     } else if not is_promised(set_off, :clear(obstacle)) {
       found.push(:unasked(Task { who: obstacle.opener, deed: :clear(obstacle) }))
     }
@@ -81,44 +116,44 @@ fn gaps(set_off: Chain) -> List<Fault> {
 
 // Causes come before the failures that only followed from them.
 table rank(fault: Fault) -> Int {
-  :unkept(_, some(_))                       => 0
+  :unkept(_, :missed(_))                    => 0
   :unkept(Promise { cue: :word(_), .. }, _) => 1
   :unasked(_)                               => 2
   :unkept(_, _)                             => 3
-  :too_early(_, _)                          => 4
+  :too_early(_)                             => 4
 }
 
 // Returns a sentence or two for each fault.
 pub fn explain(set_off: Chain) -> List<Text> {
   claim result.size == faults(set_off).size
 
-  faults(set_off).sorted_by(fault => rank(fault)).map(fault => explain_fault(set_off, fault))
+  faults(set_off).sorted_by(fault => rank(fault)).map(fault => fault_told(fault))
 }
 
-fn explain_fault(set_off: Chain, fault: Fault) -> Text {
+// This isn't given the chain, so it can say no more than is proved of the fault.
+pub fn fault_told(fault: Fault) -> Text {
   match fault {
-    :unkept(Promise { task, cue }, miss) => {
-      why = if miss is some(missed) {
-        out_of_reach(task.who, missed)
-      } else {
-        never_came(set_off, cue)
-      }
-
+    :unkept(Promise { task, cue }, reason) =>
       "{task.who.title} was to {wording.deed(task.deed)} when {task.who.they} "
-        + "{if cast.medium(cue) == :sight { "saw" } else { "heard" }} {wording.cue(cue)}. {why}"
-    }
+        + "{if cast.medium(cue) == :sight { "saw" } else { "heard" }} {wording.cue(cue)}. "
+        + reason_told(task.who, reason)
     :unasked(task) => "{task.who.title} had made no promise to {wording.deed(task.deed)}."
-    :too_early(obstacle, at) => {
-      // The chain may have ended before the way closed, with Maam already at a standstill.
-      maam = set_off.beats[min(at + 1, set_off.beats.size - 1)].maam
+    :too_early(Lapse { obstacle, at, maam }) =>
       "{capitalized(obstacle.title)} gave way on beats {at + 1} and {at + 2}, but Maam was still "
         + "{maam.at}, and the way closed again."
-    }
   }
 }
 
-fn out_of_reach(who: Helper, miss: Miss) -> Text {
-  "It came from {miss.sign.from.title}, but {who.they} was {miss.spot.at}, and {barrier_told(miss.barrier)}."
+fn reason_told(who: Helper, reason: Reason) -> Text {
+  match reason {
+    :missed(Miss { sign, spot, barrier }) =>
+      "It came from {sign.from.title}, but {who.they} was {spot.at}, and {barrier_told(barrier)}."
+    :never_set_out => "But Maam never set out."
+    :not_that_far => "But Maam never got that far."
+    :giver_waited(giver) => "It never came, because {giver.title} never got {giver.their} own cue."
+    :not_shouted => "But nobody shouted that word."
+    :not_promised => "But nobody had promised that, so it never came."
+  }
 }
 
 table barrier_told(barrier: Barrier) -> Str {
@@ -130,22 +165,9 @@ table barrier_told(barrier: Barrier) -> Str {
   :banners      => "the entourage's banners hid it"
 }
 
-fn never_came(set_off: Chain, cue: Cue) -> Text {
-  if cue == :maam_coming { return "But Maam never set out." }
-  if cue is :maam_at(_) { return "But Maam never got that far." }
-  givers = set_off.promises.filter(promise => gives(promise.task, cue))
-  if givers.first() is some(Promise { task, .. }) {
-    return "It never came, because {task.who.title} never got {task.who.their} own cue."
-  }
-
-  if cue is :word(_) {
-    "But nobody shouted that word."
-  } else {
-    "But nobody had promised that, so it never came."
-  }
-}
-
 fn gives(task: Task, cue: Cue) -> Bool {
+  claim if cue is not :maam_at(_) | :maam_coming { result == facts.would_give(task, cue) }
+
   match cue {
     :word(word) => task.deed == :shout(word)
     :wave(who) => task == Task { who, deed: :wave }

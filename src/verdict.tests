@@ -55,9 +55,9 @@ test "whoever stopped Maam is named, and a cue that came is never said not to ha
   set_off = chain.run(stage, plan + extra, chain.shout("lion", stage.spots.of(:fatou)))
   found = faults(set_off)
   for fault in found {
-    :unkept(unkept, miss) = fault else continue
+    :unkept(unkept, reason) = fault else continue
     did_come = set_off.beats.any(each => each.signs.any(sign => sign.cue == unkept.cue))
-    expect did_come == (miss is not none)
+    expect did_come == (reason is :missed(_))
   }
 
   ahead = arena.next_on_route(set_off.maam()) else return
@@ -65,7 +65,7 @@ test "whoever stopped Maam is named, and a cue that came is never said not to ha
   expect found.any(fault => {
     deed: Deed = match fault {
       :unkept(Promise { task, .. }, _) | :unasked(task) => task.deed
-      :too_early(obstacle, _) => :clear(obstacle)
+      :too_early(lapse) => :clear(lapse.obstacle)
     }
 
     if is_escorted {

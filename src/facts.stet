@@ -1,0 +1,111 @@
+// What has to have happened in a chain for each thing that the ending says to be true. Only claims
+// use this module, and it calls none of the code that finds faults.
+import ./arena
+import ./beat { Sign, Stage }
+import ./cast { Cue, Promise, Task }
+import ./chain { Chain }
+import ./senses
+import ./verdict { Miss, Reason }
+
+// The cue was there on some beat, whether or not anyone noticed it.
+pub spec fn came(set_off: Chain, cue: Cue) -> Bool {
+  any each in set_off.beats {
+    any sign in each.signs { sign.cue == cue }
+  }
+}
+
+// A crew that isn't there can't be seen to move off. Game lets nobody wait for that.
+pub spec fn can_come(stage: Stage, cue: Cue) -> Bool {
+  cue != :clear(:crew) or stage.crew is not none
+}
+
+// On one and the same beat, the cue came from there, the helper stood here, and that was between.
+pub spec fn was_missed(set_off: Chain, promise: Promise, miss: Miss) -> Bool {
+  who = promise.task.who
+  miss.sign.cue == promise.cue and any each in set_off.beats {
+    each.signs.has(miss.sign)
+      and each.spots.of(who) == miss.spot
+      and senses.is_hidden_by(miss.barrier, set_off.stage, each, who, miss.sign)
+  }
+}
+
+// Doing the task would have given the cue. `kept_gives_cue` holds this to what a beat really does.
+pub spec fn would_give(task: Task, cue: Cue) -> Bool {
+  match task.deed {
+    :shout(word) => cue == :word(word)
+    :wave => cue == :any_wave or cue == :wave(task.who)
+    :whistle => cue == :whistle
+    :clear(obstacle) =>
+      cue == :clear(obstacle) or (obstacle, cue) is (:entourage, :song) | (:crowd, :drum)
+    :bring => false
+  }
+}
+
+pub spec fn is_why(set_off: Chain, promise: Promise, reason: Reason) -> Bool {
+  cue = promise.cue
+  if reason is :missed(miss) { return was_missed(set_off, promise, miss) }
+  has_giver = any other in set_off.promises { would_give(other.task, cue) }
+  not came(set_off, cue) and match reason {
+    :missed(_) => false
+    :never_set_out => cue == :maam_coming and every each in set_off.beats { each.maam == :street }
+    :not_that_far => cue is :maam_at(place) and not chain.has_entered(set_off.maam(), place)
+    :giver_waited(giver) => any other in set_off.promises {
+      other.task.who == giver and would_give(other.task, cue) and not set_off.was_kept(other)
+    }
+    :not_shouted => cue is :word(_) and not has_giver
+    :not_promised => cue is not :maam_at(_) | :maam_coming and not has_giver
+  }
+}
+
+pub proof fn kept_gives_cue(set_off: Chain, giver: Promise, cue: Cue) {
+  claim if set_off.was_kept(giver)
+      and would_give(giver.task, cue)
+      and can_come(set_off.stage, cue) {
+    came(set_off, cue)
+  }
+
+  if set_off.beats.find_where(each => each.kept.has(giver)) is some(at)
+      and would_give(giver.task, cue)
+      and can_come(set_off.stage, cue) {
+    stage = set_off.stage
+    now = set_off.beats[at]
+    spot = set_off.beats[at - 1].spots.of(giver.task.who)
+    from: arena.Place = match cue {
+      :clear(obstacle) => stage.place_of(obstacle) else spot
+      :song => stage.entourage
+      :drum => :drums
+      else => spot
+    }
+
+    prove now.done.has(giver.task)
+    prove senses.is_given(stage, set_off.beats[at - 1], now, Sign { cue, from })
+    prove now.signs.has(Sign { cue, from })
+  }
+}
+
+// Wherever Maam gets to, she's there to be seen.
+pub proof fn maam_is_seen(set_off: Chain, cue: Cue) {
+  claim if cue == :maam_coming and not came(set_off, cue) {
+    every each in set_off.beats { each.maam == :street }
+  }
+
+  claim if cue is :maam_at(place) and chain.has_entered(set_off.maam(), place) {
+    came(set_off, cue)
+  }
+
+  prove every at in 0..set_off.beats.size {
+    set_off.beats[at].maam == :street
+      or set_off.beats[at].signs.has(Sign { cue: :maam_coming, from: set_off.beats[at].maam })
+  }
+
+  prove every at in 0..set_off.beats.size {
+    set_off.beats[at].maam == :street or set_off.beats[at].signs.has(Sign {
+      cue: :maam_at(set_off.beats[at].maam),
+      from: set_off.beats[at].maam,
+    })
+  }
+
+  if cue is :maam_at(place) {
+    chain.walks_the_route(set_off, set_off.beats.size - 1, place)
+  }
+}
