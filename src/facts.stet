@@ -2,10 +2,10 @@
 // use this module, and it calls none of the code that finds faults.
 import ./arena
 import ./beat { Sign, Stage }
-import ./cast { Cue, Promise, Task }
+import ./cast { Cue, Deed, Obstacle, Promise, Task }
 import ./chain { Chain }
 import ./senses
-import ./verdict { Miss, Reason }
+import ./verdict { Fault, Lapse, Miss, Reason }
 
 // The cue was there on some beat, whether or not anyone noticed it.
 pub spec fn came(set_off: Chain, cue: Cue) -> Bool {
@@ -54,6 +54,60 @@ pub spec fn is_why(set_off: Chain, promise: Promise, reason: Reason) -> Bool {
     }
     :not_shouted => cue is :word(_) and not has_giver
     :not_promised => cue is not :maam_at(_) | :maam_coming and not has_giver
+  }
+}
+
+// The obstacle stands on Maam's route, further on than `maam`.
+pub spec fn is_ahead(stage: Stage, maam: arena.Place, obstacle: Obstacle) -> Bool {
+  stage.place_of(obstacle) is some(place)
+    and place is :gate | :yard | :tunnel | :ringside
+    and not chain.has_entered(maam, place)
+}
+
+spec fn did_lapse(set_off: Chain, lapse: Lapse) -> Bool {
+  beats = set_off.beats
+  lapse.at < beats.size
+    and beats[lapse.at].opened.has(lapse.obstacle)
+    and (every later in lapse.at + 1..beats.size { not beats[later].opened.has(lapse.obstacle) })
+    and lapse.maam
+      == (if lapse.at + 1 < beats.size { beats[lapse.at + 1].maam } else { set_off.maam() })
+    and is_ahead(set_off.stage, lapse.maam, lapse.obstacle)
+    and is_ahead(set_off.stage, set_off.maam(), lapse.obstacle)
+}
+
+// Maam still needed the task, which only this helper can do, and nobody had promised it.
+spec fn was_lacking(set_off: Chain, task: Task) -> Bool {
+  task.who.can(task.deed)
+    and (every promise in set_off.promises { promise.task.deed != task.deed })
+    and (task.deed == :bring
+      or (task.deed is :clear(obstacle) and is_ahead(set_off.stage, set_off.maam(), obstacle)))
+}
+
+pub spec fn is_true(set_off: Chain, fault: Fault) -> Bool {
+  match fault {
+    :unkept(promise, reason) =>
+      not can_come(set_off.stage, promise.cue) or is_why(set_off, promise, reason)
+    :unasked(task) => was_lacking(set_off, task)
+    :too_early(lapse) => did_lapse(set_off, lapse)
+  }
+}
+
+pub spec fn is_about(fault: Fault, deed: Deed) -> Bool {
+  match fault {
+    :unkept(promise, _) => promise.task.deed == deed
+    :unasked(task) => task.deed == deed
+    :too_early(lapse) => deed == :clear(lapse.obstacle)
+  }
+}
+
+// Maam needed this deed, and it wasn't done in time.
+pub spec fn fell_short(set_off: Chain, deed: Deed) -> Bool {
+  match deed {
+    :bring => every each in set_off.beats {
+      every task in each.done { task.deed != :bring }
+    }
+    :clear(obstacle) => is_ahead(set_off.stage, set_off.maam(), obstacle)
+    :whistle | :wave | :shout(_) => false
   }
 }
 
@@ -107,5 +161,16 @@ pub proof fn maam_is_seen(set_off: Chain, cue: Cue) {
 
   if cue is :maam_at(place) {
     chain.walks_the_route(set_off, set_off.beats.size - 1, place)
+  }
+}
+
+pub proof fn kept_means_done(set_off: Chain, deed: Deed) {
+  claim every promise: Promise {
+    if promise.task.deed == deed and set_off.was_kept(promise) {
+      any each in set_off.beats {
+        each.done.has(promise.task)
+          and if deed is :clear(obstacle) { each.opened.has(obstacle) } else { true }
+      }
+    }
   }
 }

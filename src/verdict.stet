@@ -18,8 +18,8 @@ pub type Reason =
   | not_shouted
   | not_promised
 
-// The way last opened on beat `at`, counting from 0, and had closed with Maam no nearer than
-// `maam`.
+// The way last opened on beat `at`, counting from 0, and `maam` is as far as she got before it
+// closed.
 pub data Lapse { obstacle: Obstacle, at: Size, maam: Place }
 
 pub type Fault = unkept(Promise, Reason) | unasked(Task) | too_early(Lapse)
@@ -62,8 +62,24 @@ fn reason_for(set_off: Chain, promise: Promise) -> Reason {
 
 // Lists the obstacles that are still between Maam and the ring, nearest first.
 pub fn obstacles_ahead(set_off: Chain) -> List<Obstacle> {
+  claim every obstacle: Obstacle {
+    result.has(obstacle) == facts.is_ahead(set_off.stage, set_off.maam(), obstacle)
+  }
+
+  proof chain.walks_the_route(set_off, set_off.beats.size - 1, :street)
   var ahead = List<Obstacle>(), place = set_off.maam()
   while arena.next_on_route(place) is some(next) {
+    invariant chain.is_on_route(place)
+    invariant every other: Place {
+      if chain.has_entered(set_off.maam(), other) { chain.has_entered(place, other) }
+    }
+
+    invariant every obstacle: Obstacle {
+      ahead.has(obstacle)
+        == (facts.is_ahead(set_off.stage, set_off.maam(), obstacle)
+          and not facts.is_ahead(set_off.stage, place, obstacle))
+    }
+
     ahead += beat.blocking(set_off.stage, [], next)
     place = next
   }
@@ -82,8 +98,47 @@ pub fn faults(set_off: Chain) -> List<Fault> {
       == (set_off.promises.has(promise) and not set_off.was_kept(promise))
   }
 
+  // Whatever is said to have gone wrong did go wrong, in just that way.
+  claim every fault in result { facts.is_true(set_off, fault) }
+
+  // Everyone who's still in Maam's way is accounted for, and so is Awa if she never came.
+  claim every deed: Deed {
+    if facts.fell_short(set_off, deed) {
+      any fault in result { facts.is_about(fault, deed) }
+    }
+  }
+
+  // No evening is lost without a reason.
+  claim if set_off.maam() != :ringside { not result.is_empty() }
+
+  found = unkept(set_off) + gaps(set_off)
+  prove every deed: Deed {
+    if facts.fell_short(set_off, deed) {
+      any fault in found { facts.is_about(fault, deed) }
+    }
+  } by {
+    if set_off.promises.first_where(
+      promise => promise.task.deed == deed and not set_off.was_kept(promise)
+    ) is some(promise) {
+      prove any fault in found { fault is :unkept(listed, _) and listed == promise }
+    }
+  }
+
+  prove if set_off.maam() != :ringside { facts.fell_short(set_off, :clear(:crowd)) }
+  found
+}
+
+fn unkept(set_off: Chain) -> List<Fault> {
+  claim every promise: Promise {
+    (any fault in result { fault is :unkept(listed, _) and listed == promise })
+      == (set_off.promises.has(promise) and not set_off.was_kept(promise))
+  }
+
+  claim every fault in result { facts.is_true(set_off, fault) }
+
   var found = List<Fault>()
   for at, promise in set_off.promises {
+    invariant every fault in found { facts.is_true(set_off, fault) }
     invariant every other: Promise {
       (any fault in found { fault is :unkept(listed, _) and listed == other })
         == (set_off.promises[..at].has(other) and not set_off.was_kept(other))
@@ -92,26 +147,61 @@ pub fn faults(set_off: Chain) -> List<Fault> {
     if not set_off.was_kept(promise) { found.push(:unkept(promise, reason_for(set_off, promise))) }
   }
 
-  found + gaps(set_off)
+  found
+}
+
+spec fn has_unkept(set_off: Chain, deed: Deed) -> Bool {
+  any promise in set_off.promises { promise.task.deed == deed and not set_off.was_kept(promise) }
 }
 
 // Lists what Maam still needed, apart from the promises that weren't kept.
 fn gaps(set_off: Chain) -> List<Fault> {
-  claim every fault in result { fault is not :unkept(..) }
-
-  var found = List<Fault>()
-  if not is_promised(set_off, :bring) { found.push(:unasked(Task { who: :awa, deed: :bring })) }
-  for obstacle in obstacles_ahead(set_off) {
-    if set_off.beats.find_last_where(each => each.opened.has(obstacle)) is some(at) {
-      // The chain may have ended before the way closed, with Maam already at a standstill.
-      maam = set_off.beats[min(at + 1, set_off.beats.size - 1)].maam
-      found.push(:too_early(Lapse { obstacle, at, maam }))
-    } else if not is_promised(set_off, :clear(obstacle)) {
-      found.push(:unasked(Task { who: obstacle.opener, deed: :clear(obstacle) }))
+  claim every fault in result { fault is not :unkept(..) and facts.is_true(set_off, fault) }
+  claim every deed: Deed {
+    if facts.fell_short(set_off, deed) and not has_unkept(set_off, deed) {
+      any fault in result { facts.is_about(fault, deed) }
     }
   }
 
+  var found = List<Fault>()
+  if not is_promised(set_off, :bring) { found.push(:unasked(Task { who: :awa, deed: :bring })) }
+  proof facts.kept_means_done(set_off, :bring)
+  ahead = obstacles_ahead(set_off)
+  for at, obstacle in ahead {
+    invariant every fault in found { fault is not :unkept(..) and facts.is_true(set_off, fault) }
+    invariant is_promised(set_off, :bring) or any fault in found { facts.is_about(fault, :bring) }
+    invariant every seen in ahead[..at] {
+      has_unkept(set_off, :clear(seen))
+        or any fault in found { facts.is_about(fault, :clear(seen)) }
+    }
+
+    if gap_at(set_off, obstacle) is some(fault) { found.push(fault) }
+  }
+
   found
+}
+
+// Says why an obstacle is still in Maam's way, unless that's down to a promise that wasn't kept.
+fn gap_at(set_off: Chain, obstacle: Obstacle) -> Fault? {
+  proved require facts.is_ahead(set_off.stage, set_off.maam(), obstacle)
+  claim if result is some(fault) {
+    fault is not :unkept(..)
+      and facts.is_true(set_off, fault)
+      and facts.is_about(fault, :clear(obstacle))
+  } else {
+    has_unkept(set_off, :clear(obstacle))
+  }
+
+  if set_off.beats.find_last_where(each => each.opened.has(obstacle)) is some(at) {
+    // The chain may have ended before the way closed, with Maam already at a standstill.
+    closing = min(at + 1, set_off.beats.size - 1)
+    proof chain.never_turns_back(set_off, closing, set_off.stage.place_of(obstacle) else :street)
+    return :too_early(Lapse { obstacle, at, maam: set_off.beats[closing].maam })
+  }
+
+  proof facts.kept_means_done(set_off, :clear(obstacle))
+  if is_promised(set_off, :clear(obstacle)) { return none }
+  :unasked(Task { who: obstacle.opener, deed: :clear(obstacle) })
 }
 
 // Causes come before the failures that only followed from them.
