@@ -46,9 +46,18 @@ spec fn is_overlong(game: Game, words: [Text]) -> Bool {
   not game.is_over() and words.size > drums.word_limit(game.turn)
 }
 
+spec fn lists_all(reply: [Text], lines: [Text]) -> Bool {
+  every line in lines { reply.has("- {line}") }
+}
+
 pub fn Session.respond(edit self, line: Str) -> List<Text> {
   // An overlong command costs nothing, and changes nothing.
   claim if is_overlong(old @game, drums.words_of(line)) { identical(self, old self) }
+
+  // The reply to the turn that ends the evening lists every failed link.
+  claim if @earlier.size > old @earlier.size and @game.finale is some(last) {
+    lists_all(result, verdict.explain(last))
+  }
 
   reply = @hear(drums.words_of(line)) catch e {
     limit = drums.word_limit(@game.turn)
@@ -61,6 +70,9 @@ pub fn Session.respond(edit self, line: Str) -> List<Text> {
 fn Session.hear(edit self, words: [Text]) -> List<Text> {
   claim fails == is_overlong(old @game, words)
   claim if fails { identical(self, old self) }
+  claim if succeeds and @earlier.size > old @earlier.size and @game.finale is some(last) {
+    lists_all(result, verdict.explain(last))
+  }
 
   if not @game.is_over() and words.size > drums.word_limit(@game.turn) {
     fail TooLong { count: words.size }
@@ -83,6 +95,7 @@ fn Session.hear(edit self, words: [Text]) -> List<Text> {
 
 fn Session.take_turn(edit self, act: Act) -> List<Text> {
   require not @game.is_over()
+  claim if @game.finale is some(last) { lists_all(result, verdict.explain(last)) }
 
   before = copy @game
   set_off = @game.play(act) catch reason { return [wording.refusal(reason)] }
@@ -101,6 +114,11 @@ fn Session.take_turn(edit self, act: Act) -> List<Text> {
 
 // Explains each link that failed, even on an evening that was won in spite of it.
 fn Session.reckoning(self, finale: Chain) -> List<Text> {
+  claim lists_all(result, verdict.explain(finale))
+  claim if result.has("Every link held.") {
+    finale.maam() == :ringside and every promise in finale.promises { finale.was_kept(promise) }
+  }
+
   failed = verdict.explain(finale).map(line => "- {line}")
   if failed.is_empty() { return ["Every link held."] }
   heading = if @game.is_won() {

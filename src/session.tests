@@ -186,3 +186,14 @@ test "two cues, or a cue with no deed, cost nothing" {
     == "Yacine doesn't follow. TALK TO YACINE to hear what she can do."
   expect sitting.game == Session.new().game
 }
+
+test "an evening that's lost with every promise kept still gives its reason" {
+  lines = winning_lines[..2] + ["pape wave clear"] + winning_lines[3..9]
+  ending = after(lines).respond("lion")
+  expect ending.last_items(3) == [
+    "*** The evening is lost, with Maam still in the tunnel. Here is why. ***",
+    "- The crowd gave way on beats 4 and 5, but Maam was still in the tunnel, and the way closed again.",
+    "[The drums rest]  NEXT evening, AGAIN, UNDO, SOLUTION or QUIT",
+  ]
+  expect not ending.any(paragraph => paragraph.contains("You have won"))
+}

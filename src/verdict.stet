@@ -216,6 +216,10 @@ table rank(fault: Fault) -> Int {
 // Returns a sentence or two for each fault.
 pub fn explain(set_off: Chain) -> List<Text> {
   claim result.size == faults(set_off).size
+  claim every fault in faults(set_off) { result.has(fault_told(fault)) }
+  claim every line in result {
+    any fault in faults(set_off) { line == fault_told(fault) }
+  }
 
   faults(set_off).sorted_by(fault => rank(fault)).map(fault => fault_told(fault))
 }

@@ -75,3 +75,30 @@ test "whoever stopped Maam is named, and a cue that came is never said not to ha
     }
   })
 }
+
+// The claims stop at the faults, so these hold each one's sentence to what it means.
+fn why_not(reason: Reason) -> Text {
+  sentence = fault_told(:unkept(promise(:pape, :wave, :song), reason))
+  sentence.strip_prefix("Pape was to wave when he heard Yacine's song. ") else sentence
+}
+
+test why_not {
+  :never_set_out         => "But Maam never set out."
+  :not_that_far          => "But Maam never got that far."
+  :giver_waited(:yacine) => "It never came, because Yacine never got her own cue."
+  :not_shouted           => "But nobody shouted that word."
+  :not_promised          => "But nobody had promised that, so it never came."
+}
+
+test "a cue that was missed is told with both places, and what lay between" {
+  (barrier, words) = each(
+    (Barrier.distance, "a voice doesn't carry that far"),
+    (Barrier.sabars, "no voice or whistle gets into or out of the circle of sabars"),
+    (Barrier.loudspeakers, "the loudspeakers drowned it"),
+    (Barrier.walls, "there's no view between the two"),
+    (Barrier.dust, "the dust hid it"),
+    (Barrier.banners, "the entourage's banners hid it"),
+  )
+  miss = Miss { sign: Sign { cue: :song, from: :yard }, spot: :street, barrier }
+  expect why_not(:missed(miss)) == "It came from the yard, but he was in the street, and {words}."
+}
