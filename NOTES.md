@@ -18,6 +18,9 @@
 - A request with no cue is done at once, and isn't a promise.
 - A cue that comes first is for each deed after it that has no cue of its own and doesn't say "now",
   as far as the next cue that comes first. Otherwise a deed with no cue shares the next deed's.
+- A comma or a semicolon between two deeds is heard as "and". The exception is the three-word form:
+  `Mbaye, drum, wave` has him drum when he sees a wave.
+- `whistle, when Maam comes, wave` is refused, since the cue could be either deed's.
 - A deed has one cue. Two cues for it are refused, and so is a cue with no deed.
 - A post is taken up at once. With the cue on either side, `go to the stands and wave` is a post and
   a promise, and `wave and go to the stands` is refused.

@@ -1,6 +1,7 @@
 import ./cast { Helper, Obstacle }
 import ./evening
 import ./parser
+import ./sentence { Sentence }
 
 test "each way that a solution words a promise is read back as that promise" {
   var cues: List<Cue> = [
@@ -25,7 +26,7 @@ test "each way that a solution words a promise is read back as that promise" {
       if is_own or (deed == :bring and cue is :maam_coming | :maam_at(_)) { continue }
       act = Act.ask(who, [:on_cue(deed, cue)])
       for line in phrasings(act) {
-        expect (line, parser.parse(drums.words_of(line), game)) == (line, :act(act))
+        expect (line, parser.parse(Sentence.of(line), game)) == (line, :act(act))
       }
     }
   }

@@ -1,8 +1,11 @@
-// Splits a request at "and" and "then", and separates each deed's words from its cue.
+// Splits a request at "and", "then" and the commas of a list, and separates each deed's words from
+// its cue.
 import ./cast { Cue, Helper }
 import ./cue_parser { cue_markers }
+import ./deed_lists
 import ./game { Game }
 import ./leading_cue
+import ./sentence { Sentence }
 import ./verbs { cue_say_verbs, is_verb, say_verbs, vague_verbs }
 import ./vocabulary {
   Puzzle, figure_named, first_clause, helper_named, is_in, mentions, place_named, without,
@@ -19,17 +22,19 @@ pub data Group { leading: Cue?, clauses: List<Clause> = [] }
 // clause with no "when". Fails with a Puzzle.
 pub fn split(
   who: Helper,
-  words: [Text],
+  request: Sentence,
   leading: Cue?,
   game: Game,
   terse_cue: fn([Text]) -> Cue?,
 ) -> List<Group> {
+  var heard = deed_lists.joined(who, request, 0, leading is not none, game)
   var groups = List<Group>(), group = Group { leading }, start = 0
   var last_cue: Cue? = none  // This is the cue just before `start`, if there is one.
-  while start < words.size {
-    var found = leading_cue.read(who, words[start..], game)
+  while start < heard.words.size {
+    words = heard.words
+    var found = leading_cue.read(who, heard.from(start), game)
     if found is none and start == 0 and leading is none and not mentions(words, cue_markers) {
-      found = leading_cue.read_unmarked(who, words, game, terse_cue)
+      found = leading_cue.read_unmarked(who, heard, game, terse_cue)
     }
 
     if found is some(opening) {
@@ -42,11 +47,14 @@ pub fn split(
       groups.push(replace(edit group, Group { leading: opening.cue }))
       last_cue = opening.cue
       start += deed_at
+
+      // With no comma after the cue, it's only now known where the first deed begins.
+      heard = deed_lists.joined(who, heard, start, true, game)
     } else if last_cue is some(cue) and is_more_cue(who, cue, words, start, game) {
       fail Puzzle.two_cues
     }
 
-    said = first_clause(words[start..])
+    said = first_clause(heard.words[start..])
     start += said.size + 1
 
     // The first clause of "go and fetch Maam" asks for nothing.

@@ -4,7 +4,8 @@ import ./cast { Cue, Obstacle }
 import ./game { Game }
 import ./verbs { say_verbs }
 import ./vocabulary {
-  Puzzle, figure_named, first_helper, first_obstacle, first_place, is_in, mentions, without,
+  Puzzle, figure_named, first_helper, first_obstacle, first_place, is_in, mentions, place_named,
+  without,
 }
 
 pub const cue_markers = "when whenever once if after upon soon"
@@ -71,7 +72,10 @@ pub fn is_cue(words: [Text], game: Game) -> Bool {
 // "Awa or Pape shouts lion" is one cue, and so are "Maam comes if possible" and "I shout lion from
 // the gate or the yard".
 fn are_two_cues(left: [Text], right: [Text], game: Game) -> Bool {
-  if left.has("from") and without(right, "from the").size == 1 { return false }
+  if left.has("from") and without(right, "from the") is [name] and place_named(name) is not none {
+    return false
+  }
+
   first = likeliest_cue(left, game) catch _ { return false }
   second = likeliest_cue(right, game) catch _ { return false }
   if second is not :word(_) { return first != second }

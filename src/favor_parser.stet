@@ -3,6 +3,7 @@ import ./cast { Cue, Deed, Helper }
 import ./clauses { Clause, Group }
 import ./cue_parser
 import ./game { Favor, Game }
+import ./sentence { Sentence }
 import ./verbs { deed_named, is_verb, repeat_verbs, say_verbs, stay_verbs, walk_verbs }
 import ./vocabulary { Puzzle, first_place, figure_named, is_in, without }
 
@@ -11,17 +12,17 @@ const describers =
   "a an your his to for with like it word out inside monsieur too twice again hard high loud "
     + "aside apart away along off up over him them"
 
-// Reads one or more clauses that are joined by "and" or "then". `preface` is the words of any cue
-// that came before the helper's name. Fails with a Puzzle.
-pub fn favors(who: Helper, words: [Text], game: Game, preface: List<Text>? = none) -> List<Favor> {
-  cue_parser.reject_negatives(words)
+// Reads one or more clauses that are joined by "and", "then" or a comma. `preface` is the words of
+// any cue that came before the helper's name. Fails with a Puzzle.
+pub fn favors(who: Helper, said: Sentence, game: Game, preface: List<Text>? = none) -> List<Favor> {
+  cue_parser.reject_negatives(said.words)
   var leading: Cue? = none
   if preface is some(cue_words) {
     cue_parser.reject_negatives(cue_words)
     leading = cue_parser.parse(cue_words, game)
   }
 
-  groups = clauses.split(who, words, leading, game, head => terse_cue(who, head, game))
+  groups = clauses.split(who, said, leading, game, head => terse_cue(who, head, game))
   if groups.all(group => group.clauses.is_empty()) { fail Puzzle.no_deed(who) }
   var found = List<Favor>()
   for group in groups { found.append(group_favors(who, group, game)) }

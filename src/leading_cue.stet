@@ -1,8 +1,9 @@
-// Finds the end of a cue that comes before its deed. Commas aren't heard, and many words can be
+// Finds the end of a cue that comes before its deed. There may be no comma, and many words can be
 // part of either: the first "clear" in "when the gate is clear clear the crew" isn't the deed.
 import ./cast { Cue, Helper }
 import ./cue_parser { cue_markers, fillers }
 import ./game { Game, can_be_posted }
+import ./sentence { Sentence }
 import ./verbs {
   cue_say_verbs, deed_named, is_verb, say_verbs, stay_verbs, vague_verbs, walk_verbs,
 }
@@ -25,10 +26,11 @@ pub data Opening { cue: Cue, deed_at: Size? }  // A cue may have no deed after i
 type Owner = cue | deed | cue_if_a_deed_follows
 
 // Returns none unless the words begin with a cue. Fails with a Puzzle.
-pub fn read(who: Helper, words: [Text], game: Game) -> Opening? {
+pub fn read(who: Helper, request: Sentence, game: Game) -> Opening? {
+  words = request.words
   marker = try opening_marker(who, words)
   rest = words[marker + 1..]
-  if deed_start(who, rest, 1, game) is some(at) {
+  if deed_start(who, request.from(marker + 1), 1, game) is some(at) {
     cue_words = without_links(who, rest[..at])
     if is_doubtful(cue_words, rest[cue_words.size..at]) { fail Puzzle.no_deed(who) }
     return Opening { cue: cue_parser.parse(cue_words, game), deed_at: marker + 1 + at }
@@ -49,20 +51,22 @@ fn opening_marker(who: Helper, words: [Text]) -> Size? {
 // Fails with a Puzzle if it can't tell whether the words before the deed are a cue.
 pub fn read_unmarked(
   who: Helper,
-  words: [Text],
+  request: Sentence,
   game: Game,
   terse_cue: fn([Text]) -> Cue?,
 ) -> Opening? {
+  words = request.words
   start = try words.find_where(word => not is_link(who, word) or is_in(word, "i as"))
   rest = words[start..]
   first_verb = try rest.find_where(word => is_verb(who, word) or is_in(word, vague_verbs))
   if first_verb == 0 { return none }
-  at = deed_start(who, rest, 1, game) else {
+  at = deed_start(who, request.from(start), 1, game) else {
     if is_in(rest[first_verb - 1], "is are") { fail Puzzle.no_deed(who) }
     return none
   }
 
-  order = rest[at..rest.find("and") else rest.size]
+  phrase = request.phrase_at(start + at)
+  order = phrase[..phrase.find("and") else phrase.size]
   is_post =
     is_in(order[0], "{walk_verbs} {stay_verbs}") and not order[1..].any(word => is_verb(who, word))
   if is_post or terse_cue(order) is not none { return none }
@@ -95,7 +99,7 @@ pub fn read_unmarked(
   Opening { cue, deed_at: start + at }
 }
 
-fn is_link(who: Helper, word: Str) -> Bool { is_in(word, links) or helper_named(word) == who }
+pub fn is_link(who: Helper, word: Str) -> Bool { is_in(word, links) or helper_named(word) == who }
 
 // Drops the "she should" from "I shout lion she should", and any word in `extra` too.
 pub fn without_links(who: Helper, words: [Text], extra: Str = "") -> List<Text> {
@@ -115,7 +119,8 @@ fn ends_with_shouted_word(words: [Text]) -> Bool {
 
 // The deed begins at the first verb that has a whole cue before it, and doesn't go on with that
 // cue.
-fn deed_start(who: Helper, words: [Text], from: Size, game: Game) -> Size? {
+fn deed_start(who: Helper, said: Sentence, from: Size, game: Game) -> Size? {
+  words = said.words
   end = words.find("and") else words.size
   var has_lost_deed = false
   for at in from..end {
@@ -128,12 +133,41 @@ fn deed_start(who: Helper, words: [Text], from: Size, game: Game) -> Size? {
       continue
     }
 
+    follows_pause = any each in before.size..=at { is_pause(said, each) }
+    if not follows_pause and is_in_second_cue(who, words[..at], words[at]) { continue }
     match owner(who, cue, words[..at], words[at..end]) {
       :cue => {}
       :deed => return at
-      :cue_if_a_deed_follows if words[at..end].has("or") => {}
-      :cue_if_a_deed_follows => return deed_start(who, words, at + 1, game) else at
+      :cue_if_a_deed_follows if last_joiner(words[at..end]) is not none => {}
+      :cue_if_a_deed_follows => return deed_start(who, said, at + 1, game) else at
     }
+  }
+
+  none
+}
+
+// A comma ends nothing in "I shout, go" or "the gate is, at last, clear".
+pub fn is_pause(request: Sentence, at: Size) -> Bool {
+  if at == 0 or not request.follows_comma[at] { return false }
+  last = request.words[at - 1]
+  is_shouted = at > 1 and is_in(request.words[at - 2], "{say_verbs} word")
+  (is_shouted and last != "out") or not is_in(last, "{say_verbs} word out is are {unfinished}")
+}
+
+// After "Maam comes while you hear Yacine", a verb is a second cue's. But a cue is whole after "Awa
+// or Pape shouts lion" and "I shout lion from the gate or the yard".
+fn is_in_second_cue(who: Helper, before: [Text], verb: Str) -> Bool {
+  if last_joiner(before) is none and cue_parser.find_marker(before) is none { return false }
+  cue_words = without_links(who, before)
+  ends_with_place = place_named(cue_words[cue_words.size - 1]) is not none
+  not ends_with_shouted_word(cue_words) and (not ends_with_place or is_in(verb, "clear play beat"))
+}
+
+// Finds the last word that could bring in a second cue. There's none in "for a while".
+fn last_joiner(words: [Text]) -> Size? {
+  for at in reverse 1..words.size {
+    is_joiner = is_in(words[at], "or but while after") and words[at - 1] != "a"
+    if is_joiner and not ends_with_shouted_word(words[..=at]) { return at }
   }
 
   none

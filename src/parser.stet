@@ -1,10 +1,12 @@
 // Turns the player's words into a command. It goes by key words, so that a whole polite sentence
 // and three breathless words can mean the same.
+import ./cast { Helper }
 import ./cue_parser { cue_markers }
 import ./drums
 import ./favor_parser { favors }
 import ./game { Act, Game }
 import ./leading_cue
+import ./sentence { Sentence }
 import ./verbs { say_verbs, stay_verbs, walk_verbs }
 import ./vocabulary {
   Aside, Figure, Puzzle, figure_named, first_helper, first_place, helper_named, is_in, mentions,
@@ -16,10 +18,11 @@ pub type Command = aside(Aside) | about(Figure) | act(Act)
 const ask_verbs = "ask tell"
 const courtesies = "please then a an the my our coffee water praise old master"
 
-// `words` mustn't be empty. Fails with a Puzzle.
-pub fn parse(words: [Text], game: Game) -> Command {
-  require words.size > 0
+// Fails with a Puzzle.
+pub fn parse(said: Sentence, game: Game) -> Command {
+  require said.words.size > 0
 
+  words = said.words
   if words is [word] {
     if vocabulary.aside_named(word) is some(aside) { return :aside(aside) }
     if word == "wait" { return :act(:wait) }
@@ -27,28 +30,30 @@ pub fn parse(words: [Text], game: Game) -> Command {
     if game.turn == drums.last_turn or is_rehearsal { return :act(:shout(word)) }
   }
 
-  if words is ["i", _, ..] { return parse(words[1..], game) }
+  if words is ["i", _, ..] { return parse(said.from(1), game) }
   verb = words[0]
   rest = words[1..]
   if is_in(verb, say_verbs) { return :act(:shout(cue_parser.cue_word(rest))) }
   if is_in(verb, "wave whistle take inventory i") { fail Puzzle.hands_full }
   if is_in(verb, stay_verbs) and first_place(rest) is none { return :act(:wait) }
-  if is_in(verb, walk_verbs) or is_in(verb, stay_verbs) { return walk(rest, game) }
+  if is_in(verb, walk_verbs) or is_in(verb, stay_verbs) { return walk(said.from(1), game) }
   if is_in(verb, "look examine x talk speak greet who") { return examine(rest) }
   if words is [word] and vocabulary.place_named(word) is some(place) { return :act(:go(place)) }
   if is_in(verb, "{cue_markers} as")
       or (is_in(verb, "on while") and first_helper(rest) is not none) {
-    return request_after_cue(words, game)
+    return request_after_cue(said, game)
   }
 
-  request(words, none, game)
+  request(said, none, game)
 }
 
-fn walk(words: [Text], game: Game) -> Command {
+fn walk(said: Sentence, game: Game) -> Command {
+  words = said.words
+
   // The walk is part of asking, so "go to Awa and tell her to wave" is just a request.
   if first_helper(words) is some(who) {
     at = words.find_where(word => is_in(word, ask_verbs)) else fail Puzzle.no_need_to_walk(who)
-    return :act(:ask(who, favors(who, words[at + 1..], game)))
+    return :act(:ask(who, favors(who, said.from(at + 1), game)))
   }
 
   :act(:go(first_place(words) else fail Puzzle.no_place))
@@ -60,24 +65,38 @@ fn examine(words: [Text]) -> Command {
 }
 
 // Reads "when I shout lion, ask Awa to wave".
-fn request_after_cue(words: [Text], game: Game) -> Command {
+fn request_after_cue(said: Sentence, game: Game) -> Command {
+  words = said.words
   at = words.find_where(word => is_in(word, ask_verbs))
     else find_addressed(words)
     else words.find_last_where(word => helper_named(word) is not none)
     else fail Puzzle.no_helper
-  who = first_helper(words[at..]) else return request(words[at..], none, game)
+  who = first_helper(words[at..]) else return request(said.from(at), none, game)
 
   // In "when I shout lion, wave, Pape", the deed comes before the name too.
   if without(words[at..], "{ask_verbs} {courtesies}").all(word => helper_named(word) == who) {
-    return request(words[at..] + words[..at], none, game)
+    return request(said.rotated(name_start(who, said, at)), none, game)
   }
 
   // "If you can" is no cue, but "as Maam comes" is.
   found = cue_parser.find_marker(words[..at])
-  if found is none and words[0] == "if" { return request(words[at..], none, game) }
+  if found is none and words[0] == "if" { return request(said.from(at), none, game) }
   marker = found else 0
   preface = leading_cue.without_links(who, words[..at][marker + 1..], "and get have {courtesies}")
-  request(words[at..], preface, game)
+  request(said.from(at), preface, game)
+}
+
+// A name that ends at `at` may begin earlier, as "Uncle Samba" and "the water boy" do.
+fn name_start(who: Helper, said: Sentence, at: Size) -> Size {
+  words = said.words
+  var start = at
+  while start > 1 and not said.follows_comma[start] and not is_in(words[start - 2], say_verbs) {
+    earlier = words[start - 1]
+    if helper_named(earlier) != who and not who.role.contains("{earlier} {words[start]}") { break }
+    start -= 1
+  }
+
+  start
 }
 
 // Finds the last name that isn't an object, as Mbaye's is in "when Awa waves, Pape, wave at Mbaye".
@@ -92,7 +111,8 @@ fn find_addressed(words: [Text]) -> Size? {
   none
 }
 
-fn request(words: [Text], preface: List<Text>?, game: Game) -> Command {
+fn request(said: Sentence, preface: List<Text>?, game: Game) -> Command {
+  words = said.words
   is_asking = mentions(words, ask_verbs)
   start = words.find_where(word => not is_in(word, "{ask_verbs} get have {courtesies}"))
     else fail (if is_asking { Puzzle.no_helper } else { Puzzle.unknown })
@@ -102,5 +122,5 @@ fn request(words: [Text], preface: List<Text>?, game: Game) -> Command {
   :helper(who) = figure else return :about(figure)
   if rest.first() == "about" { return examine(rest + [words[start]]) }
   if rest.all(word => helper_named(word) == who) { return :about(figure) }
-  :act(:ask(who, favors(who, rest, game, preface)))
+  :act(:ask(who, favors(who, said.from(start + 1), game, preface)))
 }

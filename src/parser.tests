@@ -2,7 +2,7 @@ import ./cast { Cue, Helper }
 import ./evening
 import ./game { Favor }
 
-fn read_line(text: Str) -> Command { parse(drums.words_of(text), Game.new(evening.first())) }
+fn read_line(text: Str) -> Command { parse(Sentence.of(text), Game.new(evening.first())) }
 fn asks(who: Helper, take wanted: List<Favor>) -> Command { :act(:ask(who, wanted)) }
 
 const lion = Cue.word("lion")
@@ -81,8 +81,8 @@ expect read_line("go north") fails :no_place
 test "on the last turn a lone word is shouted, even if it names a place" {
   var game = Game.new(evening.first())
   while game.turn < drums.last_turn { _ = game.play(:wait) }
-  expect parse(["gate"], game) == :act(:shout("gate"))
-  expect parse(["map"], game) == :aside(:map)
+  expect parse(Sentence.of("gate"), game) == :act(:shout("gate"))
+  expect parse(Sentence.of("map"), game) == :aside(:map)
 }
 
 test "a deed's own words end where its cue begins" {
@@ -119,9 +119,9 @@ test "no part of a request is silently dropped" {
 
 test "an agreed word can be rehearsed by itself" {
   var game = Game.new(evening.first())
-  expect parse(["lion"], game) fails :unknown
+  expect parse(Sentence.of("lion"), game) fails :unknown
   _ = game.play(:ask(:awa, [:on_cue(:bring, lion)]))
-  expect parse(["lion"], game) == :act(:shout("lion"))
+  expect parse(Sentence.of("lion"), game) == :act(:shout("lion"))
   expect read_line("I shout lion") == :act(:shout("lion"))
 }
 

@@ -1,10 +1,10 @@
 // Builds requests from phrases whose meanings are known, and checks that each is heard as it was
 // meant. The cues are full of words that could also be deeds.
 import ./cast { Cue, Deed, Helper }
-import ./drums
 import ./evening
 import ./game { Act, Favor, Game }
 import ./parser
+import ./sentence { Sentence }
 
 const opening = Game.new(evening.first())
 
@@ -101,7 +101,7 @@ const deeds: List<(Helper, Text, Deed)> = [
 // Returns the line and what it was taken to ask for, unless that's what was meant. A meaning of
 // none is a refusal.
 fn misheard(line: Str, meant: Act?) -> Text? {
-  command = parser.parse(drums.words_of(line), opening) catch puzzle {
+  command = parser.parse(Sentence.of(line), opening) catch puzzle {
     return if meant is none { none } else { "{line}: {puzzle}" }
   }
 
@@ -251,6 +251,21 @@ test "two cues for one deed are refused, however they're joined" {
   }
 }
 
+test "the verb of a second cue is no deed" {
+  set_time_limit(120s)
+  first = each("I shout tiger from the gate", "Maam is in the tunnel")
+  joiner = each("or", "but", "while", "after", "or if")
+  for (second, _) in cues {
+    // This one has no verb, and after a whole cue, a lone word is passed over.
+    if second == "lion" { continue }
+    expect_refused("Yacine, when {first} {joiner} {second}")
+    expect_refused("Yacine, when {first} {joiner} {second}, wave")
+    expect_refused("Yacine, wave when {first} {joiner} {second}")
+  }
+}
+
+expect misheard("Pape, when you see Maam walk in while I shout lion, wave", none) == none
+
 test "half of a second cue is no deed either" {
   expect_refused(
     each(
@@ -300,6 +315,9 @@ test "a deed or a post with no cue can follow a promise" {
 test "\"or\" needn't mean a second cue" {
   cue_text = each("Awa or Pape shouts lion", "I shout lion from the gate or the yard")
   expect_heard("Yacine, wave when {cue_text}", :yacine, [:on_cue(:wave, lion)])
+  expect_heard("Yacine when {cue_text}{each(",", "", " please")} wave", :yacine, [
+    :on_cue(:wave, lion),
+  ])
 }
 
 expect misheard("pape wave clear and stands", Act.ask(:pape, [
@@ -349,4 +367,74 @@ test "a cue of one word ends where a deed with its own object begins" {
   distract = Deed.clear(:steward)
   expect_heard("fatou when yard clear the gate", :fatou, [:on_cue(distract, :maam_at(:yard))])
   expect_heard("fatou when crowd serve coffee", :fatou, [:on_cue(distract, :clear(:crowd))])
+}
+
+test "a list of deeds with commas shares a cue, whichever comes first" {
+  set_time_limit(120s)
+  list = each(
+    "whistle, wave and shout go",
+    "whistle, wave, and shout go",
+    "whistle, wave, shout go",
+    "whistle; please wave, then shout go",
+  )
+  for (cue_text, cue) in cues {
+    promised: List<Favor> = [
+      :on_cue(:whistle, cue),
+      :on_cue(:wave, cue),
+      :on_cue(:shout("go"), cue),
+    ]
+    expect_heard("ask Pape to {list} when {cue_text}", :pape, promised)
+    expect_heard("Pape, {list}, when {cue_text}", :pape, promised)
+    expect_heard("Pape, when {cue_text}, {list}", :pape, promised)
+    expect_heard("when {cue_text}, ask Pape to {list}", :pape, promised)
+  }
+}
+
+test "any two deeds can have a comma between them" {
+  set_time_limit(120s)
+  for (who, first_text, first) in deeds {
+    for (other, second_text, second) in deeds {
+      if other != who and second != :wave { continue }
+      both = "{first_text}, {second_text}"
+      promised: List<Favor> = [:on_cue(first, lion), :on_cue(second, lion)]
+      expect_heard("{who.title}, {both} when I shout lion", who, promised)
+      expect_heard("{who.title}, when I shout lion, {both}", who, promised)
+      expect_heard("{who.title} when I shout lion {both}", who, promised)
+      expect_heard("when I shout lion, {both}, {who.title}", who, promised)
+    }
+  }
+}
+
+test "a list can have a terse cue, or a cue for each deed" {
+  line = each("Pape, maam, whistle, wave", "pape maam whistle, wave", "Pape, whistle, wave, maam")
+  expect_heard(line, :pape, [:on_cue(:whistle, :maam_coming), :on_cue(:wave, :maam_coming)])
+  expect_heard("Pape, whistle when Maam comes, wave when lion", :pape, [
+    :on_cue(:whistle, :maam_coming),
+    :on_cue(:wave, lion),
+  ])
+}
+
+test "a comma that isn't between two deeds changes nothing" {
+  expect_heard("Mbaye, drum, wave", :mbaye, [:on_cue(:clear(:crowd), :any_wave)])
+  expect_heard("Pape, wave when I shout, 'Go!'", :pape, [:on_cue(:wave, :word("go"))])
+  expect_heard("Pape, as you hear Yacine sing, wave", :pape, [:on_cue(:wave, :song)])
+  expect_heard("Fatou, distract the steward, keep him talking, when I shout lion", :fatou, [
+    :on_cue(:clear(:steward), lion),
+  ])
+  expect_refused("Yacine, I shout lion, sing")
+}
+
+expect misheard("Pape, whistle, when Maam comes, wave", none) == none
+
+test "no part of a name that comes last is heard as part of a deed" {
+  (name, who) = each(
+    ("Uncle Samba", Helper.samba),
+    ("water boy", Helper.pape),
+    ("cousin Awa", Helper.awa),
+    ("praise singer", Helper.yacine),
+  )
+  shout = Favor.on_cue(:shout("go"), lion)
+  wave = Favor.on_cue(:wave, lion)
+  expect_heard("when I shout lion, shout go and wave, {name}", who, [shout, wave])
+  expect_heard("when I shout lion, wave and shout go, {name}", who, [wave, shout])
 }

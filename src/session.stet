@@ -7,6 +7,7 @@ import ./game { Act, Game }
 import ./guide
 import ./parser
 import ./season
+import ./sentence { Sentence }
 import ./story
 import ./verdict
 import ./vocabulary { Aside }
@@ -52,14 +53,14 @@ spec fn lists_all(reply: [Text], lines: [Text]) -> Bool {
 
 pub fn Session.respond(edit self, line: Str) -> List<Text> {
   // An overlong command costs nothing, and changes nothing.
-  claim if is_overlong(old @game, drums.words_of(line)) { identical(self, old self) }
+  claim if is_overlong(old @game, Sentence.of(line).words) { identical(self, old self) }
 
   // The reply to the turn that ends the evening lists every failed link.
   claim if @earlier.size > old @earlier.size and @game.finale is some(last) {
     lists_all(result, verdict.explain(last))
   }
 
-  reply = @hear(drums.words_of(line)) catch e {
+  reply = @hear(Sentence.of(line)) catch e {
     limit = drums.word_limit(@game.turn)
     ["The drums swallow it: that's {e.count} words, with room for {limit}. No time is lost."]
   }
@@ -67,13 +68,14 @@ pub fn Session.respond(edit self, line: Str) -> List<Text> {
   if @has_quit { reply } else { reply + [@prompt()] }
 }
 
-fn Session.hear(edit self, words: [Text]) -> List<Text> {
-  claim fails == is_overlong(old @game, words)
+fn Session.hear(edit self, said: Sentence) -> List<Text> {
+  claim fails == is_overlong(old @game, said.words)
   claim if fails { identical(self, old self) }
   claim if succeeds and @earlier.size > old @earlier.size and @game.finale is some(last) {
     lists_all(result, verdict.explain(last))
   }
 
+  words = said.words
   if not @game.is_over() and words.size > drums.word_limit(@game.turn) {
     fail TooLong { count: words.size }
   }
@@ -85,7 +87,7 @@ fn Session.hear(edit self, words: [Text]) -> List<Text> {
     return ["This evening is over."]
   }
 
-  command = parser.parse(words, @game) catch puzzle { return [wording.puzzle(puzzle)] }
+  command = parser.parse(said, @game) catch puzzle { return [wording.puzzle(puzzle)] }
   match command {
     :aside(aside) => @step_aside(aside)
     :about(figure) => guide.about(@game, figure)

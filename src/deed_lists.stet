@@ -1,0 +1,71 @@
+// Hears a comma between two deeds as "and". Without it, "whistle wave" is a deed and its cue.
+import ./cast { Helper }
+import ./cue_parser { cue_markers }
+import ./game { Game }
+import ./leading_cue
+import ./sentence { Sentence }
+import ./verbs { cue_say_verbs, is_verb, vague_verbs }
+import ./vocabulary { Puzzle, figure_named, first_clause, is_in, mentions }
+
+// Returns the request with an "and" for each comma, from `start` on, that comes between two deeds.
+// `follows_cue` says whether a cue came first. Fails with a Puzzle.
+pub fn joined(
+  who: Helper,
+  request: Sentence,
+  start: Size,
+  follows_cue: Bool,
+  game: Game,
+) -> Sentence {
+  var heard = copy request
+  var verb: Size? = none     // This is where the latest deed's verb is, if this clause has one.
+  var has_loose_cue = false  // A cue has come after that deed, and after a comma.
+  var at = start
+  while at < heard.words.size {
+    if at == start or is_in(heard.words[at - 1], "and then") {
+      verb = verb_of_deed(who, heard, at)
+      has_loose_cue = false
+    } else if leading_cue.is_pause(heard, at) {
+      follows_deed = verb is some(earlier) and earlier < at
+      if verb_of_deed(who, heard, at) is some(next) {
+        // In "whistle, when Maam comes, wave", the cue could be either deed's.
+        if has_loose_cue { fail Puzzle.no_deed(who) }
+        if follows_deed and (follows_cue or not is_terse_cue(heard, at, game)) {
+          heard = heard.with_and(at)
+        }
+
+        verb = next
+      } else if follows_deed and cue_parser.find_marker(heard.phrase_at(at)) is not none {
+        has_loose_cue = true
+      }
+    }
+
+    at += 1
+  }
+
+  heard
+}
+
+// Returns where the verb is, if the words from `start` begin a deed.
+fn verb_of_deed(who: Helper, request: Sentence, start: Size) -> Size? {
+  words = request.words
+  at = start
+    + try words[start..].find_where(word => word == "then" or not leading_cue.is_link(who, word))
+  is_cue =
+    words[start..at].has("as") or words[start..at].last() == "i" or is_in(words[at], cue_say_verbs)
+  if is_cue { return none }
+  if is_verb(who, words[at]) { return at }
+
+  // "Keep the steward busy" is a deed, but "keep him talking" only says more about one.
+  phrase = first_clause(request.phrase_at(at))
+  head = phrase[..cue_parser.find_marker(phrase) else phrase.size]
+  has_object = head.any(word => figure_named(word) is :maam | :obstacle(_))
+  if is_in(words[at], vague_verbs) and has_object { at } else { none }
+}
+
+// "Mbaye, drum, wave" is the three-word form of a promise, with commas in it.
+fn is_terse_cue(request: Sentence, at: Size, game: Game) -> Bool {
+  at == request.words.size - 1
+    and not mentions(request.words, "and then {cue_markers}")
+    and (is_in(request.words[at], "wave whistle sing drum play clear")
+      or game.agreed_words().has(request.words[at]))
+}
