@@ -117,8 +117,8 @@ fn ends_with_shouted_word(words: [Text]) -> Bool {
   words.size > 1 and is_in(words[words.size - 2], "{say_verbs} word out")
 }
 
-// The deed begins at the first verb that has a whole cue before it, and doesn't go on with that
-// cue.
+// The deed begins at the first verb that has a whole cue before it, and either follows a comma or
+// doesn't go on with that cue.
 fn deed_start(who: Helper, said: Sentence, from: Size, game: Game) -> Size? {
   words = said.words
   end = words.find("and") else words.size
@@ -133,8 +133,8 @@ fn deed_start(who: Helper, said: Sentence, from: Size, game: Game) -> Size? {
       continue
     }
 
-    follows_pause = any each in before.size..=at { is_pause(said, each) }
-    if not follows_pause and is_in_second_cue(who, words[..at], words[at]) { continue }
+    if any each in before.size..=at { is_pause(said, each) } { return at }
+    if is_in_second_cue(who, words[..at], words[at]) { continue }
     match owner(who, cue, words[..at], words[at..end]) {
       :cue => {}
       :deed => return at

@@ -438,3 +438,17 @@ test "no part of a name that comes last is heard as part of a deed" {
   expect_heard("when I shout lion, shout go and wave, {name}", who, [shout, wave])
   expect_heard("when I shout lion, wave and shout go, {name}", who, [wave, shout])
 }
+
+test "a comma after a cue that comes first leaves no doubt whose the next verb is" {
+  set_time_limit(120s)
+  for (cue_text, cue) in cues {
+    for (who, deed_text, deed) in deeds {
+      promised: List<Favor> = [:on_cue(deed, cue), :on_cue(:shout("go"), cue)]
+      expect_heard("{who.title}, when {cue_text}, {deed_text}, then shout go", who, promised)
+    }
+  }
+
+  wave = Favor.on_cue(:wave, :maam_coming)
+  expect_heard("Pape, when you see Awa, wave", :pape, [wave])
+  expect_heard("Pape, when you see Maam, go to the gate to wave", :pape, [:post(:gate), wave])
+}
