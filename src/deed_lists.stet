@@ -20,13 +20,17 @@ pub fn joined(
   var verb: Size? = none     // This is where the latest deed's verb is, if this clause has one.
   var has_loose_cue = false  // A cue has come after that deed, and after a comma.
   var at = start
+
+  // With no other cue, the place in "Pape, gate, wave" may be one.
+  has_cue = follows_cue or mentions(request.words, cue_markers)
   while at < heard.words.size {
     if at == start or is_in(heard.words[at - 1], "and then") {
-      verb = verb_of_deed(who, heard, at)
+      verb = verb_of_deed(who, heard, at, has_cue)
       has_loose_cue = false
     } else if leading_cue.is_pause(heard, at) {
       follows_deed = verb is some(earlier) and earlier < at
-      if verb_of_deed(who, heard, at) is some(next) {
+      is_in_cue = mentions(heard.words[min(verb else 0, at)..at], cue_markers)
+      if verb_of_deed(who, heard, at, has_cue and not is_in_cue) is some(next) {
         // In "whistle, when Maam comes, wave", the cue could be either deed's.
         if has_loose_cue { fail Puzzle.no_deed(who) }
         if follows_deed and (follows_cue or not is_terse_cue(heard, at, game)) {
@@ -45,8 +49,9 @@ pub fn joined(
   heard
 }
 
-// Returns where the verb is, if the words from `start` begin a deed.
-fn verb_of_deed(who: Helper, request: Sentence, start: Size) -> Size? {
+// Returns where the verb is, if the words from `start` begin a deed. A post needs no verb, and its
+// place stands for one.
+fn verb_of_deed(who: Helper, request: Sentence, start: Size, may_be_post: Bool) -> Size? {
   words = request.words
   at = start
     + try words[start..].find_where(word => word == "then" or not leading_cue.is_link(who, word))
@@ -54,6 +59,7 @@ fn verb_of_deed(who: Helper, request: Sentence, start: Size) -> Size? {
     words[start..at].has("as") or words[start..at].last() == "i" or is_in(words[at], cue_say_verbs)
   if is_cue { return none }
   if is_verb(who, words[at]) { return at }
+  if may_be_post and leading_cue.is_lone_post(who, request, at) { return at }
 
   // "Keep the steward busy" is a deed, but "keep him talking" only says more about one.
   phrase = first_clause(request.phrase_at(at))

@@ -126,16 +126,25 @@ fn deed_start(who: Helper, said: Sentence, from: Size, game: Game) -> Size? {
   for at in from..end {
     // In "when it rains, wave, then whistle", the wave mustn't become the cue.
     if is_in(words[at], "then to") and has_lost_deed { return none }
-    if not is_verb(who, words[at]) and not is_in(words[at], vague_verbs) { continue }
+    is_post = is_pause(said, at) and is_lone_post(who, said, at)
+    if not is_verb(who, words[at]) and not is_in(words[at], vague_verbs) and not is_post {
+      continue
+    }
+
     before = without_links(who, words[..at])
     cue = cue_parser.parse(before, game) catch _ {
       if not could_be_subject(words[at - 1]) and words[at] != "clear" { has_lost_deed = true }
       continue
     }
 
+    // In "when Maam is at the gate, yard and tunnel", the place may be more of the cue.
+    if is_post and cue is :maam_at(_) | :clear(_) and not is_in(words[at], "stands street") {
+      return none
+    }
+
     if any each in before.size..=at { is_pause(said, each) } { return at }
     if is_in_second_cue(who, words[..at], words[at]) { continue }
-    match owner(who, cue, words[..at], words[at..end]) {
+    match owner(who, cue, words[..at], said.phrase_at(at).first_items(end - at)) {
       :cue => {}
       :deed => return at
       :cue_if_a_deed_follows if last_joiner(words[at..end]) is not none => {}
@@ -144,6 +153,12 @@ fn deed_start(who: Helper, said: Sentence, from: Size, game: Game) -> Size? {
   }
 
   none
+}
+
+// Tests whether the word at `at` is a place by itself, as in "Pape, stands, wave when lion".
+pub fn is_lone_post(who: Helper, request: Sentence, at: Size) -> Bool {
+  next = request.phrase_at(at).get(1) else "and"
+  can_be_posted(who) and place_named(request.words[at]) is not none and is_in(next, "and then when")
 }
 
 // A comma ends nothing in "I shout, go" or "the gate is, at last, clear".

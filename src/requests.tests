@@ -452,3 +452,26 @@ test "a comma after a cue that comes first leaves no doubt whose the next verb i
   expect_heard("Pape, when you see Awa, wave", :pape, [wave])
   expect_heard("Pape, when you see Maam, go to the gate to wave", :pape, [:post(:gate), wave])
 }
+
+test "a place by itself is a post in a list, whichever side the cue is on" {
+  set_time_limit(120s)
+  comma = each(",", " and")
+  for (cue_text, cue) in cues {
+    (whistle, wave) = (Favor.on_cue(:whistle, cue), Favor.on_cue(:wave, cue))
+    cases: List<(Text, Act?)> = [
+      ("stands{comma} wave", Act.ask(:pape, [:post(:stands), wave])),
+      ("whistle{comma} yard{comma} wave", Act.ask(:pape, [whistle, :post(:yard), wave])),
+      ("whistle{comma} wave{comma} stands", none),
+    ]
+    for (favors, meant) in cases {
+      expect misheard("Pape, {favors} when {cue_text}", meant) == none
+      expect misheard("Pape, when {cue_text}, {favors}", meant) == none
+      expect misheard("when {cue_text}, Pape, {favors}", meant) == none
+    }
+  }
+}
+
+test "a place that may be the cue, or more of it, is no post" {
+  expect_refused(each("Pape, gate, wave", "Pape, when Maam is at the gate, yard, wave"))
+  expect_heard("Pape, wave when Maam, yard", :pape, [:on_cue(:wave, :maam_at(:yard))])
+}
