@@ -29,7 +29,8 @@
 - A promise stands all evening, so a plan can be rehearsed. It's kept at most once in a turn, the
   first time its cue is noticed.
 - The blessing comes last, so if Maam gets in before the last turn, she goes back out to wait.
-- A cue word works whoever shouts it. It can't be a command such as `help` or `wait`.
+- A cue word works whoever shouts it. It can't be a command such as `help` or `wait`. A word that
+  holds sentences together, such as `and`, `when` or `out`, is refused wherever it would be unclear.
 - The procession can't be a cue, so that the last word is always the player's.
 - On the last turn, any word but a free command is shouted, and `wait` keeps silent.
 - A way stays open for two beats. Maam walks one place a beat, and waits at a way that's shut.

@@ -4,7 +4,7 @@ import ./cue_parser { cue_markers }
 import ./game { Game }
 import ./leading_cue
 import ./sentence { Sentence }
-import ./verbs { cue_say_verbs, is_verb, vague_verbs }
+import ./verbs { cue_say_verbs, deed_named, is_verb, vague_verbs }
 import ./vocabulary { Puzzle, figure_named, first_clause, is_in, mentions }
 
 // Returns the request with an "and" for each comma, from `start` on, that comes between two deeds.
@@ -41,6 +41,8 @@ pub fn joined(
       } else if follows_deed and cue_parser.find_marker(heard.phrase_at(at)) is not none {
         has_loose_cue = true
       }
+    } else if may_end_with_out(who, heard, at) {
+      fail Puzzle.not_one_word
     }
 
     at += 1
@@ -66,6 +68,13 @@ fn verb_of_deed(who: Helper, request: Sentence, start: Size, may_be_post: Bool) 
   head = phrase[..cue_parser.find_marker(phrase) else phrase.size]
   has_object = head.any(word => figure_named(word) is :maam | :obstacle(_))
   if is_in(words[at], vague_verbs) and has_object { at } else { none }
+}
+
+// In "shout out, wave", the word to shout could be OUT or WAVE.
+fn may_end_with_out(who: Helper, request: Sentence, at: Size) -> Bool {
+  request.follows_comma[at]
+    and request.words[at - 1] == "out"
+    and deed_named(who, request.words[at], []) is not none
 }
 
 // "Mbaye, drum, wave" is the three-word form of a promise, with commas in it.

@@ -6,6 +6,7 @@ import ./game { Favor, Game }
 import ./sentence { Sentence }
 import ./verbs { deed_named, is_verb, repeat_verbs, say_verbs, stay_verbs, walk_verbs }
 import ./vocabulary { Puzzle, first_place, figure_named, is_in, without }
+import ./leading_cue
 
 // These describe a deed, so what follows its verb is no cue if it has one of them.
 const describers =
@@ -79,7 +80,8 @@ fn clause_favors(
 // Tests whether a clause with no "when" still says when, as "wave now", "wave on the song" and
 // "wave song" do, and "wave your scarf" doesn't.
 fn has_own_time(who: Helper, head: [Text], is_last: Bool, game: Game) -> Bool {
-  if head is [.., "now"] | [.., "right", "away"] { return true }
+  is_shouted = leading_cue.ends_with_shouted_word(head)
+  if head is [.., "now"] | [.., "right", "away"] and not is_shouted { return true }
   at = head.find_where(word => is_verb(who, word) and not is_in(word, walk_verbs)) else return false
   objects = head[at + 1..]
   if objects.find("on") is some(on) and on < objects.size - 1 { return true }

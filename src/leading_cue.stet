@@ -113,7 +113,7 @@ pub fn without_links(who: Helper, words: [Text], extra: Str = "") -> List<Text> 
   kept
 }
 
-fn ends_with_shouted_word(words: [Text]) -> Bool {
+pub fn ends_with_shouted_word(words: [Text]) -> Bool {
   words.size > 1 and is_in(words[words.size - 2], "{say_verbs} word out")
 }
 

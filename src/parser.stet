@@ -67,7 +67,7 @@ fn examine(words: [Text]) -> Command {
 // Reads "when I shout lion, ask Awa to wave".
 fn request_after_cue(said: Sentence, game: Game) -> Command {
   words = said.words
-  at = words.find_where(word => is_in(word, ask_verbs))
+  at = find_asking(words)
     else find_addressed(words)
     else words.find_last_where(word => helper_named(word) is not none)
     else fail Puzzle.no_helper
@@ -86,11 +86,25 @@ fn request_after_cue(said: Sentence, game: Game) -> Command {
   request(said.from(at), preface, game)
 }
 
+// Finds the first "ask" or "tell" that isn't a word to shout.
+fn find_asking(words: [Text]) -> Size? {
+  for at, word in words {
+    if is_in(word, ask_verbs) and not is_shouted(words, at) { return at }
+  }
+
+  none
+}
+
+// In "I shout call, ask Pape", CALL is the word that's shouted, and "ask" isn't.
+fn is_shouted(words: [Text], at: Size) -> Bool {
+  at > 0 and is_in(words[at - 1], say_verbs) and not is_shouted(words, at - 1)
+}
+
 // A name that ends at `at` may begin earlier, as "Uncle Samba" and "the water boy" do.
 fn name_start(who: Helper, said: Sentence, at: Size) -> Size {
   words = said.words
   var start = at
-  while start > 1 and not said.follows_comma[start] and not is_in(words[start - 2], say_verbs) {
+  while start > 1 and not said.follows_comma[start] and not is_shouted(words, start - 1) {
     earlier = words[start - 1]
     if helper_named(earlier) != who and not who.role.contains("{earlier} {words[start]}") { break }
     start -= 1
@@ -103,9 +117,11 @@ fn name_start(who: Helper, said: Sentence, at: Size) -> Size {
 fn find_addressed(words: [Text]) -> Size? {
   for at in reverse 1..words.size {
     who = helper_named(words[at]) else continue
-    before =
-      words[..at].last_where(word => helper_named(word) != who and not is_in(word, courtesies))
-    if not is_in(before else "", "at to for with") { return at }
+    if is_shouted(words, at) { continue }
+    before = words[..at].find_last_where(
+      word => helper_named(word) != who and not is_in(word, courtesies)
+    ) else return at
+    if not is_in(words[before], "at to for with") or is_shouted(words, before) { return at }
   }
 
   none

@@ -100,7 +100,7 @@ const deeds: List<(Helper, Text, Deed)> = [
 
 // Returns the line and what it was taken to ask for, unless that's what was meant. A meaning of
 // none is a refusal.
-fn misheard(line: Str, meant: Act?) -> Text? {
+pub fn misheard(line: Str, meant: Act?) -> Text? {
   command = parser.parse(Sentence.of(line), opening) catch puzzle {
     return if meant is none { none } else { "{line}: {puzzle}" }
   }
@@ -108,11 +108,11 @@ fn misheard(line: Str, meant: Act?) -> Text? {
   if command is :act(act) and meant == act { none } else { "{line}: {command}" }
 }
 
-fn expect_heard(line: Str, who: Helper, favors: List<Favor>) {
+pub fn expect_heard(line: Str, who: Helper, favors: List<Favor>) {
   expect misheard(line, Act.ask(who, favors)) == none
 }
 
-fn expect_refused(line: Str) { expect misheard(line, none) == none }
+pub fn expect_refused(line: Str) { expect misheard(line, none) == none }
 
 test "any deed is promised on any cue, whichever comes first" {
   set_time_limit(120s)
