@@ -24,6 +24,8 @@
   Just after a cue about Maam's place or an open way, one on her route is refused as unclear.
 - `whistle, when Maam comes, wave` is refused, since the cue could be either deed's.
 - A deed has one cue. Two cues for it are refused, and so is a cue with no deed.
+- A deed's own object isn't its cue in a list: `wave and fetch Maam when…` shares the cue, even if
+  someone is listening for MAAM.
 - A post is taken up at once. With the cue on either side, `go to the stands and wave` is a post and
   a promise, and `wave and go to the stands` is refused.
 - A promise stands all evening, so a plan can be rehearsed. It's kept at most once in a turn, the

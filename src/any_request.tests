@@ -1,12 +1,16 @@
-// Holds rules 7 and 8 against requests that nobody picked: any word may be the one to shout.
+// Holds rules 7 and 8 against requests that nobody picked: any word to shout, and any list.
 import ./arena { Place }
-import ./cast { Helper, Obstacle }
-import ./game { Act, Favor }
+import ./cast { Deed, Helper, Obstacle }
+import ./evening
+import ./game { Act, Favor, Game }
 import ./requests { expect_heard, expect_refused, misheard }
+import ./parser
+import ./sentence { Sentence }
 import ./verbs
 import ./cue_parser
 import ./leading_cue
 import ./vocabulary
+import ./drums
 
 // Every way of putting a cue before or after the deeds.
 fn wordings(who: Helper, deeds: Str, cue: Str) -> List<Text> {
@@ -78,5 +82,62 @@ test "a word that holds sentences together is shouted as it was meant, or else r
     for line in wordings(:pape, deeds, cue_text) {
       if misheard(line, Act.ask(:pape, promised)) is not none { expect_refused(line) }
     }
+  }
+}
+
+table Joint  | text: Str {
+  comma      | ", "
+  plain_and  | " and "
+  comma_and  | ", and "
+  comma_then | ", then "
+  semicolon  | "; please "
+}
+
+// These are the words that somebody may be listening for, which changes how a lone one is heard.
+type Agreed = lion | go | wave | whistle | clear | gate | maam | sing | drum | her | scarf
+
+type Later = List<(Joint, u8)> where it.size <= 3
+
+fn listening_for(words: [Agreed]) -> Game {
+  var game = Game.new(evening.first())
+  _ = game.play(:ask(:awa, words.map(word => Favor.on_cue(:wave, :word(word.name)))))
+  game
+}
+
+fn deeds_of(who: Helper) -> List<(Text, Deed)> {
+  anyones: List<(Text, Deed)> = [("wave", :wave), ("shout go", :shout("go"))]
+  anyones + requests.deeds.filter(row => row.0 == who).map(row => (row.1, row.2))
+}
+
+test "a generated list makes the same promises in every wording, and no others" (
+  who: Helper,
+  first: u8,
+  later: Later,
+  agreed: List<Agreed>,
+) {
+  set_time_limit(120s)
+  game = listening_for(agreed)
+  known = deeds_of(who)
+  (first_text, first_deed) = known[Int(first) % known.size]
+  var list = copy first_text, asked: List<Deed> = [first_deed]
+  for (joint, pick) in later {
+    (text, deed) = known[Int(pick) % known.size]
+    list += joint.text + text
+    asked.push(deed)
+  }
+
+  for (cue_text, _) in requests.cues {
+    cue = cue_parser.parse(drums.words_of(cue_text), game)
+    meant = parser.Command.act(:ask(who, asked.map(deed => Favor.on_cue(deed, cue))))
+    for line in wordings(who, list, cue_text) {
+      expect (line, parser.parse(Sentence.of(line), game)) == (line, meant)
+    }
+  }
+}
+
+test "a deed's object isn't its cue just because someone is listening for that word" {
+  meant = parser.Command.act(:ask(:awa, [:on_cue(:wave, :song), :on_cue(:bring, :song)]))
+  for line in wordings(:awa, "wave and fetch Maam", "Yacine sings") {
+    expect parser.parse(Sentence.of(line), listening_for([:maam])) == meant
   }
 }

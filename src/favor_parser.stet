@@ -87,6 +87,13 @@ fn has_own_time(who: Helper, head: [Text], is_last: Bool, game: Game) -> Bool {
   if objects.find("on") is some(on) and on < objects.size - 1 { return true }
   if only_describe(objects, game) { return false }
 
+  // "Bring Maam" names no cue, even if someone is listening for the word MAAM.
+  if objects is [word]
+      and deed_named(who, head[at], objects) is some(deed)
+      and is_in(word, objects_of(deed)) {
+    return false
+  }
+
   // The last deed can have any words after it, as it could if its cue came next.
   alone = head_favors(who, head, none, game) catch _ { return not is_last }
   alone.any(favor => cue_of(favor) is not none)

@@ -8,7 +8,7 @@ import ./sentence { Sentence }
 
 const opening = Game.new(evening.first())
 
-const cues: List<(Text, Cue)> = [
+pub const cues: List<(Text, Cue)> = [
   ("I shout lion", :word("lion")),
   ("lion", :word("lion")),
   ("you shout go", :word("go")),
@@ -66,7 +66,7 @@ const cues: List<(Text, Cue)> = [
   ("you see Maam pass the gate", :maam_at(:gate)),
 ]
 
-const deeds: List<(Helper, Text, Deed)> = [
+pub const deeds: List<(Helper, Text, Deed)> = [
   (:awa, "bring Maam in", :bring),
   (:awa, "take her in", :bring),
   (:awa, "go fetch Maam", :bring),
