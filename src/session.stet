@@ -99,6 +99,18 @@ fn Session.take_turn(edit self, act: Act) -> List<Text> {
   require not @game.is_over()
   claim if @game.finale is some(last) { lists_all(result, verdict.explain(last)) }
 
+  // A refusal is free, and anything else takes just one turn, which can be undone.
+  claim if (old @game).refusal(act) is not none {
+    identical(self, old self)
+  } else {
+    @earlier == old @earlier + [old @game]
+      and if old @game.turn == drums.last_turn {
+        @game.is_over()
+      } else {
+        @game.turn == old @game.turn + 1
+      }
+  }
+
   before = copy @game
   set_off = @game.play(act) catch reason { return [wording.refusal(reason)] }
   @earlier.push(before)

@@ -6,6 +6,7 @@ import ./chain { Chain }
 import ./drums { Turn }
 import ./game { Game }
 import ./wording { capitalized, listed, loud }
+import ./evening
 
 pub const prologue: List<Text> = [
   "ONE WORD OVER THE DRUMS",
@@ -173,7 +174,14 @@ pub fn too_soon(set_off: Chain) -> List<Text> {
   ["{maam}Everyone drifts back to their errands. Their promises still stand."]
 }
 
+pub fn victory(number: evening.Number) -> Text {
+  "*** The blessing is given. You have won evening {number}. ***"
+}
+
 pub fn ending(game: Game) -> List<Text> {
+  claim result.has(victory(game.evening.number))
+    == (game.finale is some(last) and last.maam() == :ringside)
+
   if not game.is_won() {
     return [
       "Saliou waits until the referee has called him three times. Then he rises, crosses the sand, "
@@ -187,7 +195,7 @@ pub fn ending(game: Game) -> List<Text> {
       + "hers, says what she has said before every bout since he was nine, and breathes on his "
       + "palms. He passes them over his face. Across the ring, Ngor bows his head to her.",
     bouts[(game.evening.number - 1) % bouts.size],
-    "*** The blessing is given. You have won evening {game.evening.number}. ***",
+    victory(game.evening.number),
   ]
 }
 
