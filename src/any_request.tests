@@ -1,6 +1,6 @@
 // Holds rules 7 and 8 against requests that nobody picked: any word to shout, and any list.
 import ./arena { Place }
-import ./cast { Deed, Helper, Obstacle }
+import ./cast { Cue, Deed, Helper, Obstacle }
 import ./evening
 import ./game { Act, Favor, Game }
 import ./requests { expect_heard, expect_refused, misheard }
@@ -11,6 +11,7 @@ import ./cue_parser
 import ./leading_cue
 import ./vocabulary
 import ./drums
+import ./wording
 
 // Every way of putting a cue before or after the deeds.
 fn wordings(who: Helper, deeds: Str, cue: Str) -> List<Text> {
@@ -48,7 +49,7 @@ fn loaded_words() -> List<Text> {
 test "any word can be a cue, on either side, and asks for no deed" {
   set_time_limit(120s)
   for word in loaded_words() {
-    cue = cast.Cue.word(word)
+    cue = Cue.word(word)
     promised: List<Favor> = [:on_cue(:whistle, cue), :on_cue(:wave, cue)]
     for line in wordings(:pape, "whistle, wave", "I shout {word}") {
       expect_heard(line, :pape, promised)
@@ -73,7 +74,7 @@ test "any word can be shouted on a cue, wherever that comes in a list" {
 
 test "a word that holds sentences together is shouted as it was meant, or else refused" {
   word = each(joining_words)
-  cue = cast.Cue.word(word)
+  cue = Cue.word(word)
   cases: List<(Text, Text, List<Favor>)> = [
     ("whistle, wave", "I shout {word}", [:on_cue(:whistle, cue), :on_cue(:wave, cue)]),
     ("shout {word}, wave", "Yacine sings", [:on_cue(:shout(word), :song), :on_cue(:wave, :song)]),
@@ -141,3 +142,38 @@ test "a deed's object isn't its cue just because someone is listening for that w
     expect parser.parse(Sentence.of(line), listening_for([:maam])) == meant
   }
 }
+
+test "a promise that's typed just as the game says it back is the same promise" {
+  set_time_limit(120s)
+  var cues: List<Cue> = [:word("lion"), :any_wave, :whistle, :song, :drum, :maam_coming]
+  cues += Helper.all.map(who => Cue.wave(who)) + Obstacle.all.map(obstacle => Cue.clear(obstacle))
+  cues += [:maam_at(:gate), :maam_at(:yard), :maam_at(:tunnel), :maam_at(:ringside)]
+  var tasks: List<(Helper, Deed)> = [
+    (:awa, :bring),
+    (:pape, :whistle),
+    (:pape, :wave),
+    (:awa, :shout("go")),
+  ]
+  tasks += Obstacle.all.map(obstacle => (obstacle.opener, Deed.clear(obstacle)))
+  for (who, deed) in tasks {
+    for cue in cues {
+      for line in wordings(who, wording.deed(deed), "you {wording.sense(cue)} {wording.cue(cue)}") {
+        expect_heard(line, who, [:on_cue(deed, cue)])
+      }
+    }
+  }
+}
+
+expect misheard("Pape, when you hear the drum call, please wave", Act.ask(:pape, [
+  :on_cue(:wave, :drum),
+])) == none
+
+test "a verb just before a cue's comma is the cue's" {
+  for line in wordings(:pape, "whistle", each("you see Maam wave", "you see her wave")) {
+    expect_heard(line, :pape, [:on_cue(:whistle, :any_wave)])
+  }
+}
+
+expect misheard("Pape when you hear the drum call go", Act.ask(:pape, [
+  :on_cue(:shout("go"), :drum),
+])) == none

@@ -85,6 +85,7 @@ fn are_two_cues(left: [Text], right: [Text], game: Game) -> Bool {
 
 // Goes by key words, so a second cue among them would go unnoticed.
 fn likeliest_cue(words: [Text], game: Game) -> Cue {
+  if words is [.., "drum", "call"] { return likeliest_cue(words[..words.size - 1], game) }
   if words.find_where(word => is_in(word, say_verbs) or word == "word") is some(at) {
     said = words[at + 1..]
     end = said.find_last_where(word => word == "from") else 0  // As in "lion from the gate".

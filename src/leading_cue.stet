@@ -114,7 +114,8 @@ pub fn without_links(who: Helper, words: [Text], extra: Str = "") -> List<Text> 
 }
 
 pub fn ends_with_shouted_word(words: [Text]) -> Bool {
-  words.size > 1 and is_in(words[words.size - 2], "{say_verbs} word out")
+  words.size > 1
+    and (is_in(words[words.size - 2], "word out") or verbs.is_shouted(words, words.size - 1))
 }
 
 // The deed begins at the first verb that has a whole cue before it, and either follows a comma or
@@ -144,7 +145,12 @@ fn deed_start(who: Helper, said: Sentence, from: Size, game: Game) -> Size? {
 
     if any each in before.size..=at { is_pause(said, each) } { return at }
     if is_in_second_cue(who, words[..at], words[at]) { continue }
-    match owner(who, cue, words[..at], said.phrase_at(at).first_items(end - at)) {
+
+    // What follows the comma is no object in "gate's clear, stands" or "drum call, shout go".
+    is_last = at + 1 < end
+      and is_pause(said, at + 1)
+      and (words[at] == "call" or is_lone_post(who, said, at + 1))
+    match owner(who, cue, words[..at], words[at..if is_last { at + 1 } else { end }]) {
       :cue => {}
       :deed => return at
       :cue_if_a_deed_follows if last_joiner(words[at..end]) is not none => {}
@@ -164,6 +170,7 @@ pub fn is_lone_post(who: Helper, request: Sentence, at: Size) -> Bool {
 // A comma ends nothing in "I shout, go" or "the gate is, at last, clear".
 pub fn is_pause(request: Sentence, at: Size) -> Bool {
   if at == 0 or not request.follows_comma[at] { return false }
+  if request.words[..at] is [.., "drum", "call"] { return true }
   last = request.words[at - 1]
   is_shouted = at > 1 and is_in(request.words[at - 2], "{say_verbs} word")
   (is_shouted and last != "out") or not is_in(last, "{say_verbs} word out is are {unfinished}")
@@ -209,6 +216,7 @@ fn owner(who: Helper, cue: Cue, before: [Text], rest: [Text]) -> Owner {
     if is_verb(who, second) { return :cue_if_a_deed_follows }
   }
 
+  if before is [.., "drum", "call"] { return :cue }  // With no comma, this may be a word to call.
   if cue == :drum and verb == "drum" { return :cue_if_a_deed_follows }
   owner_after_subject(who, cue, before, rest)
 }
@@ -224,8 +232,8 @@ fn owner_after_subject(who: Helper, cue: Cue, before: [Text], rest: [Text]) -> O
   if obstacle_named(next) is not none and verb != "pass" { return :deed }
 
   if subject is ["drum" | "drums"] | ["mbaye", "drum" | "drums"] {
-    // "The drum call, wave" doesn't ask anyone to call out WAVE.
-    is_call = verb == "call" and deed_named(who, next, []) is not none
+    // "The drum call wave" needn't ask anyone to call out WAVE.
+    is_call = verb == "call" and (rest.size == 1 or deed_named(who, next, []) is not none)
     return if is_call or is_in(verb, "beat play") { :cue } else { :deed }
   }
 

@@ -7,7 +7,7 @@ import ./favor_parser { favors }
 import ./game { Act, Game }
 import ./leading_cue
 import ./sentence { Sentence }
-import ./verbs { say_verbs, stay_verbs, walk_verbs }
+import ./verbs { is_shouted, say_verbs, stay_verbs, walk_verbs }
 import ./vocabulary {
   Aside, Figure, Puzzle, figure_named, first_helper, first_place, helper_named, is_in, mentions,
   without,
@@ -93,11 +93,6 @@ fn find_asking(words: [Text]) -> Size? {
   }
 
   none
-}
-
-// In "I shout call, ask Pape", CALL is the word that's shouted, and "ask" isn't.
-fn is_shouted(words: [Text], at: Size) -> Bool {
-  at > 0 and is_in(words[at - 1], say_verbs) and not is_shouted(words, at - 1)
 }
 
 // A name that ends at `at` may begin earlier, as "Uncle Samba" and "the water boy" do.
