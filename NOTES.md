@@ -23,6 +23,8 @@
 - In a request with a cue, a place by itself in a list is a post: `Pape, stands, wave when lion`.
   Just after a cue about Maam's place or an open way, one on her route is refused as unclear.
 - `whistle, when Maam comes, wave` is refused, since the cue could be either deed's.
+- After "when you see" or "hear" someone, a verb before the comma is theirs, if a deed follows it:
+  `Pape, when you hear the steward whistle, wave` asks only for a wave.
 - A deed has one cue. Two cues for it are refused, and so is a cue with no deed.
 - A deed's own object isn't its cue in a list: `wave and fetch Maam when…` shares the cue, even if
   someone is listening for MAAM.

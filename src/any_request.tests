@@ -174,6 +174,25 @@ test "a verb just before a cue's comma is the cue's" {
   }
 }
 
+test "whatever someone is seen or heard to do is part of the cue, on either side" {
+  set_time_limit(120s)
+  sense = each("see", "hear")
+  for subject in ["Maam", "her", "Awa", "Pape", "someone", "the steward", "the crowd", "the gate"] {
+    for verb in ["wave", "whistle", "sing", "clear", "move away", "wait", "talk", "shout go"] {
+      for deeds in ["wave", "whistle, wave", "shout go", "go to the stands and wave"] {
+        lines = wordings(:pape, deeds, "you {sense} {subject} {verb}")
+        for line in lines { expect (line, heard(line)) == (line, heard(lines[0])) }
+      }
+    }
+  }
+}
+
+expect misheard("Pape, when you see Maam call, wave", none) == none
+
+fn heard(line: Str) -> parser.Command? {
+  parser.parse(Sentence.of(line), listening_for([])) catch _ { none }
+}
+
 expect misheard("Pape when you hear the drum call go", Act.ask(:pape, [
   :on_cue(:shout("go"), :drum),
 ])) == none

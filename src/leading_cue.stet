@@ -145,6 +145,7 @@ fn deed_start(who: Helper, said: Sentence, from: Size, game: Game) -> Size? {
 
     if any each in before.size..=at { is_pause(said, each) } { return at }
     if is_in_second_cue(who, words[..at], words[at]) { continue }
+    if lacks_verb(before) and has_deed_after_comma(who, said, at, end) { continue }
 
     // What follows the comma is no object in "gate's clear, stands" or "drum call, shout go".
     is_last = at + 1 < end
@@ -174,6 +175,22 @@ pub fn is_pause(request: Sentence, at: Size) -> Bool {
   last = request.words[at - 1]
   is_shouted = at > 1 and is_in(request.words[at - 2], "{say_verbs} word")
   (is_shouted and last != "out") or not is_in(last, "{say_verbs} word out is are {unfinished}")
+}
+
+// "You see the steward" is a whole cue, but may go on to say what he does.
+fn lacks_verb(cue_words: [Text]) -> Bool {
+  mentions(cue_words, "see sees hear hears")
+    and without(cue_words, fillers).all(
+      word => figure_named(word) is not none or (place_named(word) is not none and word != "drums")
+    )
+}
+
+// Tests whether a comma and a deed come after the verb at `verb`, and before `end`.
+fn has_deed_after_comma(who: Helper, said: Sentence, verb: Size, end: Size) -> Bool {
+  any at in verb + 1..end {
+    (is_pause(said, at) or (at == verb + 1 and said.follows_comma[at]))
+      and said.words[at..end].any(word => is_verb(who, word) or is_in(word, vague_verbs))
+  }
 }
 
 // After "Maam comes while you hear Yacine", a verb is a second cue's. But a cue is whole after "Awa
