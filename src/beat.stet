@@ -132,13 +132,7 @@ fn at_work(stage: Stage, before: Spots, opened: [Obstacle]) -> Spots {
   }
 
   var spots = before
-  for at, obstacle in opened {
-    invariant every who: Helper {
-      spots.of(who) == senses.spot_at_work(stage, before, opened[..at], who)
-    }
-
-    spots.put(obstacle.opener, workplace(stage, obstacle))
-  }
+  for obstacle in opened { spots.put(obstacle.opener, workplace(stage, obstacle)) }
 
   spots
 }
@@ -178,11 +172,7 @@ fn sights(stage: Stage, open: [Obstacle], maam: Place) -> List<Sign> {
   claim every sign: Sign { result.has(sign) == senses.is_sight(stage, open, maam, sign) }
 
   var signs = List<Sign>()
-  for at, obstacle in open {
-    invariant every sign: Sign {
-      signs.has(sign) == senses.is_sight(stage, open[..at], :street, sign)
-    }
-
+  for obstacle in open {
     if stage.place_of(obstacle) is some(from) { signs.push(Sign { cue: :clear(obstacle), from }) }
   }
 

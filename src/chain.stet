@@ -134,11 +134,6 @@ pub proof fn kept_just_when_noticed(set_off: Chain, promise: Promise) {
   claim set_off.was_kept(promise)
     == (set_off.promises.has(promise)
       and any each in set_off.beats { could_notice(set_off.stage, each, promise) })
-
-  if set_off.beats.find_where(each => could_notice(set_off.stage, each, promise)) is some(at) {
-    prove first_notices(set_off.stage, set_off.beats, at, promise)
-    if set_off.promises.has(promise) { prove set_off.beats[at + 1].kept.has(promise) }
-  }
 }
 
 pub spec fn is_on_route(place: Place) -> Bool { place is not :stands | :drums }

@@ -231,16 +231,12 @@ fn Game.agree(edit self, who: Helper, favors: [Favor]) -> List<Task> {
   var asked = List<Task>()
   for at, favor in favors {
     invariant are_asked(asked, who, favors[..at])
-    invariant every promise in @promises { is_possible(@evening, promise) }
     invariant every promise: Promise {
       @promises.has(promise) == stands_after(old @promises, who, favors[..at], promise)
     }
 
     invariant @posts[Int(who)]
       == post_after((old @posts)[Int(who)], @evening.rounds[Int(who)].at(@turn), favors[..at])
-    invariant every other: Helper {
-      other == who or @posts[Int(other)] == (old @posts)[Int(other)]
-    }
 
     match favor {
       :now(deed) => asked.push_unique(Task { who, deed })

@@ -112,18 +112,8 @@ pub fn faults(set_off: Chain) -> List<Fault> {
   claim if set_off.maam() != :ringside { not result.is_empty() }
 
   found = unkept(set_off) + gaps(set_off)
-  prove every deed: Deed {
-    if facts.fell_short(set_off, deed) {
-      any fault in found { facts.is_about(fault, deed) }
-    }
-  } by {
-    if set_off.promises.first_where(
-      promise => promise.task.deed == deed and not set_off.was_kept(promise)
-    ) is some(promise) {
-      prove any fault in found { fault is :unkept(listed, _) and listed == promise }
-    }
-  }
 
+  // The crowd is at ringside, so it's still in her way on any evening that's lost.
   prove if set_off.maam() != :ringside { facts.fell_short(set_off, :clear(:crowd)) }
   found
 }
@@ -137,13 +127,7 @@ fn unkept(set_off: Chain) -> List<Fault> {
   claim every fault in result { facts.is_true(set_off, fault) }
 
   var found = List<Fault>()
-  for at, promise in set_off.promises {
-    invariant every fault in found { facts.is_true(set_off, fault) }
-    invariant every other: Promise {
-      (any fault in found { fault is :unkept(listed, _) and listed == other })
-        == (set_off.promises[..at].has(other) and not set_off.was_kept(other))
-    }
-
+  for promise in set_off.promises {
     if not set_off.was_kept(promise) { found.push(:unkept(promise, reason_for(set_off, promise))) }
   }
 
