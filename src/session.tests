@@ -220,3 +220,14 @@ test "a list of deeds is promised in full, and its commas aren't counted as word
     "pape, whistle, wave, when lion",
   ]).game.promises.size == 2
 }
+
+test "a word that was only to be repeated is blamed on nobody's shouting it" {
+  lines = ["awa repeat lion", "fatou distract lion"] + List.filled(7, Text("wait"))
+  ending = after(lines).respond("loin")
+  expect ending.has(
+    "- Awa was to shout LION when she heard the word LION. But nobody shouted that word."
+  )
+  expect ending.has(
+    "- Fatou was to distract the steward when she heard the word LION. But nobody shouted that word."
+  )
+}
