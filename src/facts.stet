@@ -41,18 +41,24 @@ pub spec fn would_give(task: Task, cue: Cue) -> Bool {
   }
 }
 
+// Someone who's waiting for the same cue could only pass it on, so they aren't why it never came.
+spec fn would_start(promise: Promise, cue: Cue) -> Bool {
+  would_give(promise.task, cue) and promise.cue != cue
+}
+
 pub spec fn is_why(set_off: Chain, promise: Promise, reason: Reason) -> Bool {
   cue = promise.cue
   if reason is :missed(miss) { return was_missed(set_off, promise, miss) }
   has_giver = any other in set_off.promises { would_give(other.task, cue) }
+  has_starter = any other in set_off.promises { would_start(other, cue) }
   not came(set_off, cue) and match reason {
     :missed(_) => false
     :never_set_out => cue == :maam_coming and every each in set_off.beats { each.maam == :street }
     :not_that_far => cue is :maam_at(place) and not chain.has_entered(set_off.maam(), place)
     :giver_waited(giver) => any other in set_off.promises {
-      other.task.who == giver and would_give(other.task, cue) and not set_off.was_kept(other)
+      other.task.who == giver and would_start(other, cue) and not set_off.was_kept(other)
     }
-    :not_shouted => cue is :word(_) and not has_giver
+    :not_shouted => cue is :word(_) and not has_starter
     :not_promised => cue is not :maam_at(_) | :maam_coming and not has_giver
   }
 }
