@@ -59,6 +59,7 @@ pub spec fn is_why(set_off: Chain, promise: Promise, reason: Reason) -> Bool {
       other.task.who == giver and would_start(other, cue) and not set_off.was_kept(other)
     }
     :not_shouted => cue is :word(_) and not has_starter
+    :not_started => has_giver and not has_starter
     :not_promised => cue is not :maam_at(_) | :maam_coming and not has_giver
   }
 }

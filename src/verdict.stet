@@ -16,6 +16,7 @@ pub type Reason =
   | not_that_far
   | giver_waited(Helper)  // This helper had promised to give the cue, but never got their own.
   | not_shouted
+  | not_started  // It was only to be passed on.
   | not_promised
 
 // The way last opened on beat `at`, counting from 0, and `maam` is as far as she got before it
@@ -52,12 +53,14 @@ fn reason_for(set_off: Chain, promise: Promise) -> Reason {
   proof facts.maam_is_seen(set_off, cue)
   if cue == :maam_coming { return :never_set_out }
   if cue is :maam_at(_) { return :not_that_far }
-  if set_off.promises.first_where(other => gives(other.task, cue)) is some(giver) {
+  givers = set_off.promises.filter(other => gives(other.task, cue))
+  if givers.first_where(other => other.cue != cue) is some(giver) {
     proof facts.kept_gives_cue(set_off, giver, cue)
     return :giver_waited(giver.task.who)
   }
 
-  if cue is :word(_) { :not_shouted } else { :not_promised }
+  if cue is :word(_) { return :not_shouted }
+  if givers.is_empty() { :not_promised } else { :not_started }
 }
 
 // Lists the obstacles that are still between Maam and the ring, nearest first.
@@ -230,6 +233,7 @@ fn reason_told(who: Helper, reason: Reason) -> Text {
     :not_that_far => "But Maam never got that far."
     :giver_waited(giver) => "It never came, because {giver.title} never got {giver.their} own cue."
     :not_shouted => "But nobody shouted that word."
+    :not_started => "But that was only to be passed on, and nobody had promised to start it."
     :not_promised => "But nobody had promised that, so it never came."
   }
 }

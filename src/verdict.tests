@@ -44,6 +44,14 @@ test "a cue that nobody was going to give" {
   ]
 }
 
+test "someone who was to pass on a wave isn't blamed for it" {
+  relay = promise(:pape, :wave, :any_wave)
+  expect told(sample_stage(), [relay]).last()?.ends_with("nobody had promised to start it.") == true
+  expect told(sample_stage(), [relay, promise(:samba, :wave, :whistle)]).has(
+    "Pape was to wave when he saw someone wave. It never came, because Uncle Samba never got his own cue."
+  )
+}
+
 // Random promises seldom get Maam anywhere, so they're mixed with most of a plan that works.
 test "whoever stopped Maam is named, and a cue that came is never said not to have" (
   stage: Stage,
@@ -87,6 +95,7 @@ test why_not {
   :not_that_far          => "But Maam never got that far."
   :giver_waited(:yacine) => "It never came, because Yacine never got her own cue."
   :not_shouted           => "But nobody shouted that word."
+  :not_started           => "But that was only to be passed on, and nobody had promised to start it."
   :not_promised          => "But nobody had promised that, so it never came."
 }
 
