@@ -166,3 +166,7 @@ test "one deed can't have two cues" {
   )
   expect read_line("ask Yacine to sing when {text}") fails :two_cues
 }
+
+expect read_line("tell Pape he shouldn't wave when Maam comes") fails :negative("shouldnt")
+expect read_line("tell Pape to wave if he cannot see Maam") fails :negative("cannot")
+expect read_line("tell Pape to wave when the gate is no longer clear") fails :negative("no")
