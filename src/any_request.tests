@@ -196,3 +196,31 @@ fn heard(line: Str) -> parser.Command? {
 expect misheard("Pape when you hear the drum call go", Act.ask(:pape, [
   :on_cue(:shout("go"), :drum),
 ])) == none
+
+// These come from English grammar, and not from the parser's list.
+fn denials() -> List<Text> {
+  auxiliaries = "do does did is are was were has have had could should would must need might wo ca"
+  others: List<Text> = ["cannot", "ain't", "will not", "must never", "will no longer"]
+  auxiliaries.words().map(verb => "{verb}n't") + others
+}
+
+test "no request is heard as its opposite" {
+  for denial in denials() {
+    for line in wordings(:pape, "you {denial} wave", "Maam comes") { expect_refused(line) }
+    for line in wordings(:pape, "wave", "you {denial} see Maam") { expect_refused(line) }
+  }
+
+  for nobody in ["nobody", "no one", "none of them", "neither Awa nor Fatou", "all except Awa"] {
+    for line in wordings(:pape, "whistle", "{nobody} waves") { expect_refused(line) }
+  }
+}
+
+test "a negative that's been agreed as a word can be used like any other" {
+  word = each("no", "never", "nobody")
+  var game = Game.new(evening.first())
+  _ = game.play(:ask(:awa, [:on_cue(:wave, :word(word))]))
+  meant = parser.Command.act(:ask(:pape, [:on_cue(:wave, :word(word))]))
+  line = "pape wave {each("", "when", "when I shout", "when you hear the word")} {word}"
+  expect (line, parser.parse(Sentence.of(line), game)) == (line, meant)
+  expect parser.parse(Sentence.of("Pape, {word} wave when Maam comes"), game) fails :negative(_)
+}
