@@ -20,12 +20,16 @@ const giving_way =
 
 // Skipping one of these would turn the sentence into its opposite.
 const negatives =
-  "not never dont doesnt isnt cant unless until before closed closes shut stops ends"
+  "no not never nobody none neither nor except unless until till before closed closes shut stops "
+    + "ends aint arent cannot cant couldnt didnt doesnt dont hadnt hasnt havent isnt mightnt mustnt "
+    + "neednt shant shouldnt wasnt werent wont wouldnt"
 
-pub fn reject_negatives(words: [Text]) {
+// Any of them can still be a word to shout, as in "I shout never", and then "Awa wave never".
+pub fn reject_negatives(words: [Text], agreed: [Text] = []) {
   for at, word in words {
-    is_shouted = at > 0 and is_in(words[at - 1], say_verbs)
-    if is_in(word, negatives) and not is_shouted { fail Puzzle.negative(word) }
+    is_shouted = at > 0 and is_in(words[at - 1], "{say_verbs} word")
+    is_cue = agreed.has(word) and vocabulary.first_clause(words[at..]).size == 1
+    if is_in(word, negatives) and not is_shouted and not is_cue { fail Puzzle.negative(word) }
   }
 }
 

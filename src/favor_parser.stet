@@ -16,10 +16,10 @@ const describers =
 // Reads one or more clauses that are joined by "and", "then" or a comma. `preface` is the words of
 // any cue that came before the helper's name. Fails with a Puzzle.
 pub fn favors(who: Helper, said: Sentence, game: Game, preface: List<Text>? = none) -> List<Favor> {
-  cue_parser.reject_negatives(said.words)
+  cue_parser.reject_negatives(said.words, game.agreed_words())
   var leading: Cue? = none
   if preface is some(cue_words) {
-    cue_parser.reject_negatives(cue_words)
+    cue_parser.reject_negatives(cue_words, game.agreed_words())
     leading = cue_parser.parse(cue_words, game)
   }
 
