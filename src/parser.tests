@@ -170,3 +170,16 @@ test "one deed can't have two cues" {
 expect read_line("tell Pape he shouldn't wave when Maam comes") fails :negative("shouldnt")
 expect read_line("tell Pape to wave if he cannot see Maam") fails :negative("cannot")
 expect read_line("tell Pape to wave when the gate is no longer clear") fails :negative("no")
+
+test "a cue is about the one who does something in it" {
+  expect read_line("tell Awa to bring Maam when the steward makes way for Maam")
+    == asks(:awa, [:on_cue(:bring, :clear(:steward))])
+  expect read_line("tell Pape to whistle when Pape sees Awa wave")
+    == asks(:pape, [:on_cue(:whistle, :wave(:awa))])
+}
+
+expect read_line("tell Pape to wave when the rival's entourage makes way")
+  == asks(:pape, [:on_cue(:wave, :clear(:entourage))])
+
+expect read_line("talk to the rival's entourage") == :about(:obstacle(:entourage))
+expect read_line("tell Pape to whistle when Ngor sings") fails :procession_cue
