@@ -224,3 +224,34 @@ test "a negative that's been agreed as a word can be used like any other" {
   expect (line, parser.parse(Sentence.of(line), game)) == (line, meant)
   expect parser.parse(Sentence.of("Pape, {word} wave when Maam comes"), game) fails :negative(_)
 }
+
+test "a cue is the same when the one who's to notice it is named" {
+  set_time_limit(120s)
+  for who in Helper.all {
+    for (cue_text, cue) in requests.cues {
+      ["you", "see" | "hear", ..] = drums.words_of(cue_text) else continue
+      for name in [who.title, who.role] {
+        named = cue_text.replace("you see", "{name} sees").replace("you hear", "{name} hears")
+        for line in wordings(who, "wave", named) { expect_heard(line, who, [:on_cue(:wave, cue)]) }
+      }
+    }
+  }
+}
+
+test "whoever makes way is the cue, by the game's own name, and whoever it's for" {
+  obstacle = each(Obstacle.all)
+  for verb in ["makes way", "moves aside", "is clear"] {
+    for tail in ["", "for Maam", "for Awa", "for my grandmother"] {
+      for line in wordings(:pape, "wave", "{obstacle.title} {verb} {tail}") {
+        expect_heard(line, :pape, [:on_cue(:wave, :clear(obstacle))])
+      }
+    }
+  }
+}
+
+test "nothing that a wrestler does is someone else's signal" {
+  wrestler = each("Saliou", "my brother", "Ngor", "the rival")
+  for verb in ["waves", "whistles", "sings", "plays", "moves aside", "reaches the yard"] {
+    for line in wordings(:pape, "wave", "{wrestler} {verb}") { expect_refused(line) }
+  }
+}
