@@ -4,8 +4,8 @@ import ./cast { Cue, Obstacle }
 import ./game { Game }
 import ./verbs { say_verbs }
 import ./vocabulary {
-  Puzzle, figure_named, first_helper, first_obstacle, first_place, is_in, mentions, place_named,
-  without,
+  Puzzle, figure_named, figures, first_helper, first_obstacle, first_place, is_in, mentions,
+  place_named, without,
 }
 
 pub const cue_markers = "when whenever once if after upon soon"
@@ -88,7 +88,8 @@ fn are_two_cues(left: [Text], right: [Text], game: Game) -> Bool {
 }
 
 // Goes by key words, so a second cue among them would go unnoticed.
-fn likeliest_cue(words: [Text], game: Game) -> Cue {
+fn likeliest_cue(cue_words: [Text], game: Game) -> Cue {
+  words = without_onlooker(cue_words)
   if words is [.., "drum", "call"] { return likeliest_cue(words[..words.size - 1], game) }
   if words.find_where(word => is_in(word, say_verbs) or word == "word") is some(at) {
     said = words[at + 1..]
@@ -103,8 +104,10 @@ fn likeliest_cue(words: [Text], game: Game) -> Cue {
     return :word(word)
   }
 
-  if signal(words) is some(cue) { return cue }
-  if content.any(word => figure_named(word) is :saliou | :rival) { fail Puzzle.procession_cue }
+  // A wrestler can be named in a signal, as in "Yacine sings Ngor's line", but can't give one.
+  named = figures(words)
+  if named.first() is not :saliou | :rival and signal(words) is some(cue) { return cue }
+  if named.any(figure => figure is :saliou | :rival) { fail Puzzle.procession_cue }
   if event(words, content, game) is some(cue) { return cue }
 
   // What's left is a word for shouting, as in "when lion" or "when she hears lion".
@@ -112,6 +115,14 @@ fn likeliest_cue(words: [Text], game: Game) -> Cue {
   if words.size > 1 and not mentions(words, "hear hears") { fail Puzzle.no_cue }
   if figure_named(word) is not none { fail Puzzle.no_cue }
   :word(cue_word(content))
+}
+
+// Drops the "Pape" from "Pape sees Awa wave", which isn't about him.
+pub fn without_onlooker(words: [Text]) -> [Text] {
+  at = words.find_where(word => is_in(word, "see sees hear hears")) else return words
+  name = without(words[..at], "{fillers} your {vocabulary.role_words}")
+  is_named = not name.is_empty() and name.all(word => vocabulary.helper_named(word) is not none)
+  if is_named { words[at..] } else { words }
 }
 
 // A cue that someone gives on purpose.
@@ -130,7 +141,7 @@ fn signal(words: [Text]) -> Cue? {
 
 // A way that opens, or Maam's progress. `content` is the words without their fillers.
 fn event(words: [Text], content: [Text], game: Game) -> Cue? {
-  is_about_maam = content.any(word => figure_named(word) is :maam | :helper(:awa))
+  is_about_maam = figures(content).first() is :maam | :helper(:awa)
   if mentions(content, plainly_clear) { return :clear(try obstacle_meant(content, game)) }
   if not is_about_maam {
     is_bare = content.size == 1 and (first_obstacle(content) is not none or words == ["gate"])

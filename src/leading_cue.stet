@@ -1,7 +1,7 @@
 // Finds the end of a cue that comes before its deed. There may be no comma, and many words can be
 // part of either: the first "clear" in "when the gate is clear clear the crew" isn't the deed.
 import ./cast { Cue, Helper }
-import ./cue_parser { cue_markers, fillers }
+import ./cue_parser { cue_markers, fillers, without_onlooker }
 import ./game { Game, can_be_posted }
 import ./sentence { Sentence }
 import ./verbs {
@@ -145,7 +145,9 @@ fn deed_start(who: Helper, said: Sentence, from: Size, game: Game) -> Size? {
 
     if any each in before.size..=at { is_pause(said, each) } { return at }
     if is_in_second_cue(who, words[..at], words[at]) { continue }
-    if lacks_verb(before) and has_deed_after_comma(who, said, at, end) { continue }
+    if lacks_verb(without_onlooker(before)) and has_deed_after_comma(who, said, at, end) {
+      continue
+    }
 
     // What follows the comma is no object in "gate's clear, stands" or "drum call, shout go".
     is_last = at + 1 < end
@@ -235,7 +237,7 @@ fn owner(who: Helper, cue: Cue, before: [Text], rest: [Text]) -> Owner {
 
   if before is [.., "drum", "call"] { return :cue }  // With no comma, this may be a word to call.
   if cue == :drum and verb == "drum" { return :cue_if_a_deed_follows }
-  owner_after_subject(who, cue, before, rest)
+  owner_after_subject(who, cue, without_onlooker(before), rest)
 }
 
 // A cue such as "you see the crowd" has no verb yet, so it takes one that suits its subject.

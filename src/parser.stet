@@ -16,7 +16,7 @@ import ./vocabulary {
 pub type Command = aside(Aside) | about(Figure) | act(Act)
 
 const ask_verbs = "ask tell"
-const courtesies = "please then a an the my our coffee water praise old master"
+const courtesies = "please then a an the my our {vocabulary.role_words}"
 
 // Fails with a Puzzle.
 pub fn parse(said: Sentence, game: Game) -> Command {
@@ -60,7 +60,7 @@ fn walk(said: Sentence, game: Game) -> Command {
 }
 
 fn examine(words: [Text]) -> Command {
-  if words.filter_map(word => figure_named(word)).first() is some(figure) { return :about(figure) }
+  if vocabulary.figures(words).first() is some(figure) { return :about(figure) }
   if words.has("map") or first_place(words) is not none { :aside(:map) } else { :aside(:look) }
 }
 
@@ -130,7 +130,7 @@ fn request(said: Sentence, preface: List<Text>?, game: Game) -> Command {
   figure =
     figure_named(words[start]) else fail (if is_asking { Puzzle.no_helper } else { Puzzle.unknown })
   rest = words[start + 1..]
-  :helper(who) = figure else return :about(figure)
+  :helper(who) = figure else return examine(words[start..])
   if rest.first() == "about" { return examine(rest + [words[start]]) }
   if rest.all(word => helper_named(word) == who) { return :about(figure) }
   :act(:ask(who, favors(who, said.from(start + 1), game, preface)))

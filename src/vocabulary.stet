@@ -51,6 +51,9 @@ pub table helper_named(word: Str) -> Helper? {
   else                             => none
 }
 
+// These begin a helper's role, as in "the praise singer".
+pub const role_words = "coffee water praise old master"
+
 pub table obstacle_named(word: Str) -> Obstacle? {
   "steward" or "diop" or "guard" => :steward
   "entourage" or "banners"       => :entourage
@@ -93,6 +96,18 @@ pub fn without(words: [Text], list: Str) -> List<Text> {
 // Returns the words as far as any "and" or "then".
 pub fn first_clause(words: [Text]) -> [Text] {
   words[..words.find_where(word => is_in(word, "and then")) else words.size]
+}
+
+// "The rival's entourage" names the entourage, and not the rival.
+pub fn figures(words: [Text]) -> List<Figure> {
+  var named = List<Figure>()
+  for word in words {
+    figure = figure_named(word) else continue
+    if figure == :obstacle(:entourage) and named.last() == :rival { _ = named.pop() }
+    named.push(figure)
+  }
+
+  named
 }
 
 pub fn first_helper(words: [Text]) -> Helper? {
