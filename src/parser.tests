@@ -183,3 +183,10 @@ expect read_line("tell Pape to wave when the rival's entourage makes way")
 
 expect read_line("talk to the rival's entourage") == :about(:obstacle(:entourage))
 expect read_line("tell Pape to whistle when Ngor sings") fails :procession_cue
+
+test "the reason for a deed can follow its cue" {
+  expect read_line("Pape, wave when you see Maam so Mbaye can drum")
+    == asks(:pape, [:on_cue(:wave, :maam_coming)])
+  expect read_line("ask Yacine to sing when she sees Maam to clear the tunnel")
+    == asks(:yacine, [:on_cue(:clear(:entourage), :maam_coming)])
+}
