@@ -255,3 +255,19 @@ test "nothing that a wrestler does is someone else's signal" {
     for line in wordings(:pape, "wave", "{wrestler} {verb}") { expect_refused(line) }
   }
 }
+
+test "the reason for a deed is never its cue" {
+  set_time_limit(120s)
+  reason = each("so Mbaye can drum", "so that Yacine sings", "to signal Awa", "to clear the yard")
+  for (cue_text, cue) in requests.cues {
+    expect_heard("Pape, wave when {cue_text} {reason}", :pape, [:on_cue(:wave, cue)])
+    expect_heard("Pape, when {cue_text}, wave {reason}", :pape, [:on_cue(:wave, cue)])
+  }
+}
+
+test "what someone starts to do is no reason" {
+  start = each("starts", "begins", "is about", "is going", "goes")
+  for line in wordings(:pape, "whistle", "Awa {start} to wave") {
+    expect_heard(line, :pape, [:on_cue(:whistle, :wave(:awa))])
+  }
+}
