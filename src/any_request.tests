@@ -260,7 +260,13 @@ test "the reason for a deed is never its cue" {
   set_time_limit(120s)
   reason = each("so Mbaye can drum", "so that Yacine sings", "to signal Awa", "to clear the yard")
   for (cue_text, cue) in requests.cues {
-    expect_heard("Pape, wave when {cue_text} {reason}", :pape, [:on_cue(:wave, cue)])
+    // "When the song starts to signal Awa" could be all cue.
+    if "{cue_text} {reason}".contains("starts to signal") {
+      expect_refused("Pape, wave when {cue_text} {reason}")
+    } else {
+      expect_heard("Pape, wave when {cue_text} {reason}", :pape, [:on_cue(:wave, cue)])
+    }
+
     expect_heard("Pape, when {cue_text}, wave {reason}", :pape, [:on_cue(:wave, cue)])
   }
 }

@@ -13,6 +13,9 @@ pub const cue_markers = "when whenever once if after upon soon"
 pub const fillers =
   "a an the my our i me you she he her his it is are has as that can see sees hear hears"
 
+// A "to" after one of these goes on with the cue, as in "Awa starts to wave".
+pub const starting = "start starts started begin begins about goes going"
+
 const plainly_clear = "clear cleared open opens free"
 
 const giving_way =
@@ -89,7 +92,7 @@ fn are_two_cues(left: [Text], right: [Text], game: Game) -> Bool {
 
 // Goes by key words, so a second cue among them would go unnoticed.
 fn likeliest_cue(cue_words: [Text], game: Game) -> Cue {
-  words = without_onlooker(cue_words)
+  words = without_onlooker(without_reason(cue_words, game))
   if words is [.., "drum", "call"] { return likeliest_cue(words[..words.size - 1], game) }
   if words.find_where(word => is_in(word, say_verbs) or word == "word") is some(at) {
     said = words[at + 1..]
@@ -115,6 +118,22 @@ fn likeliest_cue(cue_words: [Text], game: Game) -> Cue {
   if words.size > 1 and not mentions(words, "hear hears") { fail Puzzle.no_cue }
   if figure_named(word) is not none { fail Puzzle.no_cue }
   :word(cue_word(content))
+}
+
+// Drops the "so Mbaye can drum" or "to clear the yard" that follows a whole cue.
+fn without_reason(words: [Text], game: Game) -> [Text] {
+  for at in 0..words.size {
+    if begins_reason(words, at) and is_cue(words[..at], game) { return words[..at] }
+  }
+
+  words
+}
+
+fn begins_reason(words: [Text], at: Size) -> Bool {
+  ([.., last], [word, next, ..]) = (words[..at], words[at..]) else return false
+  if is_in(last, "is are") { return false }
+  is_noun = is_in(next, fillers) or figure_named(next) is not none or place_named(next) is not none
+  word == "so" or (word == "to" and not is_noun and not is_in(last, starting))
 }
 
 // Drops the "Pape" from "Pape sees Awa wave", which isn't about him.

@@ -242,7 +242,7 @@ fn owner(who: Helper, cue: Cue, before: [Text], rest: [Text]) -> Owner {
 
 // A cue such as "you see the crowd" has no verb yet, so it takes one that suits its subject.
 fn owner_after_subject(who: Helper, cue: Cue, before: [Text], rest: [Text]) -> Owner {
-  subject = without(before, "{fillers} {links} start starts begin begins about")
+  subject = without(before, "{fillers} {links} {cue_parser.starting}")
   verb = rest[0]
   next = without(rest[1..], "the a an").first() else ""
   is_heard = mentions(before, "hear hears") and is_in(verb, "{say_verbs} sing")
