@@ -190,3 +190,10 @@ test "the reason for a deed can follow its cue" {
   expect read_line("ask Yacine to sing when she sees Maam to clear the tunnel")
     == asks(:yacine, [:on_cue(:clear(:entourage), :maam_coming)])
 }
+
+test "the whistle is still Pape's when someone is listening for WHISTLE" {
+  var game = Game.new(evening.first())
+  _ = game.play(:ask(:awa, [:on_cue(:wave, :word("whistle"))]))
+  expect parse(Sentence.of("Yacine, sing when you hear the whistle"), game)
+    == asks(:yacine, [:on_cue(:clear(:entourage), :whistle)])
+}
