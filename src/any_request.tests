@@ -127,8 +127,8 @@ test "a generated list makes the same promises in every wording, and no others" 
     asked.push(deed)
   }
 
-  for (cue_text, _) in requests.cues {
-    cue = cue_parser.parse(drums.words_of(cue_text), game)
+  for (cue_text, known_cue) in requests.cues {
+    cue = if game.agreed_words().has(cue_text) { Cue.word(cue_text) } else { known_cue }
     meant = parser.Command.act(:ask(who, asked.map(deed => Favor.on_cue(deed, cue))))
     for line in wordings(who, list, cue_text) {
       expect (line, parser.parse(Sentence.of(line), game)) == (line, meant)
@@ -276,4 +276,27 @@ test "what someone starts to do is no reason" {
   for line in wordings(:pape, "whistle", "Awa {start} to wave") {
     expect_heard(line, :pape, [:on_cue(:whistle, :wave(:awa))])
   }
+}
+
+test "an agreed word changes no cue that's more than that word" {
+  more: List<(Text, Cue)> = [
+    ("it's clear", :clear(:steward)),
+    ("you hear a whistle", :whistle),
+    ("you hear the song", :song),
+    ("you hear the drum", :drum),
+    ("a wave", :any_wave),
+  ]
+  for (cue_text, cue) in requests.cues + more {
+    words = drums.words_of(cue_text)
+    var game = Game.new(evening.first())
+    _ = game.play(:ask(:awa, words.map(word => Favor.on_cue(:wave, :word(word)))))
+    meant = if words is [word] { Cue.word(word) } else { cue }
+    expect (cue_text, cue_parser.parse(words, game)) == (cue_text, meant)
+  }
+}
+
+test "an agreed word is the cue by itself, or when it's what is heard" {
+  word = each(Agreed.whistle, :clear, :gate, :maam, :drum, :lion)
+  words = drums.words_of("{each("", "you hear", "she hears", "you hear me")} {word.name}")
+  expect cue_parser.parse(words, listening_for([word])) == :word(word.name)
 }
