@@ -103,9 +103,10 @@ fn likeliest_cue(cue_words: [Text], game: Game) -> Cue {
   if mentions(words, "or when once") { fail Puzzle.two_cues }
 
   content = without(words, fillers)
-  if content is [word] and game.agreed_words().has(word) and not mentions(words, "see sees") {
-    return :word(word)
-  }
+
+  // Even if someone is listening for WHISTLE, "the whistle" is Pape's.
+  is_agreed = content is [word] and game.agreed_words().has(word)
+  if is_agreed and words is [_] | [.., "hear" | "hears" | "me", _] { return :word(content[0]) }
 
   // A wrestler can be named in a signal, as in "Yacine sings Ngor's line", but can't give one.
   named = figures(words)
@@ -115,6 +116,7 @@ fn likeliest_cue(cue_words: [Text], game: Game) -> Cue {
 
   // What's left is a word for shouting, as in "when lion" or "when she hears lion".
   [word] = content else fail Puzzle.no_cue
+  if is_agreed and not mentions(words, "see sees") { return :word(word) }
   if words.size > 1 and not mentions(words, "hear hears") { fail Puzzle.no_cue }
   if figure_named(word) is not none { fail Puzzle.no_cue }
   :word(cue_word(content))
