@@ -197,3 +197,8 @@ test "the whistle is still Pape's when someone is listening for WHISTLE" {
   expect parse(Sentence.of("Yacine, sing when you hear the whistle"), game)
     == asks(:yacine, [:on_cue(:clear(:entourage), :whistle)])
 }
+
+expect read_line("pape wave as Maam is in the yard")
+  == asks(:pape, [:on_cue(:wave, :maam_at(:yard))])
+
+expect read_line("yacine wave maam in tunnel") == asks(:yacine, [:on_cue(:wave, :maam_at(:tunnel))])
