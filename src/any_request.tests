@@ -300,3 +300,32 @@ test "an agreed word is the cue by itself, or when it's what is heard" {
   words = drums.words_of("{each("", "you hear", "she hears", "you hear me")} {word.name}")
   expect cue_parser.parse(words, listening_for([word])) == :word(word.name)
 }
+
+test "the place in a cue is no post, even with no \"when\"" {
+  (deed_text, deed) =
+    each(("wave", Deed.wave), ("whistle", Deed.whistle), ("shout go", :shout("go")))
+  for place in [Place.gate, :yard, :tunnel] {
+    cues: List<(Text, Cue)> = [
+      ("maam in {place.name}", :maam_at(place)),
+      ("on Maam {place.at}", :maam_at(place)),
+      ("as Maam is {place.at}", :maam_at(place)),
+      ("as she is {place.at}", :maam_at(place)),
+      ("the moment you see Grandmother {place.at}", :maam_at(place)),
+      ("as I shout lion from {place.title}", :word("lion")),
+    ]
+    for (cue_text, cue) in cues {
+      expect_heard("Pape, {deed_text} {cue_text}", :pape, [:on_cue(deed, cue)])
+      expect_heard("Pape, {deed_text} from the stands {cue_text}", :pape, [
+        :post(:stands),
+        :on_cue(deed, cue),
+      ])
+    }
+  }
+}
+
+test "a post can follow a terse cue" {
+  expect_heard("pape wave maam {each("from", "in")} stands", :pape, [
+    :post(:stands),
+    :on_cue(:wave, :maam_coming),
+  ])
+}
