@@ -1,11 +1,12 @@
 // Reads what a helper is being asked to do: the part of a request that follows their name.
+import ./arena { Place }
 import ./cast { Cue, Deed, Helper }
 import ./clauses { Clause, Group }
 import ./cue_parser
 import ./game { Favor, Game }
 import ./sentence { Sentence }
 import ./verbs { deed_named, is_verb, repeat_verbs, say_verbs, stay_verbs, walk_verbs }
-import ./vocabulary { Puzzle, first_place, figure_named, is_in, without }
+import ./vocabulary { Puzzle, first_place, figure_named, is_in, mentions, place_named, without }
 import ./leading_cue
 
 // These describe a deed, so what follows its verb is no cue if it has one of them.
@@ -141,7 +142,7 @@ fn head_favors(who: Helper, head: [Text], stated: Cue?, game: Game) -> List<Favo
   at = head.find_where(word => is_verb(who, word)) else {
     // "Pape stands" needs no verb.
     [word] = without(head, "to the") else fail Puzzle.no_deed(who)
-    place = vocabulary.place_named(word) else fail Puzzle.no_deed(who)
+    place = place_named(word) else fail Puzzle.no_deed(who)
     return if stated is none { [:post(place)] } else { fail Puzzle.post_on_cue }
   }
 
@@ -185,11 +186,10 @@ fn deed_favors(
   }
 
   var found = List<Favor>(), rest = copy objects
-  if rest.find_where(word => is_in(word, "from in")) is some(at)
-      and first_place(rest[at..]) is some(place)
-      and is_in(verb, "wave signal whistle {say_verbs}") {
+  if is_in(verb, "wave signal whistle {say_verbs}")
+      and find_post(rest, stated is none) is some((start, end, place)) {
     found.push(:post(place))
-    rest.truncate(at)
+    rest.remove_range(start, if stated is none { end } else { rest.size })
   }
 
   deed = deed_named(who, verb, rest) else {
@@ -203,6 +203,20 @@ fn deed_favors(
   cue = stated else implied_cue(deed, rest, is_terse, game)
   found.push(if cue is some(agreed) { :on_cue(deed, agreed) } else { :now(deed) })
   found
+}
+
+// Finds where "from the stands" starts and ends in the words after a verb. If they may hold a cue,
+// the place in "Maam is in the yard" or "I shout lion from the gate" is that cue's.
+fn find_post(words: [Text], may_hold_cue: Bool) -> (Size, Size, Place)? {
+  start = try words.find_where(word => is_in(word, "from in"))
+  at = start + try words[start..].find_where(word => place_named(word) is not none)
+  place = try place_named(words[at])
+  before = words[..start]
+  is_maams = words[start] == "in"
+    and place is :gate | :yard | :tunnel | :ringside
+    and before.any(word => word == "she" or figure_named(word) is :maam | :helper(:awa))
+  if may_hold_cue and (is_maams or mentions(before, say_verbs)) { return none }
+  (start, at + 1, place)
 }
 
 // Returns the cue in "Fatou distract lion" or "to wave on the whistle", which have no "when".
