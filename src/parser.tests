@@ -202,3 +202,9 @@ expect read_line("pape wave as Maam is in the yard")
   == asks(:pape, [:on_cue(:wave, :maam_at(:yard))])
 
 expect read_line("yacine wave maam in tunnel") == asks(:yacine, [:on_cue(:wave, :maam_at(:tunnel))])
+
+expect read_line("go to Pape and when I shout lion tell him to wave")
+  == asks(:pape, [:on_cue(:wave, lion)])
+
+expect read_line("go ask the praise singer to wave when I shout lion")
+  == asks(:yacine, [:on_cue(:wave, lion)])
