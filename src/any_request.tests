@@ -329,3 +329,22 @@ test "a post can follow a terse cue" {
     :on_cue(:wave, :maam_coming),
   ])
 }
+
+test "a request is the same however its helper is reached and named" {
+  set_time_limit(120s)
+  who = each(Helper.all)
+  for name in [Text(who.title), Text(who.role), "{who.title} {who.role}"] {
+    called = name.replace("your", "my")
+    for (cue_text, cue) in requests.cues {
+      lines: List<Text> = [
+        "ask {called} to wave when {cue_text}",
+        "go ask {called} to wave when {cue_text}",
+        "go to {called} and tell them to wave when {cue_text}",
+        "go to {called}, and when {cue_text}, tell them to wave",
+        "go to the gate, and when {cue_text}, tell {called} to wave",
+        "when {cue_text}, go and ask {called} to wave",
+      ]
+      for line in lines { expect_heard(line, who, [:on_cue(:wave, cue)]) }
+    }
+  }
+}
