@@ -51,12 +51,27 @@ fn walk(said: Sentence, game: Game) -> Command {
   words = said.words
 
   // The walk is part of asking, so "go to Awa and tell her to wave" is just a request.
-  if first_helper(words) is some(who) {
-    at = words.find_where(word => is_in(word, ask_verbs)) else fail Puzzle.no_need_to_walk(who)
-    return :act(:ask(who, favors(who, said.from(at + 1), game)))
-  }
+  named = first_helper(words) else return :act(:go(first_place(words) else fail Puzzle.no_place))
+  at = find_asking(words) else fail Puzzle.no_need_to_walk(named)
+  marker = cue_parser.find_marker(words[..at])
+  who = first_helper(words[..marker else at])
+    else first_helper(words[at..])
+    else fail Puzzle.no_helper
+  preface = marker.map(start => cue_before_asking(who, words[start + 1..at]))
+  :act(:ask(who, favors(who, past_name(who, said.from(at + 1)), game, preface)))
+}
 
-  :act(:go(first_place(words) else fail Puzzle.no_place))
+// `words` are those between "when" and the asking.
+fn cue_before_asking(who: Helper, words: [Text]) -> List<Text> {
+  leading_cue.without_links(who, words, "and go get have {courtesies}")
+}
+
+// Drops the helper's name from the front, however long it is: "the praise singer" asks for no song.
+fn past_name(who: Helper, said: Sentence) -> Sentence {
+  words = said.words
+  end = words.find_where(word => helper_named(word) != who and not is_in(word, courtesies))
+  last = words[..end else words.size].find_last_where(word => helper_named(word) == who)
+  if last is some(at) { said.from(at + 1) } else { said }
 }
 
 fn examine(words: [Text]) -> Command {
@@ -82,8 +97,7 @@ fn request_after_cue(said: Sentence, game: Game) -> Command {
   found = cue_parser.find_marker(words[..at])
   if found is none and words[0] == "if" { return request(said.from(at), none, game) }
   marker = found else 0
-  preface = leading_cue.without_links(who, words[..at][marker + 1..], "and get have {courtesies}")
-  request(said.from(at), preface, game)
+  request(said.from(at), cue_before_asking(who, words[marker + 1..at]), game)
 }
 
 // Finds the first "ask" or "tell" that isn't a word to shout.
@@ -133,5 +147,5 @@ fn request(said: Sentence, preface: List<Text>?, game: Game) -> Command {
   :helper(who) = figure else return examine(words[start..])
   if rest.first() == "about" { return examine(rest + [words[start]]) }
   if rest.all(word => helper_named(word) == who) { return :about(figure) }
-  :act(:ask(who, favors(who, said.from(start + 1), game, preface)))
+  :act(:ask(who, favors(who, past_name(who, said.from(start)), game, preface)))
 }
