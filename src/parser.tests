@@ -208,3 +208,6 @@ expect read_line("go to Pape and when I shout lion tell him to wave")
 
 expect read_line("go ask the praise singer to wave when I shout lion")
   == asks(:yacine, [:on_cue(:wave, lion)])
+
+expect read_line("go from the street to the gate") == :act(:go(:gate))
+expect read_line("tell Pape to go from the tunnel to the stands") == asks(:pape, [:post(:stands)])
