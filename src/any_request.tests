@@ -348,3 +348,19 @@ test "a request is the same however its helper is reached and named" {
     }
   }
 }
+
+test "a walk ends where it's going, whatever place it starts from or passes" {
+  way = each("from", "out of", "through", "across", "past", "via")
+  for other in Place.all {
+    for end in Place.all {
+      routes = ["{way} {other.title} to {end.title}", "to {end.title} {way} {other.title}"]
+      for route in routes {
+        expect misheard("go {route}", Act.go(end)) == none
+        expect_heard("tell Pape to run {route}", :pape, [:post(end)])
+        if end is :gate | :yard | :tunnel and other != :drums {
+          expect_heard("Pape, wave when Maam gets {route}", :pape, [:on_cue(:wave, :maam_at(end))])
+        }
+      }
+    }
+  }
+}
