@@ -170,7 +170,7 @@ fn event(words: [Text], content: [Text], game: Game) -> Cue? {
     if first_obstacle(content) is not none or first_helper(content) is not none { return none }
   }
 
-  if first_place(content) is some(place) {
+  if (vocabulary.destination(content) else first_place(content)) is some(place) {
     is_on_route = place is :gate | :yard | :tunnel | :ringside
     could_be_maam = is_about_maam or content.size == 1 or mentions(words, "she her")
     return if is_on_route and could_be_maam { :maam_at(place) } else { none }

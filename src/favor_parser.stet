@@ -6,7 +6,7 @@ import ./cue_parser
 import ./game { Favor, Game }
 import ./sentence { Sentence }
 import ./verbs { deed_named, is_verb, repeat_verbs, say_verbs, stay_verbs, walk_verbs }
-import ./vocabulary { Puzzle, first_place, figure_named, is_in, mentions, place_named, without }
+import ./vocabulary { Puzzle, destination, figure_named, is_in, mentions, place_named, without }
 import ./leading_cue
 
 // These describe a deed, so what follows its verb is no cue if it has one of them.
@@ -160,7 +160,7 @@ fn head_favors(who: Helper, head: [Text], stated: Cue?, game: Game) -> List<Favo
 
   // In "run to the stands to wave" and "go fetch Maam", another deed follows.
   next = objects.find_where(word => is_verb(who, word))
-  place = first_place(objects[..next else objects.size])
+  place = destination(objects[..next else objects.size])
   posts: List<Favor> = if place is some(post) { [:post(post)] } else { [] }
   if next is some(deed_at) {
     return posts + head_favors(who, objects[deed_at..], stated, game)

@@ -51,7 +51,8 @@ fn walk(said: Sentence, game: Game) -> Command {
   words = said.words
 
   // The walk is part of asking, so "go to Awa and tell her to wave" is just a request.
-  named = first_helper(words) else return :act(:go(first_place(words) else fail Puzzle.no_place))
+  named = first_helper(words)
+    else return :act(:go(vocabulary.destination(words) else fail Puzzle.no_place))
   at = find_asking(words) else fail Puzzle.no_need_to_walk(named)
   marker = cue_parser.find_marker(words[..at])
   who = first_helper(words[..marker else at])

@@ -116,6 +116,18 @@ pub fn first_helper(words: [Text]) -> Helper? {
 
 pub fn first_place(words: [Text]) -> Place? { words.filter_map(word => place_named(word)).first() }
 
+// The first place that a walk doesn't just start from or pass.
+pub fn destination(words: [Text]) -> Place? {
+  named = without(words, "the")
+  for at, word in named {
+    is_on_the_way =
+      named[..at] is [.., "from" | "through" | "across" | "past" | "via"] | [.., "out", "of"]
+    if not is_on_the_way and place_named(word) is some(place) { return place }
+  }
+
+  none
+}
+
 pub fn first_obstacle(words: [Text]) -> Obstacle? {
   words.filter_map(word => obstacle_named(word)).first()
 }
