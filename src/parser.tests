@@ -211,3 +211,12 @@ expect read_line("go ask the praise singer to wave when I shout lion")
 
 expect read_line("go from the street to the gate") == :act(:go(:gate))
 expect read_line("tell Pape to go from the tunnel to the stands") == asks(:pape, [:post(:stands)])
+
+test "a deed after its cue needn't begin with a verb that the game knows" {
+  expect read_line("Fatou, when I shout lion, flirt with the steward")
+    == asks(:fatou, [:on_cue(:clear(:steward), lion)])
+  expect read_line("Pape, when I shout lion, be sure to wave")
+    == asks(:pape, [:on_cue(:wave, lion)])
+  expect read_line("Pape, when Maam comes, do a wave then whistle")
+    == asks(:pape, [:on_cue(:wave, :maam_coming), :on_cue(:whistle, :maam_coming)])
+}
