@@ -364,3 +364,31 @@ test "a walk ends where it's going, whatever place it starts from or passes" {
     }
   }
 }
+
+test "a deed that begins with words the game doesn't know is the same on either side" {
+  set_time_limit(120s)
+  (who, deed_text, deed) = each(
+    (Helper.fatou, "flirt with the steward", Deed.clear(:steward)),
+    (Helper.awa, "accompany Maam", Deed.bring),
+    (Helper.samba, "entertain the television crew", Deed.clear(:crew)),
+    (Helper.mbaye, "hit the drum", Deed.clear(:crowd)),
+    (Helper.yacine, "please start to sing", Deed.clear(:entourage)),
+    (Helper.pape, "blow a whistle", Deed.whistle),
+    (Helper.pape, "immediately wave", Deed.wave),
+    (Helper.pape, "I'd like you to wave", Deed.wave),
+    (Helper.pape, "remember to shout go", Deed.shout("go")),
+  )
+  for (cue_text, cue) in requests.cues {
+    promised = Favor.on_cue(deed, cue)
+    for line in wordings(who, deed_text, cue_text) { expect_heard(line, who, [promised]) }
+    for line in wordings(who, "{deed_text} and wave", cue_text) {
+      expect_heard(line, who, [promised, :on_cue(:wave, cue)])
+    }
+  }
+}
+
+test "more of a cue after a comma is no deed" {
+  more = each("walking past the steward", "with the crowd behind her", "near the steward")
+  expect_refused("Fatou, when you see Maam, {more}")
+  expect_heard("Fatou, when you see Maam, {more}, wave", :fatou, [:on_cue(:wave, :maam_coming)])
+}
