@@ -20,6 +20,9 @@ const links =
 // A cue doesn't end with one of these, unless it's the word that's shouted.
 pub const unfinished = "the a an my his someone somebody anyone anybody they people all coast"
 
+// After a comma, one of these says more about the cue.
+const connectives = "or but while so for from in at on by with near past through behind beside"
+
 pub data Opening { cue: Cue, deed_at: Size? }  // A cue may have no deed after it.
 
 // Whose word a verb is, when it follows words that could be a whole cue.
@@ -58,7 +61,7 @@ pub fn read_unmarked(
   words = request.words
   start = try words.find_where(word => not is_link(who, word) or is_in(word, "i as"))
   rest = words[start..]
-  first_verb = try rest.find_where(word => is_verb(who, word) or is_in(word, vague_verbs))
+  first_verb = try rest.find_where(word => is_any_verb(who, word))
   if first_verb == 0 { return none }
   at = deed_start(who, request.from(start), 1, game) else {
     if is_in(rest[first_verb - 1], "is are") { fail Puzzle.no_deed(who) }
@@ -119,7 +122,7 @@ pub fn ends_with_shouted_word(words: [Text]) -> Bool {
 }
 
 // The deed begins at the first verb that has a whole cue before it, and either follows a comma or
-// doesn't go on with that cue.
+// doesn't go on with that cue. After a comma, it can begin with other words too.
 fn deed_start(who: Helper, said: Sentence, from: Size, game: Game) -> Size? {
   words = said.words
   end = words.find("and") else words.size
@@ -128,9 +131,8 @@ fn deed_start(who: Helper, said: Sentence, from: Size, game: Game) -> Size? {
     // In "when it rains, wave, then whistle", the wave mustn't become the cue.
     if is_in(words[at], "then to") and has_lost_deed { return none }
     is_post = is_pause(said, at) and is_lone_post(who, said, at)
-    if not is_verb(who, words[at]) and not is_in(words[at], vague_verbs) and not is_post {
-      continue
-    }
+    is_order = is_pause(said, at) and is_loose_order(who, said.phrase_at(at))
+    if not is_any_verb(who, words[at]) and not is_post and not is_order { continue }
 
     before = without_links(who, words[..at])
     cue = cue_parser.parse(before, game) catch _ {
@@ -164,6 +166,22 @@ fn deed_start(who: Helper, said: Sentence, from: Size, game: Game) -> Size? {
   none
 }
 
+fn is_any_verb(who: Helper, word: Str) -> Bool { is_verb(who, word) or is_in(word, vague_verbs) }
+
+// Tests whether a phrase is a deed in the player's own words, as "be sure to wave" and "flirt with
+// the steward" are, and "walking past the steward" isn't.
+fn is_loose_order(who: Helper, phrase: [Text]) -> Bool {
+  start = phrase.find_where(word => not is_link(who, word)) else return false
+  first = phrase[start]
+  goes_on = is_in(first, "{fillers} {unfinished} {cue_markers} {connectives}")
+    or first.ends_with("ing")
+    or figure_named(first) is not none
+    or place_named(first) is not none
+  not goes_on
+    and not is_any_verb(who, first)
+    and phrase.any(word => is_any_verb(who, word) or figure_named(word) is :maam | :obstacle(_))
+}
+
 // Tests whether the word at `at` is a place by itself, as in "Pape, stands, wave when lion".
 pub fn is_lone_post(who: Helper, request: Sentence, at: Size) -> Bool {
   next = request.phrase_at(at).get(1) else "and"
@@ -191,7 +209,7 @@ fn lacks_verb(cue_words: [Text]) -> Bool {
 fn has_deed_after_comma(who: Helper, said: Sentence, verb: Size, end: Size) -> Bool {
   any at in verb + 1..end {
     (is_pause(said, at) or (at == verb + 1 and said.follows_comma[at]))
-      and said.words[at..end].any(word => is_verb(who, word) or is_in(word, vague_verbs))
+      and said.words[at..end].any(word => is_any_verb(who, word))
   }
 }
 
