@@ -392,3 +392,33 @@ test "more of a cue after a comma is no deed" {
   expect_refused("Fatou, when you see Maam, {more}")
   expect_heard("Fatou, when you see Maam, {more}, wave", :fatou, [:on_cue(:wave, :maam_coming)])
 }
+
+test "a deed that names its own cue can't be given another" {
+  set_time_limit(120s)
+  (own_text, own) = each(
+    ("on the song", Cue.song),
+    ("on Pape's wave", Cue.wave(:pape)),
+    ("whistle", Cue.whistle),
+    ("drum", Cue.drum),
+    ("clear", Cue.clear(:steward)),
+  )
+  for (cue_text, cue) in requests.cues {
+    meant: Act? = if cue == own { Act.ask(:awa, [:on_cue(:bring, cue)]) } else { none }
+    for line in wordings(:awa, "bring {own_text}", cue_text) {
+      expect misheard(line, meant) == none
+    }
+  }
+}
+
+test "words that only say more about a deed are no second cue" {
+  (who, deed_text, deed) = each(
+    (Helper.mbaye, "beat on the drum", Deed.clear(:crowd)),
+    (Helper.yacine, "sing song", Deed.clear(:entourage)),
+    (Helper.pape, "signal Maam", Deed.wave),
+    (Helper.pape, "wave back", Deed.wave),
+    (Helper.awa, "bring Maam on in", Deed.bring),
+  )
+  for line in wordings(who, deed_text, "I shout lion") {
+    expect_heard(line, who, [:on_cue(deed, :word("lion"))])
+  }
+}
