@@ -268,6 +268,10 @@ test "the reason for a deed is never its cue" {
     }
 
     expect_heard("Pape, when {cue_text}, wave {reason}", :pape, [:on_cue(:wave, cue)])
+    expect_heard("Pape, when {cue_text}, whistle and wave {reason}", :pape, [
+      :on_cue(:whistle, cue),
+      :on_cue(:wave, cue),
+    ])
   }
 }
 

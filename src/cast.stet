@@ -1,5 +1,6 @@
 // The people who can help, those who are in the way, and the promises that helpers make.
 import ./arena { Medium, Place }
+import ./facts
 
 pub table Helper | title: Str    | role: Str            | they: Str | their: Str {
   awa            | "Awa"         | "your cousin"        | "she"     | "her"
@@ -41,6 +42,22 @@ pub fn Helper.can(self, deed: Deed) -> Bool {
     :whistle => self == :pape
     // He has a stick in one hand, and the skin under the other.
     :wave | :shout(_) => self != :mbaye
+  }
+}
+
+// Tests whether doing the task brings the cue about.
+pub fn Task.gives(self, cue: Cue) -> Bool {
+  claim if cue is not :maam_at(_) | :maam_coming { result == facts.would_give(self, cue) }
+
+  match cue {
+    :word(word) => @deed == :shout(word)
+    :wave(who) => self == Task { who, deed: :wave }
+    :any_wave => @deed == :wave
+    :whistle => @deed == :whistle
+    :song => @deed == :clear(:entourage)
+    :drum => @deed == :clear(:crowd)
+    :clear(obstacle) => @deed == :clear(obstacle)
+    :maam_at(_) | :maam_coming => @deed == :bring
   }
 }
 

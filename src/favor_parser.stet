@@ -1,6 +1,6 @@
 // Reads what a helper is being asked to do: the part of a request that follows their name.
 import ./arena { Place }
-import ./cast { Cue, Deed, Helper }
+import ./cast { Cue, Deed, Helper, Task }
 import ./clauses { Clause, Group }
 import ./cue_parser
 import ./game { Favor, Game }
@@ -121,8 +121,19 @@ table objects_of(deed: Deed) -> Str {
 }
 
 fn cued_favors(who: Helper, head: [Text], cue: Cue, game: Game) -> List<Favor> {
+  if plain_cue(who, head, game) is some(own) and own != cue { fail Puzzle.two_cues }
   if deed_by_object(who, head) is some(deed) { return [:on_cue(deed, cue)] }
   head_favors(who, head, cue, game)
+}
+
+// Returns the cue in "wave on the song", but none where the words may only say more about the deed,
+// as in "beat on the drum", "signal Maam" and "wave back".
+fn plain_cue(who: Helper, head: [Text], game: Game) -> Cue? {
+  if not has_own_time(who, head, true, game) { return none }
+  alone = head_favors(who, head, none, game) catch _ { return none }
+  some(:on_cue(deed, cue)) = alone.last() else return none
+  is_new_word = cue is :word(word) and not game.agreed_words().has(word)
+  if is_new_word or cue == :maam_coming or Task { who, deed }.gives(cue) { none } else { cue }
 }
 
 // With a vague verb, as in "keep the steward busy" or "walk Maam in", the object gives the deed.
@@ -229,6 +240,7 @@ fn implied_cue(deed: Deed, words: [Text], is_terse: Bool, game: Game) -> Cue? {
   end = words[start..].find_where(word => not is_in(word, phrase)) else return none
   tail = words[start + end..]
   if without(tail, "now right away here").is_empty() { return none }
+  if tail is ["so", _, ..] { return none }  // This is the reason for the deed.
   if tail[0] == "on" { return cue_parser.parse(tail[1..], game) }
   if not is_terse { fail Puzzle.no_cue }
   cue_parser.parse(tail, game)

@@ -53,7 +53,7 @@ fn reason_for(set_off: Chain, promise: Promise) -> Reason {
   proof facts.maam_is_seen(set_off, cue)
   if cue == :maam_coming { return :never_set_out }
   if cue is :maam_at(_) { return :not_that_far }
-  givers = set_off.promises.filter(other => gives(other.task, cue))
+  givers = set_off.promises.filter(other => other.task.gives(cue))
   if givers.first_where(other => other.cue != cue) is some(giver) {
     proof facts.kept_gives_cue(set_off, giver, cue)
     return :giver_waited(giver.task.who)
@@ -245,19 +245,4 @@ table barrier_told(barrier: Barrier) -> Str {
   :walls        => "there's no view between the two"
   :dust         => "the dust hid it"
   :banners      => "the entourage's banners hid it"
-}
-
-fn gives(task: Task, cue: Cue) -> Bool {
-  claim if cue is not :maam_at(_) | :maam_coming { result == facts.would_give(task, cue) }
-
-  match cue {
-    :word(word) => task.deed == :shout(word)
-    :wave(who) => task == Task { who, deed: :wave }
-    :any_wave => task.deed == :wave
-    :whistle => task.deed == :whistle
-    :song => task.deed == :clear(:entourage)
-    :drum => task.deed == :clear(:crowd)
-    :clear(obstacle) => task.deed == :clear(obstacle)
-    :maam_at(_) | :maam_coming => task.deed == :bring
-  }
 }
