@@ -223,3 +223,6 @@ test "a deed after its cue needn't begin with a verb that the game knows" {
 
 expect read_line("Pape, wave on the song when I shout lion") fails :two_cues
 expect read_line("pape whistle wave when lion") fails :two_cues
+
+expect read_line("when I shout lion, Awa, wave so Pape can whistle")
+  == asks(:awa, [:on_cue(:wave, lion)])
