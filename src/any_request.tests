@@ -426,3 +426,20 @@ test "words that only say more about a deed are no second cue" {
     expect_heard(line, who, [:on_cue(deed, :word("lion"))])
   }
 }
+
+test "the one who's addressed is the one who's asked, whoever else is named" {
+  who = each(Helper.awa, :pape, :samba)
+  wave = Favor.on_cue(:wave, :word("lion"))
+  for other in Helper.all.filter(other => other != who) {
+    for line in wordings(who, "wave so {other.title} can see", "I shout lion") {
+      expect_heard(line, who, [wave])
+    }
+
+    for name in [who.title, who.role.replace("your", "my")] {
+      expect_heard("when I shout lion, {name}, wave and shout go when {other.title} waves", who, [
+        wave,
+        :on_cue(:shout("go"), :wave(other)),
+      ])
+    }
+  }
+}
