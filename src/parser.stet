@@ -84,6 +84,7 @@ fn examine(words: [Text]) -> Command {
 fn request_after_cue(said: Sentence, game: Game) -> Command {
   words = said.words
   at = find_asking(words)
+    else find_set_off(said)
     else find_addressed(words)
     else words.find_last_where(word => helper_named(word) is not none)
     else fail Puzzle.no_helper
@@ -121,6 +122,20 @@ fn name_start(who: Helper, said: Sentence, at: Size) -> Size {
   }
 
   start
+}
+
+// Finds the end of the last name that stands by itself after a comma.
+fn find_set_off(said: Sentence) -> Size? {
+  for at in reverse 1..said.words.size {
+    if not leading_cue.is_pause(said, at) { continue }
+    phrase = said.phrase_at(at)
+    who = helper_named(phrase[phrase.size - 1]) else continue
+    if without(phrase, courtesies).all(word => helper_named(word) == who) {
+      return at + phrase.size - 1
+    }
+  }
+
+  none
 }
 
 // Finds the last name that isn't an object, as Mbaye's is in "when Awa waves, Pape, wave at Mbaye".
