@@ -128,7 +128,8 @@ fn cued_favors(who: Helper, head: [Text], cue: Cue, game: Game) -> List<Favor> {
 
 // Returns the cue in "wave on the song", but none where the words may only say more about the deed,
 // as in "beat on the drum", "signal Maam" and "wave back".
-fn plain_cue(who: Helper, head: [Text], game: Game) -> Cue? {
+fn plain_cue(who: Helper, words: [Text], game: Game) -> Cue? {
+  head = words[try words.find_where(word => is_verb(who, word))..]
   if not has_own_time(who, head, true, game) { return none }
   alone = head_favors(who, head, none, game) catch _ { return none }
   some(:on_cue(deed, cue)) = alone.last() else return none
