@@ -226,3 +226,12 @@ expect read_line("pape whistle wave when lion") fails :two_cues
 
 expect read_line("when I shout lion, Awa, wave so Pape can whistle")
   == asks(:awa, [:on_cue(:wave, lion)])
+
+expect read_line("Pape, whistle when Maam comes. Wave when I shout lion.")
+  == asks(:pape, [:on_cue(:whistle, :maam_coming), :on_cue(:wave, lion)])
+
+expect read_line("Pape, whistle & wave when lion")
+  == asks(:pape, [:on_cue(:whistle, lion), :on_cue(:wave, lion)])
+
+expect read_line("Pape, whistle when Maam comes. Wave.")
+  == asks(:pape, [:on_cue(:whistle, :maam_coming), :now(:wave)])
