@@ -92,6 +92,10 @@ table Joint  | text: Str {
   comma_and  | ", and "
   comma_then | ", then "
   semicolon  | "; please "
+  full_stop  | ". "
+  exclaimed  | "! "
+  asked      | "? "
+  ampersand  | " & "
 }
 
 // These are the words that somebody may be listening for, which changes how a lone one is heard.

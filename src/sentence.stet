@@ -54,6 +54,6 @@ expect Sentence.of(", Pape,, wave now; shout go,") == Sentence {
 }
 
 test "commas change no word, and so no count of words" (phrases: List<Text>) {
-  line = phrases.join(each(",", ";"))
+  line = phrases.join(each(",", ";", ".", "!", "?", "&"))
   expect Sentence.of(line).words == drums.words_of(line)
 }
