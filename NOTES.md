@@ -18,8 +18,9 @@
 - A request with no cue is done at once, and isn't a promise.
 - A cue that comes first is for each deed after it that has no cue of its own and doesn't say "now",
   as far as the next cue that comes first. Otherwise a deed with no cue shares the next deed's.
-- A comma or a semicolon between two deeds is heard as "and". But if a request has one deed, no
-  "when", and a last word that can be a cue, it's the cue: `Mbaye, drum, wave` waits for a wave.
+- A comma between two deeds is heard as "and", and so is any of `; . ! ? &`. But if a request has
+  one deed, no "when", and a last word that can be a cue, it's the cue: `Mbaye, drum, wave` waits
+  for a wave.
 - In a request with a cue, a place by itself in a list is a post: `Pape, stands, wave when lion`.
   Just after a cue about Maam's place or an open way, one on her route is refused as unclear.
 - `whistle, when Maam comes, wave` is refused, since the cue could be either deed's.

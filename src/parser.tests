@@ -235,3 +235,6 @@ expect read_line("Pape, whistle & wave when lion")
 
 expect read_line("Pape, whistle when Maam comes. Wave.")
   == asks(:pape, [:on_cue(:whistle, :maam_coming), :now(:wave)])
+
+expect read_line(`Pape, shout "Go!" when lion, wave when Maam comes`)
+  == asks(:pape, [:on_cue(:shout("go"), lion), :on_cue(:wave, :maam_coming)])

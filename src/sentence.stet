@@ -1,7 +1,8 @@
 // A line's words, and where its commas fell.
 import ./drums
 
-const commas = ascii_set(",;")
+// These all part one phrase from the next, and are heard as a comma is.
+const commas = ascii_set(",;.!?&")
 
 pub type Sentence {
   pub readonly words: List<Text> = [],
@@ -10,7 +11,11 @@ pub type Sentence {
 
 pub fn Sentence.of(line: Str) -> Sentence {
   var words = List<Text>(), follows_comma = List<Bool>()
-  for phrase in line.split_in(commas) {
+
+  // The sentence goes on after the mark in `shout "Go!" when Maam comes`.
+  var marked = Text(line)
+  for quote in ["\"", "'", "”", "’"] { marked = marked.replace("!{quote}", " {quote}") }
+  for phrase in marked.split_in(commas) {
     for at, word in drums.words_of(phrase) {
       follows_comma.push(at == 0 and not words.is_empty())
       words.push(word)
