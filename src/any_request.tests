@@ -424,6 +424,9 @@ test "words that only say more about a deed are no second cue" {
     (Helper.yacine, "sing song", Deed.clear(:entourage)),
     (Helper.pape, "signal Maam", Deed.wave),
     (Helper.pape, "wave back", Deed.wave),
+    (Helper.pape, "wave at gate", Deed.wave),
+    (Helper.pape, "signal drums", Deed.wave),
+    (Helper.yacine, "clear tunnel", Deed.clear(:entourage)),
     (Helper.awa, "bring Maam on in", Deed.bring),
   )
   for line in wordings(who, deed_text, "I shout lion") {

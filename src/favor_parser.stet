@@ -6,7 +6,9 @@ import ./cue_parser
 import ./game { Favor, Game }
 import ./sentence { Sentence }
 import ./verbs { deed_named, is_verb, repeat_verbs, say_verbs, stay_verbs, walk_verbs }
-import ./vocabulary { Puzzle, destination, figure_named, is_in, mentions, place_named, without }
+import ./vocabulary {
+  Puzzle, destination, figure_named, first_place, is_in, mentions, place_named, without,
+}
 import ./leading_cue
 
 // These describe a deed, so what follows its verb is no cue if it has one of them.
@@ -127,14 +129,15 @@ fn cued_favors(who: Helper, head: [Text], cue: Cue, game: Game) -> List<Favor> {
 }
 
 // Returns the cue in "wave on the song", but none where the words may only say more about the deed,
-// as in "beat on the drum", "signal Maam" and "wave back".
+// as in "beat on the drum", "signal Maam", "clear tunnel" and "wave back".
 fn plain_cue(who: Helper, words: [Text], game: Game) -> Cue? {
   head = words[try words.find_where(word => is_verb(who, word))..]
   if not has_own_time(who, head, true, game) { return none }
   alone = head_favors(who, head, none, game) catch _ { return none }
   some(:on_cue(deed, cue)) = alone.last() else return none
   is_new_word = cue is :word(word) and not game.agreed_words().has(word)
-  if is_new_word or cue == :maam_coming or Task { who, deed }.gives(cue) { none } else { cue }
+  is_object = cue == :maam_coming or (first_place(head) is not none and not head.has("on"))
+  if is_new_word or is_object or Task { who, deed }.gives(cue) { none } else { cue }
 }
 
 // With a vague verb, as in "keep the steward busy" or "walk Maam in", the object gives the deed.
