@@ -450,3 +450,18 @@ test "the one who's addressed is the one who's asked, whoever else is named" {
     }
   }
 }
+
+test "a deed in a list can have other words before its verb" {
+  set_time_limit(120s)
+  whistle_text = each("blow your whistle", "be sure to whistle")
+  for (cue_text, cue) in requests.cues {
+    (whistle, shout) = (Favor.on_cue(:whistle, cue), Favor.on_cue(:shout("go"), cue))
+    for line in wordings(:pape, "{whistle_text}, shout go", cue_text) {
+      expect_heard(line, :pape, [whistle, shout])
+    }
+
+    for line in wordings(:pape, "shout go, {whistle_text}", cue_text) {
+      expect_heard(line, :pape, [shout, whistle])
+    }
+  }
+}

@@ -52,8 +52,9 @@ pub fn joined(
 }
 
 // Returns where the verb is, if the words from `start` begin a deed. A post needs no verb, and its
-// place stands for one.
-fn verb_of_deed(who: Helper, request: Sentence, start: Size, may_be_post: Bool) -> Size? {
+// place stands for one. Unless the request `has_cue` elsewhere, other words before a verb may be
+// one.
+fn verb_of_deed(who: Helper, request: Sentence, start: Size, has_cue: Bool) -> Size? {
   words = request.words
   at = start
     + try words[start..].find_where(word => word == "then" or not leading_cue.is_link(who, word))
@@ -61,13 +62,15 @@ fn verb_of_deed(who: Helper, request: Sentence, start: Size, may_be_post: Bool) 
     words[start..at].has("as") or words[start..at].last() == "i" or is_in(words[at], cue_say_verbs)
   if is_cue { return none }
   if is_verb(who, words[at]) { return at }
-  if may_be_post and leading_cue.is_lone_post(who, request, at) { return at }
+  if has_cue and leading_cue.is_lone_post(who, request, at) { return at }
 
   // "Keep the steward busy" is a deed, but "keep him talking" only says more about one.
   phrase = first_clause(request.phrase_at(at))
   head = phrase[..cue_parser.find_marker(phrase) else phrase.size]
   has_object = head.any(word => figure_named(word) is :maam | :obstacle(_))
-  if is_in(words[at], vague_verbs) and has_object { at } else { none }
+  if is_in(words[at], vague_verbs) and has_object { return at }
+  if not has_cue or not leading_cue.is_loose_order(who, head) { return none }
+  at + try head.find_where(word => is_verb(who, word))
 }
 
 // In "shout out, wave", the word to shout could be OUT or WAVE.

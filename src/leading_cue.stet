@@ -20,8 +20,9 @@ const links =
 // A cue doesn't end with one of these, unless it's the word that's shouted.
 pub const unfinished = "the a an my his someone somebody anyone anybody they people all coast"
 
-// After a comma, one of these says more about the cue.
-const connectives = "or but while so for from in at on by with near past through behind beside"
+// After a comma, one of these says more about what came before it.
+const connectives =
+  "or but while so for from in at on by with near past through behind beside like rather instead"
 
 pub data Opening { cue: Cue, deed_at: Size? }  // A cue may have no deed after it.
 
@@ -170,7 +171,7 @@ fn is_any_verb(who: Helper, word: Str) -> Bool { is_verb(who, word) or is_in(wor
 
 // Tests whether a phrase is a deed in the player's own words, as "be sure to wave" and "flirt with
 // the steward" are, and "walking past the steward" isn't.
-fn is_loose_order(who: Helper, phrase: [Text]) -> Bool {
+pub fn is_loose_order(who: Helper, phrase: [Text]) -> Bool {
   start = phrase.find_where(word => not is_link(who, word)) else return false
   first = phrase[start]
   goes_on = is_in(first, "{fillers} {unfinished} {cue_markers} {connectives}")
