@@ -52,8 +52,7 @@ pub fn joined(
 }
 
 // Returns where the verb is, if the words from `start` begin a deed. A post needs no verb, and its
-// place stands for one. Unless the request `has_cue` elsewhere, other words before a verb may be
-// one.
+// place stands for one. `has_cue` says that the cue is elsewhere, so these words can't be it.
 fn verb_of_deed(who: Helper, request: Sentence, start: Size, has_cue: Bool) -> Size? {
   words = request.words
   at = start

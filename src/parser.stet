@@ -62,9 +62,12 @@ fn walk(said: Sentence, game: Game) -> Command {
   :act(:ask(who, favors(who, past_name(who, said.from(at + 1)), game, preface)))
 }
 
-// `words` are those between "when" and the asking.
+// `words` are those between "when" and the asking, which may begin "go and ask".
 fn cue_before_asking(who: Helper, words: [Text]) -> List<Text> {
-  leading_cue.without_links(who, words, "and go get have {courtesies}")
+  cue_words = leading_cue.without_links(who, words, "and get have {courtesies}")
+  [.., before, "go"] = cue_words else return cue_words
+  is_word = is_in(before, "hear hears me") or leading_cue.ends_with_shouted_word(cue_words)
+  if is_word { cue_words } else { cue_words[..cue_words.size - 1] }
 }
 
 // Drops the helper's name from the front, however long it is: "the praise singer" asks for no song.

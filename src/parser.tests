@@ -238,3 +238,6 @@ expect read_line("Pape, whistle when Maam comes. Wave.")
 
 expect read_line(`Pape, shout "Go!" when lion, wave when Maam comes`)
   == asks(:pape, [:on_cue(:shout("go"), lion), :on_cue(:wave, :maam_coming)])
+
+expect read_line("when you hear go, {each("", "please", "go and")} ask Pape to wave")
+  == asks(:pape, [:on_cue(:wave, :word("go"))])
