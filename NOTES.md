@@ -1,5 +1,20 @@
 # Notes
 
+## Open questions for the owner
+In each case the game says back what it heard, and `undo` is free, but the turn is taken.
+1. Should a delay be refused? `Mbaye, drum two beats after Pape waves` is agreed without the delay,
+   and in `Pape, when Maam comes, wait, then wave`, "wait" posts him where he stands.
+2. Should one promise be releasable? `Pape, forget the whistle` releases all of his.
+3. Should a walk and a shout in one line be refused? `go to the gate and shout lion` only walks.
+4. Should an obstacle stand for its place? `when Maam reaches the crowd` is heard as the first sight
+   of her anywhere, and `when Maam leaves the yard` as the sight of her in it. Both may be too early.
+5. Should a new word need a "when" to be a cue in a list? `pape when lion whistle and wave tiger`
+   has the wave wait for TIGER, but with the cue last "tiger" is passed over, which bends rule 7. And
+   `Pape, whistle when lion and wave too` waits for TOO. Requiring "when" would refuse
+   `pape stands and wave tiger`.
+6. Should anything unknown or left over be refused? That would close README.md's other limits, which
+   bend rules 7 and 8, but many polite sentences that work today would be turned down.
+
 ## Rules that must always hold
 1. A command that's too long is refused, and costs me nothing. One that fits is never called too long.
 2. The drums never give me more words than on the turn before, and on the last turn I get just one.
@@ -26,7 +41,13 @@
 - `whistle, when Maam comes, wave` is refused, since the cue could be either deed's.
 - After "when you see" or "hear" someone, a verb before the comma is theirs, if a deed follows it:
   `Pape, when you hear the steward whistle, wave` asks only for a wave.
-- A deed has one cue. Two cues for it are refused, and so is a cue with no deed.
+- A deed has one cue. Two cues for it are refused, as in `wave on the song when I shout lion`, and so
+  is a cue with no deed.
+- A cue is about its subject, and is noticed by the one who promises, whoever is said to see it. A
+  reason after it, as in `so Mbaye can drum`, is passed over.
+- A request with a negative in it is refused, unless that's the word to shout.
+- An agreed word is the cue by itself or after "hear", but `the whistle` is always Pape's.
+- A walk ends at the first place that it doesn't come from or pass, so `go through the gate` is refused.
 - A deed's own object isn't its cue in a list: `wave and fetch Maam when…` shares the cue, even if
   someone is listening for MAAM.
 - A post is taken up at once. With the cue on either side, `go to the stands and wave` is a post and
@@ -36,7 +57,7 @@
 - The blessing comes last, so if Maam gets in before the last turn, she goes back out to wait.
 - A cue word works whoever shouts it. It can't be a command such as `help` or `wait`. A word that
   holds sentences together, such as `and`, `when` or `out`, is refused wherever it would be unclear.
-- The procession can't be a cue, so that the last word is always the player's.
+- The procession and the wrestlers can't be a cue, so that the last word is always the player's.
 - On the last turn, any word but a free command is shouted, and `wait` keeps silent.
 - A way stays open for two beats. Maam walks one place a beat, and waits at a way that's shut.
 - Nobody can see into or out of the entourage's place until it makes way, and the player can't walk
