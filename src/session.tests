@@ -231,3 +231,31 @@ test "a word that was only to be repeated is blamed on nobody's shouting it" {
     "- Fatou was to distract the steward when she heard the word LION. But nobody shouted that word."
   )
 }
+
+fn Session.expect_free_refusal(edit self, line: Str, answer: Str) {
+  before = copy self
+  expect (line, @respond(line)) == (line, [Text(answer), before.prompt()])
+  expect self == before
+}
+
+test "a delay costs nothing, and promises nothing" {
+  var sitting = Session.new(8)
+  lines = [
+    "Mbaye, drum two beats after Pape waves",
+    "Mbaye, when Pape waves, drum 2 beats later",
+    "ask Yacine to wait a beat and sing when I shout lion",
+    "Pape, when Maam comes, wait, then wave",
+    "Pape, wait, then wave when Maam comes",
+  ]
+  for line in lines {
+    sitting.expect_free_refusal(
+      line,
+      "People act on the beat after their cue. To have it later, name a later cue.",
+    )
+  }
+
+  expect sitting.respond("Pape, wait here and wave when Maam comes")[0]
+    .ends_with("Pape will wait here from now on. Pape will wave when he sees Maam on her way.")
+  expect sitting.respond("Mbaye, beat the drum after Pape waves")[0]
+    .ends_with("Mbaye will drum the crowd apart when he sees Pape wave.")
+}
