@@ -14,7 +14,7 @@ import ./drums
 import ./wording
 
 // Every way of putting a cue before or after the deeds.
-fn wordings(who: Helper, deeds: Str, cue: Str) -> List<Text> {
+pub fn wordings(who: Helper, deeds: Str, cue: Str) -> List<Text> {
   name = who.title
   [
     "{name}, {deeds} when {cue}",
