@@ -3,6 +3,7 @@ import ./arena { Place }
 import ./cast { Cue, Deed, Helper, Task }
 import ./clauses { Clause, Group }
 import ./cue_parser
+import ./delays
 import ./game { Favor, Game }
 import ./sentence { Sentence }
 import ./verbs { deed_named, is_verb, repeat_verbs, say_verbs, stay_verbs, walk_verbs }
@@ -28,9 +29,18 @@ pub fn favors(who: Helper, said: Sentence, game: Game, preface: List<Text>? = no
 
   groups = clauses.split(who, said, leading, game, head => terse_cue(who, head, game))
   if groups.all(group => group.clauses.is_empty()) { fail Puzzle.no_deed(who) }
+  if waits_with_cue(who, groups, game) { fail Puzzle.delay }
   var found = List<Favor>()
   for group in groups { found.append(group_favors(who, group, game)) }
   found
+}
+
+// "Wait" by itself is a post, unless the request has a cue that it could be putting off.
+fn waits_with_cue(who: Helper, groups: [Group], game: Game) -> Bool {
+  all = groups.flat_map(group => group.clauses)
+  all.any(clause => delays.is_bare_wait(who, clause.head))
+    and (groups.any(group => group.leading is not none)
+      or all.any(clause => (clause.stated else terse_cue(who, clause.head, game)) is not none))
 }
 
 // A deed with no cue of its own shares the one that came first. If none did, it shares the next, as

@@ -2,6 +2,7 @@
 // part of either: the first "clear" in "when the gate is clear clear the crew" isn't the deed.
 import ./cast { Cue, Helper }
 import ./cue_parser { cue_markers, fillers, without_onlooker }
+import ./delays
 import ./game { Game, can_be_posted }
 import ./sentence { Sentence }
 import ./verbs {
@@ -73,7 +74,8 @@ pub fn read_unmarked(
   order = phrase[..phrase.find("and") else phrase.size]
   is_post =
     is_in(order[0], "{walk_verbs} {stay_verbs}") and not order[1..].any(word => is_verb(who, word))
-  if is_post or terse_cue(order) is not none { return none }
+  is_delay = delays.is_bare_wait(who, order) and at + order.size < rest.size
+  if (is_post and not is_delay) or terse_cue(order) is not none { return none }
   cue_words = without_links(who, rest[..at])
   cue = cue_parser.parse(cue_words, game)
 

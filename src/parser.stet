@@ -2,6 +2,7 @@
 // and three breathless words can mean the same.
 import ./cast { Helper }
 import ./cue_parser { cue_markers }
+import ./delays
 import ./drums
 import ./favor_parser { favors }
 import ./game { Act, Game }
@@ -39,6 +40,7 @@ pub fn parse(said: Sentence, game: Game) -> Command {
   if is_in(verb, walk_verbs) or is_in(verb, stay_verbs) { return walk(said.from(1), game) }
   if is_in(verb, "look examine x talk speak greet who") { return examine(rest) }
   if words is [word] and vocabulary.place_named(word) is some(place) { return :act(:go(place)) }
+  if first_helper(words) is not none { delays.reject_counted_beats(words) }
   if is_in(verb, "{cue_markers} as")
       or (is_in(verb, "on while") and first_helper(rest) is not none) {
     return request_after_cue(said, game)
@@ -54,6 +56,7 @@ fn walk(said: Sentence, game: Game) -> Command {
   named = first_helper(words)
     else return :act(:go(vocabulary.destination(words) else fail Puzzle.no_place))
   at = find_asking(words) else fail Puzzle.no_need_to_walk(named)
+  delays.reject_counted_beats(words)
   marker = cue_parser.find_marker(words[..at])
   who = first_helper(words[..marker else at])
     else first_helper(words[at..])

@@ -19,6 +19,7 @@ pub type Puzzle =
   | reserved(Text)
   | negative(Text)
   | post_on_cue
+  | delay
   | hands_full
   | procession_cue
   | no_need_to_walk(Helper)
