@@ -259,3 +259,17 @@ test "a delay costs nothing, and promises nothing" {
   expect sitting.respond("Mbaye, beat the drum after Pape waves")[0]
     .ends_with("Mbaye will drum the crowd apart when he sees Pape wave.")
 }
+
+test "forgetting one promise costs nothing, and releases none" {
+  var sitting = Session.new(8)
+  _ = sitting.respond("Pape, whistle when I shout lion and wave when you see Maam")
+  for line in ["Pape, forget the whistle", "pape forget lion"] {
+    sitting.expect_free_refusal(
+      line,
+      "Promises are released all together. Say FORGET IT, and ask again.",
+    )
+  }
+
+  _ = sitting.respond("Pape, forget it and wave when you see Maam")
+  expect sitting.respond("promises")[0] == "Pape will wave when he sees Maam on her way."
+}
