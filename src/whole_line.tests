@@ -1,7 +1,8 @@
 // A line is done as a whole or refused as a whole, whichever side its cue is on.
 import ./any_request { wordings }
-import ./game { Favor, Game }
+import ./arena { Place }
 import ./evening
+import ./game { Favor, Game }
 import ./parser
 import ./requests { expect_heard }
 import ./sentence { Sentence }
@@ -93,4 +94,78 @@ test "a beat that isn't counted is no delay" {
   for line in wordings(:mbaye, "play a beat", "I shout later") {
     expect_heard(line, :mbaye, [:on_cue(:clear(:crowd), :word("later"))])
   }
+}
+
+const all_together = "Promises are released all together."
+
+// Pape has promised to whistle on each of these words.
+fn listening_for(words: [Str]) -> Game {
+  var game = Game.new(evening.first())
+  _ = game.play(:ask(:pape, words.map(word => Favor.on_cue(:whistle, :word(word)))))
+  game
+}
+
+test "a forget that names any deed, cue or place is refused, whatever has been promised" {
+  game = listening_for([each("lion", "tiger")])
+  for (who, deed_text, _) in requests.deeds {
+    expect_answer("{who.title}, forget your promise to {deed_text}", all_together, game)
+  }
+
+  var named: List<Text> = [
+    "the wave",
+    "the song",
+    "whistling",
+    "bringing her",
+    "the steward",
+    "Maam",
+    "Awa",
+    "lion",
+    "the word lion",
+    "everything about the whistle",
+    "the coffee",
+  ]
+  named += Place.all.map(place => Text(place.title)) + requests.cues.map(row => "when {row.0}")
+  for text in named {
+    expect_answer("Pape, forget {text}", all_together, game)
+    expect_answer("tell Pape to forget about {text}", all_together, game)
+  }
+}
+
+test "a forget that names something is refused in any list" {
+  forget = "forget {each("the whistle", "lion", "the stands", "about Maam", "that lion business")}"
+  lists: List<Text> = [forget, "{forget} and wave", "{forget}, wave", "wave, then {forget}"]
+  for list in lists {
+    for line in wordings(:pape, list, "Yacine sings") {
+      expect_answer(line, all_together, listening_for(["lion"]))
+    }
+  }
+}
+
+test "a forget that names nothing releases everything, and a new request can follow" {
+  forget = "forget {each("", "it", "about it", "everything", "it all", "your promises", "that")}"
+  expect_heard("Pape, {forget}", :pape, [:forget])
+  expect_heard("tell Pape to {forget} for now, thank you", :pape, [:forget])
+  for joint in [" and", ",", ", then", "."] {
+    promised: List<Favor> = [:forget, :on_cue(:wave, :song)]
+    for line in wordings(:pape, "{forget}{joint} wave", "Yacine sings") {
+      expect_heard(line, :pape, promised)
+    }
+
+    expect_heard("Pape, {forget}{joint} when Yacine sings, wave", :pape, promised)
+    expect_heard("pape {forget}{joint} wave song", :pape, promised)
+  }
+}
+
+test "a deed after \"forget it\" is a new request, and not what's forgotten" {
+  forget = "forget {each("it", "about it", "everything")}{each("", ",")}"
+  expect_heard("Pape, {forget} wave", :pape, [:forget, :now(:wave)])
+  for line in wordings(:pape, "{forget} wave", "Yacine sings") {
+    expect_heard(line, :pape, [:forget, :on_cue(:wave, :song)])
+  }
+}
+
+test "everything can be forgotten even if someone is listening for those words" {
+  line = "Pape, forget {each("", "it", "about it", "everything")}"
+  expect parser.parse(Sentence.of(line), listening_for(["forget", "it", "about", "everything"]))
+    == :act(:ask(:pape, [:forget]))
 }
