@@ -2,7 +2,6 @@
 
 ## Open questions for the owner
 In each case the game says back what it heard, and `undo` is free, but the turn is taken.
-2. Should one promise be releasable? `Pape, forget the whistle` releases all of his.
 3. Should a walk and a shout in one line be refused? `go to the gate and shout lion` only walks.
 4. Should an obstacle stand for its place? `when Maam reaches the crowd` is heard as the first sight
    of her anywhere, and `when Maam leaves the yard` as the sight of her in it. Both may be too early.
@@ -45,6 +44,9 @@ In each case the game says back what it heard, and `undo` is free, but the turn 
   reason after it, as in `so Mbaye can drum`, is passed over.
 - A request with a delay is refused. That's a count of beats before "after" or "later", or after
   "wait", or else "wait" by itself in a request with a cue. `wait here and wave when…` is a post.
+- Promises are released all together, so a "forget" that names a deed, a cue or a place is refused,
+  whatever has been promised. A lone word is a cue here, as in `pape forget tiger`. A new request can
+  follow `forget it`, with its cue on either side.
 - A request with a negative in it is refused, unless that's the word to shout.
 - An agreed word is the cue by itself or after "hear", but `the whistle` is always Pape's.
 - A walk ends at the first place that it doesn't come from or pass, so `go through the gate` is refused.

@@ -3,6 +3,7 @@ import ./cast { Helper }
 import ./cue_parser { cue_markers }
 import ./game { Game }
 import ./leading_cue
+import ./releases
 import ./sentence { Sentence }
 import ./verbs { cue_say_verbs, deed_named, is_verb, vague_verbs }
 import ./vocabulary { Puzzle, figure_named, first_clause, is_in, mentions }
@@ -27,6 +28,8 @@ pub fn joined(
     if at == start or is_in(heard.words[at - 1], "and then") {
       verb = verb_of_deed(who, heard, at, has_cue)
       has_loose_cue = false
+    } else if verb is some(earlier) and follows_release(who, heard, earlier, at, game) {
+      heard = heard.with_and(at)
     } else if leading_cue.is_pause(heard, at) {
       follows_deed = verb is some(earlier) and earlier < at
       is_in_cue = mentions(heard.words[min(verb else 0, at)..at], cue_markers)
@@ -70,6 +73,22 @@ fn verb_of_deed(who: Helper, request: Sentence, start: Size, has_cue: Bool) -> S
   if is_in(words[at], vague_verbs) and has_object { return at }
   if not has_cue or not leading_cue.is_loose_order(who, head) { return none }
   at + try head.find_where(word => is_verb(who, word))
+}
+
+// Tests whether a new request begins at `at`, just after a "forget it" whose verb is at `verb`.
+// Otherwise its words would be taken to name what's forgotten.
+fn follows_release(who: Helper, request: Sentence, verb: Size, at: Size, game: Game) -> Bool {
+  if verb >= at or request.words[verb] != "forget" { return false }
+  objects = request.words[verb + 1..at]
+  has_ended = request.follows_comma[at] or releases.is_complete(objects)
+  if not has_ended or releases.is_partial(who, objects, game) { return false }
+  first = first_clause(request.words[at..]).first_where(word => word != "please") else return false
+  is_post = request.follows_comma[at] and leading_cue.is_lone_post(who, request, at)
+
+  // "Pape, forget, whistle" may be "forget the whistle", with commas in it.
+  if is_post or is_verb(who, first) { return not objects.is_empty() }
+  opening = leading_cue.read(who, request.from(at), game) catch _ { return false }
+  opening?.deed_at is not none
 }
 
 // In "shout out, wave", the word to shout could be OUT or WAVE.

@@ -5,6 +5,7 @@ import ./clauses { Clause, Group }
 import ./cue_parser
 import ./delays
 import ./game { Favor, Game }
+import ./releases
 import ./sentence { Sentence }
 import ./verbs { deed_named, is_verb, repeat_verbs, say_verbs, stay_verbs, walk_verbs }
 import ./vocabulary {
@@ -164,6 +165,7 @@ fn deed_by_object(who: Helper, head: [Text]) -> Deed? {
 
 // `head` is a clause without its cue, and `stated` is that cue, if it has one.
 fn head_favors(who: Helper, head: [Text], stated: Cue?, game: Game) -> List<Favor> {
+  releases.reject_partial(who, head, game)
   at = head.find_where(word => is_verb(who, word)) else {
     // "Pape stands" needs no verb.
     [word] = without(head, "to the") else fail Puzzle.no_deed(who)
@@ -174,7 +176,10 @@ fn head_favors(who: Helper, head: [Text], stated: Cue?, game: Game) -> List<Favo
   verb = head[at]
   objects = head[at + 1..]
   if verb == "forget" {
-    return if stated is none { [:forget] } else { fail Puzzle.no_deed(who) }
+    if stated is none { return [:forget] }
+
+    // "Forget about when Maam comes" names a cue, but "forget it when Maam comes" waits for one.
+    fail (if releases.is_complete(objects) { Puzzle.no_deed(who) } else { Puzzle.partial_release })
   }
 
   if not is_in(verb, "{walk_verbs} {stay_verbs}") {

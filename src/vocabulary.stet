@@ -20,6 +20,7 @@ pub type Puzzle =
   | negative(Text)
   | post_on_cue
   | delay
+  | partial_release
   | hands_full
   | procession_cue
   | no_need_to_walk(Helper)

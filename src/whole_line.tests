@@ -120,6 +120,7 @@ test "a forget that names any deed, cue or place is refused, whatever has been p
     "Maam",
     "Awa",
     "lion",
+    "lion now",
     "the word lion",
     "everything about the whistle",
     "the coffee",
@@ -157,7 +158,7 @@ test "a forget that names nothing releases everything, and a new request can fol
 }
 
 test "a deed after \"forget it\" is a new request, and not what's forgotten" {
-  forget = "forget {each("it", "about it", "everything")}{each("", ",")}"
+  forget = "forget {each("it", "about it", "everything")}{each("", ",", " please")}"
   expect_heard("Pape, {forget} wave", :pape, [:forget, :now(:wave)])
   for line in wordings(:pape, "{forget} wave", "Yacine sings") {
     expect_heard(line, :pape, [:forget, :on_cue(:wave, :song)])

@@ -111,6 +111,7 @@ pub fn puzzle(what: Puzzle) -> Text {
     :post_on_cue =>
       "People take up a post at once, not on a cue. Try PAPE GO TO THE STANDS AND WAVE WHEN..."
     :delay => "People act on the beat after their cue. To have it later, name a later cue."
+    :partial_release => "Promises are released all together. Say FORGET IT, and ask again."
     :hands_full => "Your arms are full of Saliou's bottles. Your voice is what you have."
     :procession_cue =>
       "Only you know Saliou well enough to pick his moment. Agree on a word to shout."
