@@ -29,6 +29,7 @@ test "any count of beats is refused, wherever the request has it" {
     "a few beats",
     "a couple of beats",
     "three more beats",
+    "two drum beats",
     "a beat or two",
   )
   lines: List<Text> = [
@@ -61,6 +62,8 @@ test "a wait by itself is refused with any cue" {
     "wait, then wave",
     "wait, wave",
     "please just wait and wave",
+    "kindly wait, then wave",
+    "wait wave",
     "whistle, wait, then wave",
     "wave and wait",
   )
