@@ -273,3 +273,17 @@ test "forgetting one promise costs nothing, and releases none" {
   _ = sitting.respond("Pape, forget it and wave when you see Maam")
   expect sitting.respond("promises")[0] == "Pape will wave when he sees Maam on her way."
 }
+
+test "a second act after my walk or wait costs nothing, and neither is done" {
+  var sitting = Session.new(8)
+  for line in [
+    "go to the gate and shout lion",
+    "wait and shout lion",
+    "wait then ask Awa to wave",
+  ] {
+    sitting.expect_free_refusal(line, "There's time for only one thing in a turn.")
+  }
+
+  expect sitting.respond("go to Fatou and ask her to distract the steward when I shout lion")[0]
+    .ends_with("Fatou will distract the steward when she hears the word LION.")
+}
