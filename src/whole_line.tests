@@ -173,3 +173,58 @@ test "everything can be forgotten even if someone is listening for those words" 
   expect parser.parse(Sentence.of(line), listening_for(["forget", "it", "about", "everything"]))
     == :act(:ask(:pape, [:forget]))
 }
+
+const one_thing = "There's time for only one thing in a turn."
+const walks: List<Text> = ["go to the gate", "I run to the stands", "wait at the gate", "find Awa"]
+
+const waits: List<Text> = [
+  "wait",
+  "I wait",
+  "stay here",
+  "wait a beat",
+  "wait until the gate is clear",
+]
+
+test "no shout is dropped after any walk or wait" {
+  shout = each("shout lion", "yell go", "I call out tiger", "say gate", "cry lion when Maam comes")
+  for first in walks + waits + ["gate"] {
+    for joint in ["", ",", ".", " and", " then", ", and then", " to"] {
+      expect_answer("{first}{joint} {shout}", one_thing)
+    }
+
+    expect_answer("{first} and {shout}, then ask Awa to wave", one_thing)
+  }
+}
+
+test "my shout is refused with a cue on either side, and as an agreed word alone" {
+  first = each("go to the gate", "wait")
+  expect_answer("when Maam comes, {first} and shout lion", one_thing)
+  expect_answer("{first} and when {each("Maam comes", "I see Maam")} shout lion", one_thing)
+  expect_answer("{first}{each(".", " then")} Lion!", one_thing, listening_for(["lion"]))
+}
+
+test "any request is refused after my wait, and is just itself after my walk" {
+  set_time_limit(120s)
+  for (cue_text, cue) in requests.cues {
+    asked: List<Text> = [
+      "ask Awa to go to the stands and shout go when {cue_text}",
+      "when {cue_text}, tell Awa to go to the stands and shout go",
+    ]
+    for request in asked {
+      for wait in waits { expect_answer("{wait}, and {request}", one_thing) }
+      for walk in walks {
+        expect_heard("{walk}, and {request}", :awa, [:post(:stands), :on_cue(:shout("go"), cue)])
+      }
+    }
+
+    for request in ["ask Awa to wave", "Awa, wave"] {
+      expect_answer("wait, then {request} when {cue_text}", one_thing)
+      expect_answer("when {cue_text}, wait, then {request}", one_thing)
+    }
+  }
+}
+
+test "a shout that I'm only waiting for is no second act" {
+  awaited = each("for Awa to shout", "for the call", "until they shout lion", "for lion")
+  expect parser.parse(Sentence.of("wait {awaited}"), listening_for(["lion"])) == :act(:wait)
+}
