@@ -2,7 +2,6 @@
 
 ## Open questions for the owner
 In each case the game says back what it heard, and `undo` is free, but the turn is taken.
-3. Should a walk and a shout in one line be refused? `go to the gate and shout lion` only walks.
 4. Should an obstacle stand for its place? `when Maam reaches the crowd` is heard as the first sight
    of her anywhere, and `when Maam leaves the yard` as the sight of her in it. Both may be too early.
 5. Should a new word need a "when" to be a cue in a list? `pape when lion whistle and wave tiger`
@@ -27,6 +26,8 @@ In each case the game says back what it heard, and `undo` is free, but the turn 
 - Punctuation separates words, but an apostrophe doesn't. Case and accents are ignored.
 - Free commands have to fit between the beats too. A command that's misunderstood or refused is free.
 - Asking someone includes the walk to them. One turn can ask one person for several things.
+- My own walk or wait with a shout after it is refused, and so is my wait with a request after it.
+  A walk with a request after it is just that request, and `wait at the gate` is a walk.
 - A request with no cue is done at once, and isn't a promise.
 - A cue that comes first is for each deed after it that has no cue of its own and doesn't say "now",
   as far as the next cue that comes first. Otherwise a deed with no cue shares the next deed's.

@@ -235,7 +235,7 @@ fn last_joiner(words: [Text]) -> Size? {
   none
 }
 
-fn could_be_subject(word: Str) -> Bool {
+pub fn could_be_subject(word: Str) -> Bool {
   figure_named(word) is not none or is_in(word, "{fillers} {unfinished} {say_verbs} word to")
 }
 

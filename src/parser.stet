@@ -7,8 +7,9 @@ import ./drums
 import ./favor_parser { favors }
 import ./game { Act, Game }
 import ./leading_cue
+import ./second_act
 import ./sentence { Sentence }
-import ./verbs { is_shouted, say_verbs, stay_verbs, walk_verbs }
+import ./verbs { is_shouted, is_verb, say_verbs, stay_verbs, walk_verbs }
 import ./vocabulary {
   Aside, Figure, Puzzle, figure_named, first_helper, first_place, helper_named, is_in, mentions,
   without,
@@ -27,8 +28,9 @@ pub fn parse(said: Sentence, game: Game) -> Command {
   if words is [word] {
     if vocabulary.aside_named(word) is some(aside) { return :aside(aside) }
     if word == "wait" { return :act(:wait) }
-    is_rehearsal = game.agreed_words().has(word) and vocabulary.place_named(word) is none
-    if game.turn == drums.last_turn or is_rehearsal { return :act(:shout(word)) }
+    if game.turn == drums.last_turn or second_act.is_rehearsed(word, game) {
+      return :act(:shout(word))
+    }
   }
 
   if words is ["i", _, ..] { return parse(said.from(1), game) }
@@ -36,6 +38,12 @@ pub fn parse(said: Sentence, game: Game) -> Command {
   rest = words[1..]
   if is_in(verb, say_verbs) { return :act(:shout(cue_parser.cue_word(rest))) }
   if is_in(verb, "wave whistle take inventory i") { fail Puzzle.hands_full }
+  if is_in(verb, "{walk_verbs} {stay_verbs}") or vocabulary.place_named(verb) is not none {
+    request_at = find_asking(words) else find_order(said)
+    if request_at is not none { delays.reject_counted_beats(words) }
+    second_act.reject(said, request_at, game)
+  }
+
   if is_in(verb, stay_verbs) and first_place(rest) is none { return :act(:wait) }
   if is_in(verb, walk_verbs) or is_in(verb, stay_verbs) { return walk(said.from(1), game) }
   if is_in(verb, "look examine x talk speak greet who") { return examine(rest) }
@@ -56,7 +64,6 @@ fn walk(said: Sentence, game: Game) -> Command {
   named = first_helper(words)
     else return :act(:go(vocabulary.destination(words) else fail Puzzle.no_place))
   at = find_asking(words) else fail Puzzle.no_need_to_walk(named)
-  delays.reject_counted_beats(words)
   marker = cue_parser.find_marker(words[..at])
   who = first_helper(words[..marker else at])
     else first_helper(words[at..])
@@ -89,6 +96,7 @@ fn examine(words: [Text]) -> Command {
 // Reads "when I shout lion, ask Awa to wave".
 fn request_after_cue(said: Sentence, game: Game) -> Command {
   words = said.words
+  if first_helper(words) is none { second_act.reject(said, none, game) }
   at = find_asking(words)
     else find_set_off(said)
     else find_addressed(words)
@@ -101,6 +109,8 @@ fn request_after_cue(said: Sentence, game: Game) -> Command {
     return request(said.rotated(name_start(who, said, at)), none, game)
   }
 
+  second_act.reject(said, at, game)
+
   // "If you can" is no cue, but "as Maam comes" is.
   found = cue_parser.find_marker(words[..at])
   if found is none and words[0] == "if" { return request(said.from(at), none, game) }
@@ -112,6 +122,18 @@ fn request_after_cue(said: Sentence, game: Game) -> Command {
 fn find_asking(words: [Text]) -> Size? {
   for at, word in words {
     if is_in(word, ask_verbs) and not is_shouted(words, at) { return at }
+  }
+
+  none
+}
+
+// Finds the name in "wait, then Awa, wave": one that begins a phrase, and has a verb after it.
+fn find_order(said: Sentence) -> Size? {
+  words = said.words
+  for at in 1..words.size {
+    if not said.follows_comma[at] and not is_in(words[at - 1], "and then wait") { continue }
+    [name, ..] = without(words[at..], "get have {courtesies}") else continue
+    if helper_named(name) is some(who) and words[at..].any(word => is_verb(who, word)) { return at }
   }
 
   none

@@ -11,6 +11,7 @@ pub type Puzzle =
   | unknown
   | no_helper
   | two_helpers
+  | two_acts
   | no_deed(Helper)
   | no_cue
   | two_cues

@@ -38,6 +38,8 @@ test "any count of beats is refused, wherever the request has it" {
     "{count} after Maam comes, Pape, wave",
     "{count} after Maam comes, ask Pape to wave",
     "go to Pape, and {count} after Maam comes, tell him to wave",
+    "wait {count}, then ask Pape to wave when Maam comes",
+    "when Maam comes, wait {count}, then ask Pape to wave",
     "pape wave maam {count} later",
     "Pape, wait {count}",
   ]
@@ -175,13 +177,20 @@ test "everything can be forgotten even if someone is listening for those words" 
 }
 
 const one_thing = "There's time for only one thing in a turn."
-const walks: List<Text> = ["go to the gate", "I run to the stands", "wait at the gate", "find Awa"]
+
+const walks: List<Text> = [
+  "go to Awa, stand beside her",
+  "go to the gate",
+  "I run to the stands",
+  "wait at the gate",
+  "find Awa",
+]
 
 const waits: List<Text> = [
   "wait",
   "I wait",
   "stay here",
-  "wait a beat",
+  "wait a moment",
   "wait until the gate is clear",
 ]
 
@@ -225,6 +234,6 @@ test "any request is refused after my wait, and is just itself after my walk" {
 }
 
 test "a shout that I'm only waiting for is no second act" {
-  awaited = each("for Awa to shout", "for the call", "until they shout lion", "for lion")
+  awaited = each("for Awa to shout", "for the drum call", "until they shout lion", "for lion")
   expect parser.parse(Sentence.of("wait {awaited}"), listening_for(["lion"])) == :act(:wait)
 }

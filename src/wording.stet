@@ -97,6 +97,7 @@ pub fn puzzle(what: Puzzle) -> Text {
       "That's lost in the noise. Try ASK someone TO do something WHEN a cue comes, or HELP."
     :no_helper => "Whom? You can ask {listed(Helper.all.map(who => Text(who.title)), "or")}."
     :two_helpers => "There's time to talk to only one person in a turn."
+    :two_acts => "There's time for only one thing in a turn."
     :no_deed(who) =>
       "{who.title} doesn't follow. TALK TO {loud(who.name)} to hear what {who.they} can do."
     :no_cue =>
