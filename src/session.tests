@@ -287,3 +287,23 @@ test "a second act after my walk or wait costs nothing, and neither is done" {
   expect sitting.respond("go to Fatou and ask her to distract the steward when I shout lion")[0]
     .ends_with("Fatou will distract the steward when she hears the word LION.")
 }
+
+test "a cue that doesn't say where Maam will be seen costs nothing" {
+  var sitting = Session.new(8)
+  lines = [
+    "Mbaye, drum when Maam reaches the crowd",
+    "Yacine, when Maam is past the steward, sing",
+    "Samba, distract the crew when Maam leaves the yard",
+  ]
+  for line in lines {
+    sitting.expect_free_refusal(
+      line,
+      "Name the place where Maam will be seen, as in WHEN MAAM REACHES THE YARD.",
+    )
+  }
+
+  expect sitting.respond("Yacine, sing when Maam is through the gate")[0]
+    .ends_with("Yacine will sing the entourage aside when she sees Maam at the gate.")
+  expect sitting.respond("Awa, wave when the steward makes way for Maam")[0]
+    .ends_with("Awa will wave when she sees the gate clear.")
+}
