@@ -2,8 +2,6 @@
 
 ## Open questions for the owner
 In each case the game says back what it heard, and `undo` is free, but the turn is taken.
-4. Should an obstacle stand for its place? `when Maam reaches the crowd` is heard as the first sight
-   of her anywhere, and `when Maam leaves the yard` as the sight of her in it. Both may be too early.
 5. Should a new word need a "when" to be a cue in a list? `pape when lion whistle and wave tiger`
    has the wave wait for TIGER, but with the cue last "tiger" is passed over, which bends rule 7. And
    `Pape, whistle when lion and wave too` waits for TOO. Requiring "when" would refuse
@@ -43,6 +41,8 @@ In each case the game says back what it heard, and `undo` is free, but the turn 
   is a cue with no deed.
 - A cue is about its subject, and is noticed by the one who promises, whoever is said to see it. A
   reason after it, as in `so Mbaye can drum`, is passed over.
+- A cue about Maam is refused if it names an obstacle and no place, or if she leaves, is past or
+  comes out of the only place that it names. "Through the gate" and "walks past the gate" mean at it.
 - A request with a delay is refused. That's a count of beats before "after" or "later", or after
   "wait", or else "wait" by itself in a request with a cue. `wait here and wave when…` is a post.
 - Promises are released all together, so a "forget" that names a deed, a cue or a place is refused,

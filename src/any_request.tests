@@ -398,7 +398,14 @@ test "a deed that begins with words the game doesn't know is the same on either 
 test "more of a cue after a comma is no deed" {
   more = each("walking past the steward", "with the crowd behind her", "near the steward")
   expect_refused("Fatou, when you see Maam, {more}")
-  expect_heard("Fatou, when you see Maam, {more}, wave", :fatou, [:on_cue(:wave, :maam_coming)])
+  expect parser.parse(
+    Sentence.of("Fatou, when you see Maam, {more}, wave"),
+    listening_for([]),
+  ) fails :no_place_for_maam
+  expect_refused("Fatou, when you see Maam at the gate, {more}")
+  expect_heard("Fatou, when you see Maam at the gate, {more}, wave", :fatou, [
+    :on_cue(:wave, :maam_at(:gate)),
+  ])
 }
 
 test "a deed that names its own cue can't be given another" {

@@ -21,6 +21,9 @@ const plainly_clear = "clear cleared open opens free"
 const giving_way =
   "distracts distracted drinks drinking busy part parts way move moves aside away leaves gone"
 
+const moving = "walk walks walking go goes going come comes coming move moves moving"
+const leaving = "leave leaves leaving left"
+
 // Skipping one of these would turn the sentence into its opposite.
 const negatives =
   "no not never nobody none neither nor except unless until till before closed closes shut stops "
@@ -59,6 +62,21 @@ pub fn cue_word(words: [Text]) -> Text {
 
 // Fails with a Puzzle.
 pub fn parse(words: [Text], game: Game) -> Cue {
+  reject_placeless(vocabulary.first_clause(words), game)
+  rough_cue(words, game)
+}
+
+// Fails with a Puzzle on "Maam reaches the crowd" and "Maam leaves the yard".
+pub fn reject_placeless(cue_words: [Text], game: Game) {
+  cue = likeliest_cue(cue_words, game) catch _ { return }
+  if cue == :maam_coming and is_placeless(without_onlooker(without_reason(cue_words, game))) {
+    fail Puzzle.no_place_for_maam
+  }
+}
+
+// This is for finding where a cue ends, and not for a promise, since it takes "Maam leaves the
+// yard" for any sight of her. Fails with a Puzzle.
+pub fn rough_cue(words: [Text], game: Game) -> Cue {
   if mentions(words, "and then") { fail Puzzle.two_cues }
   cue = likeliest_cue(words, game)
   for at, word in words {
@@ -162,6 +180,7 @@ fn signal(words: [Text]) -> Cue? {
 
 // A way that opens, or Maam's progress. `content` is the words without their fillers.
 fn event(words: [Text], content: [Text], game: Game) -> Cue? {
+  if is_placeless(words) { return :maam_coming }
   is_about_maam = figures(content).first() is :maam | :helper(:awa)
   if mentions(content, plainly_clear) { return :clear(try obstacle_meant(content, game)) }
   if not is_about_maam {
@@ -177,6 +196,42 @@ fn event(words: [Text], content: [Text], game: Game) -> Cue? {
   }
 
   if is_about_maam or (content.is_empty() and words.has("her")) { :maam_coming } else { none }
+}
+
+// Tests whether a cue says whom Maam meets, or where she has been, and not where she'll be.
+fn is_placeless(words: [Text]) -> Bool {
+  content = without(words, fillers)
+  if not is_maams_progress(words, content) { return false }
+  places = content.count(word => place_named(word) is not none)
+  if places == 0 {
+    first_obstacle(content) is not none
+  } else {
+    places == 1 and leaves_first_place(content)
+  }
+}
+
+// "Maam's way is clear" and "she distracts the steward" are about a way that opens.
+fn is_maams_progress(words: [Text], content: [Text]) -> Bool {
+  if content.find_where(word => is_in(word, plainly_clear)) is some(at) {
+    if content.has("way") or first_obstacle(content[at..]) is none { return false }
+  }
+
+  if figures(content).first() is :maam | :helper(:awa) { return true }
+  step = without(content, "get gets {moving}").first() else return false
+  mentions(words, "she her")
+    and (is_in(step, "reach reaches reached at to near through pass passes past out {leaving}")
+      or (step == "clear" and content.has("of")))
+}
+
+// She doesn't in "Maam leaves for the yard", and she's still in sight as she "walks past the gate".
+fn leaves_first_place(content: [Text]) -> Bool {
+  before = content[..content.find_where(word => place_named(word) is not none) else content.size]
+  match without(before, "from") {
+    [.., "out", "of"] | [.., "out"] | ["past"] => true
+    [.., verb, "past"] => not is_in(verb, moving)
+    [.., verb] => is_in(verb, leaving)
+    [] => false
+  }
 }
 
 // A place stands for whoever will be blocking it at the last word.

@@ -109,7 +109,10 @@ fn has_own_time(who: Helper, head: [Text], is_last: Bool, game: Game) -> Bool {
   }
 
   // The last deed can have any words after it, as it could if its cue came next.
-  alone = head_favors(who, head, none, game) catch _ { return not is_last }
+  alone = head_favors(who, head, none, game) catch puzzle {
+    return not is_last or puzzle is :no_place_for_maam
+  }
+
   alone.any(favor => cue_of(favor) is not none)
 }
 
@@ -144,7 +147,11 @@ fn cued_favors(who: Helper, head: [Text], cue: Cue, game: Game) -> List<Favor> {
 fn plain_cue(who: Helper, words: [Text], game: Game) -> Cue? {
   head = words[try words.find_where(word => is_verb(who, word))..]
   if not has_own_time(who, head, true, game) { return none }
-  alone = head_favors(who, head, none, game) catch _ { return none }
+  alone = head_favors(who, head, none, game) catch puzzle {
+    if puzzle is :no_place_for_maam and head.has("on") { fail puzzle }
+    return none
+  }
+
   some(:on_cue(deed, cue)) = alone.last() else return none
   is_new_word = cue is :word(word) and not game.agreed_words().has(word)
   is_object = cue == :maam_coming or (first_place(head) is not none and not head.has("on"))

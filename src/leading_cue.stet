@@ -41,7 +41,10 @@ pub fn read(who: Helper, request: Sentence, game: Game) -> Opening? {
     return Opening { cue: cue_parser.parse(cue_words, game), deed_at: marker + 1 + at }
   }
 
-  Opening { cue: cue_parser.parse(first_clause(rest), game), deed_at: none }
+  // Unless something marks its end, the cue may run on into a deed that wasn't understood.
+  clause = first_clause(rest)
+  if clause.size < rest.size { cue_parser.reject_placeless(clause, game) }
+  Opening { cue: cue_parser.rough_cue(clause, game), deed_at: none }
 }
 
 // "On" begins a cue only in a clause that has no "when".
@@ -77,7 +80,7 @@ pub fn read_unmarked(
   is_delay = delays.is_bare_wait(who, order) and at + order.size < rest.size
   if (is_post and not is_delay) or terse_cue(order) is not none { return none }
   cue_words = without_links(who, rest[..at])
-  cue = cue_parser.parse(cue_words, game)
+  cue = cue_parser.rough_cue(cue_words, game)
 
   // A new word may be one to listen for, or just a "hurry".
   if cue_words is [word] and cue is :word(_) and not game.agreed_words().has(word) {
@@ -98,6 +101,7 @@ pub fn read_unmarked(
   is_object = (deed is :bring and cue == :maam_coming)
     or (deed is :clear(obstacle) and cue == :clear(obstacle))
   if is_object { return none }
+  cue_parser.reject_placeless(cue_words, game)
   if cue_words.size > 2 and not mentions(cue_words[..2], "as while moment time") {
     fail Puzzle.no_cue
   }
@@ -138,7 +142,7 @@ fn deed_start(who: Helper, said: Sentence, from: Size, game: Game) -> Size? {
     if not is_any_verb(who, words[at]) and not is_post and not is_order { continue }
 
     before = without_links(who, words[..at])
-    cue = cue_parser.parse(before, game) catch _ {
+    cue = cue_parser.rough_cue(before, game) catch _ {
       if not could_be_subject(words[at - 1]) and words[at] != "clear" { has_lost_deed = true }
       continue
     }

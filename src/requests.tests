@@ -58,8 +58,8 @@ pub const cues: List<(Text, Cue)> = [
   ("you see Maam", :maam_coming),
   ("you see her", :maam_coming),
   ("you see Maam walk in", :maam_coming),
-  ("you see Maam pass the steward", :maam_coming),
-  ("you see Maam get past the steward", :maam_coming),
+  ("you see Maam pass the steward at the gate", :maam_at(:gate)),
+  ("you see Maam get past the steward into the yard", :maam_at(:yard)),
   ("you see Awa bring Maam", :maam_coming),
   ("Maam is at the gate", :maam_at(:gate)),
   ("she reaches the yard", :maam_at(:yard)),

@@ -16,6 +16,7 @@ pub type Puzzle =
   | no_cue
   | two_cues
   | no_place
+  | no_place_for_maam
   | not_one_word
   | reserved(Text)
   | negative(Text)

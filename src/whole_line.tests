@@ -262,6 +262,12 @@ test "nobody watches for Maam at an obstacle, or at a place that she's leaving" 
   }
 }
 
+test "nor does anyone if she's said to be seen there" {
+  doing = each("pass the steward", "get past the steward", "leave the yard", "come out of the yard")
+  cue_text = "you see {each("Maam", "her")} {doing}"
+  for line in wordings(:pape, "wave", cue_text) { expect_answer(line, name_the_place) }
+}
+
 test "nor does anyone if that cue has no \"when\"" {
   start = each("as Maam", "the moment Maam", "on Maam")
   for doing in placeless_doings() {

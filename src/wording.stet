@@ -105,6 +105,8 @@ pub fn puzzle(what: Puzzle) -> Text {
         + "drum, a way that opens (WHEN THE GATE IS CLEAR), or Maam (WHEN MAAM REACHES THE YARD)."
     :two_cues => "A promise has one cue. Join two promises with AND."
     :no_place => "Where? There's {listed(arena.Place.all.map(place => Text(place.title)))}."
+    :no_place_for_maam =>
+      "Name the place where Maam will be seen, as in WHEN MAAM REACHES THE YARD."
     :not_one_word => "Name a single word to shout, as in SHOUT LION."
     :reserved(word) => "You'll need {loud(word)} as a command, so choose another word to shout."
     :negative(word) =>
