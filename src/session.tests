@@ -307,3 +307,23 @@ test "a cue that doesn't say where Maam will be seen costs nothing" {
   expect sitting.respond("Awa, wave when the steward makes way for Maam")[0]
     .ends_with("Awa will wave when she sees the gate clear.")
 }
+
+test "a stray word after a deed isn't its cue" {
+  line = each(
+    "Pape, when I shout lion, whistle and wave as well",
+    "pape when lion whistle and wave tiger",
+  )
+  expect Session.new(8)
+    .respond(line)[0]
+    .ends_with(
+      "Pape will whistle when he hears the word LION. Pape will wave when he hears the word LION."
+    )
+}
+
+test "a deed with only a stray word costs nothing, unless the request has no \"when\"" {
+  var sitting = Session.new(8)
+  sitting.expect_free_refusal("Pape, whistle when lion and wave too", wording.puzzle(:no_cue))
+  expect sitting.respond("pape stands and wave tiger")[0].ends_with(
+    "Pape will wait in the stands from now on. Pape will wave when he hears the word TIGER."
+  )
+}
