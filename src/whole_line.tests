@@ -1,7 +1,7 @@
 // A line is done as a whole or refused as a whole, whichever side its cue is on.
 import ./any_request { wordings }
 import ./arena { Place }
-import ./cast { Cue, Obstacle }
+import ./cast { Cue, Deed, Helper, Obstacle }
 import ./evening
 import ./game { Favor, Game }
 import ./parser
@@ -305,4 +305,72 @@ test "unknown words after a cue's comma can still begin a deed" {
   expect_heard("Fatou, when Maam comes, {each("right past", "flirt with")} the steward", :fatou, [
     :on_cue(:clear(:steward), :maam_coming),
   ])
+}
+
+const strays: List<Text> = ["as well", "too", "tiger", "back", "quickly", "again", "thanks", "go"]
+
+test "a new word after any deed is passed over, whichever side the cue is on" {
+  set_time_limit(120s)
+  stray = each(strays)
+  (who, deed_text, deed) = each(
+    (Helper.pape, "whistle", Deed.whistle),
+    (Helper.awa, "bring Maam", Deed.bring),
+    (Helper.fatou, "distract the steward", Deed.clear(:steward)),
+    (Helper.yacine, "sing", Deed.clear(:entourage)),
+    (Helper.samba, "distract the crew", Deed.clear(:crew)),
+    (Helper.mbaye, "drum", Deed.clear(:crowd)),
+  )
+  for (cue_text, cue) in [("I shout lion", Cue.word("lion")), ("Maam comes", Cue.maam_coming)] {
+    (wave, other) = (Favor.on_cue(:wave, cue), Favor.on_cue(deed, cue))
+    for marker in ["when", "once", "as soon as"] {
+      for line in wordings(who, "wave and {deed_text} {stray}", cue_text) {
+        expect_heard(line.replace("when", marker), who, [wave, other])
+      }
+
+      for line in wordings(who, "{deed_text} {stray}, wave", cue_text) {
+        expect_heard(line.replace("when", marker), who, [other, wave])
+      }
+    }
+  }
+}
+
+test "a deed that's left with no cue is refused, and isn't done at once" {
+  deed = "{each("wave", "shout hey", "repeat")} {each(strays)}"
+  expect_answer("Pape, whistle when lion and {deed}", "When, exactly?")
+  expect_answer("Pape, {deed}, and when lion, whistle", "When, exactly?")
+}
+
+test "a word is still a deed's own cue after its own \"when\" or \"on\", or once it's agreed" {
+  (own, agreed) = each(("when tiger", "lion"), ("on tiger", "lion"), ("tiger", "tiger"))
+  meant =
+    parser.Command.act(:ask(:pape, [:on_cue(:wave, :word("tiger")), :on_cue(:whistle, :song)]))
+  for line in wordings(:pape, "wave {own} and whistle", "Yacine sings") {
+    expect (line, parser.parse(Sentence.of(line), listening_for([agreed]))) == (line, meant)
+  }
+}
+
+test "a new word is still a cue in a request with no \"when\"" {
+  line = each(
+    "pape whistle song and",
+    "Pape, on the song, whistle and",
+    "on the song, ask Pape to whistle and",
+  )
+  expect_heard("{line} wave tiger", :pape, [
+    :on_cue(:whistle, :song),
+    :on_cue(:wave, :word("tiger")),
+  ])
+}
+
+test "\"too\" is passed over after a word to shout, but any other word could be the one" {
+  for line in wordings(:pape, "wave and shout go {each("too", "as well")}", "Yacine sings") {
+    expect_heard(line, :pape, [:on_cue(:wave, :song), :on_cue(:shout("go"), :song)])
+  }
+
+  for line in wordings(
+    :pape,
+    each("wave, shout big lion", "shout big lion, wave"),
+    "Yacine sings",
+  ) {
+    expect_answer(line, "Name a single word to shout")
+  }
 }
