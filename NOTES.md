@@ -2,10 +2,6 @@
 
 ## Open questions for the owner
 In each case the game says back what it heard, and `undo` is free, but the turn is taken.
-5. Should a new word need a "when" to be a cue in a list? `pape when lion whistle and wave tiger`
-   has the wave wait for TIGER, but with the cue last "tiger" is passed over, which bends rule 7. And
-   `Pape, whistle when lion and wave too` waits for TOO. Requiring "when" would refuse
-   `pape stands and wave tiger`.
 6. Should anything unknown or left over be refused? That would close README.md's other limits, which
    bend rules 7 and 8, but many polite sentences that work today would be turned down.
 
@@ -49,6 +45,9 @@ In each case the game says back what it heard, and `undo` is free, but the turn 
   whatever has been promised. A lone word is a cue here, as in `pape forget tiger`. A new request can
   follow `forget it`, with its cue on either side.
 - A request with a negative in it is refused, unless that's the word to shout.
+- In a request with a "when" (or "once" and the like), a word that nobody is listening for yet is a
+  cue only after a "when" or "on" of its own. Otherwise it's passed over, and if that leaves its deed
+  with no cue, the request is refused. `shout big lion` is still refused, since either could be the word.
 - An agreed word is the cue by itself or after "hear", but `the whistle` is always Pape's.
 - A walk ends at the first place that it doesn't come from or pass, so `go through the gate` is refused.
 - A deed's own object isn't its cue in a list: `wave and fetch Maam when…` shares the cue, even if

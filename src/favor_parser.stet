@@ -18,21 +18,27 @@ const describers =
   "a an your his to for with like it word out inside monsieur too twice again hard high loud "
     + "aside apart away along off up over him them"
 
-// Reads one or more clauses that are joined by "and", "then" or a comma. `preface` is the words of
-// any cue that came before the helper's name. Fails with a Puzzle.
-pub fn favors(who: Helper, said: Sentence, game: Game, preface: List<Text>? = none) -> List<Favor> {
+// A cue that came before the helper's name. It has no "when" if it began with "on" or "as".
+pub data Preface { cue_words: List<Text>, has_when: Bool }
+
+// Reads one or more clauses that are joined by "and", "then" or a comma. Fails with a Puzzle.
+pub fn favors(who: Helper, said: Sentence, game: Game, preface: Preface? = none) -> List<Favor> {
   cue_parser.reject_negatives(said.words, game.agreed_words())
   var leading: Cue? = none
-  if preface is some(cue_words) {
+  if preface?.cue_words is some(cue_words) {
     cue_parser.reject_negatives(cue_words, game.agreed_words())
     leading = cue_parser.parse(cue_words, game)
   }
 
-  groups = clauses.split(who, said, leading, game, head => terse_cue(who, head, game))
+  has_when = preface?.has_when == true or cue_parser.find_marker(said.words) is not none
+  groups = clauses.split(who, said, leading, game, head => {
+    if has_when and has_stray_word(who, head, game) { none } else { terse_cue(who, head, game) }
+  })
+
   if groups.all(group => group.clauses.is_empty()) { fail Puzzle.no_deed(who) }
   if waits_with_cue(who, groups, game) { fail Puzzle.delay }
   var found = List<Favor>()
-  for group in groups { found.append(group_favors(who, group, game)) }
+  for group in groups { found.append(group_favors(who, group, has_when, game)) }
   found
 }
 
@@ -46,7 +52,7 @@ fn waits_with_cue(who: Helper, groups: [Group], game: Game) -> Bool {
 
 // A deed with no cue of its own shares the one that came first. If none did, it shares the next, as
 // in "sing and wave when I shout lion".
-fn group_favors(who: Helper, group: Group, game: Game) -> List<Favor> {
+fn group_favors(who: Helper, group: Group, has_when: Bool, game: Game) -> List<Favor> {
   if group.leading is some(cue) and group.clauses is [only] and only.stated is none {
     return cued_favors(who, only.head, cue, game)
   }
@@ -54,7 +60,13 @@ fn group_favors(who: Helper, group: Group, game: Game) -> List<Favor> {
   var found = List<Favor>()
   for at, clause in reverse group.clauses {
     shared = group.leading else found.filter_map(favor => cue_of(favor)).first()
-    found = clause_favors(who, clause, shared, at == group.clauses.size - 1, game) + found
+    asked = if has_when and clause.stated is none and has_stray_word(who, clause.head, game) {
+      cued_favors(who, clause.head, shared else fail Puzzle.no_cue, game)
+    } else {
+      clause_favors(who, clause, shared, at == group.clauses.size - 1, game)
+    }
+
+    found = asked + found
   }
 
   // In "when I shout lion, wave when Yacine sings", both cues are for the one deed.
@@ -72,6 +84,22 @@ fn cue_of(favor: Favor) -> Cue? {
 fn terse_cue(who: Helper, head: [Text], game: Game) -> Cue? {
   alone = head_favors(who, head, none, game) catch _ { return none }
   alone.filter_map(favor => cue_of(favor)).first()
+}
+
+// Tests whether a clause's only cue would be a word that nobody is listening for, with no "on"
+// before it. That's TIGER in "pape wave tiger", but it's no cue in a request that has a "when".
+fn has_stray_word(who: Helper, words: [Text], game: Game) -> Bool {
+  verb = words.find_where(word => is_verb(who, word)) else return false
+  head = words[verb..]
+  if head.find("on") is some(on) and on < head.size - 1 { return false }
+  alone = head_favors(who, head, none, game) catch puzzle {
+    // The word may be a command, as in "wave again".
+    return puzzle is :reserved(word)
+      and head.last() == word
+      and not leading_cue.ends_with_shouted_word(head)
+  }
+
+  alone.any(favor => cue_of(favor) is :word(word) and not game.agreed_words().has(word))
 }
 
 fn clause_favors(
@@ -230,8 +258,15 @@ fn deed_favors(
   }
 
   deed = deed_named(who, verb, rest) else {
-    // In "Pape shout go lion", the first word is his and the second is his cue.
-    end = if stated is none and is_terse { min(1, rest.size) } else { rest.size }
+    // In "Pape shout go lion", the first word is his and the second is his cue. In "shout go too
+    // when lion", the second is passed over.
+    is_first = if stated is none {
+      is_terse
+    } else {
+      rest is [first, "too" | "well"] and not is_in(first, "word out")
+    }
+
+    end = if is_first { min(1, rest.size) } else { rest.size }
     word = cue_parser.cue_word(rest[..end])
     rest.remove_range(0, end)
     :shout(word)

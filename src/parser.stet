@@ -4,7 +4,7 @@ import ./cast { Helper }
 import ./cue_parser { cue_markers }
 import ./delays
 import ./drums
-import ./favor_parser { favors }
+import ./favor_parser { Preface, favors }
 import ./game { Act, Game }
 import ./leading_cue
 import ./second_act
@@ -68,7 +68,11 @@ fn walk(said: Sentence, game: Game) -> Command {
   who = first_helper(words[..marker else at])
     else first_helper(words[at..])
     else fail Puzzle.no_helper
-  preface = marker.map(start => cue_before_asking(who, words[start + 1..at]))
+  preface = marker.map(start => Preface {
+    cue_words: cue_before_asking(who, words[start + 1..at]),
+    has_when: true,
+  })
+
   :act(:ask(who, favors(who, past_name(who, said.from(at + 1)), game, preface)))
 }
 
@@ -115,7 +119,8 @@ fn request_after_cue(said: Sentence, game: Game) -> Command {
   found = cue_parser.find_marker(words[..at])
   if found is none and words[0] == "if" { return request(said.from(at), none, game) }
   marker = found else 0
-  request(said.from(at), cue_before_asking(who, words[marker + 1..at]), game)
+  cue_words = cue_before_asking(who, words[marker + 1..at])
+  request(said.from(at), Preface { cue_words, has_when: found is not none }, game)
 }
 
 // Finds the first "ask" or "tell" that isn't a word to shout.
@@ -180,7 +185,7 @@ fn find_addressed(words: [Text]) -> Size? {
   none
 }
 
-fn request(said: Sentence, preface: List<Text>?, game: Game) -> Command {
+fn request(said: Sentence, preface: Preface?, game: Game) -> Command {
   words = said.words
   is_asking = mentions(words, ask_verbs)
   start = words.find_where(word => not is_in(word, "{ask_verbs} get have {courtesies}"))
