@@ -91,7 +91,10 @@ test "a wait that says where, or has no cue, is still a post" {
   }
 
   expect_heard(each("tell Awa to wait", "Awa, outside, wait"), :awa, [:stay])
-  expect_heard("Pape, wait and wave", :pape, [:stay, :now(:wave)])
+  expect_heard("{each("Awa,", "go to Awa and ask her to")} wait and wave", :awa, [
+    :stay,
+    :now(:wave),
+  ])
 }
 
 test "a beat that isn't counted is no delay" {
@@ -246,7 +249,7 @@ fn placeless_doings() -> List<Text> {
   meetings = ["reaches", "is at", "is past", "gets clear of", "walks past", "leaves"]
   partings = ["leaves", "has left", "is past", "gets past", "comes out of"]
   Obstacle.all.flat_map(obstacle => meetings.map(verb => "{verb} {obstacle.title}"))
-    + ["street", "gate", "yard", "tunnel"].flat_map(
+    + ["street", "gate", "main gate", "yard", "tunnel"].flat_map(
       place => partings.map(verb => "{verb} the {place}")
     )
 }
@@ -372,5 +375,17 @@ test "\"too\" is passed over after a word to shout, but any other word could be 
     "Yacine sings",
   ) {
     expect_answer(line, "Name a single word to shout")
+  }
+}
+
+test "a deed's own \"on\" doesn't make a cue of the word after it" {
+  (deed_text, deed) = each(
+    ("bring Maam on in", Deed.bring),
+    ("bring her on through", Deed.bring),
+    ("pass it on too", Deed.shout("lion")),
+    ("pass it on as well", Deed.shout("lion")),
+  )
+  for line in wordings(:awa, "wave and {deed_text}", "I shout lion") {
+    expect_heard(line, :awa, [:on_cue(:wave, :word("lion")), :on_cue(deed, :word("lion"))])
   }
 }
