@@ -22,6 +22,10 @@ const giving_way =
   "distracts distracted drinks drinking busy part parts way move moves aside away leaves gone"
 
 const moving = "walk walks walking go goes going come comes coming move moves moving"
+
+const arriving =
+  "for to toward towards into in inside at on by near through via reaches reaching enters entering"
+
 const leaving = "leave leaves leaving left"
 
 // Skipping one of these would turn the sentence into its opposite.
@@ -226,12 +230,12 @@ fn is_maams_progress(words: [Text], content: [Text]) -> Bool {
 // She doesn't in "Maam leaves for the yard", and she's still in sight as she "walks past the gate".
 fn leaves_first_place(content: [Text]) -> Bool {
   before = content[..content.find_where(word => place_named(word) is not none) else content.size]
-  match without(before, "from") {
-    [.., "out", "of"] | [.., "out"] | ["past"] => true
-    [.., verb, "past"] => not is_in(verb, moving)
-    [.., verb] => is_in(verb, leaving)
-    [] => false
-  }
+  at = before.find_last_where(word => is_in(word, "out past {leaving}")) else return false
+  if before[..=at] is [.., verb, "past"] and is_in(verb, moving) { return false }
+
+  // One word may describe the place, as in "the main gate".
+  between = without(before[at + 1..], "of from")
+  between.size <= 1 and figures(between).is_empty() and not mentions(between, arriving)
 }
 
 // A place stands for whoever will be blocking it at the last word.

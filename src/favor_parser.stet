@@ -91,7 +91,7 @@ fn terse_cue(who: Helper, head: [Text], game: Game) -> Cue? {
 fn has_stray_word(who: Helper, words: [Text], game: Game) -> Bool {
   verb = words.find_where(word => is_verb(who, word)) else return false
   head = words[verb..]
-  if head.find("on") is some(on) and on < head.size - 1 { return false }
+  if has_cue_after_on(head) { return false }
   alone = head_favors(who, head, none, game) catch puzzle {
     // The word may be a command, as in "wave again".
     return puzzle is :reserved(word)
@@ -126,7 +126,7 @@ fn has_own_time(who: Helper, head: [Text], is_last: Bool, game: Game) -> Bool {
   if head is [.., "now"] | [.., "right", "away"] and not is_shouted { return true }
   at = head.find_where(word => is_verb(who, word) and not is_in(word, walk_verbs)) else return false
   objects = head[at + 1..]
-  if objects.find("on") is some(on) and on < objects.size - 1 { return true }
+  if has_cue_after_on(objects) { return true }
   if only_describe(objects, game) { return false }
 
   // "Bring Maam" names no cue, even if someone is listening for the word MAAM.
@@ -142,6 +142,15 @@ fn has_own_time(who: Helper, head: [Text], is_last: Bool, game: Game) -> Bool {
   }
 
   alone.any(favor => cue_of(favor) is not none)
+}
+
+// The "on" is part of the deed in "pass it on too" and "bring Maam on in".
+fn has_cue_after_on(words: [Text]) -> Bool {
+  if words is [.., "it", "on", "too" | "well"] | [.., "maam" | "her", "on", "in" | "through"] {
+    return false
+  }
+
+  words.find("on") is some(on) and on < words.size - 1
 }
 
 fn only_describe(objects: [Text], game: Game) -> Bool {

@@ -77,7 +77,7 @@ pub fn read_unmarked(
   order = phrase[..phrase.find("and") else phrase.size]
   is_post =
     is_in(order[0], "{walk_verbs} {stay_verbs}") and not order[1..].any(word => is_verb(who, word))
-  is_delay = delays.is_bare_wait(who, order) and at + order.size < rest.size
+  is_delay = delays.is_bare_wait(who, order) and at + order.size < rest.size and rest[0] != "her"
   if (is_post and not is_delay) or terse_cue(order) is not none { return none }
   cue_words = without_links(who, rest[..at])
   cue = cue_parser.rough_cue(cue_words, game)
