@@ -1,9 +1,17 @@
 # Notes
 
 ## Open questions for the owner
-In each case the game says back what it heard, and `undo` is free, but the turn is taken.
-6. Should anything unknown or left over be refused? That would close README.md's other limits, which
-   bend rules 7 and 8, but many polite sentences that work today would be turned down.
+In 1 to 3 the game says back what it heard, and `undo` is free, but the turn is taken. They're as they
+were, since you asked for every other answer to stay.
+1. May "her" be mended in `go to Awa and ask her to wave`? With no other cue, it's heard as the sight
+   of Maam, so Awa promises to wave then. `go to Awa and tell her to forget it` is refused for the
+   same reason.
+2. Should `when Maam leaves the yard for the tunnel` mean the tunnel? It names two places, so it isn't
+   refused, and it's heard as the sight of her in the yard, which may be too early.
+3. Should other delays be refused? `wait a moment, then wave when…` is a post and a promise,
+   `when Maam comes, after two beats, wave` drops the delay, and my own `wait two beats` waits a turn.
+4. Should the word after "repeat" be a cue without a "when" of its own? It isn't, so until someone is
+   listening for LION, `Awa, repeat lion and bring Maam when the gate is clear` is refused.
 
 ## Rules that must always hold
 1. A command that's too long is refused, and costs me nothing. One that fits is never called too long.
@@ -15,10 +23,15 @@ In each case the game says back what it heard, and `undo` is free, but the turn 
 7. A request that fits between the beats makes the same promises whether I say its cue before the
    deeds or after them.
 8. Nobody does or promises a deed that I didn't ask for because of the words of my cue.
+9. A delay, a partial release, or a shout after my walk or wait is refused for free, and never half
+   done.
+10. The rules on those, on where Maam will be seen and on stray words give the same answer whether my
+    cue comes before the deeds or after them.
 
 ## Other rules that a player would notice
 - Punctuation separates words, but an apostrophe doesn't. Case and accents are ignored.
 - Free commands have to fit between the beats too. A command that's misunderstood or refused is free.
+- Unknown words are passed over, so that a polite sentence works.
 - Asking someone includes the walk to them. One turn can ask one person for several things.
 - My own walk or wait with a shout after it is refused, and so is my wait with a request after it.
   A walk with a request after it is just that request, and `wait at the gate` is a walk.
@@ -47,7 +60,8 @@ In each case the game says back what it heard, and `undo` is free, but the turn 
 - A request with a negative in it is refused, unless that's the word to shout.
 - In a request with a "when" (or "once" and the like), a word that nobody is listening for yet is a
   cue only after a "when" or "on" of its own. Otherwise it's passed over, and if that leaves its deed
-  with no cue, the request is refused. `shout big lion` is still refused, since either could be the word.
+  with no cue, the request is refused.
+- After a word to shout, only "too" and "as well" are passed over. `shout big lion when…` is refused.
 - An agreed word is the cue by itself or after "hear", but `the whistle` is always Pape's.
 - A walk ends at the first place that it doesn't come from or pass, so `go through the gate` is refused.
 - A deed's own object isn't its cue in a list: `wave and fetch Maam when…` shares the cue, even if
@@ -61,6 +75,7 @@ In each case the game says back what it heard, and `undo` is free, but the turn 
   holds sentences together, such as `and`, `when` or `out`, is refused wherever it would be unclear.
 - The procession and the wrestlers can't be a cue, so that the last word is always the player's.
 - On the last turn, any word but a free command is shouted, and `wait` keeps silent.
+- If a word was only to be repeated, the ending says that nobody shouted it.
 - A way stays open for two beats. Maam walks one place a beat, and waits at a way that's shut.
 - Nobody can see into or out of the entourage's place until it makes way, and the player can't walk
   in on it.
