@@ -1,17 +1,7 @@
 # Notes
 
 ## Open questions for the owner
-In 1 to 3 the game says back what it heard, and `undo` is free, but the turn is taken. They're as they
-were, since you asked for every other answer to stay.
-1. May "her" be mended in `go to Awa and ask her to wave`? With no other cue, it's heard as the sight
-   of Maam, so Awa promises to wave then. `go to Awa and tell her to forget it` is refused for the
-   same reason.
-2. Should `when Maam leaves the yard for the tunnel` mean the tunnel? It names two places, so it isn't
-   refused, and it's heard as the sight of her in the yard, which may be too early.
-3. Should other delays be refused? `wait a moment, then wave when…` is a post and a promise,
-   `when Maam comes, after two beats, wave` drops the delay, and my own `wait two beats` waits a turn.
-4. Should the word after "repeat" be a cue without a "when" of its own? It isn't, so until someone is
-   listening for LION, `Awa, repeat lion and bring Maam when the gate is clear` is refused.
+None.
 
 ## Rules that must always hold
 1. A command that's too long is refused, and costs me nothing. One that fits is never called too long.
@@ -27,6 +17,9 @@ were, since you asked for every other answer to stay.
    done.
 10. The rules on those, on where Maam will be seen and on stray words give the same answer whether my
     cue comes before the deeds or after them.
+11. The marshal spoils a promise exactly when I was told that he overheard it, and he has noticed its
+    cue by the time that its maker does.
+12. A spoiled promise never opens a way, and the ending explains each one.
 
 ## Other rules that a player would notice
 - Punctuation separates words, but an apostrophe doesn't. Case and accents are ignored.
@@ -60,7 +53,9 @@ were, since you asked for every other answer to stay.
 - A request with a negative in it is refused, unless that's the word to shout.
 - In a request with a "when" (or "once" and the like), a word that nobody is listening for yet is a
   cue only after a "when" or "on" of its own. Otherwise it's passed over, and if that leaves its deed
-  with no cue, the request is refused.
+  with no cue, the request is refused. But the word after "repeat" (or "echo", "relay" or "pass") is
+  its cue without one.
+- In `go to Awa and ask her to wave`, "her" is Awa and no cue, and likewise after "tell".
 - After a word to shout, only "too" and "as well" are passed over. `shout big lion when…` is refused.
 - An agreed word is the cue by itself or after "hear", but `the whistle` is always Pape's.
 - A walk ends at the first place that it doesn't come from or pass, so `go through the gate` is refused.
@@ -82,3 +77,23 @@ were, since you asked for every other answer to stay.
 - Only Awa and Pape leave their errands for a post, which can't be at ringside or the drums.
 - An evening's number always gives the same evening. It can be won with at most seven favors.
 - Nothing is saved. `undo` goes back any number of turns, and over `again` and `next`.
+
+### The marshal
+- He's on duty from evening 10, and has no bearing on an evening's errands, air or obstacles.
+- He starts in the yard. After each turn's beats, even the last turn's, he walks one place toward me
+  by the shortest way. In a tie he takes the tunnel over the stands, and the yard over ringside.
+  Nothing blocks him, and he blocks nobody.
+- Each paragraph that says where I am ends with where he is.
+- A request is spoken where I find its helper. If a voice from there reaches him before he walks, he
+  overhears each promise in it to clear a way. I'm told once for the request, even if he knew already.
+- He remembers a deed with its cue all evening, even after `forget it`. The same deed on another cue
+  is another promise, and a deed with no cue is never spoiled.
+- A spoiled promise is still kept, in a rehearsal too: its maker goes to the obstacle, and the song or
+  drum is still a cue. It lowers no banners, and doesn't shut a way that something else has opened.
+- The ending lists spoiled promises first, by beat and then in the order made, even if I win. It
+  blames him if the sight of an open way never came and he spoiled any promise to open it.
+- `marshal`, `talk to the marshal` and `look at the marshal` are free, and can do without "to", "at"
+  and "the". Any other line that names him is refused, so MARSHAL can't be a word to shout. On evenings
+  1 to 9 they all say that he's off duty. Once an evening is over, only one-word commands work.
+- On his evenings, `hint` supposes that I wait until turn 9 and then walk. On the last turn and after
+  it, it takes us both where we stood for the last word.
