@@ -78,9 +78,8 @@ pub fn read_unmarked(
   is_post =
     is_in(order[0], "{walk_verbs} {stay_verbs}") and not order[1..].any(word => is_verb(who, word))
 
-  // The cue is read in "maam, wait, then wave", so that the delay is refused. "Ask her to wait" has
-  // none.
-  is_delay = delays.is_bare_wait(who, order) and at + order.size < rest.size and rest[0] != "her"
+  // The cue is read in "maam, wait, then wave", so that the delay is refused.
+  is_delay = delays.is_bare_wait(who, order) and at + order.size < rest.size
   if (is_post and not is_delay) or terse_cue(order) is not none { return none }
   cue_words = without_links(who, rest[..at])
   cue = cue_parser.rough_cue(cue_words, game)

@@ -73,7 +73,9 @@ fn walk(said: Sentence, game: Game) -> Command {
     has_when: true,
   })
 
-  :act(:ask(who, favors(who, past_name(who, said.from(at + 1)), game, preface)))
+  // In "ask her", she's the helper and not Maam.
+  request_at = if words.get(at + 1) == "her" { at + 2 } else { at + 1 }
+  :act(:ask(who, favors(who, past_name(who, said.from(request_at)), game, preface)))
 }
 
 // `words` are those between "when" and the asking, which may begin "go and ask".

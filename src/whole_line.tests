@@ -11,9 +11,13 @@ import ./wording
 
 const opening = Game.new(evening.first())
 
+fn reading(line: Str, game: Game = opening) -> Text {
+  ("{parser.parse(Sentence.of(line), game)}") catch puzzle { wording.puzzle(puzzle) }
+}
+
 // `answer` is how the refusal begins.
 fn expect_answer(line: Str, answer: Str, game: Game = opening) {
-  reply = ("{parser.parse(Sentence.of(line), game)}") catch puzzle { wording.puzzle(puzzle) }
+  reply = reading(line, game)
   expect (line, if reply.starts_with(answer) { answer } else { reply[..] }) == (line, answer)
 }
 
@@ -387,5 +391,21 @@ test "a deed's own \"on\" doesn't make a cue of the word after it" {
   )
   for line in wordings(:awa, "wave and {deed_text}", "I shout lion") {
     expect_heard(line, :awa, [:on_cue(:wave, :word("lion")), :on_cue(deed, :word("lion"))])
+  }
+}
+
+test "after my walk, the \"her\" that I ask is the helper, and no cue" {
+  asking = "{each("go to Awa and", "find my cousin, then")} {each("ask", "tell")} her to"
+  expect_heard("{asking} wave", :awa, [:now(:wave)])
+  expect_heard("{asking} forget it", :awa, [:forget])
+  expect_heard("{asking} wave when she sees her", :awa, [:on_cue(:wave, :maam_coming)])
+  expect parser.parse(Sentence.of("{asking} wave"), listening_for(["her"]))
+    == :act(:ask(:awa, [:now(:wave)]))
+}
+
+test "any deed that I ask of \"her\" is heard as if I'd said her name" {
+  for (who, deed_text, _) in requests.deeds.filter(row => row.0.they == "she") {
+    expect reading("go to {who.title} and ask her to {deed_text}")
+      == reading("ask {who.title} to {deed_text}")
   }
 }
