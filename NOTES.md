@@ -54,7 +54,7 @@ None.
 - In a request with a "when" (or "once" and the like), a word that nobody is listening for yet is a
   cue only after a "when" or "on" of its own. Otherwise it's passed over, and if that leaves its deed
   with no cue, the request is refused. But the word after "repeat" (or "echo", "relay" or "pass") is
-  its cue without one.
+  its cue without one, so in `wave and repeat tiger when I shout lion`, LION is only the wave's.
 - In `go to Awa and ask her to wave`, "her" is Awa and no cue, and likewise after "tell".
 - After a word to shout, only "too" and "as well" are passed over. `shout big lion when…` is refused.
 - An agreed word is the cue by itself or after "hear", but `the whistle` is always Pape's.

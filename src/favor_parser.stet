@@ -57,6 +57,17 @@ fn group_favors(who: Helper, group: Group, has_when: Bool, game: Game) -> List<F
     return cued_favors(who, only.head, cue, game)
   }
 
+  // In "wave and repeat tiger when lion", the last deed has its cue, so LION is the wave's.
+  if group.leading is none
+      and group.clauses is [_, .., last]
+      and last.stated is some(cue)
+      and group.clauses.count(clause => clause.stated is not none) == 1
+      and is_repeat(who, last.head)
+      and has_new_word(who, last.head, game) {
+    uncued = group.clauses.map(clause => Clause { head: clause.head, stated: none })
+    return group_favors(who, Group { leading: cue, clauses: uncued }, has_when, game)
+  }
+
   var found = List<Favor>()
   for at, clause in reverse group.clauses {
     shared = group.leading else found.filter_map(favor => cue_of(favor)).first()
@@ -86,9 +97,14 @@ fn terse_cue(who: Helper, head: [Text], game: Game) -> Cue? {
   alone.filter_map(favor => cue_of(favor)).first()
 }
 
-// Tests whether a clause's only cue would be a word that nobody is listening for, with no "on"
-// before it. That's TIGER in "pape wave tiger", but it's no cue in a request that has a "when".
+// A new word is no cue in a request that has a "when", unless it's the one to repeat.
 fn has_stray_word(who: Helper, words: [Text], game: Game) -> Bool {
+  not is_repeat(who, words) and has_new_word(who, words, game)
+}
+
+// Tests whether a clause's only cue would be a word that nobody is listening for, with no "on"
+// before it. That's TIGER in "pape wave tiger".
+fn has_new_word(who: Helper, words: [Text], game: Game) -> Bool {
   verb = words.find_where(word => is_verb(who, word)) else return false
   head = words[verb..]
   if has_cue_after_on(head) { return false }
@@ -100,6 +116,13 @@ fn has_stray_word(who: Helper, words: [Text], game: Game) -> Bool {
   }
 
   alone.any(favor => cue_of(favor) is :word(word) and not game.agreed_words().has(word))
+}
+
+// "Repeat lion" and "go to the stands to repeat lion" name the word that they wait for.
+fn is_repeat(who: Helper, head: [Text]) -> Bool {
+  verb = without(head, "{walk_verbs} {stay_verbs}").first_where(word => is_verb(who, word))
+    else return false
+  is_in(verb, repeat_verbs)
 }
 
 fn clause_favors(

@@ -342,7 +342,7 @@ test "a new word after any deed is passed over, whichever side the cue is on" {
 }
 
 test "a deed that's left with no cue is refused, and isn't done at once" {
-  deed = "{each("wave", "shout hey", "repeat")} {each(strays)}"
+  deed = "{each("wave", "shout hey")} {each(strays)}"
   expect_answer("Pape, whistle when lion and {deed}", "When, exactly?")
   expect_answer("Pape, {deed}, and when lion, whistle", "When, exactly?")
 }
@@ -408,4 +408,26 @@ test "any deed that I ask of \"her\" is heard as if I'd said her name" {
     expect reading("go to {who.title} and ask her to {deed_text}")
       == reading("ask {who.title} to {deed_text}")
   }
+}
+
+test "the word after \"repeat\" is its cue, though nobody is listening for it yet" {
+  word = each("lion", "tiger", "back", "go")
+  repeating = "{each("repeat", "echo", "relay", "pass")} {word}"
+  repeat = Favor.on_cue(:shout(word), :word(word))
+  bring = Favor.on_cue(:bring, :clear(:steward))
+  for line in wordings(:awa, "{repeating} and bring Maam", "the gate is clear") {
+    expect_heard(line, :awa, [repeat, bring])
+  }
+
+  for line in wordings(:awa, "bring Maam and {repeating}", "the gate is clear") {
+    expect_heard(line, :awa, [bring, repeat])
+  }
+
+  for line in wordings(:awa, "wave and {repeating}", "I shout lion") {
+    expect_heard(line, :awa, [:on_cue(:wave, :word("lion")), repeat])
+  }
+
+  bringing = "Awa, bring Maam when the gate is clear"
+  expect_heard("{bringing} and {repeating}", :awa, [bring, repeat])
+  expect_heard("{bringing} and go to the yard to {repeating}", :awa, [bring, :post(:yard), repeat])
 }
