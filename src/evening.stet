@@ -23,6 +23,7 @@ pub data Evening {
   rounds: [Round; 6],  // These are in the order of Helper's table.
   entourage: Round,
   crew: Place?,
+  has_marshal: Bool = false,
 }
 
 pub fn Evening.round_of(self, who: Helper) -> read Round { @rounds[Int(who)] }

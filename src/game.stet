@@ -5,6 +5,7 @@ import ./cast { Cue, Deed, Helper, Promise, Task }
 import ./chain { Chain, Spark }
 import ./drums { Turn }
 import ./evening { Evening }
+import ./marshal { Marshal }
 
 pub type Favor = now(Deed) | on_cue(Deed, Cue) | post(Place) | stay | forget
 
@@ -25,6 +26,7 @@ pub type Game {
   pub readonly you: Place = :street,
   pub readonly promises: List<Promise> = [],
   pub readonly posts: [Place?; 6] = [none; 6],
+  pub readonly marshal: Marshal?,
   pub readonly finale: Chain? = none,  // This is the last turn's chain, once that has been played.
 }
   // The evening is decided on the last turn, by the promises that stand and the arena as it is
@@ -52,7 +54,10 @@ spec fn is_possible(tonight: Evening, promise: Promise) -> Bool {
     and (promise.cue != :clear(:crew) or tonight.crew is not none)
 }
 
-pub fn Game.new(take evening: Evening) -> Game { Game { evening } }
+pub fn Game.new(take evening: Evening) -> Game {
+  on_duty: Marshal? = if evening.has_marshal { Marshal {} } else { none }
+  Game { evening, marshal: on_duty }
+}
 
 pub fn Game.post_of(self, who: Helper) -> Place? { @posts[Int(who)] }
 
@@ -217,6 +222,7 @@ pub fn Game.play(edit self, act: Act) -> Chain {
   }
 
   set_off = chain.run(@stage(), @promises, spark)
+  if edit @marshal is some(him) { him.follow(@you) }
   if @turn == drums.last_turn { @finale = set_off } else { @turn += 1 }
   set_off
 }

@@ -54,7 +54,7 @@ pub fn obstacles(game: Game) -> Text {
 }
 
 pub fn look(game: Game) -> List<Text> {
-  ["{story.whereabouts(game)} {description(game.you)}", obstacles(game)]
+  [story.whereabouts(game, description(game.you)), obstacles(game)]
 }
 
 pub fn map(game: Game) -> List<Text> {

@@ -6,6 +6,8 @@ import ./evening { Evening, Move, Number, Round }
 import ./game { Act }
 import ./planner
 
+const first_with_marshal = 10
+
 pub data Deal { evening: Evening, solution: List<Act> }
 
 // Draws evenings until the planner has won one.
@@ -15,7 +17,13 @@ pub fn deal(number: Number) -> Deal {
   var rng = random.new(number)
   var tonight = if number == 1 { evening.first() } else { draw(number, edit rng) }
   loop {
-    if planner.plan(tonight) is some(solution) { return Deal { evening: tonight, solution } }
+    if planner.plan(tonight) is some(solution) {
+      return Deal {
+        evening: Evening { ..tonight, has_marshal: number >= first_with_marshal },
+        solution,
+      }
+    }
+
     tonight = draw(number, edit rng)
   }
 }

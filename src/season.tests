@@ -7,7 +7,7 @@ test "every evening of the season is dealt, and no two are the same" {
   for number in 1..=evening.season_length {
     tonight = deal(number).evening
     expect tonight.number == number
-    seen.push_unique(Evening { ..tonight, number: 1 })
+    seen.push_unique(Evening { ..tonight, number: 1, has_marshal: false })
   }
 
   expect seen.size == 99

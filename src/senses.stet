@@ -6,7 +6,7 @@ import ./beat { Beat, Sign, Stage }
 import ./cast { Cue, Helper, Obstacle, Spots, Task }
 
 // A line joins these two on MAP's drawing.
-spec fn are_adjacent(a: Place, b: Place) -> Bool {
+pub spec fn are_adjacent(a: Place, b: Place) -> Bool {
   match a {
     :street => b is :gate
     :gate => b is :street | :yard

@@ -29,10 +29,12 @@ pub fn Session.opening(self) -> List<Text> { story.prologue + @evening_opening()
 
 fn Session.evening_opening(self) -> List<Text> {
   tonight = @game.evening
-  heading: List<Text> = [
+  var paragraphs: List<Text> = [
     "Evening {tonight.number} of {evening.season_length}. {story.air(tonight.air)}",
+    guide.obstacles(@game),
   ]
-  heading + [guide.obstacles(@game)] + story.scene(@game)
+  if tonight.has_marshal { paragraphs.push(story.marshal_on_duty) }
+  paragraphs + story.scene(@game)
 }
 
 fn Session.prompt(self) -> Text {

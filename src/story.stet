@@ -5,6 +5,7 @@ import ./cast { Cue, Deed, Helper, Task }
 import ./chain { Chain }
 import ./drums { Turn }
 import ./game { Game }
+import ./marshal { Marshal }
 import ./wording { capitalized, listed, loud }
 import ./evening
 
@@ -22,6 +23,10 @@ pub const prologue: List<Text> = [
   "The drums will quicken, and when Saliou kneels you'll have one word. HELP, LOOK, MAP and WHO "
     + "take no time.",
 ]
+
+pub const marshal_on_duty =
+  "The promoter's marshal is on duty, and he'll follow you. If he overhears a promise to clear "
+    + "Maam's way, he'll watch for its cue and radio ahead. MARSHAL tells you what he can hear."
 
 pub table air(tonight: Air) -> Str {
   :clear        => "The air is clear, and from the stands you can see right out to the street."
@@ -69,7 +74,17 @@ table errand(who: Helper) -> Str {
   :mbaye  => "Mbaye leads his drummers to"
 }
 
-pub fn whereabouts(game: Game) -> Text {
+// Says where the player is, then any `description` of the place, and last where the marshal is.
+pub fn whereabouts(game: Game, description: Str? = none) -> Text {
+  var sentences: List<Text> = [your_place(game)]
+  if description is some(text) { sentences.push(text) }
+  if game.marshal is some(him) { sentences.push(marshal_place(him)) }
+  sentences.join(" ")
+}
+
+pub fn marshal_place(him: Marshal) -> Text { "The marshal is {him.place.at}." }
+
+fn your_place(game: Game) -> Text {
   stage = game.stage()
   var company =
     Helper.all.filter(who => stage.spots.of(who) == game.you).map(who => Text(who.title))

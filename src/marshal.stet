@@ -1,0 +1,28 @@
+// The promoter's marshal, who follows the player and listens.
+import ./arena { Place }
+import ./senses
+
+pub data Marshal { place: Place = :yard }
+
+// Takes one step toward the player.
+pub fn Marshal.follow(edit self, you: Place) {
+  claim identical(self, Marshal { ..old self, place: @place })
+  claim if old @place == you { @place == you } else { senses.are_adjacent(old @place, @place) }
+
+  if @place != you { @place = step_toward(@place, you) }
+}
+
+// These are the shortest ways. In a tie, he takes the tunnel and not the stands, and the yard and
+// not ringside.
+table step_toward(from: Place, to: Place) -> Place {
+  :street            | _                   => :gate
+  :gate              | :street             => :street
+  :gate              | _                   => :yard
+  :yard              | :street or :gate    => :gate
+  :yard or :ringside | :stands             => :stands
+  :ringside          | :drums              => :drums
+  :yard or :ringside | _                   => :tunnel
+  :stands or :tunnel | :ringside or :drums => :ringside
+  :stands or :tunnel | _                   => :yard
+  :drums             | _                   => :ringside
+}
