@@ -6,6 +6,7 @@ import ./chain { Chain, Spark }
 import ./drums { Turn }
 import ./evening { Evening }
 import ./marshal { Marshal }
+import ./senses
 
 pub type Favor = now(Deed) | on_cue(Deed, Cue) | post(Place) | stay | forget
 
@@ -172,6 +173,33 @@ spec fn are_asked(tasks: [Task], who: Helper, favors: [Favor]) -> Bool {
   }
 }
 
+// The act asks for this promise to clear a way, and a voice carries from its helper to the marshal.
+pub spec fn is_overheard(game: Game, act: Act, promise: Promise) -> Bool {
+  game.marshal is some(him)
+    and act is :ask(who, favors)
+    and promise.task.who == who
+    and promise.task.deed is :clear(_)
+    and favors.has(:on_cue(promise.task.deed, promise.cue))
+    and senses.carries(:voice, game.stage().spots.of(who), him.place, game.evening.air, none)
+}
+
+// Lists the promises that the marshal would overhear, if this were the next act.
+pub fn Game.overheard(self, act: Act) -> List<Promise> {
+  claim every promise: Promise { result.has(promise) == is_overheard(self, act, promise) }
+
+  him = @marshal else return []
+  :ask(who, favors) = act else return []
+  if not him.can_hear(@destination(act), @evening.air) { return [] }
+  var heard = List<Promise>()
+  for favor in favors {
+    if favor is :on_cue(deed, cue) and deed is :clear(_) {
+      heard.push(Promise { task: Task { who, deed }, cue })
+    }
+  }
+
+  heard
+}
+
 // Takes a turn, and returns what it set off. It fails with a Refusal.
 pub fn Game.play(edit self, act: Act) -> Chain {
   require not @is_over()
@@ -214,6 +242,8 @@ pub fn Game.play(edit self, act: Act) -> Chain {
   }
 
   if @refusal(act) is some(reason) { fail reason }
+  overheard = @overheard(act)
+  if edit @marshal is some(him) { him.write_down(overheard) }
   @you = @destination(act)
   spark = match act {
     :wait | :go(_) => Spark {}

@@ -2,7 +2,7 @@
 import unicode
 import ./arena { Medium, Place }
 import ./beat
-import ./cast { Helper, Obstacle }
+import ./cast { Helper, Obstacle, Promise }
 import ./drums { Turn }
 import ./evening { Round }
 import ./game { Game }
@@ -123,7 +123,22 @@ fn itinerary(round: Round, turn: Turn) -> Text {
 
 pub fn promises(game: Game) -> List<Text> {
   if game.promises.is_empty() { return ["Nobody has promised you anything yet."] }
-  [game.promises.map(promise => wording.promise(promise)).join("\n")]
+  [promise_lines(game.promises)]
+}
+
+fn promise_lines(made: [Promise]) -> Text { made.map(each => wording.promise(each)).join("\n") }
+
+pub fn marshal(game: Game) -> List<Text> {
+  him = game.marshal else return [wording.puzzle(:marshal_off_duty)]
+  earshot = Place.all.filter(place => him.can_hear(place, game.evening.air))
+  hearing = "He can hear what's said {listed(earshot.map(place => Text(place.at)))}."
+  notes: Text = if him.overheard.is_empty() {
+    "He has overheard nothing."
+  } else {
+    "He has overheard:\n{promise_lines(him.overheard)}"
+  }
+
+  ["{story.marshal_place(him)} {hearing}", notes]
 }
 
 table portrait(who: Helper) -> Str {

@@ -1,8 +1,27 @@
 // The promoter's marshal, who follows the player and listens.
-import ./arena { Place }
+import ./arena { Air, Place }
+import ./cast { Promise }
 import ./senses
 
-pub data Marshal { place: Place = :yard }
+pub data Marshal {
+  place: Place = :yard,
+  overheard: List<Promise> = [],  // Each is here once, and the oldest is first.
+}
+
+pub fn Marshal.can_hear(self, from: Place, air: Air) -> Bool {
+  claim result == senses.carries(:voice, from, @place, air, none)
+
+  arena.barrier(:voice, from, @place, air, none) is none  // Banners don't stop a voice.
+}
+
+pub fn Marshal.write_down(edit self, promises: [Promise]) {
+  claim @place == old @place
+  claim every promise: Promise {
+    @overheard.has(promise) == ((old @overheard).has(promise) or promises.has(promise))
+  }
+
+  for promise in promises { @overheard.push_unique(promise) }
+}
 
 // Takes one step toward the player.
 pub fn Marshal.follow(edit self, you: Place) {

@@ -34,6 +34,7 @@ pub fn parse(said: Sentence, game: Game) -> Command {
   }
 
   if words is ["i", _, ..] { return parse(said.from(1), game) }
+  if words.has("marshal") { return about_marshal(words, game) }
   verb = words[0]
   rest = words[1..]
   if is_in(verb, say_verbs) { return :act(:shout(cue_parser.cue_word(rest))) }
@@ -55,6 +56,12 @@ pub fn parse(said: Sentence, game: Game) -> Command {
   }
 
   request(said, none, game)
+}
+
+// He can be talked to or looked at, and has no other part in any command.
+fn about_marshal(words: [Text], game: Game) -> Command {
+  if without(words, "to at the") is ["talk" | "look", "marshal"] { return :aside(:marshal) }
+  fail (if game.evening.has_marshal { Puzzle.marshal_named } else { Puzzle.marshal_off_duty })
 }
 
 fn walk(said: Sentence, game: Game) -> Command {

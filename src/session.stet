@@ -114,6 +114,7 @@ fn Session.take_turn(edit self, act: Act) -> List<Text> {
   }
 
   before = copy @game
+  is_overheard = not before.overheard(act).is_empty()
   set_off = @game.play(act) catch reason { return [wording.refusal(reason)] }
   @earlier.push(before)
 
@@ -123,6 +124,7 @@ fn Session.take_turn(edit self, act: Act) -> List<Text> {
     reply.push("You find {who.title} {@game.you.at}. {agreed}")
   }
 
+  if is_overheard { reply.push(story.marshal_overhears) }
   reply += story.chain_told(set_off, if act is :shout(word) { word } else { none })
   if @game.is_over() { return reply + story.ending(@game) + @reckoning(set_off) }
   reply + story.too_soon(set_off) + story.scene(@game)
@@ -153,6 +155,7 @@ fn Session.step_aside(edit self, aside: Aside) -> List<Text> {
     :map => guide.map(@game)
     :who => guide.who(@game)
     :promises => guide.promises(@game)
+    :marshal => guide.marshal(@game)
     :hint => advice.hint(@game)
     :solution => advice.solution(season.deal(@game.evening.number).solution)
     :undo => {

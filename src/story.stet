@@ -28,6 +28,8 @@ pub const marshal_on_duty =
   "The promoter's marshal is on duty, and he'll follow you. If he overhears a promise to clear "
     + "Maam's way, he'll watch for its cue and radio ahead. MARSHAL tells you what he can hear."
 
+pub const marshal_overhears = "The marshal overhears, and writes it down."
+
 pub table air(tonight: Air) -> Str {
   :clear        => "The air is clear, and from the stands you can see right out to the street."
   :dust         => "The harmattan has filled the air with dust. From the stands, nobody can make out the street, the gate or the drums."

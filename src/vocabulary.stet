@@ -5,7 +5,19 @@ import ./cast { Helper, Obstacle }
 pub type Figure = helper(Helper) | obstacle(Obstacle) | maam | saliou | rival
 
 // Commands that take no turn.
-pub type Aside = help | look | map | who | promises | hint | solution | undo | again | next | quit
+pub type Aside =
+  | help
+  | look
+  | map
+  | who
+  | promises
+  | marshal
+  | hint
+  | solution
+  | undo
+  | again
+  | next
+  | quit
 
 pub type Puzzle =
   | unknown
@@ -26,6 +38,8 @@ pub type Puzzle =
   | hands_full
   | procession_cue
   | no_need_to_walk(Helper)
+  | marshal_named
+  | marshal_off_duty
 
 pub table aside_named(word: Str) -> Aside? {
   "help"               => :help
@@ -33,6 +47,7 @@ pub table aside_named(word: Str) -> Aside? {
   "map"                => :map
   "who" or "people"    => :who
   "promises" or "plan" => :promises
+  "marshal"            => :marshal
   "hint"               => :hint
   "solution"           => :solution
   "undo"               => :undo

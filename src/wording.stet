@@ -120,6 +120,9 @@ pub fn puzzle(what: Puzzle) -> Text {
       "Only you know Saliou well enough to pick his moment. Agree on a word to shout."
     :no_need_to_walk(who) =>
       "Save the turn: just ask {who.title} for something, and you'll walk over."
+    :marshal_named =>
+      "The marshal is no part of your plan. Lead him away, or pick a cue he'll miss."
+    :marshal_off_duty => "The marshal is off duty tonight."
   }
 }
 
