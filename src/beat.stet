@@ -1,10 +1,11 @@
 // One beat of a turn: who does what, how far Maam walks, and what there is to see and hear.
 import ./arena { Air, Barrier, Place }
 import ./cast { Cue, Helper, Obstacle, Promise, Spots, Task }
+import ./marshal { Marshal }
 import ./senses
 
 // How the arena stands as a turn begins. Where the player is has no bearing on it.
-pub data Stage { air: Air, spots: Spots, entourage: Place, crew: Place? }
+pub data Stage { air: Air, spots: Spots, entourage: Place, crew: Place?, marshal: Marshal? = none }
 
 pub fn Stage.place_of(self, obstacle: Obstacle) -> Place? {
   claim every place: Place { (result == place) == senses.stands_at(self, obstacle, place) }
@@ -23,6 +24,7 @@ pub data Sign { cue: Cue, from: Place }
 pub data Beat {
   spots: Spots,
   kept: List<Promise> = [],
+  spoiled: List<Promise> = [],  // These are kept too, but the marshal has radioed ahead.
   done: List<Task> = [],
   opened: List<Obstacle> = [],  // These gave way on this very beat.
   open: List<Obstacle> = [],    // These gave way on this beat or the one before.
@@ -36,13 +38,23 @@ pub fn Beat.barrier(self, stage: Stage, who: Helper, sign: Sign) -> Barrier? {
   claim (result is none) == senses.reaches(stage, self, who, sign)
   claim if result is some(blamed) { senses.is_hidden_by(blamed, stage, self, who, sign) }
 
+  @barrier_at(stage, @spots.of(who), sign)
+}
+
+fn Beat.barrier_at(self, stage: Stage, spot: Place, sign: Sign) -> Barrier? {
   // The entourage lowers its banners while it makes way.
   banners: Place? = if @open.has(:entourage) { none } else { stage.entourage }
-  arena.barrier(cast.medium(sign.cue), sign.from, @spots.of(who), stage.air, banners)
+  arena.barrier(cast.medium(sign.cue), sign.from, spot, stage.air, banners)
 }
 
 pub fn Beat.is_noticed(self, stage: Stage, who: Helper, cue: Cue) -> Bool {
   @signs.any(sign => sign.cue == cue and @barrier(stage, who, sign) is none)
+}
+
+pub fn Beat.is_noticed_at(self, stage: Stage, spot: Place, cue: Cue) -> Bool {
+  claim result == senses.is_noticed_at(stage, self, spot, cue)
+
+  @signs.any(sign => sign.cue == cue and @barrier_at(stage, spot, sign) is none)
 }
 
 // Lists whoever would stop Maam from entering a place.
@@ -56,10 +68,13 @@ fn step(stage: Stage, open: [Obstacle], maam: Place) -> Place {
   if blocking(stage, open, ahead).is_empty() { ahead } else { maam }
 }
 
-// A way is open only if someone cleared it on this beat or the one before.
-pub spec fn ways_follow(before: Beat, now: Beat) -> Bool {
+// A way is open only if someone cleared it on this beat or the one before, either as they were
+// `asked` to at once or by a promise that wasn't spoiled.
+pub spec fn ways_follow(before: Beat, now: Beat, asked: [Task]) -> Bool {
   every obstacle: Obstacle {
-    now.opened.has(obstacle) == now.done.any(task => task.deed == :clear(obstacle))
+    now.opened.has(obstacle)
+        == (asked.any(task => task.deed == :clear(obstacle))
+          or now.kept.any(each => each.task.deed == :clear(obstacle) and not now.spoiled.has(each)))
       and now.open.has(obstacle) == (now.opened.has(obstacle) or before.opened.has(obstacle))
   }
 }
@@ -97,42 +112,49 @@ pub spec fn spots_follow(stage: Stage, before: Beat, now: Beat) -> Bool {
 }
 
 // Returns the beat after this one. On it, people keep the promises in `kept`, and do what they've
-// just been `asked`, and the player may `shout`.
+// just been `asked`, and the player may `shout`. The promises in `spoiled` open no way.
 pub fn Beat.next(
   self,
   stage: Stage,
   kept: [Promise],
   asked: [Task] = [],
   shout: Sign? = none,
+  spoiled: [Promise] = [],
 ) -> Beat {
   claim result.kept == kept and result.done == kept.map(promise => promise.task) + asked
-  claim ways_follow(self, result)
+  claim result.spoiled == spoiled
+  claim ways_follow(self, result, asked)
   claim maam_follows(stage, self, result)
   claim signs_follow(stage, self, result, shout)
   claim spots_follow(stage, self, result)
 
   done = kept.map(promise => promise.task) + asked
-  opened = Obstacle.all.filter(obstacle => done.any(task => task.deed == :clear(obstacle)))
+  tried = Obstacle.all.filter(obstacle => done.any(task => task.deed == :clear(obstacle)))
+  opened = Obstacle.all.filter(obstacle => {
+    asked.any(task => task.deed == :clear(obstacle))
+      or kept.any(each => each.task.deed == :clear(obstacle) and not spoiled.has(each))
+  })
+
   open = opened + @opened
   is_escorted = @is_escorted or done.any(task => task.deed == :bring)
   maam = if is_escorted { step(stage, open, @maam) } else { @maam }
 
-  var spots = at_work(stage, @spots, opened)
+  var spots = at_work(stage, @spots, tried)
   if is_escorted { spots.put(:awa, maam) }
 
   var signs = all_signals(stage, @spots, done) + sights(stage, open, maam)
   if shout is some(sign) { signs.push(sign) }
-  Beat { spots, kept, done, opened, open, maam, is_escorted, signs }
+  Beat { spots, kept, spoiled, done, opened, open, maam, is_escorted, signs }
 }
 
 // Returns where everyone is once these obstacles' openers have gone to them.
-fn at_work(stage: Stage, before: Spots, opened: [Obstacle]) -> Spots {
+fn at_work(stage: Stage, before: Spots, tried: [Obstacle]) -> Spots {
   claim every who: Helper {
-    result.of(who) == senses.spot_at_work(stage, before, opened, who)
+    result.of(who) == senses.spot_at_work(stage, before, tried, who)
   }
 
   var spots = before
-  for obstacle in opened { spots.put(obstacle.opener, workplace(stage, obstacle)) }
+  for obstacle in tried { spots.put(obstacle.opener, workplace(stage, obstacle)) }
 
   spots
 }

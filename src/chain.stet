@@ -18,13 +18,21 @@ pub type Chain {
 } where beats.size > 0
   // The first beat is just the spark, and each other follows from the one before.
   claim @beats[0].kept.is_empty() and @beats[0].done == @spark.asked
-  claim follows(@stage, Beat { spots: @stage.spots }, @beats[0], @spark.shout)
-  claim every at in 1..@beats.size { follows(@stage, @beats[at - 1], @beats[at], none) }
+  claim follows(@stage, Beat { spots: @stage.spots }, @beats[0], @spark.asked, @spark.shout)
+  claim every at in 1..@beats.size { follows(@stage, @beats[at - 1], @beats[at], [], none) }
   // A promise is kept on the beat after its cue is first noticed, and at no other time.
   claim every at in 1..@beats.size {
     every promise: Promise {
       @beats[at].kept.has(promise)
         == (@promises.has(promise) and first_notices(@stage, @beats, at - 1, promise))
+    }
+  }
+  // A promise is spoiled just if the marshal had overheard it, and had noticed its cue by the beat
+  // on which its maker did.
+  claim every at in 0..@beats.size {
+    every promise: Promise {
+      @beats[at].spoiled.has(promise)
+        == (@beats[at].kept.has(promise) and is_forewarned(@stage, @beats, at, promise))
     }
   }
   // After the first beat, nobody does anything but keep promises.
@@ -37,8 +45,8 @@ pub type Chain {
   // Maam never gets past anyone who wasn't persuaded to make way.
   claim passed_nobody(@stage, @beats, @beats[@beats.size - 1].maam)
 
-spec fn follows(stage: Stage, before: Beat, now: Beat, shout: Sign?) -> Bool {
-  beat.ways_follow(before, now)
+spec fn follows(stage: Stage, before: Beat, now: Beat, asked: [Task], shout: Sign?) -> Bool {
+  beat.ways_follow(before, now, asked)
     and beat.maam_follows(stage, before, now)
     and beat.signs_follow(stage, before, now, shout)
     and beat.spots_follow(stage, before, now)
@@ -78,8 +86,34 @@ fn due(stage: Stage, promises: [Promise], beats: [Beat]) -> List<Promise> {
   })
 }
 
+// The marshal has overheard the promise, and noticed its cue on some beat before `at`.
+pub spec fn is_forewarned(stage: Stage, beats: [Beat], at: Int, promise: Promise) -> Bool {
+  0 <= at <= beats.size
+    and stage.marshal is some(him)
+    and him.overheard.has(promise)
+    and any before in 0..at {
+      senses.is_noticed_at(stage, beats[before], him.place, promise.cue)
+    }
+}
+
+// Returns those of the promises that the marshal would spoil, if they were kept after these beats.
+fn radioed(stage: Stage, promises: [Promise], beats: [Beat]) -> List<Promise> {
+  claim every promise: Promise {
+    result.has(promise)
+      == (promises.has(promise) and is_forewarned(stage, beats, beats.size, promise))
+  }
+
+  him = stage.marshal else return []
+  promises.filter(promise => {
+    him.overheard.has(promise)
+      and beats.any(each => each.is_noticed_at(stage, him.place, promise.cue))
+  })
+}
+
 spec fn was_cleared(beats: [Beat], obstacle: Obstacle) -> Bool {
-  any each in beats { each.done.any(task => task.deed == :clear(obstacle)) }
+  any each in beats {
+    each.opened.has(obstacle) and each.done.any(task => task.deed == :clear(obstacle))
+  }
 }
 
 // Maam has had to enter `place` to be where she is.
@@ -112,7 +146,8 @@ pub fn run(stage: Stage, promises: [Promise], spark: Spark) -> Chain {
     invariant every obstacle in beats[beats.size - 1].opened { was_cleared(beats, obstacle) }
 
     latest = beats[beats.size - 1]
-    next = latest.next(stage, due(stage, promises, beats))
+    kept = due(stage, promises, beats)
+    next = latest.next(stage, kept, spoiled: radioed(stage, kept, beats))
     if next.kept.is_empty() and next.maam == latest.maam { break }
     beats.push(next)
   }

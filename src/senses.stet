@@ -75,6 +75,14 @@ pub spec fn reaches(stage: Stage, now: Beat, who: Helper, sign: Sign) -> Bool {
   carries(medium_of(sign.cue), sign.from, now.spots.of(who), stage.air, raised_banners(stage, now))
 }
 
+// Anyone who stood at `spot` on this beat would see or hear the cue.
+pub spec fn is_noticed_at(stage: Stage, now: Beat, spot: Place, cue: Cue) -> Bool {
+  any sign in now.signs {
+    sign.cue == cue
+      and carries(medium_of(cue), sign.from, spot, stage.air, raised_banners(stage, now))
+  }
+}
+
 pub spec fn is_hidden_by(
   barrier: Barrier,
   stage: Stage,
@@ -124,18 +132,19 @@ pub spec fn is_given(stage: Stage, before: Beat, now: Beat, sign: Sign) -> Bool 
     or any task in now.done { is_signal(stage, task, before.spots.of(task.who), sign) }
 }
 
-pub spec fn spot_at_work(stage: Stage, before: Spots, opened: [Obstacle], who: Helper) -> Place {
+pub spec fn spot_at_work(stage: Stage, before: Spots, tried: [Obstacle], who: Helper) -> Place {
   match who {
-    :fatou if opened.has(:steward) => :gate
-    :yacine if opened.has(:entourage) => stage.entourage
-    :samba if opened.has(:crew) => stage.crew else stage.spots.of(:samba)
-    :mbaye if opened.has(:crowd) => :drums
+    :fatou if tried.has(:steward) => :gate
+    :yacine if tried.has(:entourage) => stage.entourage
+    :samba if tried.has(:crew) => stage.crew else stage.spots.of(:samba)
+    :mbaye if tried.has(:crowd) => :drums
     else => before.of(who)
   }
 }
 
-// Where a beat leaves a helper. Nobody moves but to do their own job.
+// Where a beat leaves a helper. Nobody moves but to do their own job, spoiled or not.
 pub spec fn spot_after(stage: Stage, before: Beat, now: Beat, who: Helper) -> Place {
   if who == :awa and now.is_escorted { return now.maam }
-  spot_at_work(stage, before.spots, now.opened, who)
+  tried = Obstacle.all.filter(obstacle => now.done.any(task => task.deed == :clear(obstacle)))
+  spot_at_work(stage, before.spots, tried, who)
 }

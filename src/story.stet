@@ -153,7 +153,13 @@ fn telling(before: Beat, now: Beat) -> List<Text> {
       }
 
       also = if promise.cue == last_cue { " also" } else { "" }
-      sentences.push("{capitalized(who.they)}{also} {doing(promise.task)}.")
+      outcome = if now.spoiled.has(promise) {
+        "tries to {wording.deed(promise.task.deed)}, but the marshal has radioed ahead"
+      } else {
+        doing(promise.task)
+      }
+
+      sentences.push("{capitalized(who.they)}{also} {outcome}.")
       last_cue = promise.cue
     }
 
