@@ -160,6 +160,10 @@ pub fn Chain.maam(self) -> Place { @beats[@beats.size - 1].maam }
 
 pub fn Chain.was_kept(self, promise: Promise) -> Bool { @beats.any(each => each.kept.has(promise)) }
 
+pub spec fn Chain.was_spoiled(self, promise: Promise) -> Bool {
+  any each in @beats { each.spoiled.has(promise) }
+}
+
 pub fn Chain.was_noticed(self, who: Helper, cue: Cue) -> Bool {
   @beats.any(each => each.is_noticed(@stage, who, cue))
 }

@@ -5,7 +5,7 @@ import ./beat { Sign, Stage }
 import ./cast { Cue, Deed, Obstacle, Promise, Task }
 import ./chain { Chain }
 import ./senses
-import ./verdict { Fault, Lapse, Miss, Reason }
+import ./verdict { Fault, Lapse, Miss, Reason, Spoiling }
 
 // The cue was there on some beat, whether or not anyone noticed it.
 pub spec fn came(set_off: Chain, cue: Cue) -> Bool {
@@ -46,22 +46,31 @@ spec fn would_start(promise: Promise, cue: Cue) -> Bool {
   would_give(promise.task, cue) and promise.cue != cue
 }
 
+spec fn has_spoiled_giver(set_off: Chain, cue: Cue) -> Bool {
+  any each in set_off.beats {
+    any other in each.spoiled { would_give(other.task, cue) }
+  }
+}
+
 pub spec fn is_why(set_off: Chain, promise: Promise, reason: Reason) -> Bool {
   cue = promise.cue
   if reason is :missed(miss) { return was_missed(set_off, promise, miss) }
   has_giver = any other in set_off.promises { would_give(other.task, cue) }
   has_starter = any other in set_off.promises { would_start(other, cue) }
-  not came(set_off, cue) and match reason {
-    :missed(_) => false
-    :never_set_out => cue == :maam_coming and every each in set_off.beats { each.maam == :street }
-    :not_that_far => cue is :maam_at(place) and not chain.has_entered(set_off.maam(), place)
-    :giver_waited(giver) => any other in set_off.promises {
-      other.task.who == giver and would_start(other, cue) and not set_off.was_kept(other)
+  not came(set_off, cue)
+    and (reason is :radioed_ahead) == has_spoiled_giver(set_off, cue)
+    and match reason {
+      :missed(_) => false
+      :radioed_ahead => true
+      :never_set_out => cue == :maam_coming and every each in set_off.beats { each.maam == :street }
+      :not_that_far => cue is :maam_at(place) and not chain.has_entered(set_off.maam(), place)
+      :giver_waited(giver) => any other in set_off.promises {
+        other.task.who == giver and would_start(other, cue) and not set_off.was_kept(other)
+      }
+      :not_shouted => cue is :word(_) and not has_starter
+      :not_started => has_giver and not has_starter
+      :not_promised => cue is not :maam_at(_) | :maam_coming and not has_giver
     }
-    :not_shouted => cue is :word(_) and not has_starter
-    :not_started => has_giver and not has_starter
-    :not_promised => cue is not :maam_at(_) | :maam_coming and not has_giver
-  }
 }
 
 // The obstacle stands on Maam's route, further on than `maam`.
@@ -90,8 +99,26 @@ spec fn was_lacking(set_off: Chain, task: Task) -> Bool {
       or (task.deed is :clear(obstacle) and is_ahead(set_off.stage, set_off.maam(), obstacle)))
 }
 
+spec fn did_spoil(set_off: Chain, spoiling: Spoiling) -> Bool {
+  spoiling.at < set_off.beats.size
+    and set_off.beats[spoiling.at].spoiled.has(spoiling.promise)
+    and set_off.stage.marshal is some(him)
+    and him.place == spoiling.spot
+}
+
+pub spec fn lists_spoiled(set_off: Chain, faults: [Fault]) -> Bool {
+  every each in set_off.beats {
+    every promise in each.spoiled { is_listed_spoiled(faults, promise) }
+  }
+}
+
+pub spec fn is_listed_spoiled(faults: [Fault], promise: Promise) -> Bool {
+  any fault in faults { fault is :spoiled(listed) and listed.promise == promise }
+}
+
 pub spec fn is_true(set_off: Chain, fault: Fault) -> Bool {
   match fault {
+    :spoiled(spoiling) => did_spoil(set_off, spoiling)
     :unkept(promise, reason) =>
       not can_come(set_off.stage, promise.cue) or is_why(set_off, promise, reason)
     :unasked(task) => was_lacking(set_off, task)
@@ -101,6 +128,7 @@ pub spec fn is_true(set_off: Chain, fault: Fault) -> Bool {
 
 pub spec fn is_about(fault: Fault, deed: Deed) -> Bool {
   match fault {
+    :spoiled(spoiling) => spoiling.promise.task.deed == deed
     :unkept(promise, _) => promise.task.deed == deed
     :unasked(task) => task.deed == deed
     :too_early(lapse) => deed == :clear(lapse.obstacle)
@@ -118,14 +146,17 @@ pub spec fn fell_short(set_off: Chain, deed: Deed) -> Bool {
   }
 }
 
+// A spoiled promise still gives its song or drum, but not the sight of an open way.
 pub proof fn kept_gives_cue(set_off: Chain, giver: Promise, cue: Cue) {
   claim if set_off.was_kept(giver)
+      and not (set_off.was_spoiled(giver) and cue is :clear(_))
       and would_give(giver.task, cue)
       and can_come(set_off.stage, cue) {
     came(set_off, cue)
   }
 
   if set_off.beats.find_where(each => each.kept.has(giver)) is some(at)
+      and not (set_off.was_spoiled(giver) and cue is :clear(_))
       and would_give(giver.task, cue)
       and can_come(set_off.stage, cue) {
     stage = set_off.stage
@@ -176,7 +207,11 @@ pub proof fn kept_means_done(set_off: Chain, deed: Deed) {
     if promise.task.deed == deed and set_off.was_kept(promise) {
       any each in set_off.beats {
         each.done.has(promise.task)
-          and if deed is :clear(obstacle) { each.opened.has(obstacle) } else { true }
+          and if deed is :clear(obstacle) {
+            each.opened.has(obstacle) or each.spoiled.has(promise)
+          } else {
+            true
+          }
       }
     }
   }

@@ -134,7 +134,9 @@ fn Session.take_turn(edit self, act: Act) -> List<Text> {
 fn Session.reckoning(self, finale: Chain) -> List<Text> {
   claim lists_all(result, verdict.explain(finale))
   claim if result.has("Every link held.") {
-    finale.maam() == :ringside and every promise in finale.promises { finale.was_kept(promise) }
+    finale.maam() == :ringside and every promise in finale.promises {
+      finale.was_kept(promise) and not finale.was_spoiled(promise)
+    }
   }
 
   failed = verdict.explain(finale).map(line => "- {line}")

@@ -14,6 +14,7 @@ pub type Reason =
   | missed(Miss)
   | never_set_out
   | not_that_far
+  | radioed_ahead         // The marshal spoiled a promise that would have given it.
   | giver_waited(Helper)  // This helper had promised to give the cue, but never got their own.
   | not_shouted
   | not_started  // It was only to be passed on.
@@ -23,7 +24,11 @@ pub type Reason =
 // closed.
 pub data Lapse { obstacle: Obstacle, at: Size, maam: Place }
 
-pub type Fault = unkept(Promise, Reason) | unasked(Task) | too_early(Lapse)
+// The promise was kept on beat `at`, counting from 0, but the marshal had noticed its cue at
+// `spot`.
+pub data Spoiling { promise: Promise, at: Size, spot: Place }
+
+pub type Fault = spoiled(Spoiling) | unkept(Promise, Reason) | unasked(Task) | too_early(Lapse)
 
 // Returns the first time that the promise's cue was there, but was out of reach.
 fn first_miss(set_off: Chain, promise: Promise) -> Miss? {
@@ -53,6 +58,10 @@ fn reason_for(set_off: Chain, promise: Promise) -> Reason {
   proof facts.maam_is_seen(set_off, cue)
   if cue == :maam_coming { return :never_set_out }
   if cue is :maam_at(_) { return :not_that_far }
+  if set_off.beats.any(each => each.spoiled.any(other => other.task.gives(cue))) {
+    return :radioed_ahead
+  }
+
   givers = set_off.promises.filter(other => other.task.gives(cue))
   if givers.first_where(other => other.cue != cue) is some(giver) {
     proof facts.kept_gives_cue(set_off, giver, cue)
@@ -95,11 +104,14 @@ fn is_promised(set_off: Chain, deed: Deed) -> Bool {
 }
 
 pub fn faults(set_off: Chain) -> List<Fault> {
-  // Every promise that wasn't kept is listed, and none that was.
+  // Every promise that wasn't kept is listed as that, and none that was.
   claim every promise: Promise {
     (any fault in result { fault is :unkept(listed, _) and listed == promise })
       == (set_off.promises.has(promise) and not set_off.was_kept(promise))
   }
+
+  // Every promise that was spoiled is listed as that.
+  claim facts.lists_spoiled(set_off, result)
 
   // Whatever is said to have gone wrong did go wrong, in just that way.
   claim every fault in result { facts.is_true(set_off, fault) }
@@ -114,10 +126,26 @@ pub fn faults(set_off: Chain) -> List<Fault> {
   // No evening is lost without a reason.
   claim if set_off.maam() != :ringside { not result.is_empty() }
 
-  found = unkept(set_off) + gaps(set_off)
+  found = spoiled(set_off) + unkept(set_off) + gaps(set_off)
 
   // The crowd is at ringside, so it's still in her way on any evening that's lost.
   prove if set_off.maam() != :ringside { facts.fell_short(set_off, :clear(:crowd)) }
+  found
+}
+
+// Lists them by beat, and then in the order that they were made.
+fn spoiled(set_off: Chain) -> List<Fault> {
+  claim facts.lists_spoiled(set_off, result)
+  claim every fault in result { fault is :spoiled(_) and facts.is_true(set_off, fault) }
+
+  him = set_off.stage.marshal else return []
+  var found = List<Fault>()
+  for at, each in set_off.beats {
+    for promise in each.spoiled {
+      found.push(:spoiled(Spoiling { promise, at, spot: him.place }))
+    }
+  }
+
   found
 }
 
@@ -137,15 +165,17 @@ fn unkept(set_off: Chain) -> List<Fault> {
   found
 }
 
-spec fn has_unkept(set_off: Chain, deed: Deed) -> Bool {
-  any promise in set_off.promises { promise.task.deed == deed and not set_off.was_kept(promise) }
+spec fn has_failed(set_off: Chain, deed: Deed) -> Bool {
+  any promise in set_off.promises {
+    promise.task.deed == deed and (not set_off.was_kept(promise) or set_off.was_spoiled(promise))
+  }
 }
 
-// Lists what Maam still needed, apart from the promises that weren't kept.
+// Lists what Maam still needed, apart from the promises that were spoiled or weren't kept.
 fn gaps(set_off: Chain) -> List<Fault> {
   claim every fault in result { fault is not :unkept(..) and facts.is_true(set_off, fault) }
   claim every deed: Deed {
-    if facts.fell_short(set_off, deed) and not has_unkept(set_off, deed) {
+    if facts.fell_short(set_off, deed) and not has_failed(set_off, deed) {
       any fault in result { facts.is_about(fault, deed) }
     }
   }
@@ -158,7 +188,7 @@ fn gaps(set_off: Chain) -> List<Fault> {
     invariant every fault in found { fault is not :unkept(..) and facts.is_true(set_off, fault) }
     invariant is_promised(set_off, :bring) or any fault in found { facts.is_about(fault, :bring) }
     invariant every seen in ahead[..at] {
-      has_unkept(set_off, :clear(seen))
+      has_failed(set_off, :clear(seen))
         or any fault in found { facts.is_about(fault, :clear(seen)) }
     }
 
@@ -168,7 +198,7 @@ fn gaps(set_off: Chain) -> List<Fault> {
   found
 }
 
-// Says why an obstacle is still in Maam's way, unless that's down to a promise that wasn't kept.
+// Says why an obstacle is still in Maam's way, unless that's down to a promise that failed.
 fn gap_at(set_off: Chain, obstacle: Obstacle) -> Fault? {
   proved require facts.is_ahead(set_off.stage, set_off.maam(), obstacle)
   claim if result is some(fault) {
@@ -176,7 +206,7 @@ fn gap_at(set_off: Chain, obstacle: Obstacle) -> Fault? {
       and facts.is_true(set_off, fault)
       and facts.is_about(fault, :clear(obstacle))
   } else {
-    has_unkept(set_off, :clear(obstacle))
+    has_failed(set_off, :clear(obstacle))
   }
 
   if set_off.beats.find_last_where(each => each.opened.has(obstacle)) is some(at) {
@@ -193,11 +223,12 @@ fn gap_at(set_off: Chain, obstacle: Obstacle) -> Fault? {
 
 // Causes come before the failures that only followed from them.
 table rank(fault: Fault) -> Int {
-  :unkept(_, :missed(_))                    => 0
-  :unkept(Promise { cue: :word(_), .. }, _) => 1
-  :unasked(_)                               => 2
-  :unkept(_, _)                             => 3
-  :too_early(_)                             => 4
+  :spoiled(_)                               => 0
+  :unkept(_, :missed(_))                    => 1
+  :unkept(Promise { cue: :word(_), .. }, _) => 2
+  :unasked(_)                               => 3
+  :unkept(_, _)                             => 4
+  :too_early(_)                             => 5
 }
 
 // Returns a sentence or two for each fault.
@@ -214,9 +245,11 @@ pub fn explain(set_off: Chain) -> List<Text> {
 // This isn't given the chain, so it can say no more than is proved of the fault.
 pub fn fault_told(fault: Fault) -> Text {
   match fault {
+    :spoiled(Spoiling { promise: Promise { task, cue }, at, spot }) =>
+      "{task.who.title} tried to {wording.deed(task.deed)} on beat {at + 1}, but the marshal had "
+        + "overheard the promise. He was {spot.at}, and {noticed(cue)}."
     :unkept(Promise { task, cue }, reason) =>
-      "{task.who.title} was to {wording.deed(task.deed)} when {task.who.they} "
-        + "{if cast.medium(cue) == :sight { "saw" } else { "heard" }} {wording.cue(cue)}. "
+      "{task.who.title} was to {wording.deed(task.deed)} when {task.who.they} {noticed(cue)}. "
         + reason_told(task.who, reason)
     :unasked(task) => "{task.who.title} had made no promise to {wording.deed(task.deed)}."
     :too_early(Lapse { obstacle, at, maam }) =>
@@ -225,12 +258,17 @@ pub fn fault_told(fault: Fault) -> Text {
   }
 }
 
+fn noticed(cue: Cue) -> Text {
+  "{if cast.medium(cue) == :sight { "saw" } else { "heard" }} {wording.cue(cue)}"
+}
+
 fn reason_told(who: Helper, reason: Reason) -> Text {
   match reason {
     :missed(Miss { sign, spot, barrier }) =>
       "It came from {sign.from.title}, but {who.they} was {spot.at}, and {barrier_told(barrier)}."
     :never_set_out => "But Maam never set out."
     :not_that_far => "But Maam never got that far."
+    :radioed_ahead => "It never came, because the marshal had radioed ahead."
     :giver_waited(giver) => "It never came, because {giver.title} never got {giver.their} own cue."
     :not_shouted => "But nobody shouted that word."
     :not_started => "But that was only to be passed on, and nobody had promised to start it."

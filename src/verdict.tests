@@ -1,5 +1,5 @@
 import ./beat { Stage }
-import ./samples { promise, sample_plan, sample_stage }
+import ./samples { promise, sample_plan, sample_stage, watched_stage }
 
 fn told(stage: Stage, plan: [Promise], word: Str = "lion", from: Place = :gate) -> List<Text> {
   explain(chain.run(stage, plan, chain.shout(word, from)))
@@ -73,6 +73,7 @@ test "whoever stopped Maam is named, and a cue that came is never said not to ha
   expect found.any(fault => {
     deed: Deed = match fault {
       :unkept(Promise { task, .. }, _) | :unasked(task) => task.deed
+      :spoiled(spoiling) => spoiling.promise.task.deed
       :too_early(lapse) => :clear(lapse.obstacle)
     }
 
@@ -93,6 +94,7 @@ fn why_not(reason: Reason) -> Text {
 test why_not {
   :never_set_out         => "But Maam never set out."
   :not_that_far          => "But Maam never got that far."
+  :radioed_ahead         => "It never came, because the marshal had radioed ahead."
   :giver_waited(:yacine) => "It never came, because Yacine never got her own cue."
   :not_shouted           => "But nobody shouted that word."
   :not_started           => "But that was only to be passed on, and nobody had promised to start it."
@@ -110,4 +112,35 @@ test "a cue that was missed is told with both places, and what lay between" {
   )
   miss = Miss { sign: Sign { cue: :song, from: :yard }, spot: :street, barrier }
   expect why_not(:missed(miss)) == "It came from the yard, but he was in the street, and {words}."
+}
+
+test "a spoiled promise is told with where the marshal was, and what he noticed" {
+  plan = sample_plan()
+  expect told(watched_stage(:ringside, plan[4..]), plan) == [
+    "Mbaye tried to drum the crowd apart on beat 5, but the marshal had overheard the promise. He was at ringside, and saw Pape wave.",
+  ]
+}
+
+test "spoiled promises come first, by beat and then in the order made" {
+  clearing = [
+    promise(:fatou, :clear(:steward), :song),
+    promise(:yacine, :clear(:entourage), :word("lion")),
+    promise(:fatou, :clear(:steward), :word("lion")),
+  ]
+  plan: List<Promise> = [promise(:awa, :bring, :word("lion"))]
+  lines = told(watched_stage(:yard, clearing.reversed()), plan + clearing, from: :yard)
+  expect lines.map(line => Text(line.cut(',').0)) == [
+    "Yacine tried to sing the entourage aside on beat 2",
+    "Fatou tried to distract the steward on beat 2",
+    "Fatou tried to distract the steward on beat 3",
+    "Awa was to bring Maam in when she heard the word LION. It came from the yard",
+    "Mbaye had made no promise to drum the crowd apart.",
+  ]
+}
+
+test "he's blamed for a cue that he prevented, even if another promise of it was never cued" {
+  plan: List<Promise> = [promise(:fatou, :clear(:steward), :whistle)]
+  expect told(watched_stage(:gate, sample_plan()[..1]), plan + sample_plan()).has(
+    "Awa was to bring Maam in when she saw the gate clear. It never came, because the marshal had radioed ahead."
+  )
 }
