@@ -1,7 +1,11 @@
 # Notes
 
 ## Open questions for the owner
-None.
+1. Where is a helper after a spoiled promise? The ticket says that its maker "goes to the obstacle as
+   usual", and `map` says that's where they'll be for any later cue. But the ticket's sixth case has
+   "Beat 3. Fatou, in the yard, hears Pape's whistle", just after her promise was spoiled. I followed
+   the rule, so the game says "Fatou, at the gate" there. If she should stay put, `Beat.next` in
+   src/beat.stet should move only those whose way `opened`, and src/senses.stet and `map` should say so.
 
 ## Rules that must always hold
 1. A command that's too long is refused, and costs me nothing. One that fits is never called too long.

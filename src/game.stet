@@ -62,10 +62,11 @@ pub fn Game.new(take evening: Evening) -> Game {
 
 pub fn Game.post_of(self, who: Helper) -> Place? { @posts[Int(who)] }
 
+// The marshal is left as he is now, since where he'll be depends on the player.
 pub fn Game.stage_on(self, turn: Turn) -> Stage {
-  claim is_staged(@evening, @posts, turn, result)
+  claim is_staged(@evening, @posts, turn, result) and result.marshal == @marshal
 
-  var stage = @evening.stage(turn)
+  var stage = Stage { ..@evening.stage(turn), marshal: @marshal }
   for who in Helper.all {
     if @post_of(who) is some(post) { stage.spots.put(who, post) }
   }
@@ -208,7 +209,23 @@ pub fn Game.play(edit self, act: Act) -> Chain {
 
   // Every promise that stands is in play, wherever you are.
   claim if succeeds {
-    result.promises == @promises and result.stage == @stage_on(old @turn)
+    result.promises == @promises
+      and result.stage == Stage { ..@stage_on(old @turn), marshal: result.stage.marshal }
+  }
+
+  // The marshal overhears before the beats, and walks after them.
+  claim if succeeds {
+    if old @marshal is some(before) {
+      result.stage.marshal is some(during)
+        and during.place == before.place
+        and @marshal == during.after_step(@you)
+        and every promise: Promise {
+          during.overheard.has(promise)
+            == (before.overheard.has(promise) or is_overheard(old self, act, promise))
+        }
+    } else {
+      result.stage.marshal is none and @marshal is none
+    }
   }
 
   // You shout from where you stand, and nothing else starts a chain but what you ask for at once.
@@ -252,7 +269,7 @@ pub fn Game.play(edit self, act: Act) -> Chain {
   }
 
   set_off = chain.run(@stage(), @promises, spark)
-  if edit @marshal is some(him) { him.follow(@you) }
+  @marshal = @marshal?.after_step(@you)
   if @turn == drums.last_turn { @finale = set_off } else { @turn += 1 }
   set_off
 }

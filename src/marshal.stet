@@ -23,12 +23,12 @@ pub fn Marshal.write_down(edit self, promises: [Promise]) {
   for promise in promises { @overheard.push_unique(promise) }
 }
 
-// Takes one step toward the player.
-pub fn Marshal.follow(edit self, you: Place) {
-  claim identical(self, Marshal { ..old self, place: @place })
-  claim if old @place == you { @place == you } else { senses.are_adjacent(old @place, @place) }
+// Returns the marshal once he has taken a step toward the player.
+pub fn Marshal.after_step(self, you: Place) -> Marshal {
+  claim result.overheard == @overheard
+  claim if @place == you { result.place == you } else { senses.are_adjacent(@place, result.place) }
 
-  if @place != you { @place = step_toward(@place, you) }
+  Marshal { ..self, place: if @place == you { you } else { step_toward(@place, you) } }
 }
 
 // These are the shortest ways. In a tie, he takes the tunnel and not the stands, and the yard and

@@ -22,8 +22,7 @@ fn distance(from: Place, to: Place) -> Int {
 
 test "he takes the shortest way, and in a tie avoids the stands and ringside" {
   (place, you) = (each(Place.all), each(Place.all))
-  var marshal = Marshal { place }
-  marshal.follow(you)
+  marshal = Marshal { place }.after_step(you)
   choices = beside(place) + [place]
   expect choices.min_by(next => (distance(next, you), next is :stands | :ringside)) == marshal.place
 }

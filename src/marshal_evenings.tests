@@ -109,3 +109,64 @@ test "again and next start him afresh" {
   expect sitting.respond("marshal")[0].starts_with("The marshal is in the yard.")
   expect notebook(edit sitting) == "He has overheard nothing."
 }
+
+test "he spoils a rehearsal, whose song is still a cue, but not a deed with no cue" {
+  var sitting = after(19, ["Yacine, sing when I shout lion", "Awa, wave when Yacine sings"])
+  expect sitting.respond("shout lion")[1..3] == [
+    "Beat 2. Yacine, in the stands, hears the word LION. She tries to sing the entourage aside, but the marshal has radioed ahead.",
+    "Beat 3. Awa, in the stands, hears Yacine's song. She waves a scarf high overhead.",
+  ]
+  expect sitting.respond("yacine sing")[1].starts_with("Beat 1. Yacine walks up to the entourage")
+}
+
+test "he can spoil a promise in the very turn that he overhears it" {
+  reply = Session.new(19).respond("Yacine, wave now and sing when someone waves")
+  expect reply[1] == overhears and reply[3].ends_with("but the marshal has radioed ahead.")
+}
+
+// On evening 10, he overhears only the first of these.
+const favors: List<Text> = [
+  "Fatou, distract the steward when I shout lion",
+  "Awa, bring Maam when I shout lion",
+  "Yacine, sing when I shout lion",
+  "samba wave maam",
+  "mbaye drum wave",
+]
+
+test "an evening is lost if he hears the last word, and the ending says so first" {
+  var sitting = after(10, favors + ["pape whistle clear", "go drums", "wait", "go tunnel"])
+  expect sitting.respond("marshal")[..2] == [
+    "The marshal is at ringside. He can hear what's said in the stands, in the tunnel and at ringside.",
+    "He has overheard:\nFatou will distract the steward when she hears the word LION.",
+  ]
+  expect sitting.respond("lion").last_items(7)[..6] == [
+    "*** The evening is lost, with Maam still in the street. Here is why. ***",
+    "- Fatou tried to distract the steward on beat 2, but the marshal had overheard the promise. He was at ringside, and heard the word LION.",
+    "- Uncle Samba was to wave when he saw Maam on her way. But Maam never set out.",
+    "- Mbaye was to drum the crowd apart when he saw someone wave. It never came, because Uncle Samba never got his own cue.",
+    "- Pape was to whistle when he saw the gate clear. It never came, because the marshal had radioed ahead.",
+    "- The rival's entourage gave way on beats 2 and 3, but Maam was still in the street, and the way closed again.",
+  ]
+  expect sitting.respond("marshal")[0].starts_with("The marshal is in the tunnel.")
+}
+
+test "an evening is won if the word reaches him a beat too late" {
+  ending =
+    after(10, favors + ["awa repeat lion", "go drums", "go ringside", "go gate"]).respond("lion")
+  expect ending.last_items(3)[..2]
+    == ["*** The blessing is given. You have won evening 10. ***", "Every link held."]
+}
+
+test "an evening is won by the same deed on another cue, and the spoiled promise is still listed" {
+  var lines = favors + ["fatou serve whistle", "pape whistle lion", "wait", "go tunnel"]
+  lines[2] = "Yacine, sing when Pape whistles"
+  ending = after(10, lines).respond("lion")
+
+  // The ticket's case has her still in the yard, though its rule doesn't. See NOTES.md.
+  expect ending[2].starts_with("Beat 3. Fatou, at the gate, hears Pape's whistle. She presses")
+  expect ending.last_items(4)[..3] == [
+    "*** The blessing is given. You have won evening 10. ***",
+    "Not every link held, though it didn't matter:",
+    "- Fatou tried to distract the steward on beat 2, but the marshal had overheard the promise. He was in the tunnel, and heard the word LION.",
+  ]
+}

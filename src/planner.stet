@@ -5,6 +5,7 @@ import ./beat { Stage }
 import ./cast { Cue, Helper, Promise, Task }
 import ./chain { Chain }
 import ./drums
+import ./evasion
 import ./evening { Evening }
 import ./game { Act, Favor, Game }
 import ./verdict
@@ -29,7 +30,8 @@ const cues: List<Cue> = [
   :any_wave,
 ]
 
-// A plan that's partly made. `stage` is the last turn's, with its posts taken up.
+// A plan that's partly made. `stage` is the last turn's, with its posts taken up. It has no
+// marshal, since he's only reckoned with when the favors are given their turns.
 data Draft {
   stage: Stage,
   stand: Place,
@@ -60,7 +62,7 @@ pub fn plan(tonight: Evening) -> List<Act>? {
   needed = needed_tasks(stage)
   for budget in needed.size..=max_favors {
     for stand in Place.all {
-      acts = complete(tonight, Draft { stage, stand }, needed, budget) else continue
+      acts = complete(tonight, Draft { stage: copy stage, stand }, needed, budget) else continue
       if wins(tonight, acts) { return acts }
     }
   }
@@ -150,6 +152,9 @@ fn schedule(tonight: Evening, draft: Draft) -> List<Act>? {
     waiting.push(:ask(task.who, [:on_cue(task.deed, cue)]))
   }
 
+  finish: List<Act> = [:go(draft.stand), :shout(last_word)]
+  if tonight.has_marshal { return evasion.schedule(Game.new(tonight), waiting, finish) }
+
   var played = Game.new(tonight), acts = List<Act>()
   while played.turn < drums.last_turn - 1 {
     ready = waiting.find_where(act => played.refusal(act) is none)
@@ -159,5 +164,5 @@ fn schedule(tonight: Evening, draft: Draft) -> List<Act>? {
   }
 
   if not waiting.is_empty() or played.refusal(:go(draft.stand)) is not none { return none }
-  acts + [:go(draft.stand), :shout(last_word)]
+  acts + finish
 }

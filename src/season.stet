@@ -18,14 +18,20 @@ pub fn deal(number: Number) -> Deal {
   var tonight = if number == 1 { evening.first() } else { draw(number, edit rng) }
   loop {
     if planner.plan(tonight) is some(solution) {
-      return Deal {
-        evening: Evening { ..tonight, has_marshal: number >= first_with_marshal },
-        solution,
-      }
+      if number >= first_with_marshal { return with_marshal(tonight) }
+      return Deal { evening: tonight, solution }
     }
 
     tonight = draw(number, edit rng)
   }
+}
+
+// He joins an evening once it has been chosen, so that he has no bearing on which one that is.
+fn with_marshal(chosen: Evening) -> Deal {
+  tonight = Evening { ..chosen, has_marshal: true }
+  solution =
+    planner.plan(tonight) else panic("each of the season's evenings can be won in spite of him")
+  Deal { evening: tonight, solution }
 }
 
 // The first few evenings bring in one difficulty at a time, and then they come in every mixture.

@@ -102,11 +102,14 @@ test "every evening is won by typing its solution" {
   set_time_limit(300s)
   for number in 1..=99 {
     var sitting = Session.new(number)
+    var favors = 0
     for line in sitting.respond("solution")[1].lines() {
-      _ = sitting.respond(line.cut('.').1 else panic("the lines are numbered"))
+      reply = sitting.respond(line.cut('.').1 else panic("the lines are numbered"))
+      if reply[0].starts_with("You find") { favors += reply[0].count(" will ") }
     }
 
     expect (number, sitting.game.is_won()) == (number, true)
+    expect 4 <= favors <= 7
   }
 }
 

@@ -19,8 +19,8 @@ printf 'shout \377\033lion\r\n' | "$PROGRAM" > out
 expect_text '"LION!" you shout'
 
 # An evening of each kind is won by its own solution, and its pages fit an 80-column terminal.
-for evening in 1 2 3 4 5 6; do
-  printf 'help\nlook\nmap\nwho\n' > lines
+for evening in 1 2 3 4 5 6 10 11 49 54; do
+  printf 'help\nlook\nmap\nwho\nmarshal\n' > lines
   echo solution | "$PROGRAM" --evening "$evening" | sed -n 's/^ *[0-9][0-9]*\. //p' >> lines
   "$PROGRAM" --evening "$evening" < lines > out
   expect_text "You have won evening $evening."
