@@ -1,5 +1,6 @@
 // Help for a player who's stuck: a hint from their own promises, or a whole solution.
 import ./arena { Place }
+import ./beat { Stage }
 import ./cast { Cue, Deed }
 import ./chain { Chain }
 import ./drums
@@ -16,13 +17,25 @@ fn stands(game: Game) -> List<Place> {
   Place.all.filter(place => place != barred or place == game.you)
 }
 
+// How the arena stands at the last word, if the player waits and then walks to `stand` just in
+// time.
+fn last_stage(game: Game, stand: Place) -> Stage {
+  if game.finale is some(last) { return last.stage }
+  var stage = game.stage_on(drums.last_turn)
+  for turn in game.turn..drums.last_turn {
+    you = if turn == drums.last_turn - 1 { stand } else { game.you }
+    stage.marshal = stage.marshal?.after_step(you)
+  }
+
+  stage
+}
+
 // Tries each agreed word from each place, and says how the best try would go.
 pub fn hint(game: Game) -> List<Text> {
-  stage = game.stage_on(drums.last_turn)
   var attempts = List<Attempt>()
   for word in game.agreed_words() {
     for stand in stands(game) {
-      set_off = chain.run(stage, game.promises, chain.shout(word, stand))
+      set_off = chain.run(last_stage(game, stand), game.promises, chain.shout(word, stand))
       attempts.push(Attempt { word, stand, set_off })
     }
   }
@@ -31,7 +44,9 @@ pub fn hint(game: Game) -> List<Text> {
     "Nobody is listening for a word yet. Everything starts from one: FATOU DISTRACT LION.",
   ]
 
-  supposing = "You think it through. Suppose that you shout {loud(best.word)} {best.stand.at} when Saliou kneels."
+  is_followed = game.evening.has_marshal and game.turn < drums.last_turn
+  walking = if is_followed { "wait until turn 9 and then walk, and that you " } else { "" }
+  supposing = "You think it through. Suppose that you {walking}shout {loud(best.word)} {best.stand.at} when Saliou kneels."
   if best.set_off.maam() == :ringside { return ["{supposing} Yes: she reaches him."] }
   failed = verdict.explain(best.set_off).map(line => "- {line}")
   ["{supposing} Maam would be left {best.set_off.maam().at}. Afterward you'd hear why:"] + failed

@@ -108,7 +108,8 @@ test "your word and the song carry as MAP says, and the drum reaches everywhere"
 
 // `is_foretold` and src/senses.stet were written from these words, so change them together.
 test "HELP and MAP still give the rules that are tested and proved" {
-  pages = (guide.help + guide.map(Game.new(evening.first()))).join("\n")
+  game = Game.new(evening.first())
+  pages = (guide.help(game) + guide.map(game)).join("\n")
   expect pages.contains(
     each(
       "street ==> gate ==> yard ==> tunnel ==> ringside --- drums",

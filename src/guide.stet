@@ -10,7 +10,11 @@ import ./story
 import ./vocabulary { Figure }
 import ./wording { listed }
 
-pub const help: List<Text> = [
+pub fn help(game: Game) -> List<Text> {
+  if game.evening.has_marshal { rules + marshal_rules } else { rules }
+}
+
+const rules: List<Text> = [
   "Get Maam from the street to ringside on the last turn, when you have just one word. Spend the "
     + "turns before it collecting promises. You walk over to whomever you ask.",
   """
@@ -31,6 +35,17 @@ pub const help: List<Text> = [
     + "open too early: cue it from her progress.",
   "These are free, though they too must fit between the beats: LOOK, MAP, WHO, PROMISES, TALK TO "
     + "someone, HINT, SOLUTION, UNDO, AGAIN, NEXT (evening), QUIT.",
+]
+
+const marshal_rules: List<Text> = [
+  "The marshal follows you, one place at the end of each turn, by the shortest way on the MAP. In a "
+    + "tie he takes the tunnel rather than the stands, and the yard rather than ringside. He sees and "
+    + "hears as anyone does. If a voice reaches him from where you find a helper, he overhears any "
+    + "promise to clear Maam's way, and remembers the deed and its cue all evening.",
+  "If he notices that cue as soon as the helper does, or sooner, he radios ahead. The helper still "
+    + "goes and tries, and the song or the drum is still a cue, but no way opens. So ask out of his "
+    + "hearing, lead him away, or pick a cue he'll miss. MARSHAL is free, and tells you where he is, "
+    + "what he can hear and what he has overheard.",
 ]
 
 table description(place: Place) -> Str {

@@ -1,4 +1,5 @@
 // Plays the marshal's evenings by typing, and reads what's printed.
+import ./arena { Place }
 import ./session { Session }
 
 fn after(number: Int, lines: [Text]) -> Session {
@@ -169,4 +170,49 @@ test "an evening is won by the same deed on another cue, and the spoiled promise
     "Not every link held, though it didn't matter:",
     "- Fatou tried to distract the steward on beat 2, but the marshal had overheard the promise. He was in the tunnel, and heard the word LION.",
   ]
+}
+
+test "help explains him only on his evenings" {
+  expect not Session.new(9).respond("help").join("\n").lower_ascii().contains("marshal")
+  expect Session.new(19).respond("help").join("\n").contains("MARSHAL is free")
+}
+
+test "a hint supposes that I wait until turn 9, so it changes as I lead him away" {
+  supposing = "You think it through. Suppose that you wait until turn 9 and then walk, and that you"
+  var sitting = after(10, favors + ["awa repeat lion"])
+  caught = sitting.respond("hint")[0]
+  expect caught.starts_with(supposing) and caught.contains("Maam would be left")
+  _ = sitting.respond("go drums")
+  expect sitting.respond("hint")[0]
+    == "{supposing} shout LION at the gate when Saliou kneels. Yes: she reaches him."
+
+  // His step after the last word changes nothing.
+  for line in ["go ringside", "go gate"] { _ = sitting.respond(line) }
+  last = "You think it through. Suppose that you shout LION at the gate when Saliou kneels. Yes: she reaches him."
+  expect sitting.respond("hint")[0] == last
+  _ = sitting.respond("lion")
+  expect sitting.game.is_won()
+  expect sitting.respond("hint")[0] == last
+}
+
+test "wherever I have led him, a hint says yes just if waiting and then walking can win" {
+  set_time_limit(120s)
+  arranged = after(10, favors)
+  for first in Place.all {
+    for second in Place.all {
+      var sitting = copy arranged
+      for line in ["go {first.name}", "go {second.name}"] { _ = sitting.respond(line) }
+      hint = sitting.respond("hint")[0]
+      while sitting.game.turn < 9 { _ = sitting.respond("wait") }
+      winning = Place.all.filter(stand => {
+        var trial = copy sitting
+        _ = trial.respond("go {stand.name}")
+        _ = trial.respond("lion")
+        trial.game.is_won()
+      })
+
+      expect hint.ends_with("Yes: she reaches him.") == not winning.is_empty()
+      expect winning.is_empty() or winning.any(stand => hint.contains("LION {stand.at}"))
+    }
+  }
 }

@@ -152,7 +152,7 @@ fn Session.reckoning(self, finale: Chain) -> List<Text> {
 
 fn Session.step_aside(edit self, aside: Aside) -> List<Text> {
   match aside {
-    :help => guide.help
+    :help => guide.help(@game)
     :look => guide.look(@game)
     :map => guide.map(@game)
     :who => guide.who(@game)
