@@ -175,6 +175,20 @@ pub proof fn kept_just_when_noticed(set_off: Chain, promise: Promise) {
       and any each in set_off.beats { could_notice(set_off.stage, each, promise) })
 }
 
+// Maam never gets past anyone on the strength of spoiled promises alone.
+pub proof fn spoiled_opens_nothing(set_off: Chain, obstacle: Obstacle, place: Place) {
+  require senses.stands_at(set_off.stage, obstacle, place)
+  require every task in set_off.spark.asked { task.deed != :clear(obstacle) }
+  require every each in set_off.beats {
+    every promise in each.kept {
+      promise.task.deed != :clear(obstacle) or each.spoiled.has(promise)
+    }
+  }
+
+  claim every each in set_off.beats { not each.open.has(obstacle) }
+  claim not has_entered(set_off.maam(), place)
+}
+
 pub spec fn is_on_route(place: Place) -> Bool { place is not :stands | :drums }
 
 // Maam keeps to her route, and skips no place on it.

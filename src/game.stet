@@ -38,6 +38,11 @@ pub type Game {
       and is_staged(@evening, @posts, drums.last_turn, last.stage)
   }
   claim every promise in @promises { is_possible(@evening, promise) }
+  // The marshal is there on just his evenings, and notes only promises to clear a way.
+  claim (@marshal is not none) == @evening.has_marshal
+  claim if @marshal is some(him) {
+    every promise in him.overheard { promise.task.deed is :clear(_) }
+  }
 
 // Everyone is at their post, or else where their errands have taken them by this turn.
 pub spec fn is_staged(tonight: Evening, posts: [Place?; 6], turn: Turn, stage: Stage) -> Bool {

@@ -1,5 +1,6 @@
 // Plays the marshal's evenings by typing, and reads what's printed.
 import ./arena { Place }
+import ./cast { Obstacle }
 import ./session { Session }
 
 fn after(number: Int, lines: [Text]) -> Session {
@@ -213,6 +214,44 @@ test "wherever I have led him, a hint says yes just if waiting and then walking 
 
       expect hint.ends_with("Yes: she reaches him.") == not winning.is_empty()
       expect winning.is_empty() or winning.any(stand => hint.contains("LION {stand.at}"))
+    }
+  }
+}
+
+type Word = lion | tiger
+
+type Step = promise(Obstacle, Word) | forget(Obstacle) | go(Place) | shout(Word)
+
+fn typed(step: Step) -> Text {
+  match step {
+    :promise(obstacle, word) => "{obstacle.opener.name} clear {word.name}"
+    :forget(obstacle) => "{obstacle.opener.name} forget"
+    :go(place) => "go {place.name}"
+    :shout(word) => "shout {word.name}"
+  }
+}
+
+// This goes by what's printed. Nobody passes a word on, so he hears it with its maker or not at
+// all.
+test "a promise is spoiled just if I was told that he overheard it, and he can hear my word" (
+  steps: [Step; 12],
+) {
+  set_time_limit(120s)
+  var sitting = Session.new(each(11, 14)), told = List<(Obstacle, Word)>()
+  for step in steps {
+    earshot = Text(sitting.respond("marshal")[0].cut('.').1 else panic("there are two sentences"))
+    turn = sitting.game.turn
+    reply = sitting.respond(typed(step))
+    is_heard = sitting.game.turn > turn and earshot.contains(sitting.game.you.at)
+    expect reply.has(overhears) == (step is :promise(..) and is_heard)
+    if reply.has(overhears) and step is :promise(obstacle, word) { told.push((obstacle, word)) }
+    :shout(word) = step else continue
+    for obstacle in Obstacle.all {
+      for line in reply.join("\n").lines() {
+        if line.contains("{obstacle.opener.title}, ") and line.contains(", hears the word") {
+          expect line.contains("radioed ahead") == (is_heard and told.has((obstacle, word)))
+        }
+      }
     }
   }
 }

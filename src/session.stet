@@ -1,5 +1,6 @@
 // One sitting at the game: a line comes in, and paragraphs go out.
 import ./advice
+import ./cast { Promise }
 import ./chain { Chain }
 import ./drums
 import ./evening
@@ -100,6 +101,13 @@ fn Session.hear(edit self, said: Sentence) -> List<Text> {
 fn Session.take_turn(edit self, act: Act) -> List<Text> {
   require not @game.is_over()
   claim if @game.finale is some(last) { lists_all(result, verdict.explain(last)) }
+
+  // If the marshal overhears a promise, you're told at once.
+  claim every promise: Promise {
+    if (old @game).refusal(act) is none and game.is_overheard(old @game, act, promise) {
+      result.has(story.marshal_overhears)
+    }
+  }
 
   // A refusal is free, and anything else takes just one turn, which can be undone.
   claim if (old @game).refusal(act) is not none {
