@@ -1,11 +1,11 @@
 # Notes
 
 ## Open questions for the owner
-1. Where is a helper after a spoiled promise? The ticket says that its maker "goes to the obstacle as
-   usual", and `map` says that's where they'll be for any later cue. But the ticket's sixth case has
-   "Beat 3. Fatou, in the yard, hears Pape's whistle", just after her promise was spoiled. I followed
-   the rule, so the game says "Fatou, at the gate" there. If she should stay put, `Beat.next` in
-   src/beat.stet should move only those whose way `opened`, and src/senses.stet and `map` should say so.
+1. May `slow` break rule 2? The ticket gives two more words on any turn, and doesn't mention that rule.
+   But turns 7, 8 and 9 would then have 6, 5 and 4 words, after turns of 5, 4 and 3, and the last turn
+   would have three. I kept the rule, so `slow` adds one word on turns 7 to 9, and is refused on the
+   last. If it should always add two, reword rule 2, and change `slowed_limit` in src/drums.stet,
+   `Game.slow`, their claims and `help`. The parser and `hint` also count on a last turn of one word.
 
 ## Rules that must always hold
 1. A command that's too long is refused, and costs me nothing. One that fits is never called too long.
@@ -24,6 +24,9 @@
 11. The marshal spoils a promise exactly when I was told that he overheard it, and he has noticed its
     cue by the time that its maker does.
 12. A spoiled promise never opens a way, and the ending explains each one.
+13. `slow` never takes a turn, and nobody moves or acts because of it.
+14. I get `slow` at most once in an evening, unless I take it back.
+15. The prompt always shows the room that I really have.
 
 ## Other rules that a player would notice
 - Punctuation separates words, but an apostrophe doesn't. Case and accents are ignored.
@@ -81,6 +84,14 @@
 - Only Awa and Pape leave their errands for a post, which can't be at ringside or the drums.
 - An evening's number always gives the same evening. It can be won with at most seven favors.
 - Nothing is saved. `undo` goes back any number of turns, and over `again` and `next`.
+
+### Slowing the drums
+- `slow` adds two words on turns 1 to 6, and one on turns 7 to 9, with the same answer. The room lasts
+  through free commands and refusals, and the next turn has its usual room.
+- A `slow` that's refused changes nothing, and is no step for `undo`. The reason is the first that
+  applies: the evening is over, Mbaye has done it once already, or it's the last turn.
+- It's a command only as a line's one word, so not in `I slow`. SLOW can't be a word to shout, and
+  elsewhere in a line it's like any unknown word.
 
 ### The marshal
 - He's on duty from evening 10, and has no bearing on an evening's errands, air or obstacles.

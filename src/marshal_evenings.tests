@@ -164,7 +164,7 @@ test "an evening is won by the same deed on another cue, and the spoiled promise
   lines[2] = "Yacine, sing when Pape whistles"
   ending = after(10, lines).respond("lion")
 
-  // The ticket's case has her still in the yard, though its rule doesn't. See NOTES.md.
+  // She went to the gate, though her first promise was spoiled.
   expect ending[2].starts_with("Beat 3. Fatou, at the gate, hears Pape's whistle. She presses")
   expect ending.last_items(4)[..3] == [
     "*** The blessing is given. You have won evening 10. ***",
