@@ -26,6 +26,14 @@ claim every turn: Turn {
 
 claim word_limit(last_turn) == 1
 
+// A slowed turn has two more words. But even then the drums never give more than on the turn
+// before, and the last turn has just one.
+pub fn slowed_limit(turn: Turn) -> Size {
+  if turn == last_turn { return word_limit(turn) }
+  wanted = word_limit(turn) + 2
+  if turn == 1 { wanted } else { min(wanted, word_limit(turn - 1)) }
+}
+
 // Returns a line's words, in lower case and without accents. Punctuation separates words as a space
 // does, so that hyphens can't pack a sentence into one. An apostrophe is the exception.
 pub fn words_of(line: Str) -> List<Text> {

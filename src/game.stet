@@ -21,6 +21,8 @@ pub type Refusal =
   | no_crew
   | nothing_promised(Helper)
 
+pub type SlowRefusal = already_slowed | last_word
+
 pub type Game {
   pub readonly evening: Evening,
   pub readonly turn: Turn = 1,
@@ -28,6 +30,7 @@ pub type Game {
   pub readonly promises: List<Promise> = [],
   pub readonly posts: [Place?; 6] = [none; 6],
   pub readonly marshal: Marshal?,
+  pub readonly slowed_turn: Turn? = none,
   pub readonly finale: Chain? = none,  // This is the last turn's chain, once that has been played.
 }
   // The evening is decided on the last turn, by the promises that stand and the arena as it is
@@ -87,6 +90,18 @@ pub fn Game.is_won(self) -> Bool {
   claim result == (@finale is some(last) and last.maam() == :ringside)
 
   @finale?.maam() == :ringside
+}
+
+// How many words fit between the beats on this turn.
+pub fn Game.room(self) -> Size {
+  if @slowed_turn == @turn { drums.slowed_limit(@turn) } else { drums.word_limit(@turn) }
+}
+
+// Has Mbaye draw out the beat for this turn. It fails with a SlowRefusal.
+pub fn Game.slow(edit self) {
+  if @slowed_turn is not none { fail SlowRefusal.already_slowed }
+  if @turn == drums.last_turn { fail SlowRefusal.last_word }
+  @slowed_turn = @turn
 }
 
 // The others have a living to earn, or a duty to keep.

@@ -67,3 +67,19 @@ test "you can talk beside the entourage if it came to you" {
 
   expect game.stage().entourage == :tunnel and game.refusal(:go(:tunnel)) is none
 }
+
+test "the drums are slowed for one turn, once in an evening" {
+  var game = Game.new(evening.first())
+  game.slow()
+  expect game.slow() fails :already_slowed
+  expect (game.turn, game.room()) == (1, 18)
+  _ = game.play(:wait)
+  expect game.slow() fails :already_slowed
+  expect (game.turn, game.room()) == (2, 14)
+}
+
+test "the drums aren't slowed for the last word" {
+  var game = before_last_word([])
+  expect game.slow() fails :last_word
+  expect game.room() == 1
+}
