@@ -48,8 +48,7 @@ fn is_separator(c: Char) -> Bool {
 }
 
 // Draws two strokes of the sabar, with a dot between them for each word that fits.
-pub fn banner(turn: Turn) -> Text {
-  limit = word_limit(turn)
+pub fn banner(turn: Turn, limit: Size) -> Text {
   "[Turn {turn} of {last_turn}]  GIN {". ".repeat(limit)}TAN  {limit.with_noun("word", "words")}"
 }
 
@@ -58,5 +57,5 @@ expect words_of("awa-bring_when.clear") == ["awa", "bring", "when", "clear"]
 expect words_of("the gate’s clear, Ma'am") == ["the", "gate", "clear", "maam"]
 expect words_of("'GAÏNDÉ'") == ["gainde"]
 expect words_of(" ... ' ").is_empty()
-expect banner(8) == "[Turn 8 of 10]  GIN . . . TAN  3 words"
-expect banner(10) == "[Turn 10 of 10]  GIN . TAN  1 word"
+expect banner(8, 3) == "[Turn 8 of 10]  GIN . . . TAN  3 words"
+expect banner(10, 1) == "[Turn 10 of 10]  GIN . TAN  1 word"

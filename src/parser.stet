@@ -24,6 +24,25 @@ const courtesies = "please then a an the my our {vocabulary.role_words}"
 pub fn parse(said: Sentence, game: Game) -> Command {
   require said.words.size > 0
 
+  if said.words is ["slow"] { return :aside(:slow) }
+
+  // SLOW is refused as a word to shout only once the whole line has been read. Reserving it would
+  // change where a cue is found, so that "Mbaye, slow drum" would spend a turn on drumming at once.
+  command = read_command(said, game)
+  if command is :act(act) and shouts_or_awaits(act, "slow") { fail Puzzle.reserved("slow") }
+  command
+}
+
+fn shouts_or_awaits(act: Act, word: Text) -> Bool {
+  :ask(_, asked) = act else return act == :shout(word)
+  asked.any(favor => match favor {
+    :now(deed) => deed == :shout(word)
+    :on_cue(deed, cue) => deed == :shout(word) or cue == :word(word)
+    :post(_) | :stay | :forget => false
+  })
+}
+
+fn read_command(said: Sentence, game: Game) -> Command {
   words = said.words
   if words is [word] {
     if vocabulary.aside_named(word) is some(aside) { return :aside(aside) }
@@ -33,7 +52,7 @@ pub fn parse(said: Sentence, game: Game) -> Command {
     }
   }
 
-  if words is ["i", _, ..] { return parse(said.from(1), game) }
+  if words is ["i", _, ..] { return read_command(said.from(1), game) }
   if words.has("marshal") { return about_marshal(words, game) }
   verb = words[0]
   rest = words[1..]

@@ -42,12 +42,12 @@ fn Session.prompt(self) -> Text {
   if @game.is_over() {
     "[The drums rest]  NEXT evening, AGAIN, UNDO, SOLUTION or QUIT"
   } else {
-    drums.banner(@game.turn)
+    drums.banner(@game.turn, @game.room())
   }
 }
 
 spec fn is_overlong(game: Game, words: [Text]) -> Bool {
-  not game.is_over() and words.size > drums.word_limit(game.turn)
+  not game.is_over() and words.size > game.room()
 }
 
 spec fn lists_all(reply: [Text], lines: [Text]) -> Bool {
@@ -64,7 +64,7 @@ pub fn Session.respond(edit self, line: Str) -> List<Text> {
   }
 
   reply = @hear(Sentence.of(line)) catch e {
-    limit = drums.word_limit(@game.turn)
+    limit = @game.room()
     ["The drums swallow it: that's {e.count} words, with room for {limit}. No time is lost."]
   }
 
@@ -79,9 +79,7 @@ fn Session.hear(edit self, said: Sentence) -> List<Text> {
   }
 
   words = said.words
-  if not @game.is_over() and words.size > drums.word_limit(@game.turn) {
-    fail TooLong { count: words.size }
-  }
+  if not @game.is_over() and words.size > @game.room() { fail TooLong { count: words.size } }
 
   if words.is_empty() { return [] }
   if @game.is_over() {
@@ -168,6 +166,7 @@ fn Session.step_aside(edit self, aside: Aside) -> List<Text> {
     :marshal => guide.marshal(@game)
     :hint => advice.hint(@game)
     :solution => advice.solution(season.deal(@game.evening.number).solution)
+    :slow => @slow()
     :undo => {
       @game = @earlier.pop() else return ["There's nothing to take back."]
       ["You take that back. {story.whereabouts(@game)}"]
@@ -179,6 +178,13 @@ fn Session.step_aside(edit self, aside: Aside) -> List<Text> {
       ["Ba beneen yoon. Until next time."]
     }
   }
+}
+
+fn Session.slow(edit self) -> List<Text> {
+  before = copy @game
+  @game.slow() catch reason { return [wording.slow_refusal(reason)] }
+  @earlier.push(before)
+  ["Mbaye draws out the beat for you."]
 }
 
 fn Session.begin(edit self, take fresh: Game) -> List<Text> {

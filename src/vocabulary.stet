@@ -14,6 +14,7 @@ pub type Aside =
   | marshal
   | hint
   | solution
+  | slow
   | undo
   | again
   | next
@@ -41,6 +42,7 @@ pub type Puzzle =
   | marshal_named
   | marshal_off_duty
 
+// "Slow" isn't here, because `parser.parse` deals with it.
 pub table aside_named(word: Str) -> Aside? {
   "help"               => :help
   "look" or "l"        => :look

@@ -2,7 +2,7 @@
 import unicode
 import ./arena
 import ./cast { Cue, Deed, Helper, Obstacle, Promise }
-import ./game { Favor, Refusal }
+import ./game { Favor, Refusal, SlowRefusal }
 import ./vocabulary { Puzzle }
 
 // Only for this program's own text, which begins with an ASCII letter.
@@ -89,6 +89,11 @@ pub fn refusal(reason: Refusal) -> Text {
     :no_crew => "There's no television crew in the way tonight."
     :nothing_promised(who) => "{who.title} hasn't promised anything."
   }
+}
+
+pub table slow_refusal(reason: SlowRefusal) -> Str {
+  :already_slowed => "Mbaye has already held back the sabars once tonight."
+  :last_word      => "Mbaye won't hold back the sabars while Saliou kneels. You have one word."
 }
 
 pub fn puzzle(what: Puzzle) -> Text {
