@@ -34,7 +34,10 @@ const rules: List<Text> = [
     + "each beat, and waits if she has to. But a way stays open for only two beats, so it mustn't "
     + "open too early: cue it from her progress.",
   "These are free, though they too must fit between the beats: LOOK, MAP, WHO, PROMISES, TALK TO "
-    + "someone, HINT, SOLUTION, UNDO, AGAIN, NEXT (evening), QUIT.",
+    + "someone, HINT, SOLUTION, SLOW, UNDO, AGAIN, NEXT (evening), QUIT.",
+  "Once in an evening, SLOW has Mbaye draw out the beat, so that the turn you're on has room for two "
+    + "more words. But no turn has more room than the one before, so on turns 7 to 9 you gain just "
+    + "one word, and the last turn can't be slowed.",
 ]
 
 const marshal_rules: List<Text> = [

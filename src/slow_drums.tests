@@ -141,6 +141,12 @@ test "in a request it's like any unknown word" {
   expect Session.new(8).respond(line) == Session.new(8).respond(line.replace("slow", "soft"))
 }
 
+test "help explains it on every evening, and the opening doesn't" {
+  var sitting = Session.new(each(1, 10))
+  expect not sitting.opening().join("\n").contains("SLOW")
+  expect sitting.respond("help").join("\n").contains("SLOW has Mbaye draw out the beat")
+}
+
 test "the hint and the solution don't use it" {
   command = each("hint", "solution")
   expect after(10, ["fatou serve lion", "slow"]).respond(command).reversed()[1..]
