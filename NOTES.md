@@ -86,8 +86,7 @@
 - Nothing is saved. `undo` goes back any number of turns, and over `again` and `next`.
 
 ### Slowing the drums
-- `slow` adds two words on turns 1 to 6, and one on turns 7 to 9, with the same answer. The room lasts
-  through free commands and refusals, and the next turn has its usual room.
+- On turns 7 to 9, `slow` gives its usual answer and is used up, though it adds just one word.
 - A `slow` that's refused changes nothing, and is no step for `undo`. The reason is the first that
   applies: the evening is over, Mbaye has done it once already, or it's the last turn.
 - It's a command only as a line's one word, so not in `I slow`. SLOW can't be a word to shout, and

@@ -41,6 +41,7 @@ pub type Game {
       and is_staged(@evening, @posts, drums.last_turn, last.stage)
   }
   claim every promise in @promises { is_possible(@evening, promise) }
+  claim if @slowed_turn is some(slowed) { slowed <= @turn }
   // The marshal is there on just his evenings, and notes only promises to clear a way.
   claim (@marshal is not none) == @evening.has_marshal
   claim if @marshal is some(him) {
@@ -94,11 +95,31 @@ pub fn Game.is_won(self) -> Bool {
 
 // How many words fit between the beats on this turn.
 pub fn Game.room(self) -> Size {
+  // Slowing gives its own turn two more words, or one on turns 7 to 9, and no other turn any.
+  claim result - drums.word_limit(@turn)
+    == if @slowed_turn != @turn or @turn == 10 { 0 } else if @turn <= 6 { 2 } else { 1 }
+
+  // Slowed or not, a turn never has more room than the one before, and the last has one word.
+  claim if @turn > 1 { result <= drums.word_limit(@turn - 1) }
+  claim if @turn == drums.last_turn { result == 1 }
+
   if @slowed_turn == @turn { drums.slowed_limit(@turn) } else { drums.word_limit(@turn) }
+}
+
+// The turn is slowed, and that's all: no time has passed, and nobody has moved or acted.
+pub spec fn is_only_slowed(before: Game, after: Game) -> Bool {
+  identical(after, Game { ..before, slowed_turn: before.turn })
 }
 
 // Has Mbaye draw out the beat for this turn. It fails with a SlowRefusal.
 pub fn Game.slow(edit self) {
+  claim succeeds == (old @slowed_turn is none and old @turn < drums.last_turn)
+  claim if fails { identical(self, old self) }
+  claim if succeeds { is_only_slowed(old self, self) }
+
+  // It's never spent for nothing.
+  claim if succeeds { @room() > (old self).room() }
+
   if @slowed_turn is not none { fail SlowRefusal.already_slowed }
   if @turn == drums.last_turn { fail SlowRefusal.last_word }
   @slowed_turn = @turn
@@ -268,6 +289,10 @@ pub fn Game.play(edit self, act: Act) -> Chain {
   } else {
     @promises == old @promises and @posts == old @posts
   }
+
+  // No turn gives back the slowing, and the next one has its usual room.
+  claim @slowed_turn == old @slowed_turn
+  claim if succeeds { @room() == drums.word_limit(@turn) }
 
   // Only the last turn ends the evening, and any other moves it on by one.
   claim if succeeds {

@@ -58,6 +58,11 @@ pub fn Session.respond(edit self, line: Str) -> List<Text> {
   // An overlong command costs nothing, and changes nothing.
   claim if is_overlong(old @game, Sentence.of(line).words) { identical(self, old self) }
 
+  // The prompt shows the room that the next line will be held to.
+  claim if not @has_quit and not @game.is_over() {
+    result.last() == drums.banner(@game.turn, @game.room())
+  }
+
   // The reply to the turn that ends the evening lists every failed link.
   claim if @earlier.size > old @earlier.size and @game.finale is some(last) {
     lists_all(result, verdict.explain(last))
@@ -181,6 +186,13 @@ fn Session.step_aside(edit self, aside: Aside) -> List<Text> {
 }
 
 fn Session.slow(edit self) -> List<Text> {
+  // It works once, changes only the room, and is a step of its own for undo.
+  claim if (old @game).slowed_turn is none and old @game.turn < drums.last_turn {
+    game.is_only_slowed(old @game, @game) and @earlier == old @earlier + [old @game]
+  } else {
+    identical(self, old self)
+  }
+
   before = copy @game
   @game.slow() catch reason { return [wording.slow_refusal(reason)] }
   @earlier.push(before)
