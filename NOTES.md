@@ -1,12 +1,5 @@
 # Notes
 
-## Open questions for the owner
-1. May `slow` break rule 2? The ticket gives two more words on any turn, and doesn't mention that rule.
-   But turns 7, 8 and 9 would then have 6, 5 and 4 words, after turns of 5, 4 and 3, and the last turn
-   would have three. I kept the rule, so `slow` adds one word on turns 7 to 9, and is refused on the
-   last. If it should always add two, reword rule 2, and change `slowed_limit` in src/drums.stet,
-   `Game.slow`, their claims and `help`. The parser and `hint` also count on a last turn of one word.
-
 ## Rules that must always hold
 1. A command that's too long is refused, and costs me nothing. One that fits is never called too long.
 2. The drums never give me more words than on the turn before, and on the last turn I get just one.
