@@ -330,3 +330,19 @@ test "a deed with only a stray word costs nothing, unless the request has no \"w
     "Pape will wait in the stands from now on. Pape will wave when he hears the word TIGER."
   )
 }
+
+test "a second helper's order after a comma costs nothing, unless it's the deed's only cue" {
+  var sitting = Session.new()
+  lines = [
+    "fatou distract lion, awa bring lion",
+    "awa stay, pape stands",
+    "Pape, go to the stands; Awa go to the gate",
+    "Fatou, distract the steward, Awa bring Maam, when I shout lion",
+  ]
+  for line in lines {
+    sitting.expect_free_refusal(line, "There's time to talk to only one person in a turn.")
+  }
+
+  _ = sitting.respond("mbaye drum, pape waves")
+  expect sitting.respond("promises")[0] == "Mbaye will drum the crowd apart when he sees Pape wave."
+}
