@@ -11,12 +11,12 @@ import ./wording
 
 const opening = Game.new(evening.first())
 
-fn reading(line: Str, game: Game = opening) -> Text {
+pub fn reading(line: Str, game: Game = opening) -> Text {
   ("{parser.parse(Sentence.of(line), game)}") catch puzzle { wording.puzzle(puzzle) }
 }
 
 // `answer` is how the refusal begins.
-fn expect_answer(line: Str, answer: Str, game: Game = opening) {
+pub fn expect_answer(line: Str, answer: Str, game: Game = opening) {
   reply = reading(line, game)
   expect (line, if reply.starts_with(answer) { answer } else { reply[..] }) == (line, answer)
 }
