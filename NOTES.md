@@ -20,6 +20,7 @@
 13. `slow` never takes a turn, and nobody moves or acts because of it.
 14. I get `slow` at most once in an evening, unless I take it back.
 15. The prompt always shows the room that I really have.
+16. What I tell a second helper after a comma is never done or promised by the first.
 
 ## Other rules that a player would notice
 - Punctuation separates words, but an apostrophe doesn't. Case and accents are ignored.
@@ -34,6 +35,9 @@
 - A comma between two deeds is heard as "and", and so is any of `; . ! ? &`. But if a request has
   one deed, no "when", and a last word that can be a cue, it's the cue: `Mbaye, drum, wave` waits
   for a wave.
+- A comma with another helper's name after it, and then a deed or a place, is refused as talking to
+  two people, unless those words are the cue of a deed that has no other. They're no cue if they can
+  only be an order: `Awa, wave`, `Awa should wave`, `Awa go to the gate` or `Awa wave lion`.
 - In a request with a cue, a place by itself in a list is a post: `Pape, stands, wave when lion`.
   Just after a cue about Maam's place or an open way, one on her route is refused as unclear.
 - `whistle, when Maam comes, wave` is refused, since the cue could be either deed's.

@@ -6,6 +6,7 @@ import ./cue_parser
 import ./delays
 import ./game { Favor, Game }
 import ./releases
+import ./second_helper { Order }
 import ./sentence { Sentence }
 import ./verbs { deed_named, is_verb, repeat_verbs, say_verbs, stay_verbs, walk_verbs }
 import ./vocabulary {
@@ -23,6 +24,40 @@ pub data Preface { cue_words: List<Text>, has_when: Bool }
 
 // Reads one or more clauses that are joined by "and", "then" or a comma. Fails with a Puzzle.
 pub fn favors(who: Helper, said: Sentence, game: Game, preface: Preface? = none) -> List<Favor> {
+  for order in second_helper.orders(who, said) {
+    is_cue = is_only_cue(who, said, order, game, preface) catch _ { false }
+    if not is_cue { fail Puzzle.two_helpers }
+  }
+
+  read_favors(who, said, game, preface)
+}
+
+// Tests whether what looks like an order is the cue of a deed that would have none without it, as
+// in "mbaye drum, pape waves". Fails with a Puzzle if either way of reading the request does.
+fn is_only_cue(who: Helper, said: Sentence, order: Order, game: Game, preface: Preface?) -> Bool {
+  cue_words = second_helper.as_cue(said, order) else return false
+  end = order.start + cue_words.size
+  if said.words.has("now") or cue_parser.find_marker(cue_words) is not none { return false }
+
+  // "Pape wave" can be a cue too, but not with a cue, a post or another deed of Pape's after it.
+  told = without(said.words[order.after_name..end], "please")
+  if is_verb(order.who, told[0]) {
+    has_more = order.start > 0 and end < said.words.size
+    if has_more or head_favors(order.who, told, none, game) is not [:now(_)] { return false }
+  }
+
+  uncued = read_favors(who, said.cut(order.start, end), game, preface)
+  cued = read_favors(who, said, game, preface)
+  cued.map(deed_of) == uncued.map(deed_of) and cued.count(is_cued) > uncued.count(is_cued)
+}
+
+// The APART in "drum the crowd apart" gives way to a real cue.
+fn is_cued(favor: Favor) -> Bool {
+  cue = cue_of(favor) else return false
+  not (cue is :word(word) and is_in(word, describers))
+}
+
+fn read_favors(who: Helper, said: Sentence, game: Game, preface: Preface?) -> List<Favor> {
   cue_parser.reject_negatives(said.words, game.agreed_words())
   var leading: Cue? = none
   if preface?.cue_words is some(cue_words) {
@@ -90,6 +125,10 @@ fn group_favors(who: Helper, group: Group, has_when: Bool, game: Game) -> List<F
 
 fn cue_of(favor: Favor) -> Cue? {
   if favor is :on_cue(_, cue) { cue } else { none }
+}
+
+fn deed_of(favor: Favor) -> Deed? {
+  if favor is :now(deed) | :on_cue(deed, _) { deed } else { none }
 }
 
 fn terse_cue(who: Helper, head: [Text], game: Game) -> Cue? {

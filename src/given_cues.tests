@@ -1,7 +1,6 @@
 // A helper does only what I told them, and waits only for the cue that I gave them.
 import ./any_request { wordings }
 import ./cast { Cue, Deed, Helper }
-import ./game { Favor }
 import ./requests { expect_heard }
 import ./whole_line { expect_answer }
 

@@ -8,6 +8,7 @@ import ./favor_parser { Preface, favors }
 import ./game { Act, Game }
 import ./leading_cue
 import ./second_act
+import ./second_helper
 import ./sentence { Sentence }
 import ./verbs { is_shouted, is_verb, say_verbs, stay_verbs, walk_verbs }
 import ./vocabulary {
@@ -94,6 +95,7 @@ fn walk(said: Sentence, game: Game) -> Command {
   who = first_helper(words[..marker else at])
     else first_helper(words[at..])
     else fail Puzzle.no_helper
+  second_helper.reject_before(who, said, at)
   preface = marker.map(start => Preface {
     cue_words: cue_before_asking(who, words[start + 1..at]),
     has_when: true,
@@ -142,6 +144,7 @@ fn request_after_cue(said: Sentence, game: Game) -> Command {
   }
 
   second_act.reject(said, at, game)
+  second_helper.reject_before(who, said, at)
 
   // "If you can" is no cue, but "as Maam comes" is.
   found = cue_parser.find_marker(words[..at])

@@ -29,6 +29,14 @@ pub fn Sentence.from(self, start: Size) -> Sentence {
   Sentence { words: @words[start..], follows_comma: @follows_comma[start..] }
 }
 
+// Leaves out the words from `start` up to `end`, and any comma before them.
+pub fn Sentence.cut(self, start: Size, end: Size) -> Sentence {
+  Sentence {
+    words: @words[..start] + @words[end..],
+    follows_comma: @follows_comma[..start] + @follows_comma[end..],
+  }
+}
+
 // Moves the words from `start` on to the front.
 pub fn Sentence.rotated(self, start: Size) -> Sentence {
   Sentence {
