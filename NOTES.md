@@ -21,6 +21,7 @@
 14. I get `slow` at most once in an evening, unless I take it back.
 15. The prompt always shows the room that I really have.
 16. What I tell a second helper after a comma is never done or promised by the first.
+17. Giving a reason never changes what's promised.
 
 ## Other rules that a player would notice
 - Punctuation separates words, but an apostrophe doesn't. Case and accents are ignored.
@@ -45,8 +46,13 @@
   `Pape, when you hear the steward whistle, wave` asks only for a wave.
 - A deed has one cue. Two cues for it are refused, as in `wave on the song when I shout lion`, and so
   is a cue with no deed.
-- A cue is about its subject, and is noticed by the one who promises, whoever is said to see it. A
-  reason after it, as in `so Mbaye can drum`, is passed over.
+- A cue is about its subject, and is noticed by the one who promises, whoever is said to see it.
+- A reason after "because", "since" or "so" is passed over anywhere in a request, with any negative,
+  delay or deed in it. So `go to the stands so you can wave when…` is refused as a post on a cue.
+- After a whole cue, a phrase that begins "with" is passed over. But the place counts in `when Awa
+  comes with Maam into the yard`.
+- `wave your scarf` and `wave with your scarf` mean just `wave`. After any other deed, a scarf is the
+  sight of a wave.
 - A cue about Maam is refused if it names an obstacle and no place, or if she leaves, is past or
   comes out of the only place that it names. "Through the gate" and "walks past the gate" mean at it.
 - A request with a delay is refused. That's a count of beats before "after" or "later", or after
@@ -54,7 +60,7 @@
 - Promises are released all together, so a "forget" that names a deed, a cue or a place is refused,
   whatever has been promised. A lone word is a cue here, as in `pape forget tiger`. A new request can
   follow `forget it`, with its cue on either side.
-- A request with a negative in it is refused, unless that's the word to shout.
+- A request with a negative in it is refused, unless that's the word to shout or in a reason.
 - In a request with a "when" (or "once" and the like), a word that nobody is listening for yet is a
   cue only after a "when" or "on" of its own. Otherwise it's passed over, and if that leaves its deed
   with no cue, the request is refused. But the word after "repeat" (or "echo", "relay" or "pass") is

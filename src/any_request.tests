@@ -398,10 +398,13 @@ test "a deed that begins with words the game doesn't know is the same on either 
 test "more of a cue after a comma is no deed" {
   more = each("walking past the steward", "with the crowd behind her", "near the steward")
   expect_refused("Fatou, when you see Maam, {more}")
-  expect parser.parse(
-    Sentence.of("Fatou, when you see Maam, {more}, wave"),
-    listening_for([]),
-  ) fails :no_place_for_maam
+  line = "Fatou, when you see Maam, {more}, wave"
+  if more.starts_with("with") {
+    expect_heard(line, :fatou, [:on_cue(:wave, :maam_coming)])
+  } else {
+    expect parser.parse(Sentence.of(line), listening_for([])) fails :no_place_for_maam
+  }
+
   expect_refused("Fatou, when you see Maam at the gate, {more}")
   expect_heard("Fatou, when you see Maam at the gate, {more}, wave", :fatou, [
     :on_cue(:wave, :maam_at(:gate)),

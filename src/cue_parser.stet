@@ -26,6 +26,9 @@ const moving = "walk walks walking go goes going come comes coming move moves mo
 const arriving =
   "for to toward towards into in inside at on by near through via reaches reaching enters entering"
 
+const cue_verbs =
+  "is are reaches enters gets comes walks moves makes parts opens waves whistles sings plays shouts"
+
 const leaving = "leave leaves leaving left"
 
 // Skipping one of these would turn the sentence into its opposite.
@@ -73,7 +76,7 @@ pub fn parse(words: [Text], game: Game) -> Cue {
 // Fails with a Puzzle on "Maam reaches the crowd" and "Maam leaves the yard".
 pub fn reject_placeless(cue_words: [Text], game: Game) {
   cue = likeliest_cue(cue_words, game) catch _ { return }
-  if cue == :maam_coming and is_placeless(without_onlooker(without_reason(cue_words, game))) {
+  if cue == :maam_coming and is_placeless(without_onlooker(without_remark(cue_words, game))) {
     fail Puzzle.no_place_for_maam
   }
 }
@@ -114,7 +117,7 @@ fn are_two_cues(left: [Text], right: [Text], game: Game) -> Bool {
 
 // Goes by key words, so a second cue among them would go unnoticed.
 fn likeliest_cue(cue_words: [Text], game: Game) -> Cue {
-  words = without_onlooker(without_reason(cue_words, game))
+  words = without_onlooker(without_remark(cue_words, game))
   if words is [.., "drum", "call"] { return likeliest_cue(words[..words.size - 1], game) }
   if words.find_where(word => is_in(word, say_verbs) or word == "word") is some(at) {
     said = words[at + 1..]
@@ -144,20 +147,35 @@ fn likeliest_cue(cue_words: [Text], game: Game) -> Cue {
   :word(cue_word(content))
 }
 
-// Drops the "so Mbaye can drum" or "to clear the yard" that follows a whole cue.
-fn without_reason(words: [Text], game: Game) -> [Text] {
+// Drops the "to clear the yard", "with your scarf" or "so much" that follows a whole cue.
+fn without_remark(words: [Text], game: Game) -> [Text] {
   for at in 0..words.size {
-    if begins_reason(words, at) and is_cue(words[..at], game) { return words[..at] }
+    if begins_remark(words, at) and is_cue(words[..at], game) { return words[..at] }
   }
 
   words
 }
 
-fn begins_reason(words: [Text], at: Size) -> Bool {
+fn begins_remark(words: [Text], at: Size) -> Bool {
   ([.., last], [word, next, ..]) = (words[..at], words[at..]) else return false
   if is_in(last, "is are") { return false }
+  if word == "with" { return not goes_on_past_with(words[..at], words[at + 1..]) }
   is_noun = is_in(next, fillers) or figure_named(next) is not none or place_named(next) is not none
   word == "so" or (word == "to" and not is_noun and not is_in(last, starting))
+}
+
+// The cue isn't whole at the "with" of "Awa signals with her scarf", "Maam, with Awa, reaches the
+// yard" or "Awa comes with Maam into the yard".
+fn goes_on_past_with(before: [Text], after: [Text]) -> Bool {
+  if is_in(before.last() else "", "signals talks speaks meets up level") { return true }
+  is_name = without(before, fillers)
+    .all(word => figure_named(word) is not none or place_named(word) is not none)
+  if is_name and mentions(after, cue_verbs) { return true }
+  escort = without(after, fillers)
+  next =
+    escort.find_where(word => figure_named(word) is not :maam | :helper(:awa)) else return false
+  is_escort = next > 0 or after[0] == "her"
+  is_escort and figures(before).first() is :maam | :helper(:awa) and is_in(escort[next], arriving)
 }
 
 // Drops the "Pape" from "Pape sees Awa wave", which isn't about him.

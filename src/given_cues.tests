@@ -1,7 +1,7 @@
 // A helper does only what I told them, and waits only for the cue that I gave them.
 import ./any_request { wordings }
 import ./cast { Cue, Deed, Helper }
-import ./requests { expect_heard }
+import ./requests { expect_heard, expect_refused }
 import ./whole_line { expect_answer, reading }
 
 const one_person = "There's time to talk to only one person in a turn."
@@ -183,6 +183,12 @@ test "a reason can have a \"when\" of its own, if its deed has a cue" {
   }
 }
 
+test "a \"so\" that begins no reason drops nothing" {
+  line = each("Pape, be so kind as to wave when Maam comes", "Pape, when Maam comes, so wave")
+  expect_heard(line, :pape, [:on_cue(:wave, :maam_coming)])
+  expect_refused(each("Pape, so when lion, wave", "Pape, wave two or so beats after Maam comes"))
+}
+
 test "a word that could begin a reason needn't" {
   word = each("because", "since", "so")
   expect_heard("pape wave {word}", :pape, [:on_cue(:wave, :word(word))])
@@ -195,9 +201,16 @@ test "a word that could begin a reason needn't" {
 
 test "a phrase that begins \"with\" changes no whole cue, on either side" {
   set_time_limit(120s)
-  phrase = each("with your scarf", "with a whistle", "with Fatou at the gate", "with the crowd")
+  phrase = each(
+    "with your scarf",
+    "with your whistle",
+    "with a song",
+    "with Fatou at the gate",
+    "with the crowd",
+  )
+  comma = each("", ",")
   for (cue_text, cue) in requests.cues {
-    for line in wordings(:pape, "wave", "{cue_text}{each("", ",")} {phrase}") {
+    for line in wordings(:pape, "wave", "{cue_text}{comma} {phrase}") {
       expect_heard(line, :pape, [:on_cue(:wave, cue)])
     }
   }

@@ -255,7 +255,7 @@ fn owner(who: Helper, cue: Cue, before: [Text], rest: [Text]) -> Owner {
     return if rest.size == 1 or is_in(verb, walk_verbs) { :cue } else { :cue_if_a_deed_follows }
   }
 
-  if is_in(last, unfinished) { return :cue }
+  if is_in(last, unfinished) or before is [.., "with", "your"] { return :cue }
   if is_in(verb, cue_say_verbs) and not is_in(last, "he she") { return :cue }
   if is_in(verb, "clear part") {
     if is_in(last, "is are") or is_in(second, "of for") { return :cue }

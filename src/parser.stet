@@ -7,6 +7,7 @@ import ./drums
 import ./favor_parser { Preface, favors }
 import ./game { Act, Game }
 import ./leading_cue
+import ./remarks
 import ./second_act
 import ./second_helper
 import ./sentence { Sentence }
@@ -55,6 +56,11 @@ fn read_command(said: Sentence, game: Game) -> Command {
 
   if words is ["i", _, ..] { return read_command(said.from(1), game) }
   if words.has("marshal") { return about_marshal(words, game) }
+  read_sentence(remarks.dropped(said), game)
+}
+
+fn read_sentence(said: Sentence, game: Game) -> Command {
+  words = said.words
   verb = words[0]
   rest = words[1..]
   if is_in(verb, say_verbs) { return :act(:shout(cue_parser.cue_word(rest))) }
