@@ -388,3 +388,33 @@ test "to wave a scarf is to wave, but a scarf can be another deed's cue" {
   expect sitting.respond("mbaye drum scarf")[0]
     .ends_with("Mbaye will drum the crowd apart when he sees someone wave.")
 }
+
+test "a signal that its giver can't give costs nothing" {
+  var sitting = Session.new()
+  for line in [
+    "Pape, whistle when you see me wave",
+    "Awa, when you hear me whistle, wave",
+    "Mbaye, drum on my whistle",
+  ] {
+    sitting.expect_free_refusal(
+      line,
+      "Your arms are full of Saliou's bottles. Your voice is what you have.",
+    )
+  }
+
+  sitting.expect_free_refusal(
+    "Awa, wave when Fatou whistles",
+    "Fatou can't whistle. That's a job for Pape.",
+  )
+  for line in [
+    "Pape, when you hear the steward whistle, wave",
+    "Pape, whistle when you see Maam wave",
+  ] {
+    sitting.expect_free_refusal(line, wording.puzzle(:no_cue))
+  }
+
+  expect sitting.respond("Mbaye, drum when Pape waves to me")[0]
+    .ends_with("Mbaye will drum the crowd apart when he sees Pape wave.")
+  expect sitting.respond("Awa, wave when someone whistles")[0]
+    .ends_with("Awa will wave when she hears Pape's whistle.")
+}
