@@ -1,8 +1,9 @@
 // A helper does only what I told them, and waits only for the cue that I gave them.
 import ./any_request { wordings }
-import ./cast { Cue, Deed, Helper }
+import ./cast { Cue, Deed, Helper, Obstacle }
 import ./requests { expect_heard, expect_refused }
-import ./whole_line { expect_answer, reading }
+import ./session { Session }
+import ./whole_line { expect_answer, listening_for, reading }
 
 const one_person = "There's time to talk to only one person in a turn."
 
@@ -244,5 +245,111 @@ test "to wave a scarf is just to wave, in any request" {
     line = request.replace("wave", "wave{scarf}")
     expect (line, reading(line)) == (line, reading(request))
     expect reading("{request} with your scarf") == reading(request)
+  }
+}
+
+table Signal | verb: Str | noun: Str | sense: Str | deed: Deed         | cue: Cue {
+  wave       | "wave"    | "wave"    | "see"      | :wave              | :any_wave
+  whistle    | "whistle" | "whistle" | "hear"     | :whistle           | :whistle
+  song       | "sing"    | "song"    | "hear"     | :clear(:entourage) | :song
+  drum       | "drum"    | "drum"    | "hear"     | :clear(:crowd)     | :drum
+}
+
+// Each way of asking Samba to shout on a signal, whose giver is called by these three forms.
+fn lines_awaiting(signal: Signal, subject: Str, object: Str, owner: Str) -> List<Text> {
+  cues: List<Text> = [
+    "{subject} {signal.verb}s",
+    "{subject} starts to {signal.verb}",
+    "you {signal.sense} {object} {signal.verb}",
+    "you {signal.sense} {owner} {signal.noun}",
+    "you {signal.sense} a {signal.noun} from {object}",
+    "Pape {signal.sense}s {object} {signal.verb}",
+  ]
+  terse: List<Text> = [
+    "samba shout go {object} {signal.verb}",
+    "Samba, shout go on {owner} {signal.noun}",
+    "Samba, on {owner} {signal.noun}, shout go",
+    "on {owner} {signal.noun}, ask Samba to shout go",
+    "Samba, as {subject} {signal.verb}s, shout go",
+  ]
+  terse + cues.flat_map(cue_text => wordings(:samba, "shout go", cue_text))
+}
+
+// Returns the reply to a first line if it was free, and none if it took the turn.
+fn free_reply(start: Session, line: Str) -> Text? {
+  var sitting = copy start
+  reply = sitting.respond(line)
+  if sitting.game == start.game { reply[0] } else { none }
+}
+
+test "a helper's signal is refused just as asking them for it is, and otherwise agreed" {
+  set_time_limit(120s)
+  (signal, start) = (each(Signal.all), Session.new())
+  for giver in Helper.all {
+    name = giver.title
+    answer = free_reply(start, "{name}, {signal.verb}")
+    expect (answer is none) == giver.can(signal.deed)
+    cue = if signal == :wave { Cue.wave(giver) } else { signal.cue }
+    for line in lines_awaiting(signal, name, name, "{name}'s") {
+      // At the end of a cue that comes first, his own name only calls him.
+      if giver == :samba and line.contains("from Uncle Samba,") { continue }
+      expect (line, free_reply(start, line)) == (line, answer)
+      if answer is none { expect_heard(line, :samba, [:on_cue(:shout("go"), cue)]) }
+    }
+  }
+}
+
+test "my own signal gets the answer that \"when I wave\" gets" {
+  for line in lines_awaiting(each(Signal.all), "I", "me", each("my", "my first")) {
+    expect_answer(line, reading("Pape, whistle when I wave"))
+  }
+
+  expect_answer("Pape, whistle when you see me wave", "Your arms", listening_for(["wave"]))
+}
+
+test "a signal of Maam's or an obstacle's is no cue" {
+  set_time_limit(120s)
+  signal = each(Signal.all)
+  for name in Obstacle.all.map(obstacle => Text(obstacle.title)) + ["Maam", "my grandmother"] {
+    for line in lines_awaiting(signal, name, name, "{name}'s") {
+      expect_answer(line, "When, exactly?")
+    }
+  }
+}
+
+test "a signal is agreed if the game doesn't know its giver" {
+  (signal, name) = (each(Signal.all), each("someone", "the referee", "my friend"))
+  for line in wordings(:samba, "shout go", "{name} {signal.verb}s") {
+    expect_heard(line, :samba, [:on_cue(:shout("go"), signal.cue)])
+  }
+}
+
+test "whoever else is named beside a signal isn't its giver" {
+  (cue_text, cue) = each(
+    ("Pape waves to me", Cue.wave(:pape)),
+    ("Pape gives me a wave", Cue.wave(:pape)),
+    ("my cousin waves", Cue.wave(:awa)),
+    ("I see Awa wave", Cue.wave(:awa)),
+    ("I ask Pape to whistle", Cue.whistle),
+    ("Maam hears the whistle", Cue.whistle),
+    ("someone in the crowd whistles", Cue.whistle),
+    ("Yacine sings to the entourage", Cue.song),
+    ("you hear Maam's rhythm", Cue.drum),
+  )
+  expect_heard("Samba, shout go when {cue_text}", :samba, [:on_cue(:shout("go"), cue)])
+  expect_heard("Samba, when {cue_text}, shout go", :samba, [:on_cue(:shout("go"), cue)])
+  expect_heard("Samba, wave to Awa {each("on the song", "as the song starts")}", :samba, [
+    :on_cue(:wave, :song),
+  ])
+}
+
+test "a signal that can't come isn't passed over because the request has another cue" {
+  own = each("on my whistle", "on Fatou's song", "on the crowd's drum", "fatou whistle")
+  for line in wordings(:pape, each("wave {own}", "whistle and wave {own}"), "I shout lion") {
+    expect_refused(line)
+  }
+
+  for line in wordings(:yacine, "sing {each("my", "Maam's")} song", "I shout lion") {
+    expect_heard(line, :yacine, [:on_cue(:clear(:entourage), :word("lion"))])
   }
 }

@@ -112,7 +112,7 @@ test "a beat that isn't counted is no delay" {
 const all_together = "Promises are released all together."
 
 // Pape has promised to whistle on each of these words.
-fn listening_for(words: [Str]) -> Game {
+pub fn listening_for(words: [Str]) -> Game {
   var game = Game.new(evening.first())
   _ = game.play(:ask(:pape, words.map(word => Favor.on_cue(:whistle, :word(word)))))
   game
