@@ -22,6 +22,7 @@
 15. The prompt always shows the room that I really have.
 16. What I tell a second helper after a comma is never done or promised by the first.
 17. Giving a reason never changes what's promised.
+18. Nobody agrees to wait for a signal that I, or the helper whom I name, can't give.
 
 ## Other rules that a player would notice
 - Punctuation separates words, but an apostrophe doesn't. Case and accents are ignored.
@@ -43,7 +44,10 @@
   Just after a cue about Maam's place or an open way, one on her route is refused as unclear.
 - `whistle, when Maam comes, wave` is refused, since the cue could be either deed's.
 - After "when you see" or "hear" someone, a verb before the comma is theirs, if a deed follows it:
-  `Pape, when you hear the steward whistle, wave` asks only for a wave.
+  `Pape, when you see the crowd part, wave` asks only for a wave.
+- A wave, whistle, song or drum is refused if its named giver can't give it. Mine gets the answer to
+  `when I wave`, a helper's the answer to asking them for it, and Maam's or an obstacle's "When,
+  exactly?" But `Maam's rhythm` is Mbaye's drum.
 - A deed has one cue. Two cues for it are refused, as in `wave on the song when I shout lion`, and so
   is a cue with no deed.
 - A cue is about its subject, and is noticed by the one who promises, whoever is said to see it.
@@ -68,6 +72,7 @@
 - In `go to Awa and ask her to wave`, "her" is Awa and no cue, and likewise after "tell".
 - After a word to shout, only "too" and "as well" are passed over. `shout big lion when…` is refused.
 - An agreed word is the cue by itself or after "hear", but `the whistle` is always Pape's.
+  So once WHISTLE is agreed, `when you hear me whistle` waits for that word.
 - A walk ends at the first place that it doesn't come from or pass, so `go through the gate` is refused.
 - A deed's own object isn't its cue in a list: `wave and fetch Maam when…` shares the cue, even if
   someone is listening for MAAM.

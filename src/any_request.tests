@@ -173,8 +173,12 @@ expect misheard("Pape, when you hear the drum call, please wave", Act.ask(:pape,
 ])) == none
 
 test "a verb just before a cue's comma is the cue's" {
-  for line in wordings(:pape, "whistle", each("you see Maam wave", "you see her wave")) {
+  for line in wordings(:pape, "whistle", "you see her wave") {
     expect_heard(line, :pape, [:on_cue(:whistle, :any_wave)])
+  }
+
+  for line in wordings(:pape, "whistle", "you see Maam wave") {
+    expect parser.parse(Sentence.of(line), listening_for([])) fails :cannot_give(:other, :wave)
   }
 }
 

@@ -2,6 +2,7 @@
 import ./drums
 import ./cast { Cue, Obstacle }
 import ./game { Game }
+import ./givers
 import ./verbs { say_verbs }
 import ./vocabulary {
   Puzzle, figure_named, figures, first_helper, first_obstacle, first_place, is_in, mentions,
@@ -70,7 +71,9 @@ pub fn cue_word(words: [Text]) -> Text {
 // Fails with a Puzzle.
 pub fn parse(words: [Text], game: Game) -> Cue {
   reject_placeless(vocabulary.first_clause(words), game)
-  rough_cue(words, game)
+  cue = rough_cue(words, game)
+  givers.reject_unable(without_remark(words, game), cue)
+  cue
 }
 
 // Fails with a Puzzle on "Maam reaches the crowd" and "Maam leaves the yard".
@@ -82,7 +85,7 @@ pub fn reject_placeless(cue_words: [Text], game: Game) {
 }
 
 // This is for finding where a cue ends, and not for a promise, since it takes "Maam leaves the
-// yard" for any sight of her. Fails with a Puzzle.
+// yard" for any sight of her, and "Fatou whistles" for Pape's whistle. Fails with a Puzzle.
 pub fn rough_cue(words: [Text], game: Game) -> Cue {
   if mentions(words, "and then") { fail Puzzle.two_cues }
   cue = likeliest_cue(words, game)
@@ -131,7 +134,8 @@ fn likeliest_cue(cue_words: [Text], game: Game) -> Cue {
 
   // Even if someone is listening for WHISTLE, "the whistle" is Pape's.
   is_agreed = content is [word] and game.agreed_words().has(word)
-  if is_agreed and words is [_] | [.., "hear" | "hears" | "me", _] { return :word(content[0]) }
+  is_heard = words is [_] | [.., "hear" | "hears", _] | ["me", _] | [.., "hear" | "hears", "me", _]
+  if is_agreed and is_heard { return :word(content[0]) }
 
   // A wrestler can be named in a signal, as in "Yacine sings Ngor's line", but can't give one.
   named = figures(words)
@@ -190,13 +194,13 @@ pub fn without_onlooker(words: [Text]) -> [Text] {
 fn signal(words: [Text]) -> Cue? {
   if words is ["i", verb, ..] and is_in(verb, "wave whistle sing drum") { fail Puzzle.hands_full }
   if mentions(words, "signal cue") { fail Puzzle.not_one_word }
-  if mentions(words, "wave waves waving scarf") {
+  if mentions(words, givers.wave_words) {
     return if first_helper(words) is some(who) { :wave(who) } else { :any_wave }
   }
 
-  if mentions(words, "whistle whistles whistling") { return :whistle }
-  if mentions(words, "song sing sings singing") { return :song }
-  if mentions(words, "drum drums drumming play plays rhythm") { return :drum }
+  if mentions(words, givers.whistle_words) { return :whistle }
+  if mentions(words, givers.song_words) { return :song }
+  if mentions(words, givers.drum_words) { return :drum }
   none
 }
 

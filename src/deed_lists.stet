@@ -87,7 +87,10 @@ fn follows_release(who: Helper, request: Sentence, verb: Size, at: Size, game: G
 
   // "Pape, forget, whistle" may be "forget the whistle", with commas in it.
   if is_post or is_verb(who, first) { return not objects.is_empty() }
-  opening = leading_cue.read(who, request.from(at), game) catch _ { return false }
+  opening = leading_cue.read(who, request.from(at), game) catch puzzle {
+    return puzzle is :cannot_give(..)
+  }
+
   opening?.deed_at is not none
 }
 

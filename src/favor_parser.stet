@@ -25,7 +25,11 @@ pub data Preface { cue_words: List<Text>, has_when: Bool }
 // Reads one or more clauses that are joined by "and", "then" or a comma. Fails with a Puzzle.
 pub fn favors(who: Helper, said: Sentence, game: Game, preface: Preface? = none) -> List<Favor> {
   for order in second_helper.orders(who, said) {
-    is_cue = is_only_cue(who, said, order, game, preface) catch _ { false }
+    is_cue = is_only_cue(who, said, order, game, preface) catch puzzle {
+      if puzzle is :cannot_give(..) { fail puzzle }
+      false
+    }
+
     if not is_cue { fail Puzzle.two_helpers }
   }
 
@@ -47,6 +51,7 @@ fn is_only_cue(who: Helper, said: Sentence, order: Order, game: Game, preface: P
   }
 
   uncued = read_favors(who, said.cut(order.start, end), game, preface)
+  if uncued.all(favor => deed_of(favor) is none or is_cued(favor)) { return false }
   cued = read_favors(who, said, game, preface)
   cued.map(deed_of) == uncued.map(deed_of) and cued.count(is_cued) > uncued.count(is_cued)
 }
@@ -200,7 +205,7 @@ fn has_own_time(who: Helper, head: [Text], is_last: Bool, game: Game) -> Bool {
 
   // The last deed can have any words after it, as it could if its cue came next.
   alone = head_favors(who, head, none, game) catch puzzle {
-    return not is_last or puzzle is :no_place_for_maam
+    return not is_last or puzzle is :no_place_for_maam | :cannot_give(..)
   }
 
   alone.any(favor => cue_of(favor) is not none)
@@ -248,6 +253,13 @@ fn plain_cue(who: Helper, words: [Text], game: Game) -> Cue? {
   if not has_own_time(who, head, true, game) { return none }
   alone = head_favors(who, head, none, game) catch puzzle {
     if puzzle is :no_place_for_maam and head.has("on") { fail puzzle }
+
+    // "Sing my song" names the deed twice, and no cue.
+    if puzzle is :cannot_give(_, signal)
+        and (head.has("on") or deed_named(who, head[0], []) != signal) {
+      fail Puzzle.two_cues
+    }
+
     return none
   }
 

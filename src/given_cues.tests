@@ -260,6 +260,7 @@ fn lines_awaiting(signal: Signal, subject: Str, object: Str, owner: Str) -> List
   cues: List<Text> = [
     "{subject} {signal.verb}s",
     "{subject} starts to {signal.verb}",
+    "{owner} {signal.noun} starts",
     "you {signal.sense} {object} {signal.verb}",
     "you {signal.sense} {owner} {signal.noun}",
     "you {signal.sense} a {signal.noun} from {object}",
@@ -269,6 +270,7 @@ fn lines_awaiting(signal: Signal, subject: Str, object: Str, owner: Str) -> List
     "samba shout go {object} {signal.verb}",
     "Samba, shout go on {owner} {signal.noun}",
     "Samba, on {owner} {signal.noun}, shout go",
+    "Samba, after {owner} {signal.noun}, shout go",
     "on {owner} {signal.noun}, ask Samba to shout go",
     "Samba, as {subject} {signal.verb}s, shout go",
   ]

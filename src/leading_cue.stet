@@ -35,7 +35,8 @@ pub fn read(who: Helper, request: Sentence, game: Game) -> Opening? {
   words = request.words
   marker = try opening_marker(who, words)
   rest = words[marker + 1..]
-  if deed_start(who, request.from(marker + 1), 1, game) is some(at) {
+  from = if owned_signal(who, request, marker) is some(signal) { signal - marker } else { 1 }
+  if deed_start(who, request.from(marker + 1), from, game) is some(at) {
     cue_words = without_links(who, rest[..at])
     if is_doubtful(cue_words, rest[cue_words.size..at]) { fail Puzzle.no_deed(who) }
     return Opening { cue: cue_parser.parse(cue_words, game), deed_at: marker + 1 + at }
@@ -45,6 +46,22 @@ pub fn read(who: Helper, request: Sentence, game: Game) -> Opening? {
   clause = first_clause(rest)
   if clause.size < rest.size { cue_parser.reject_placeless(clause, game) }
   Opening { cue: cue_parser.rough_cue(clause, game), deed_at: none }
+}
+
+// Finds the noun in "on Awa's whistle, wave" and "when Awa's whistle sounds", which is no deed.
+fn owned_signal(who: Helper, request: Sentence, marker: Size) -> Size? {
+  phrase = request.phrase_at(marker)
+  at = try phrase.find_where(word => is_in(word, "wave whistle drum"))
+  name = without(phrase[..at], "{phrase[0]} the my")
+  if name.is_empty() or name.any(word => figure_named(word) is none) { return none }
+  is_noun = if phrase.get(at + 1) is some(next) {
+    is_in(next, "sounds blows starts begins comes")
+  } else {
+    is_in(phrase[0], "on upon after")
+      and has_deed_after_comma(who, request, marker + at, request.words.size)
+  }
+
+  if is_noun { marker + at } else { none }
 }
 
 // "On" begins a cue only in a clause that has no "when".
@@ -103,7 +120,7 @@ pub fn read_unmarked(
   is_object = (deed is :bring and cue == :maam_coming)
     or (deed is :clear(obstacle) and cue == :clear(obstacle))
   if is_object { return none }
-  cue_parser.reject_placeless(cue_words, game)
+  _ = cue_parser.parse(cue_words, game)  // This refuses a cue that's only roughly right.
   if cue_words.size > 2 and not mentions(cue_words[..2], "as while moment time") {
     fail Puzzle.no_cue
   }
@@ -156,7 +173,8 @@ fn deed_start(who: Helper, said: Sentence, from: Size, game: Game) -> Size? {
 
     if any each in before.size..=at { is_pause(said, each) } { return at }
     if is_in_second_cue(who, words[..at], words[at]) { continue }
-    if lacks_verb(without_onlooker(before)) and has_deed_after_comma(who, said, at, end) {
+    if lacks_verb(without_onlooker(before), words[at - 1])
+        and has_deed_after_comma(who, said, at, end) {
       continue
     }
 
@@ -206,10 +224,12 @@ pub fn is_pause(request: Sentence, at: Size) -> Bool {
   (is_shouted and last != "out") or not is_in(last, "{say_verbs} word out is are {unfinished}")
 }
 
-// "You see the steward" is a whole cue, but may go on to say what he does.
-fn lacks_verb(cue_words: [Text]) -> Bool {
-  mentions(cue_words, "see sees hear hears")
-    and without(cue_words, fillers).all(
+// "You see the steward" and "the steward starts" are whole cues, but may go on to say what he does.
+// `last` is the word before the verb that would say so.
+fn lacks_verb(cue_words: [Text], last: Str) -> Bool {
+  is_starting = last == "to" and mentions(cue_words, cue_parser.starting)
+  (is_starting or mentions(cue_words, "see sees hear hears"))
+    and without(cue_words, "{fillers} {cue_parser.starting}").all(
       word => figure_named(word) is not none or (place_named(word) is not none and word != "drums")
     )
 }
@@ -272,7 +292,7 @@ fn owner_after_subject(who: Helper, cue: Cue, before: [Text], rest: [Text]) -> O
   subject = without(before, "{fillers} {links} {cue_parser.starting}")
   verb = rest[0]
   next = without(rest[1..], "the a an").first() else ""
-  is_heard = mentions(before, "hear hears") and is_in(verb, "{say_verbs} sing")
+  is_heard = mentions(before, "hear hears") and is_in(verb, "{say_verbs} sing whistle drum")
 
   // Nothing but a helper can "clear the crew".
   if obstacle_named(next) is not none and verb != "pass" { return :deed }

@@ -1,8 +1,11 @@
 // The names that the player can use, and the ways that a sentence can fail to make sense.
 import ./arena { Place }
-import ./cast { Helper, Obstacle }
+import ./cast { Deed, Helper, Obstacle }
 
 pub type Figure = helper(Helper) | obstacle(Obstacle) | maam | saliou | rival
+
+// Whoever is said to give a signal. Maam and the obstacles are `other`.
+pub type Giver = player | helper(Helper) | other
 
 // Commands that take no turn.
 pub type Aside =
@@ -37,6 +40,7 @@ pub type Puzzle =
   | delay
   | partial_release
   | hands_full
+  | cannot_give(Giver, Deed)
   | procession_cue
   | no_need_to_walk(Helper)
   | marshal_named

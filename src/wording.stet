@@ -105,7 +105,7 @@ pub fn puzzle(what: Puzzle) -> Text {
     :two_acts => "There's time for only one thing in a turn."
     :no_deed(who) =>
       "{who.title} doesn't follow. TALK TO {loud(who.name)} to hear what {who.they} can do."
-    :no_cue =>
+    :no_cue | :cannot_give(:other, _) =>
       "When, exactly? A cue can be a word (WHEN I SHOUT LION), a wave, the whistle, the song, the "
         + "drum, a way that opens (WHEN THE GATE IS CLEAR), or Maam (WHEN MAAM REACHES THE YARD)."
     :two_cues => "A promise has one cue. Join two promises with AND."
@@ -120,7 +120,9 @@ pub fn puzzle(what: Puzzle) -> Text {
       "People take up a post at once, not on a cue. Try PAPE GO TO THE STANDS AND WAVE WHEN..."
     :delay => "People act on the beat after their cue. To have it later, name a later cue."
     :partial_release => "Promises are released all together. Say FORGET IT, and ask again."
-    :hands_full => "Your arms are full of Saliou's bottles. Your voice is what you have."
+    :hands_full | :cannot_give(:player, _) =>
+      "Your arms are full of Saliou's bottles. Your voice is what you have."
+    :cannot_give(:helper(who), signal) => refusal(:cannot(who, signal))
     :procession_cue =>
       "Only you know Saliou well enough to pick his moment. Agree on a word to shout."
     :no_need_to_walk(who) =>
