@@ -418,3 +418,25 @@ test "a signal that its giver can't give costs nothing" {
   expect sitting.respond("Awa, wave when someone whistles")[0]
     .ends_with("Awa will wave when she hears Pape's whistle.")
 }
+
+test "a second cue for one deed costs nothing, whether or not anyone is listening for it" {
+  var sitting = Session.new()
+  one_cue = "A promise has one cue. Join two promises with AND."
+  for line in [
+    "Pape, repeat tiger when I shout lion",
+    "Pape, when I shout lion, repeat tiger",
+    "Pape, wave on tiger when I shout lion",
+  ] {
+    sitting.expect_free_refusal(line, one_cue)
+  }
+
+  for line in ["Pape, repeat lion when I shout lion", "awa wave tiger"] {
+    _ = sitting.respond(line)
+  }
+
+  sitting.expect_free_refusal("Fatou, repeat tiger when I shout lion", one_cue)
+  expect sitting.respond("promises")[0].lines() == [
+    "Pape will shout LION when he hears the word LION.",
+    "Awa will wave when she hears the word TIGER.",
+  ]
+}
