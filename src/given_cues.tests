@@ -1,7 +1,9 @@
 // A helper does only what I told them, and waits only for the cue that I gave them.
 import ./any_request { wordings }
 import ./cast { Cue, Deed, Helper, Obstacle }
+import ./parser
 import ./requests { expect_heard, expect_refused }
+import ./sentence { Sentence }
 import ./session { Session }
 import ./whole_line { expect_answer, listening_for, reading }
 
@@ -353,5 +355,65 @@ test "a signal that can't come isn't passed over because the request has another
 
   for line in wordings(:yacine, "sing {each("my", "Maam's")} song", "I shout lion") {
     expect_heard(line, :yacine, [:on_cue(:clear(:entourage), :word("lion"))])
+  }
+}
+
+const one_cue = "A promise has one cue."
+
+test "a deed that names a word as its cue can be given no other cue" {
+  set_time_limit(120s)
+  game = listening_for([each("lion", "tiger")])
+  deed = each(
+    "repeat tiger",
+    "echo the word tiger",
+    "pass tiger on",
+    "pass on tiger",
+    "relay tiger loudly",
+    "wave on tiger",
+    "wave to Mbaye on tiger",
+    "shout tiger on tiger",
+    "bring Maam on the word tiger",
+    "help Maam in on tiger too",
+  )
+  for (cue_text, _) in requests.cues {
+    for line in wordings(:awa, deed, cue_text) { expect_answer(line, one_cue, game) }
+  }
+}
+
+test "Maam is a second cue too, after \"on\"" {
+  for line in wordings(:pape, "whistle on Maam", "I shout lion") { expect_answer(line, one_cue) }
+}
+
+test "a deed that names the same word as its \"when\", or no word, has one cue" {
+  game = listening_for([each("lion", "tiger")])
+  shout = Deed.shout("lion")
+  (deed_text, deed) = each(
+    ("repeat lion", shout),
+    ("repeat it", shout),
+    ("repeat this", shout),
+    ("repeat the word", shout),
+    ("repeat what you hear", shout),
+    ("repeat loudly", shout),
+    ("pass it on quickly", shout),
+    ("pass the word on", shout),
+    ("wave on lion", Deed.wave),
+    ("wave Maam on through", Deed.wave),
+  )
+  meant = parser.Command.act(:ask(:awa, [:on_cue(deed, :word("lion"))]))
+  for line in wordings(:awa, deed_text, "I shout lion") {
+    expect (line, parser.parse(Sentence.of(line), game)) == (line, meant)
+  }
+}
+
+test "in a list, a deed keeps its own word and the others get the \"when\", on either side" {
+  game = listening_for([each("lion", "tiger")])
+  (deed_text, deed) = each(("repeat tiger", Deed.shout("tiger")), ("wave on tiger", Deed.wave))
+  meant = parser.Command.act(:ask(:pape, [:on_cue(:whistle, :song), :on_cue(deed, :word("tiger"))]))
+  for line in wordings(:pape, "whistle and {deed_text}", "Yacine sings") {
+    expect (line, parser.parse(Sentence.of(line), game)) == (line, meant)
+  }
+
+  for line in wordings(:pape, "go to the stands and {deed_text}", "Yacine sings") {
+    expect_answer(line, one_cue, game)
   }
 }
