@@ -49,7 +49,8 @@
   `when I wave`, a helper's the answer to asking them for it, and Maam's or an obstacle's "When,
   exactly?" But `Maam's rhythm` is Mbaye's drum.
 - A deed has one cue. Two cues for it are refused, as in `wave on the song when I shout lion`, and so
-  is a cue with no deed.
+  is a cue with no deed. A word after "on" or "repeat" is a cue whether or not anyone is listening for
+  it, so `repeat tiger when I shout lion` has two. `repeat it` and `repeat lion` add none to LION.
 - A cue is about its subject, and is noticed by the one who promises, whoever is said to see it.
 - A reason after "because", "since" or "so" is passed over anywhere in a request, with any negative,
   delay or deed in it. So `go to the stands so you can wave when…` is refused as a post on a cue.
@@ -68,7 +69,8 @@
 - In a request with a "when" (or "once" and the like), a word that nobody is listening for yet is a
   cue only after a "when" or "on" of its own. Otherwise it's passed over, and if that leaves its deed
   with no cue, the request is refused. But the word after "repeat" (or "echo", "relay" or "pass") is
-  its cue without one, so in `wave and repeat tiger when I shout lion`, LION is only the wave's.
+  its cue without one, so in `wave and repeat tiger when I shout lion`, LION is only the wave's,
+  as it is in `wave and whistle on tiger when I shout lion`.
 - In `go to Awa and ask her to wave`, "her" is Awa and no cue, and likewise after "tell".
 - After a word to shout, only "too" and "as well" are passed over. `shout big lion when…` is refused.
 - An agreed word is the cue by itself or after "hear", but `the whistle` is always Pape's.

@@ -97,13 +97,14 @@ fn group_favors(who: Helper, group: Group, has_when: Bool, game: Game) -> List<F
     return cued_favors(who, only.head, cue, game)
   }
 
-  // In "wave and repeat tiger when lion", the last deed has its cue, so LION is the wave's.
+  // In "wave and repeat tiger when lion", the last deed has its cue, so LION is the wave's. So it
+  // is in "wave and whistle on tiger when lion".
   if group.leading is none
       and group.clauses is [_, .., last]
       and last.stated is some(cue)
       and group.clauses.count(clause => clause.stated is not none) == 1
-      and is_repeat(who, last.head)
-      and has_new_word(who, last.head, game) {
+      and terse_cue(who, last.head, game) is :word(word)
+      and (is_repeat(who, last.head) or named_word(who, last.head, game) == word) {
     uncued = group.clauses.map(clause => Clause { head: clause.head, stated: none })
     return group_favors(who, Group { leading: cue, clauses: uncued }, has_when, game)
   }
@@ -241,9 +242,37 @@ table objects_of(deed: Deed) -> Str {
 }
 
 fn cued_favors(who: Helper, head: [Text], cue: Cue, game: Game) -> List<Favor> {
-  if plain_cue(who, head, game) is some(own) and own != cue { fail Puzzle.two_cues }
+  own = named_word(who, head, game).map(word => Cue.word(word)) else plain_cue(who, head, game)
+  if own is not none and own != cue { fail Puzzle.two_cues }
   if deed_by_object(who, head) is some(deed) { return [:on_cue(deed, cue)] }
   head_favors(who, head, cue, game)
+}
+
+// Returns the word in "wave on tiger" or "repeat tiger", whether or not anyone is listening for it.
+fn named_word(who: Helper, head: [Text], game: Game) -> Text? {
+  deed_at = try head.find_where(word => {
+    (is_verb(who, word) and not is_in(word, "{walk_verbs} {stay_verbs}"))
+      or figure_named(word) is :maam | :obstacle(_)
+  })
+
+  objects = head[deed_at + 1..]
+  if is_repeat(who, head) and lone_word(objects, game) is some(word) { return word }
+  word = try lone_word(objects[try objects.find("on") + 1..], game)
+  cue = cue_parser.parse([word], game) catch _ { return none }
+  if cue == :word(word) and has_cue_after_on(head) { word } else { none }
+}
+
+// Returns the word that these begin with, unless it only describes a deed, as "loudly" does, or
+// begins a longer phrase, as in "what you hear".
+fn lone_word(words: [Text], game: Game) -> Text? {
+  named = words[words.first_items(2).find("word").map(at => at + 1) else 0..]
+  word = try named.first()
+  others = "{describers} {cue_parser.fillers} this everything on in from through well now"
+  describes = is_in(word, others) or word.ends_with("ly")
+  is_word = not describes or (named.size == 1 and word != "it" and game.agreed_words().has(word))
+  next = named.get(1) else "on"
+  is_alone = (is_in(next, others) and not is_in(next, cue_parser.fillers)) or next.ends_with("ly")
+  if is_word and is_alone { word } else { none }
 }
 
 // Returns the cue in "wave on the song", but none where the words may only say more about the deed,
@@ -265,7 +294,9 @@ fn plain_cue(who: Helper, words: [Text], game: Game) -> Cue? {
 
   some(:on_cue(deed, cue)) = alone.last() else return none
   is_new_word = cue is :word(word) and not game.agreed_words().has(word)
-  is_object = cue == :maam_coming or (first_place(head) is not none and not head.has("on"))
+  is_on_maam = head is [.., "on", name] and figure_named(name) is :maam
+  is_object = (cue == :maam_coming and not is_on_maam)
+    or (first_place(head) is not none and not head.has("on"))
   if is_new_word or is_object or Task { who, deed }.gives(cue) { none } else { cue }
 }
 

@@ -370,6 +370,7 @@ test "a deed that names a word as its cue can be given no other cue" {
     "pass on tiger",
     "relay tiger loudly",
     "wave on tiger",
+    "wave on word tiger",
     "wave to Mbaye on tiger",
     "shout tiger on tiger",
     "bring Maam on the word tiger",
