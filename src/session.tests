@@ -440,3 +440,15 @@ test "a second cue for one deed costs nothing, whether or not anyone is listenin
     "Awa will wave when she hears the word TIGER.",
   ]
 }
+
+test "a deed with \"now\" before its verb is done at once, unless it has a cue of its own" {
+  whistles = "Pape will whistle when he hears the word LION."
+  var sitting = Session.new()
+  expect sitting.respond("Pape, when I shout lion, whistle and now wave")[0]
+    .ends_with("{whistles} {waves_now}")
+  _ = sitting.respond("undo")
+  expect sitting.respond("Pape, now wave, then whistle when I shout lion")[0]
+    .ends_with("{waves_now} {whistles}")
+  _ = sitting.respond("Awa, now wave when I shout lion")
+  expect sitting.respond("promises")[0] == "{whistles}\nAwa will wave when she hears the word LION."
+}
