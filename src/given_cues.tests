@@ -1,6 +1,7 @@
 // A helper does only what I told them, and waits only for the cue that I gave them.
 import ./any_request { wordings }
 import ./cast { Cue, Deed, Helper, Obstacle }
+import ./game { Favor }
 import ./parser
 import ./requests { expect_heard, expect_refused }
 import ./sentence { Sentence }
@@ -417,4 +418,46 @@ test "in a list, a deed keeps its own word and the others get the \"when\", on e
   for line in wordings(:pape, "go to the stands and {deed_text}", "Yacine sings") {
     expect_answer(line, one_cue, game)
   }
+}
+
+test "\"now\" means the same before a verb as after it, wherever its deed is" {
+  set_time_limit(120s)
+  joint = each(" and", ",", ", then")
+  lists: List<Text> = [
+    "wave now",
+    "wave now{joint} whistle",
+    "whistle{joint} wave now",
+    "whistle{joint} wave now{joint} shout go",
+  ]
+  for list in lists {
+    terse: List<Text> = ["Pape, {list}", "pape maam {list}", "Pape, on the song, {list}"]
+    for line in terse + wordings(:pape, list, "I shout lion") + ["pape when lion {list}"] {
+      moved = line.replace("wave now", "now wave")
+      expect (moved, reading(moved)) == (moved, reading(line))
+    }
+  }
+}
+
+test "any deed after \"now\" is done at once, and shares no cue from either side" {
+  set_time_limit(120s)
+  wave = Favor.on_cue(:wave, :song)
+  for (who, deed_text, deed) in requests.deeds {
+    for line in wordings(who, "now {deed_text} and wave", "Yacine sings") {
+      expect_heard(line, who, [:now(deed), wave])
+    }
+
+    expect_heard("{who.title}, when Yacine sings, wave and now {deed_text}", who, [
+      wave,
+      :now(deed),
+    ])
+  }
+}
+
+test "a \"now\" that isn't just before a verb hurries nothing" {
+  line = each(
+    "Pape, now I want you to whistle and wave when Maam comes",
+    "Pape, now when Maam comes, whistle and wave",
+    "Pape, when Maam comes now, whistle and wave",
+  )
+  expect_heard(line, :pape, [:on_cue(:whistle, :maam_coming), :on_cue(:wave, :maam_coming)])
 }
