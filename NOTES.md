@@ -1,5 +1,13 @@
 # Notes
 
+## Open questions for the owner
+1. Does rule 7 hold for a list whose last deed says its own time? A "when" just after that deed is
+   heard as its own. So `whistle and now wave when I shout lion` makes two promises, as it always has
+   with `wave now`, and `whistle and wave on the song when I shout lion` is refused. With the cue
+   first, only the whistle waits for LION in both. I left them, since the first may well mean a wave
+   on LION. To make them agree, widen the case for `repeat tiger` in `group_favors`, in
+   src/favor_parser.stet.
+
 ## Rules that must always hold
 1. A command that's too long is refused, and costs me nothing. One that fits is never called too long.
 2. The drums never give me more words than on the turn before, and on the last turn I get just one.
@@ -34,6 +42,8 @@
 - A request with no cue is done at once, and isn't a promise.
 - A cue that comes first is for each deed after it that has no cue of its own and doesn't say "now",
   as far as the next cue that comes first. Otherwise a deed with no cue shares the next deed's.
+- "Now" counts just before a deed's verb as it does after the deed. A deed's own cue outranks it, and
+  so does the cue of a request's only deed: `now wave when I shout lion` is a promise.
 - A comma between two deeds is heard as "and", and so is any of `; . ! ? &`. But if a request has
   one deed, no "when", and a last word that can be a cue, it's the cue: `Mbaye, drum, wave` waits
   for a wave.

@@ -8,7 +8,7 @@ import ./game { Favor, Game }
 import ./releases
 import ./second_helper { Order }
 import ./sentence { Sentence }
-import ./verbs { deed_named, is_verb, repeat_verbs, say_verbs, stay_verbs, walk_verbs }
+import ./verbs { deed_named, is_verb, repeat_verbs, say_verbs, stay_verbs, vague_verbs, walk_verbs }
 import ./vocabulary {
   Puzzle, destination, figure_named, first_place, is_in, mentions, place_named, without,
 }
@@ -112,7 +112,10 @@ fn group_favors(who: Helper, group: Group, has_when: Bool, game: Game) -> List<F
   var found = List<Favor>()
   for at, clause in reverse group.clauses {
     shared = group.leading else found.filter_map(favor => cue_of(favor)).first()
-    asked = if has_when and clause.stated is none and has_stray_word(who, clause.head, game) {
+    has_stray = has_when and clause.stated is none and has_stray_word(who, clause.head, game)
+    asked = if clause.stated is none and shared is some(cue) and follows_now(who, clause.head) {
+      hurried_favors(who, clause.head, cue, has_stray, game)
+    } else if has_stray {
       cued_favors(who, clause.head, shared else fail Puzzle.no_cue, game)
     } else {
       clause_favors(who, clause, shared, at == group.clauses.size - 1, game)
@@ -127,6 +130,36 @@ fn group_favors(who: Helper, group: Group, has_when: Bool, game: Game) -> List<F
   }
 
   found
+}
+
+// Tests whether "now" comes just before a clause's verb.
+fn follows_now(who: Helper, head: [Text]) -> Bool {
+  verb = head.find_where(word => is_verb(who, word))
+    else head.find_where(word => is_in(word, vague_verbs))
+    else return false
+
+  // In "now go to the stands to wave", it's only the post that's taken up now.
+  next = head[verb + 1..].find_where(word => is_verb(who, word)) else 0
+  head[..verb].last() == "now"
+    and not (is_in(head[verb], "{walk_verbs} {stay_verbs}")
+      and first_place(head[verb..=verb + next]) is not none)
+}
+
+// "Now wave at Mbaye" is read as if it took the `shared` cue, so that its other words are passed
+// over in the same way. Then it's done at once.
+fn hurried_favors(
+  who: Helper,
+  head: [Text],
+  shared: Cue,
+  has_stray: Bool,
+  game: Game,
+) -> List<Favor> {
+  if is_repeat(who, head) or (not has_stray and has_own_time(who, head, true, game)) {
+    return head_favors(who, head, none, game)
+  }
+
+  promised = cued_favors(who, head, shared, game) catch _ { head_favors(who, head, none, game) }
+  promised.map(favor => if favor is :on_cue(deed, _) { Favor.now(deed) } else { favor })
 }
 
 fn cue_of(favor: Favor) -> Cue? {

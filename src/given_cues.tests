@@ -453,6 +453,12 @@ test "any deed after \"now\" is done at once, and shares no cue from either side
   }
 }
 
+test "a \"now\" before a post hurries only the post" {
+  for line in wordings(:pape, "now go to the stands to wave, then whistle", "Yacine sings") {
+    expect_heard(line, :pape, [:post(:stands), :on_cue(:wave, :song), :on_cue(:whistle, :song)])
+  }
+}
+
 test "a \"now\" that isn't just before a verb hurries nothing" {
   line = each(
     "Pape, now I want you to whistle and wave when Maam comes",

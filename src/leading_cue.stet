@@ -39,7 +39,8 @@ pub fn read(who: Helper, request: Sentence, game: Game) -> Opening? {
   if deed_start(who, request.from(marker + 1), from, game) is some(at) {
     cue_words = without_links(who, rest[..at])
     if is_doubtful(cue_words, rest[cue_words.size..at]) { fail Puzzle.no_deed(who) }
-    return Opening { cue: cue_parser.parse(cue_words, game), deed_at: marker + 1 + at }
+    deed_at = with_now(who, request, marker + 1 + cue_words.size, marker + 1 + at)
+    return Opening { cue: cue_parser.parse(cue_words, game), deed_at }
   }
 
   // Unless something marks its end, the cue may run on into a deed that wasn't understood.
@@ -125,7 +126,18 @@ pub fn read_unmarked(
     fail Puzzle.no_cue
   }
 
-  Opening { cue, deed_at: start + at }
+  Opening { cue, deed_at: with_now(who, request, start + cue_words.size, start + at) }
+}
+
+// The deed at `verb` begins earlier in "when lion, now wave", but not in "when Maam comes now,
+// wave".
+fn with_now(who: Helper, request: Sentence, cue_end: Size, verb: Size) -> Size {
+  now = request.words[..verb].find_last_where(word => word != "please") else return verb
+  is_deeds = now >= cue_end
+    and request.words[now] == "now"
+    and is_any_verb(who, request.words[verb])
+    and (request.follows_comma[now] or not request.follows_comma[now + 1])
+  if is_deeds { now } else { verb }
 }
 
 pub fn is_link(who: Helper, word: Str) -> Bool { is_in(word, links) or helper_named(word) == who }
@@ -320,7 +332,7 @@ fn owner_after_subject(who: Helper, cue: Cue, before: [Text], rest: [Text]) -> O
   if is_heard or is_in(next, "past by through") { return :cue }
   could_be_hers = is_in(verb, "walk go move head pass stand wait take get make help")
     or (is_awa and is_in(verb, say_verbs))
-    or (verb == "wave" and next != "signal" and is_verb(who, next))
+    or (verb == "wave" and before.last() != "now" and next != "signal" and is_verb(who, next))
   if could_be_hers { :cue_if_a_deed_follows } else { :deed }
 }
 
