@@ -50,16 +50,26 @@ fn is_only_cue(who: Helper, said: Sentence, order: Order, game: Game, preface: P
     if has_more or head_favors(order.who, told, none, game) is not [:now(_)] { return false }
   }
 
-  uncued = read_favors(who, said.cut(order.start, end), game, preface)
-  if uncued.all(favor => deed_of(favor) is none or is_cued(favor)) { return false }
+  uncued = uncued_favors(who, said.cut(order.start, end), game, preface)
+  if not uncued.any(favor => favor is :now(_)) { return false }
+  cue = cue_parser.parse(cue_words, game)
   cued = read_favors(who, said, game, preface)
-  cued.map(deed_of) == uncued.map(deed_of) and cued.count(is_cued) > uncued.count(is_cued)
+  cued.map(deed_of) == uncued.map(deed_of)
+    and cued.filter_map(cue_of).count(own => own == cue)
+      > uncued.filter_map(cue_of).count(own => own == cue)
 }
 
-// The APART in "drum the crowd apart" gives way to a real cue.
-fn is_cued(favor: Favor) -> Bool {
-  cue = cue_of(favor) else return false
-  not (cue is :word(word) and is_in(word, describers))
+// Reads what's left of a request without a cue. The APART in "drum the crowd apart" isn't another.
+fn uncued_favors(who: Helper, rest: Sentence, game: Game, preface: Preface?) -> List<Favor> {
+  is_one_deed = preface is none
+    and not rest.words.is_empty()
+    and rest.phrase_at(0) == rest.words
+    and not mentions(rest.words, "and then {cue_parser.cue_markers}")
+  if is_one_deed {
+    hurried_favors(who, rest.words, :any_wave, false, game)
+  } else {
+    read_favors(who, rest, game, preface)
+  }
 }
 
 fn read_favors(who: Helper, said: Sentence, game: Game, preface: Preface?) -> List<Favor> {

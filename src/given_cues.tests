@@ -1,9 +1,9 @@
 // A helper does only what I told them, and waits only for the cue that I gave them.
 import ./any_request { wordings }
 import ./cast { Cue, Deed, Helper, Obstacle }
-import ./game { Favor }
+import ./game { Act, Favor }
 import ./parser
-import ./requests { expect_heard, expect_refused }
+import ./requests { expect_heard, expect_refused, misheard }
 import ./sentence { Sentence }
 import ./session { Session }
 import ./whole_line { expect_answer, listening_for, reading }
@@ -85,6 +85,19 @@ test "what another helper does is the cue of a deed that has no other" {
   ] {
     expect_heard("{who.title}, {deed_text}, {cue_text}", who, [:on_cue(deed, cue)])
   }
+}
+
+test "so it is whatever words describe that deed, and on either side of it" {
+  for (who, deed_text, deed) in requests.deeds.filter(row => row.0 != :pape) {
+    // A deed such as "walk Maam in" needs a "when", with the comma or without.
+    meant = Act.ask(who, [:on_cue(deed, :wave(:pape))])
+    is_heard = misheard("{who.title}, {deed_text} Pape waves", meant) is none
+    line = "{who.title}, {deed_text}, Pape waves"
+    if is_heard { expect misheard(line, meant) == none } else { expect_refused(line) }
+  }
+
+  expect_heard("Pape, wave to Awa, Mbaye drums", :pape, [:on_cue(:wave, :drum)])
+  expect_heard("Awa, Mbaye drums, help Maam in", :awa, [:on_cue(:bring, :drum)])
 }
 
 test "but it's no cue if it could only be an order" {
