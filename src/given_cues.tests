@@ -138,6 +138,8 @@ const reasons: List<Text> = [
   "Mbaye and Yacine need it",
   "Yacine sings and the entourage will move",
   "Awa can then wave",
+  "Mbaye drums and I will shout go",
+  "Fatou is there and the gate is clear",
 ]
 
 test "a reason changes no promise, wherever it's given" {
