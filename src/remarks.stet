@@ -5,7 +5,9 @@ import ./cue_parser
 import ./leading_cue
 import ./sentence { Sentence }
 import ./verbs { is_shouted, is_verb, say_verbs }
-import ./vocabulary { figure_named, first_helper, helper_named, is_in, mentions, place_named, without }
+import ./vocabulary {
+  figure_named, first_helper, helper_named, is_in, mentions, place_named, without,
+}
 
 // With a name, these ask for nothing yet.
 const addressing =
@@ -77,7 +79,9 @@ fn ends_reason(reason: [Text], rest: [Text]) -> Bool {
 
   if rest[0] != "and" { return false }
   [subject, verb, ..] = without(rest[1..], "the my") else return true
-  has_subject = figure_named(subject) is not none or place_named(subject) is not none or is_in(subject, "i we he she it they")
+  has_subject = figure_named(subject) is not none
+    or place_named(subject) is not none
+    or is_in(subject, "i we he she it they")
   is_told = is_in(verb, auxiliaries) or verb.ends_with("s") or figure_named(last) is not none
   not (has_subject and is_told)
 }
