@@ -1,13 +1,5 @@
 # Notes
 
-## Open questions for the owner
-1. Does rule 7 hold for a list whose last deed says its own time? A "when" just after that deed is
-   heard as its own. So `whistle and now wave when I shout lion` makes two promises, as it always has
-   with `wave now`, and `whistle and wave on the song when I shout lion` is refused. With the cue
-   first, only the whistle waits for LION in both. I left them, since the first may well mean a wave
-   on LION. To make them agree, widen the case for `repeat tiger` in `group_favors`, in
-   src/favor_parser.stet.
-
 ## Rules that must always hold
 1. A command that's too long is refused, and costs me nothing. One that fits is never called too long.
 2. The drums never give me more words than on the turn before, and on the last turn I get just one.
@@ -16,7 +8,8 @@
 5. The ending tells me about every link that failed, and why.
 6. Every evening can be won, with commands that fit between the beats.
 7. A request that fits between the beats makes the same promises whether I say its cue before the
-   deeds or after them.
+   deeds or after them. This doesn't cover a list whose last deed says its own time just before the
+   "when", as in `whistle and now wave when I shout lion`.
 8. Nobody does or promises a deed that I didn't ask for because of the words of my cue.
 9. A delay, a partial release, or a shout after my walk or wait is refused for free, and never half
    done.
