@@ -452,3 +452,149 @@ test "a deed with \"now\" before its verb is done at once, unless it has a cue o
   _ = sitting.respond("Awa, now wave when I shout lion")
   expect sitting.respond("promises")[0] == "{whistles}\nAwa will wave when she hears the word LION."
 }
+
+test "each request that can't be granted gets its own answer, and costs nothing" {
+  cases: List<(Text, Text)> = [
+    (
+      "Fatou, go to the stands",
+      "Fatou has her own errands tonight. Only Awa and Pape will wait where you say.",
+    ),
+    ("Pape, go to ringside", "Pape has no pass to wait at ringside."),
+    (
+      "Samba, distract the crew when I shout lion",
+      "There's no television crew in the way tonight.",
+    ),
+    (
+      "Mbaye, wave",
+      "Mbaye has a stick in one hand and forty drummers to lead. He speaks only through the drum.",
+    ),
+    ("Awa, forget it", "Awa hasn't promised anything."),
+    (
+      "Pape, wave when Saliou kneels",
+      "Only you know Saliou well enough to pick his moment. Agree on a word to shout.",
+    ),
+    (
+      "Pape, don't wave",
+      "Nobody can act on \"dont\". Name a thing to do, and a cue that will happen.",
+    ),
+    (
+      "Pape, go to the gate when I shout lion",
+      "People take up a post at once, not on a cue. Try PAPE GO TO THE STANDS AND WAVE WHEN...",
+    ),
+    ("find Fatou", "Save the turn: just ask Fatou for something, and you'll walk over."),
+    (
+      "go north",
+      "Where? There's the street, the gate, the yard, the stands, the tunnel, ringside and the drums.",
+    ),
+    ("ask someone to help", "Whom? You can ask Awa, Fatou, Pape, Yacine, Uncle Samba or Mbaye."),
+    ("shout help", "You'll need HELP as a command, so choose another word to shout."),
+  ]
+  var sitting = Session.new()
+  for (line, answer) in cases { sitting.expect_free_refusal(line, answer) }
+}
+
+test "the pages of a dusty evening tell what the dust hides, and where everyone will be" {
+  var sitting = Session.new(4)
+  expect sitting.say("help").starts_with("Get Maam from the street to ringside on the last turn")
+  expect sitting.say("map").contains("stands    yard, ringside           yard, ringside\n")
+  expect sitting.say("who")
+    .contains("Pape         water boy       whistle                yard      stands\n")
+  expect sitting.say("look").starts_with("You're in the street, with Maam. Painted buses")
+  expect sitting.respond("talk to Mbaye")[1] == "Mbaye is at the drums for the rest of the evening."
+  expect sitting.respond("undo")[0] == "There's nothing to take back."
+  expect sitting.respond("quit") == ["Ba beneen yoon. Until next time."]
+}
+
+const terse_plan: List<Text> = [
+  "fatou distract lion",
+  "awa bring lion",
+  "yacine sing clear",
+  "pape wave clear",
+  "mbaye drum wave",
+]
+
+test "a hint names the one promise that's missing, and the solution starts afresh" {
+  supposing = "You think it through. Suppose that you shout LION at the gate when Saliou kneels."
+  expect after(terse_plan[..4]).respond("hint")[..2] == [
+    "{supposing} Maam would be left in the tunnel. Afterward you'd hear why:",
+    "- Mbaye had made no promise to drum the crowd apart.",
+  ]
+  expect after(terse_plan).respond("hint")[0] == "{supposing} Yes: she reaches him."
+  expect after(terse_plan).respond("solution")[1].lines() == [
+    "   1. ask Fatou to distract the steward when I shout lion",
+    "   2. ask Awa to bring Maam when I shout lion",
+    "   3. ask Yacine to sing when the gate is clear",
+    "   4. ask Pape to wave when the gate is clear",
+    "   5. ask Mbaye to drum when someone waves",
+    "   6. wait",
+    "   7. wait",
+    "   8. wait",
+    "   9. go gate",
+    "  10. lion",
+  ]
+}
+
+test "a rehearsed plan is lost by the wrong last word, and won once that's taken back" {
+  var sitting = after(terse_plan + ["wait", "wait", "go gate"])
+  expect sitting.say("lion").contains("One word. People are listening for LION.")
+  expect sitting.say("slow").starts_with("Mbaye won't hold back the sabars while Saliou kneels.")
+  lost = sitting.respond("tiger")
+  expect lost.has("Nobody stirs.")
+  expect lost.has(
+    "- Mbaye was to drum the crowd apart when he saw someone wave. It never came, because Pape never got his own cue."
+  )
+  expect sitting.respond("go gate")[0] == "This evening is over."
+  expect sitting.respond("undo")[0] == "You take that back. You're at the gate, with the steward."
+  expect sitting.respond("lion").last_items(3)[..2]
+    == ["*** The blessing is given. You have won evening 1. ***", "Every link held."]
+}
+
+test "the ending blames the dust for a cue that it hid" {
+  var sitting = Session.new(4)
+  lines: List<Text> = ["fatou distract lion", "pape stands", "Pape, wave when the gate is clear"]
+  for line in lines + List.filled(5, Text("wait")) + ["go gate"] { _ = sitting.respond(line) }
+  expect sitting.respond("lion").last_items(7)[..6] == [
+    "*** The evening is lost, with Maam still in the street. Here is why. ***",
+    "- Pape was to wave when he saw the gate clear. It came from the gate, but he was in the stands, and the dust hid it.",
+    "- Awa had made no promise to bring Maam in.",
+    "- Yacine had made no promise to sing the entourage aside.",
+    "- Mbaye had made no promise to drum the crowd apart.",
+    "- The steward gave way on beats 2 and 3, but Maam was still in the street, and the way closed again.",
+  ]
+}
+
+test "undo goes back over next, to the marshal's evening" {
+  var sitting = Session.new(99)
+  expect sitting.respond("marshal")[0]
+    == "The marshal is in the yard. He can hear what's said in the yard."
+  expect sitting.say("next").starts_with("Evening 1 of 99.")
+  expect sitting.respond("undo")[0]
+    == "You take that back. You're in the street, with Maam and Awa. The marshal is in the yard."
+}
+
+test "a \"when\" just after a deed that says its own time is that deed's, unless it names a word" {
+  var sitting = Session.new()
+  expect sitting.respond("Pape, whistle and now wave when I shout lion")[0].ends_with(
+    "Pape will whistle when he hears the word LION. Pape will wave when he hears the word LION."
+  )
+  _ = sitting.respond("undo")
+  sitting.expect_free_refusal(
+    "Pape, whistle and wave on the song when I shout lion",
+    "A promise has one cue. Join two promises with AND.",
+  )
+  for line in [
+    "Pape, when I shout lion, whistle and wave on the song",
+    "Awa, wave and shout go on tiger when I shout lion",
+    "Samba, wave when the referee whistles",
+  ] {
+    _ = sitting.respond(line)
+  }
+
+  expect sitting.respond("promises")[0].lines() == [
+    "Pape will whistle when he hears the word LION.",
+    "Pape will wave when he hears Yacine's song.",
+    "Awa will wave when she hears the word LION.",
+    "Awa will shout GO when she hears the word TIGER.",
+    "Uncle Samba will wave when he hears Pape's whistle.",
+  ]
+}
