@@ -1,18 +1,15 @@
 // Reads what a helper is being asked to do: the part of a request that follows their name.
-import ./arena { Place }
 import ./cast { Cue, Deed, Helper, Task }
 import ./clauses { Clause, Group }
 import ./cue_parser
+import ./deed_parser { objects_of, read_alone, read_with_cue }
 import ./delays
 import ./game { Favor, Game }
-import ./releases
+import ./leading_cue
 import ./second_helper { Order }
 import ./sentence { Sentence }
-import ./verbs { deed_named, is_verb, repeat_verbs, say_verbs, stay_verbs, vague_verbs, walk_verbs }
-import ./vocabulary {
-  Puzzle, destination, figure_named, first_place, is_in, mentions, place_named, without,
-}
-import ./leading_cue
+import ./verbs { deed_named, is_verb, repeat_verbs, stay_verbs, vague_verbs, walk_verbs }
+import ./vocabulary { Puzzle, figure_named, first_place, is_in, mentions, without }
 
 // These describe a deed, so what follows its verb is no cue if it has one of them.
 const describers =
@@ -47,7 +44,7 @@ fn is_only_cue(who: Helper, said: Sentence, order: Order, game: Game, preface: P
   told = without(said.words[order.after_name..end], "please")
   if is_verb(order.who, told[0]) {
     has_more = order.start > 0 and end < said.words.size
-    if has_more or head_favors(order.who, told, none, game) is not [:now(_)] { return false }
+    if has_more or read_alone(order.who, told, game) is not [:now(_)] { return false }
   }
 
   uncued = uncued_favors(who, said.cut(order.start, end), game, preface)
@@ -165,10 +162,10 @@ fn hurried_favors(
   game: Game,
 ) -> List<Favor> {
   if is_repeat(who, head) or (not has_stray and has_own_time(who, head, true, game)) {
-    return head_favors(who, head, none, game)
+    return read_alone(who, head, game)
   }
 
-  promised = cued_favors(who, head, shared, game) catch _ { head_favors(who, head, none, game) }
+  promised = cued_favors(who, head, shared, game) catch _ { read_alone(who, head, game) }
   promised.map(favor => if favor is :on_cue(deed, _) { Favor.now(deed) } else { favor })
 }
 
@@ -181,7 +178,7 @@ fn deed_of(favor: Favor) -> Deed? {
 }
 
 fn terse_cue(who: Helper, head: [Text], game: Game) -> Cue? {
-  alone = head_favors(who, head, none, game) catch _ { return none }
+  alone = read_alone(who, head, game) catch _ { return none }
   alone.filter_map(favor => cue_of(favor)).first()
 }
 
@@ -196,7 +193,7 @@ fn has_new_word(who: Helper, words: [Text], game: Game) -> Bool {
   verb = words.find_where(word => is_verb(who, word)) else return false
   head = words[verb..]
   if has_cue_after_on(head) { return false }
-  alone = head_favors(who, head, none, game) catch puzzle {
+  alone = read_alone(who, head, game) catch puzzle {
     // The word may be a command, as in "wave again".
     return puzzle is :reserved(word)
       and head.last() == word
@@ -222,12 +219,12 @@ fn clause_favors(
 ) -> List<Favor> {
   head = clause.head
   if clause.stated is some(cue) { return cued_favors(who, head, cue, game) }
-  cue = shared else return head_favors(who, head, none, game)
-  if has_own_time(who, head, is_last, game) { return head_favors(who, head, none, game) }
+  cue = shared else return read_alone(who, head, game)
+  if has_own_time(who, head, is_last, game) { return read_alone(who, head, game) }
 
   // A post can't wait for a cue, but can be taken up first, as in "go to the stands and wave".
   if is_last { return cued_favors(who, head, cue, game) }
-  cued_favors(who, head, cue, game) catch _ { head_favors(who, head, none, game) }
+  cued_favors(who, head, cue, game) catch _ { read_alone(who, head, game) }
 }
 
 // Tests whether a clause with no "when" still says when, as "wave now", "wave on the song" and
@@ -248,7 +245,7 @@ fn has_own_time(who: Helper, head: [Text], is_last: Bool, game: Game) -> Bool {
   }
 
   // The last deed can have any words after it, as it could if its cue came next.
-  alone = head_favors(who, head, none, game) catch puzzle {
+  alone = read_alone(who, head, game) catch puzzle {
     return not is_last or puzzle is :no_place_for_maam | :cannot_give(..)
   }
 
@@ -273,22 +270,10 @@ fn only_describe(objects: [Text], game: Game) -> Bool {
     or (objects.first() == "at" and objects.any(word => figure_named(word) is not none))
 }
 
-// The words that finish a deed's own phrase, and so can't begin its cue.
-table objects_of(deed: Deed) -> Str {
-  :bring                => "maam coumba grandmother grandma granny her in through gate saliou brother ringside"
-  :clear(:steward)      => "steward diop guard him coffee cup gate"
-  :clear(:entourage)    => "entourage rival ngor praises"
-  :clear(:crew)         => "crew television tv camera cameras interview"
-  :clear(:crowd)        => "crowd rhythm drum drums sabar"
-  :wave                 => "scarf"
-  :whistle or :shout(_) => "loudly"
-}
-
 fn cued_favors(who: Helper, head: [Text], cue: Cue, game: Game) -> List<Favor> {
   own = named_word(who, head, game).map(word => Cue.word(word)) else plain_cue(who, head, game)
   if own is not none and own != cue { fail Puzzle.two_cues }
-  if deed_by_object(who, head) is some(deed) { return [:on_cue(deed, cue)] }
-  head_favors(who, head, cue, game)
+  read_with_cue(who, head, cue, game)
 }
 
 // Returns the word in "wave on tiger" or "repeat tiger", whether or not anyone is listening for it.
@@ -323,7 +308,7 @@ fn lone_word(words: [Text], game: Game) -> Text? {
 fn plain_cue(who: Helper, words: [Text], game: Game) -> Cue? {
   head = words[try words.find_where(word => is_verb(who, word))..]
   if not has_own_time(who, head, true, game) { return none }
-  alone = head_favors(who, head, none, game) catch puzzle {
+  alone = read_alone(who, head, game) catch puzzle {
     if puzzle is :no_place_for_maam and head.has("on") { fail puzzle }
 
     // "Sing my song" names the deed twice, and no cue.
@@ -341,125 +326,4 @@ fn plain_cue(who: Helper, words: [Text], game: Game) -> Cue? {
   is_object = (cue == :maam_coming and not is_on_maam)
     or (first_place(head) is not none and not head.has("on"))
   if is_new_word or is_object or Task { who, deed }.gives(cue) { none } else { cue }
-}
-
-// With a vague verb, as in "keep the steward busy" or "walk Maam in", the object gives the deed.
-fn deed_by_object(who: Helper, head: [Text]) -> Deed? {
-  vague = "bring take lead walk move"
-  if head.any(word => is_verb(who, word) and not is_in(word, vague)) { return none }
-  for word in head {
-    if figure_named(word) is :obstacle(obstacle) { return :clear(obstacle) }
-    if figure_named(word) is :maam { return :bring }
-  }
-
-  none
-}
-
-// `head` is a clause without its cue, and `stated` is that cue, if it has one.
-fn head_favors(who: Helper, head: [Text], stated: Cue?, game: Game) -> List<Favor> {
-  releases.reject_partial(who, head, game)
-  at = head.find_where(word => is_verb(who, word)) else {
-    // "Pape stands" needs no verb.
-    [word] = without(head, "to the") else fail Puzzle.no_deed(who)
-    place = place_named(word) else fail Puzzle.no_deed(who)
-    return if stated is none { [:post(place)] } else { fail Puzzle.post_on_cue }
-  }
-
-  verb = head[at]
-  objects = head[at + 1..]
-  if verb == "forget" {
-    if stated is none { return [:forget] }
-
-    // "Forget about when Maam comes" names a cue, but "forget it when Maam comes" waits for one.
-    fail (if releases.is_complete(objects) { Puzzle.no_deed(who) } else { Puzzle.partial_release })
-  }
-
-  if not is_in(verb, "{walk_verbs} {stay_verbs}") {
-    return deed_favors(who, verb, objects, stated, not head[..at].has("to"), game)
-  }
-
-  if objects.has("for") { fail Puzzle.no_cue }  // "Wait for the song" doesn't say what to do then.
-
-  // In "run to the stands to wave" and "go fetch Maam", another deed follows.
-  next = objects.find_where(word => is_verb(who, word))
-  place = destination(objects[..next else objects.size])
-  posts: List<Favor> = if place is some(post) { [:post(post)] } else { [] }
-  if next is some(deed_at) {
-    return posts + head_favors(who, objects[deed_at..], stated, game)
-  }
-
-  if stated is not none { fail Puzzle.post_on_cue }
-  if place is not none { return posts }
-  if is_in(verb, stay_verbs) { [:stay] } else { fail Puzzle.no_place }
-}
-
-fn deed_favors(
-  who: Helper,
-  verb: Str,
-  objects: [Text],
-  stated: Cue?,
-  is_terse: Bool,
-  game: Game,
-) -> List<Favor> {
-  if is_in(verb, repeat_verbs) {
-    cue = stated else cue_parser.parse(objects, game)
-    :word(word) = cue else fail Puzzle.not_one_word
-    return [:on_cue(:shout(word), cue)]
-  }
-
-  var found = List<Favor>(), rest = copy objects
-  if is_in(verb, "wave signal whistle {say_verbs}")
-      and find_post(rest, stated is none) is some((start, end, place)) {
-    found.push(:post(place))
-    rest.remove_range(start, if stated is none { end } else { rest.size })
-  }
-
-  deed = deed_named(who, verb, rest) else {
-    // In "Pape shout go lion", the first word is his and the second is his cue. In "shout go too
-    // when lion", the second is passed over.
-    is_first = if stated is none {
-      is_terse
-    } else {
-      rest is [first, "too" | "well"] and not is_in(first, "word out")
-    }
-
-    end = if is_first { min(1, rest.size) } else { rest.size }
-    word = cue_parser.cue_word(rest[..end])
-    rest.remove_range(0, end)
-    :shout(word)
-  }
-
-  cue = stated else implied_cue(deed, rest, is_terse, game)
-  found.push(if cue is some(agreed) { :on_cue(deed, agreed) } else { :now(deed) })
-  found
-}
-
-// Finds where "from the stands" starts and ends in the words after a verb. If they may hold a cue,
-// the place in "Maam is in the yard" or "I shout lion from the gate" is that cue's.
-fn find_post(words: [Text], may_hold_cue: Bool) -> (Size, Size, Place)? {
-  start = try words.find_where(word => is_in(word, "from in"))
-  at = start + try words[start..].find_where(word => place_named(word) is not none)
-  place = try place_named(words[at])
-  before = words[..start]
-  is_maams = words[start] == "in"
-    and place is :gate | :yard | :tunnel | :ringside
-    and before.any(word => word == "she" or figure_named(word) is :maam | :helper(:awa))
-  if may_hold_cue and (is_maams or mentions(before, say_verbs)) { return none }
-  (start, at + 1, place)
-}
-
-// Returns the cue in "Fatou distract lion" or "to wave on the whistle", which have no "when".
-fn implied_cue(deed: Deed, words: [Text], is_terse: Bool, game: Game) -> Cue? {
-  if words is [word] and game.agreed_words().has(word) { return :word(word) }
-  phrase = "{objects_of(deed)} the a an of to with at for"
-
-  // In "Maam's rhythm", she's no cue.
-  start = if words.find("rhythm") is some(at) { at } else { 0 }
-  end = words[start..].find_where(word => not is_in(word, phrase)) else return none
-  tail = words[start + end..]
-  if without(tail, "now right away here").is_empty() { return none }
-  if tail is ["so", _, ..] { return none }  // This is the reason for the deed.
-  if tail[0] == "on" { return cue_parser.parse(tail[1..], game) }
-  if not is_terse { fail Puzzle.no_cue }
-  cue_parser.parse(tail, game)
 }
