@@ -5,6 +5,7 @@ import ./cue_parser { cue_markers }
 import ./deed_lists
 import ./game { Game }
 import ./leading_cue
+import ./own_cue { OwnCue }
 import ./sentence { Sentence }
 import ./verbs { cue_say_verbs, is_verb, say_verbs, vague_verbs }
 import ./vocabulary {
@@ -12,20 +13,23 @@ import ./vocabulary {
 }
 
 // `head` is a clause up to its "when", and `stated` is the cue after that, if there was one.
-pub data Clause { head: List<Text>, stated: Cue? }
+pub data Clause { head: List<Text>, own: OwnCue, stated: Cue? = none }
+
+// The cue that the clause gives, with a "when" or without.
+pub fn Clause.cue(self) -> Cue? { @stated else @own.cue }
 
 // The clauses after a cue that comes first, as far as the next such cue. The first group may have
 // no cue.
 pub data Group { leading: Cue?, clauses: List<Clause> = [] }
 
-// `leading` is any cue that came before the helper's name, and `terse_cue` finds the cue in a
-// clause with no "when". Fails with a Puzzle.
+// `leading` is any cue that came before the helper's name, and `has_when` says whether the request
+// has a "when" anywhere. Fails with a Puzzle.
 pub fn split(
   who: Helper,
   request: Sentence,
   leading: Cue?,
+  has_when: Bool,
   game: Game,
-  terse_cue: fn([Text]) -> Cue?,
 ) -> List<Group> {
   var heard = deed_lists.joined(who, request, 0, leading is not none, game)
   var groups = List<Group>(), group = Group { leading }, start = 0
@@ -34,7 +38,7 @@ pub fn split(
     words = heard.words
     var found = leading_cue.read(who, heard.from(start), game)
     if found is none and start == 0 and leading is none and not mentions(words, cue_markers) {
-      found = leading_cue.read_unmarked(who, heard, game, terse_cue)
+      found = leading_cue.read_unmarked(who, heard, game)
     }
 
     if found is some(opening) {
@@ -60,8 +64,8 @@ pub fn split(
     // The first clause of "go and fetch Maam" asks for nothing.
     if without(said, "her him to go please").all(word => helper_named(word) == who) { continue }
     if names_another(who, said) { fail Puzzle.two_helpers }
-    clause = read_clause(said, group.leading is not none, game)
-    last_cue = clause.stated else terse_cue(clause.head)
+    clause = read_clause(who, said, group.leading is not none, has_when, game)
+    last_cue = clause.cue()
     group.clauses.push(clause)
   }
 
@@ -132,13 +136,20 @@ fn names_another(who: Helper, clause: [Text]) -> Bool {
   clause[..end].any(word => helper_named(word) is some(other) and other != who)
 }
 
-fn read_clause(clause: [Text], follows_cue: Bool, game: Game) -> Clause {
+fn read_clause(
+  who: Helper,
+  clause: [Text],
+  follows_cue: Bool,
+  has_when: Bool,
+  game: Game,
+) -> Clause {
   end = clause.find_where(word => is_in(word, cue_markers)) else clause.size
   head = without(clause[..end], "as please")
+  own = own_cue.read(who, head, has_when, game)
   if cue_parser.find_marker(clause) is some(at) {
-    return Clause { head, stated: cue_parser.parse(clause[at + 1..], game) }
+    return Clause { head, own, stated: cue_parser.parse(clause[at + 1..], game) }
   }
 
   if end < clause.size and not follows_cue { fail Puzzle.no_cue }
-  Clause { head, stated: none }
+  Clause { head, own }
 }

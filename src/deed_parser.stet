@@ -18,6 +18,13 @@ pub fn read_with_cue(who: Helper, head: [Text], cue: Cue, game: Game) -> List<Fa
   head_favors(who, head, cue, game)
 }
 
+// "Repeat lion" and "go to the stands to repeat lion" name the word that they wait for.
+pub fn is_repeat(who: Helper, head: [Text]) -> Bool {
+  verb = without(head, "{walk_verbs} {stay_verbs}").first_where(word => is_verb(who, word))
+    else return false
+  is_in(verb, repeat_verbs)
+}
+
 // With a vague verb, as in "keep the steward busy" or "walk Maam in", the object gives the deed.
 fn deed_by_object(who: Helper, head: [Text]) -> Deed? {
   vague = "bring take lead walk move"

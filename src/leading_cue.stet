@@ -4,6 +4,7 @@ import ./cast { Cue, Helper }
 import ./cue_parser { cue_markers, fillers, without_onlooker }
 import ./delays
 import ./game { Game, can_be_posted }
+import ./own_cue
 import ./sentence { Sentence }
 import ./verbs {
   cue_say_verbs, deed_named, is_verb, say_verbs, stay_verbs, vague_verbs, walk_verbs,
@@ -75,12 +76,7 @@ fn opening_marker(who: Helper, words: [Text]) -> Size? {
 
 // Reads the cue in "Yacine maam sing" or "Pape, as Maam comes, wave", in a request with no "when".
 // Fails with a Puzzle if it can't tell whether the words before the deed are a cue.
-pub fn read_unmarked(
-  who: Helper,
-  request: Sentence,
-  game: Game,
-  terse_cue: fn([Text]) -> Cue?,
-) -> Opening? {
+pub fn read_unmarked(who: Helper, request: Sentence, game: Game) -> Opening? {
   words = request.words
   start = try words.find_where(word => not is_link(who, word) or is_in(word, "i as"))
   rest = words[start..]
@@ -98,7 +94,8 @@ pub fn read_unmarked(
 
   // The cue is read in "maam, wait, then wave", so that the delay is refused.
   is_delay = delays.is_bare_wait(who, order) and at + order.size < rest.size
-  if (is_post and not is_delay) or terse_cue(order) is not none { return none }
+  if is_post and not is_delay { return none }
+  if own_cue.read(who, order, has_when: false, game).cue is not none { return none }
   cue_words = without_links(who, rest[..at])
   cue = cue_parser.rough_cue(cue_words, game)
 

@@ -109,8 +109,11 @@ pub fn figure_named(word: Str) -> Figure? {
   }
 }
 
-// Tests whether `word` is in `list`, which has spaces between its words.
-pub fn is_in(word: Str, list: Str) -> Bool { list.words().any(each => each == word) }
+// Tests whether `word` is in `list`, which has spaces between its words. The parser spends most of
+// its time here, and a plain search rules out most words without splitting the list.
+pub fn is_in(word: Str, list: Str) -> Bool {
+  list.contains(word) and list.words().any(each => each == word)
+}
 
 pub fn mentions(words: [Text], list: Str) -> Bool { words.any(word => is_in(word, list)) }
 
