@@ -1,4 +1,5 @@
-// Reads what a helper is being asked to do: the part of a request that follows their name.
+// Shares a request's cues among its clauses, and so makes favors of the words after a helper's
+// name.
 import ./cast { Cue, Deed, Helper }
 import ./clauses { Clause, Group }
 import ./cue_parser
@@ -51,18 +52,13 @@ fn is_only_cue(who: Helper, said: Sentence, order: Order, game: Game, preface: P
       > uncued.filter_map(cue_of).count(own => own == cue)
 }
 
-// Reads what's left of a request without a cue. The APART in "drum the crowd apart" isn't another.
+// Reads what's left of a request without a cue.
 fn uncued_favors(who: Helper, rest: Sentence, game: Game, preface: Preface?) -> List<Favor> {
   is_one_deed = preface is none
     and not rest.words.is_empty()
     and rest.phrase_at(0) == rest.words
     and not mentions(rest.words, "and then {cue_parser.cue_markers}")
-  if is_one_deed {
-    clause = Clause { head: rest.words, own: own_cue.read(who, rest.words, has_when: false, game) }
-    hurried_favors(who, clause, :any_wave, game)
-  } else {
-    read_favors(who, rest, game, preface)
-  }
+  if is_one_deed { at_once(who, rest.words, game) } else { read_favors(who, rest, game, preface) }
 }
 
 fn read_favors(who: Helper, said: Sentence, game: Game, preface: Preface?) -> List<Favor> {
@@ -78,7 +74,10 @@ fn read_favors(who: Helper, said: Sentence, game: Game, preface: Preface?) -> Li
   if groups.all(group => group.clauses.is_empty()) { fail Puzzle.no_deed(who) }
   if waits_with_cue(who, groups) { fail Puzzle.delay }
   var found = List<Favor>()
-  for group in groups { found.append(group_favors(who, group, game)) }
+  for group in groups {
+    found.append(group_favors(who, with_cue_placed(group), game))
+  }
+
   found
 }
 
@@ -90,24 +89,24 @@ fn waits_with_cue(who: Helper, groups: [Group]) -> Bool {
       or all.any(clause => clause.cue() is not none))
 }
 
+// Gives a cue to the deeds that it's meant for, where the side that it was said on would mislead.
+fn with_cue_placed(group: Group) -> Group {
+  stated = group.clauses.filter_map(clause => clause.stated)
+  match (group.leading, group.clauses[..], stated[..]) {
+    // A cue before a single deed is that deed's, just as it would be after it.
+    (some(cue), [only], []) => Group { leading: none, clauses: [Clause { ..only, stated: cue }] }
+    // In "wave and repeat tiger when lion", the last deed has its word, so LION is the list's.
+    (none, [_, .., last], [cue]) if last.stated == cue and last.own.is_named_word => Group {
+      leading: cue,
+      clauses: group.clauses.map(clause => Clause { ..clause, stated: none }),
+    }
+    else => group
+  }
+}
+
 // A deed with no cue of its own shares the one that came first. If none did, it shares the next, as
 // in "sing and wave when I shout lion".
 fn group_favors(who: Helper, group: Group, game: Game) -> List<Favor> {
-  if group.leading is some(cue) and group.clauses is [only] and only.stated is none {
-    return cued_favors(who, only, cue, game)
-  }
-
-  // In "wave and repeat tiger when lion", the last deed has its cue, so LION is the wave's. So it
-  // is in "wave and whistle on tiger when lion".
-  if group.leading is none
-      and group.clauses is [_, .., last]
-      and last.stated is some(cue)
-      and group.clauses.count(clause => clause.stated is not none) == 1
-      and last.own.is_named_word {
-    uncued = group.clauses.map(clause => Clause { ..clause, stated: none })
-    return group_favors(who, Group { leading: cue, clauses: uncued }, game)
-  }
-
   var found = List<Favor>()
   for at, clause in reverse group.clauses {
     shared = group.leading else found.filter_map(favor => cue_of(favor)).first()
@@ -160,6 +159,15 @@ fn hurried_favors(who: Helper, clause: Clause, shared: Cue, game: Game) -> List<
 
   promised = cued_favors(who, clause, shared, game) catch _ { read_alone(who, clause.head, game) }
   promised.map(favor => if favor is :on_cue(deed, _) { Favor.now(deed) } else { favor })
+}
+
+// Reads one deed that's to have no cue, so that the APART in "drum the crowd apart" isn't one.
+fn at_once(who: Helper, head: [Text], game: Game) -> List<Favor> {
+  // A deed's other words are only passed over if it has a cue, so it's lent this one. Nobody is
+  // left waiting for it. The choice is arbitrary, and matters only if the deed names a cue too.
+  stand_in = Cue.any_wave
+  clause = Clause { head, own: own_cue.read(who, head, has_when: false, game) }
+  hurried_favors(who, clause, stand_in, game)
 }
 
 fn cue_of(favor: Favor) -> Cue? {
