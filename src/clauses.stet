@@ -6,6 +6,7 @@ import ./deed_lists
 import ./game { Game }
 import ./leading_cue
 import ./own_cue { OwnCue }
+import ./second_helper
 import ./sentence { Sentence }
 import ./verbs { cue_say_verbs, is_verb, say_verbs, vague_verbs }
 import ./vocabulary {
@@ -63,7 +64,7 @@ pub fn split(
 
     // The first clause of "go and fetch Maam" asks for nothing.
     if without(said, "her him to go please").all(word => helper_named(word) == who) { continue }
-    if names_another(who, said) { fail Puzzle.two_helpers }
+    second_helper.reject_named(who, said)
     clause = read_clause(who, said, group.leading is not none, has_when, game)
     last_cue = clause.cue()
     group.clauses.push(clause)
@@ -86,7 +87,7 @@ fn is_more_cue(who: Helper, cue: Cue, words: [Text], start: Int, game: Game) -> 
   last = subject.last() else ""
   if is_in(verb, cue_say_verbs) and marker is none { return true }
   if is_in(last, "i me is are see sees hear hears {leading_cue.unfinished}") { return true }
-  if names_another(who, clause) { return false }
+  if second_helper.names_another(who, clause) { return false }
   if marker is not none { return subject.first() is some(first) and begins_cue(first) }
 
   // Some of these could be either, such as "and you shout go" and "and Pape's whistle".
@@ -112,7 +113,7 @@ fn is_verbless_cue(who: Helper, cue: Cue, head: [Text], game: Game) -> Bool {
 
   if without(head, "to the") is [name] and place_named(name) is not none { return false }
   is_cue = cue_parser.is_cue(head, game)
-  if names_another(who, head) or (head.size > 1 and is_cue) { return is_cue }
+  if second_helper.names_another(who, head) or (head.size > 1 and is_cue) { return is_cue }
   head.any(word => begins_cue(word) or is_in(word, "song open"))
 }
 
@@ -128,12 +129,6 @@ fn shares_words(before: [Text], head: [Text]) -> Bool {
     and is_in(last, "wave sing whistle")
     and mentions(before, "see sees hear hears")
     and is_in(head[0], "wave {say_verbs}")
-}
-
-// Tests whether someone else is named as the one who's to do the deed.
-fn names_another(who: Helper, clause: [Text]) -> Bool {
-  end = clause.find_where(word => is_verb(who, word) or is_in(word, cue_markers)) else clause.size
-  clause[..end].any(word => helper_named(word) is some(other) and other != who)
 }
 
 fn read_clause(

@@ -1,67 +1,20 @@
 // Shares a request's cues among its clauses, and so makes favors of the words after a helper's
 // name.
-import ./cast { Cue, Deed, Helper }
+import ./cast { Cue, Helper }
 import ./clauses { Clause, Group }
 import ./cue_parser
 import ./deed_parser { read_alone, read_with_cue }
 import ./delays
 import ./game { Favor, Game }
 import ./own_cue
-import ./second_helper { Order }
 import ./sentence { Sentence }
-import ./verbs { is_verb }
-import ./vocabulary { Puzzle, mentions, without }
+import ./vocabulary { Puzzle }
 
 // A cue that came before the helper's name. It has no "when" if it began with "on" or "as".
 pub data Preface { cue_words: List<Text>, has_when: Bool }
 
 // Reads one or more clauses that are joined by "and", "then" or a comma. Fails with a Puzzle.
-pub fn favors(who: Helper, said: Sentence, game: Game, preface: Preface? = none) -> List<Favor> {
-  for order in second_helper.orders(who, said) {
-    is_cue = is_only_cue(who, said, order, game, preface) catch puzzle {
-      if puzzle is :cannot_give(..) { fail puzzle }
-      false
-    }
-
-    if not is_cue { fail Puzzle.two_helpers }
-  }
-
-  read_favors(who, said, game, preface)
-}
-
-// Tests whether what looks like an order is the cue of a deed that would have none without it, as
-// in "mbaye drum, pape waves". Fails with a Puzzle if either way of reading the request does.
-fn is_only_cue(who: Helper, said: Sentence, order: Order, game: Game, preface: Preface?) -> Bool {
-  cue_words = second_helper.as_cue(said, order) else return false
-  end = order.start + cue_words.size
-  if said.words.has("now") or cue_parser.find_marker(cue_words) is not none { return false }
-
-  // "Pape wave" can be a cue too, but not with a cue, a post or another deed of Pape's after it.
-  told = without(said.words[order.after_name..end], "please")
-  if is_verb(order.who, told[0]) {
-    has_more = order.start > 0 and end < said.words.size
-    if has_more or read_alone(order.who, told, game) is not [:now(_)] { return false }
-  }
-
-  uncued = uncued_favors(who, said.cut(order.start, end), game, preface)
-  if not uncued.any(favor => favor is :now(_)) { return false }
-  cue = cue_parser.parse(cue_words, game)
-  cued = read_favors(who, said, game, preface)
-  cued.map(deed_of) == uncued.map(deed_of)
-    and cued.filter_map(cue_of).count(own => own == cue)
-      > uncued.filter_map(cue_of).count(own => own == cue)
-}
-
-// Reads what's left of a request without a cue.
-fn uncued_favors(who: Helper, rest: Sentence, game: Game, preface: Preface?) -> List<Favor> {
-  is_one_deed = preface is none
-    and not rest.words.is_empty()
-    and rest.phrase_at(0) == rest.words
-    and not mentions(rest.words, "and then {cue_parser.cue_markers}")
-  if is_one_deed { at_once(who, rest.words, game) } else { read_favors(who, rest, game, preface) }
-}
-
-fn read_favors(who: Helper, said: Sentence, game: Game, preface: Preface?) -> List<Favor> {
+pub fn favors(who: Helper, said: Sentence, game: Game, preface: Preface?) -> List<Favor> {
   cue_parser.reject_negatives(said.words, game.agreed_words())
   var leading: Cue? = none
   if preface?.cue_words is some(cue_words) {
@@ -162,7 +115,7 @@ fn hurried_favors(who: Helper, clause: Clause, shared: Cue, game: Game) -> List<
 }
 
 // Reads one deed that's to have no cue, so that the APART in "drum the crowd apart" isn't one.
-fn at_once(who: Helper, head: [Text], game: Game) -> List<Favor> {
+pub fn at_once(who: Helper, head: [Text], game: Game) -> List<Favor> {
   // A deed's other words are only passed over if it has a cue, so it's lent this one. Nobody is
   // left waiting for it. The choice is arbitrary, and matters only if the deed names a cue too.
   stand_in = Cue.any_wave
@@ -170,10 +123,6 @@ fn at_once(who: Helper, head: [Text], game: Game) -> List<Favor> {
   hurried_favors(who, clause, stand_in, game)
 }
 
-fn cue_of(favor: Favor) -> Cue? {
+pub fn cue_of(favor: Favor) -> Cue? {
   if favor is :on_cue(_, cue) { cue } else { none }
-}
-
-fn deed_of(favor: Favor) -> Deed? {
-  if favor is :now(deed) | :on_cue(deed, _) { deed } else { none }
 }

@@ -4,7 +4,7 @@ import ./cast { Helper }
 import ./cue_parser { cue_markers }
 import ./delays
 import ./drums
-import ./favor_parser { Preface, favors }
+import ./favor_parser { Preface }
 import ./game { Act, Game }
 import ./leading_cue
 import ./remarks
@@ -109,7 +109,7 @@ fn walk(said: Sentence, game: Game) -> Command {
 
   // In "ask her", she's the helper and not Maam.
   request_at = if words.get(at + 1) == "her" { at + 2 } else { at + 1 }
-  :act(:ask(who, favors(who, past_name(who, said.from(request_at)), game, preface)))
+  ask(who, said.from(request_at), preface, game)
 }
 
 // `words` are those between "when" and the asking, which may begin "go and ask".
@@ -233,5 +233,12 @@ fn request(said: Sentence, preface: Preface?, game: Game) -> Command {
   :helper(who) = figure else return examine(words[start..])
   if rest.first() == "about" { return examine(rest + [words[start]]) }
   if rest.all(word => helper_named(word) == who) { return :about(figure) }
-  :act(:ask(who, favors(who, past_name(who, said.from(start)), game, preface)))
+  ask(who, said.from(start), preface, game)
+}
+
+// `said` may still begin with the helper's name.
+fn ask(who: Helper, said: Sentence, preface: Preface?, game: Game) -> Command {
+  asked = past_name(who, said)
+  second_helper.reject_orders(who, asked, game, preface)
+  :act(:ask(who, favor_parser.favors(who, asked, game, preface)))
 }
