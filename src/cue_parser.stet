@@ -1,8 +1,9 @@
 // Reads the part of a request that follows "when".
-import ./drums
 import ./cast { Cue, Obstacle }
+import ./drums
 import ./game { Game }
 import ./givers
+import ./remarks
 import ./verbs { say_verbs }
 import ./vocabulary {
   Puzzle, figure_named, figures, first_helper, first_obstacle, first_place, is_in, mentions,
@@ -24,11 +25,8 @@ const giving_way =
 
 const moving = "walk walks walking go goes going come comes coming move moves moving"
 
-const arriving =
+pub const arriving =
   "for to toward towards into in inside at on by near through via reaches reaching enters entering"
-
-const cue_verbs =
-  "is are reaches enters gets comes walks moves makes parts opens waves whistles sings plays shouts"
 
 const leaving = "leave leaves leaving left"
 
@@ -72,14 +70,15 @@ pub fn cue_word(words: [Text]) -> Text {
 pub fn parse(words: [Text], game: Game) -> Cue {
   reject_placeless(vocabulary.first_clause(words), game)
   cue = rough_cue(words, game)
-  givers.reject_unable(without_remark(words, game), cue)
+  givers.reject_unable(remarks.dropped_from_cue(words, game), cue)
   cue
 }
 
 // Fails with a Puzzle on "Maam reaches the crowd" and "Maam leaves the yard".
 pub fn reject_placeless(cue_words: [Text], game: Game) {
   cue = likeliest_cue(cue_words, game) catch _ { return }
-  if cue == :maam_coming and is_placeless(without_onlooker(without_remark(cue_words, game))) {
+  if cue == :maam_coming
+      and is_placeless(without_onlooker(remarks.dropped_from_cue(cue_words, game))) {
     fail Puzzle.no_place_for_maam
   }
 }
@@ -120,7 +119,7 @@ fn are_two_cues(left: [Text], right: [Text], game: Game) -> Bool {
 
 // Goes by key words, so a second cue among them would go unnoticed.
 fn likeliest_cue(cue_words: [Text], game: Game) -> Cue {
-  words = without_onlooker(without_remark(cue_words, game))
+  words = without_onlooker(remarks.dropped_from_cue(cue_words, game))
   if words is [.., "drum", "call"] { return likeliest_cue(words[..words.size - 1], game) }
   if words.find_where(word => is_in(word, say_verbs) or word == "word") is some(at) {
     said = words[at + 1..]
@@ -149,37 +148,6 @@ fn likeliest_cue(cue_words: [Text], game: Game) -> Cue {
   if words.size > 1 and not mentions(words, "hear hears") { fail Puzzle.no_cue }
   if figure_named(word) is not none { fail Puzzle.no_cue }
   :word(cue_word(content))
-}
-
-// Drops the "to clear the yard", "with your scarf" or "so much" that follows a whole cue.
-fn without_remark(words: [Text], game: Game) -> [Text] {
-  for at in 0..words.size {
-    if begins_remark(words, at) and is_cue(words[..at], game) { return words[..at] }
-  }
-
-  words
-}
-
-fn begins_remark(words: [Text], at: Size) -> Bool {
-  ([.., last], [word, next, ..]) = (words[..at], words[at..]) else return false
-  if is_in(last, "is are") { return false }
-  if word == "with" { return not goes_on_past_with(words[..at], words[at + 1..]) }
-  is_noun = is_in(next, fillers) or figure_named(next) is not none or place_named(next) is not none
-  word == "so" or (word == "to" and not is_noun and not is_in(last, starting))
-}
-
-// The cue isn't whole at the "with" of "Awa signals with her scarf", "Maam, with Awa, reaches the
-// yard" or "Awa comes with Maam into the yard".
-fn goes_on_past_with(before: [Text], after: [Text]) -> Bool {
-  if is_in(before.last() else "", "signals talks speaks meets up level") { return true }
-  is_name = without(before, fillers)
-    .all(word => figure_named(word) is not none or place_named(word) is not none)
-  if is_name and mentions(after, cue_verbs) { return true }
-  escort = without(after, fillers)
-  next =
-    escort.find_where(word => figure_named(word) is not :maam | :helper(:awa)) else return false
-  is_escort = next > 0 or after[0] == "her"
-  is_escort and figures(before).first() is :maam | :helper(:awa) and is_in(escort[next], arriving)
 }
 
 // Drops the "Pape" from "Pape sees Awa wave", which isn't about him.

@@ -4,6 +4,7 @@ import ./cast { Cue, Deed, Helper }
 import ./cue_parser
 import ./game { Favor, Game }
 import ./releases
+import ./remarks
 import ./verbs { deed_named, is_verb, repeat_verbs, say_verbs, stay_verbs, walk_verbs }
 import ./vocabulary { Puzzle, destination, figure_named, is_in, mentions, place_named, without }
 
@@ -140,7 +141,7 @@ fn implied_cue(deed: Deed, words: [Text], is_terse: Bool, game: Game) -> Cue? {
   end = words[start..].find_where(word => not is_in(word, phrase)) else return none
   tail = words[start + end..]
   if without(tail, "now right away here").is_empty() { return none }
-  if tail is ["so", _, ..] { return none }  // This is the reason for the deed.
+  if remarks.is_after_deed(tail) { return none }
   if tail[0] == "on" { return cue_parser.parse(tail[1..], game) }
   if not is_terse { fail Puzzle.no_cue }
   cue_parser.parse(tail, game)

@@ -56,7 +56,7 @@ fn read_command(said: Sentence, game: Game) -> Command {
 
   if words is ["i", _, ..] { return read_command(said.from(1), game) }
   if words.has("marshal") { return about_marshal(words, game) }
-  read_sentence(remarks.dropped(said), game)
+  read_sentence(remarks.dropped_from_line(said), game)
 }
 
 fn read_sentence(said: Sentence, game: Game) -> Command {

@@ -1,12 +1,20 @@
 // Drops the words that say why a deed is done, or that a wave is with a scarf. They ask for
 // nothing, but are full of the names and verbs that a request is read by.
+//
+// This is done at three points, since each knows something that the others don't.
+// - `dropped_from_line` goes first, so that nothing else sees a reason. It knows no cue or deed
+//   yet, and takes only what's a remark anywhere, such as "because…" or "so Mbaye can…".
+// - `dropped_from_cue` takes any other "so", and "to" and "with". These can be part of a cue, so
+//   they begin a remark only after a whole one.
+// - `is_after_deed` takes any other "so" after a deed, once its object is known to have ended.
 import ./cast { Helper }
-import ./cue_parser
+import ./cue_parser { fillers }
+import ./game { Game }
 import ./leading_cue
 import ./sentence { Sentence }
 import ./verbs { is_shouted, is_verb, say_verbs }
 import ./vocabulary {
-  figure_named, first_helper, helper_named, is_in, mentions, place_named, without,
+  figure_named, figures, first_helper, helper_named, is_in, mentions, place_named, without,
 }
 
 // With a name, these ask for nothing yet.
@@ -15,8 +23,11 @@ const addressing =
 
 const auxiliaries = "will would can could may might is are has have"
 
+const cue_verbs =
+  "is are reaches enters gets comes walks moves makes parts opens waves whistles sings plays shouts"
+
 // Returns the line as it is unless it still names a helper without them, as a request does.
-pub fn dropped(line: Sentence) -> Sentence {
+pub fn dropped_from_line(line: Sentence) -> Sentence {
   who = first_helper(line.words) else return line
   var said = copy line, at = 0
   while at < said.words.size {
@@ -114,3 +125,39 @@ fn scarf_end(said: Sentence, start: Size) -> Size? {
 
   if is_waved { start + scarf + 1 } else { none }
 }
+
+// Drops the "to clear the yard", "with your scarf" or "so much" that follows a whole cue.
+pub fn dropped_from_cue(words: [Text], game: Game) -> [Text] {
+  for at in 0..words.size {
+    if begins_remark(words, at) and cue_parser.is_cue(words[..at], game) { return words[..at] }
+  }
+
+  words
+}
+
+fn begins_remark(words: [Text], at: Size) -> Bool {
+  ([.., last], [word, next, ..]) = (words[..at], words[at..]) else return false
+  if is_in(last, "is are") { return false }
+  if word == "with" { return not goes_on_past_with(words[..at], words[at + 1..]) }
+  is_noun = is_in(next, fillers) or figure_named(next) is not none or place_named(next) is not none
+  word == "so" or (word == "to" and not is_noun and not is_in(last, cue_parser.starting))
+}
+
+// The cue isn't whole at the "with" of "Awa signals with her scarf", "Maam, with Awa, reaches the
+// yard" or "Awa comes with Maam into the yard".
+fn goes_on_past_with(before: [Text], after: [Text]) -> Bool {
+  if is_in(before.last() else "", "signals talks speaks meets up level") { return true }
+  is_name = without(before, fillers)
+    .all(word => figure_named(word) is not none or place_named(word) is not none)
+  if is_name and mentions(after, cue_verbs) { return true }
+  escort = without(after, fillers)
+  next =
+    escort.find_where(word => figure_named(word) is not :maam | :helper(:awa)) else return false
+  is_escort = next > 0 or after[0] == "her"
+  is_escort
+    and figures(before).first() is :maam | :helper(:awa)
+    and is_in(escort[next], cue_parser.arriving)
+}
+
+// Tests whether the words after a deed and its object are a reason, as "so much" is, and so no cue.
+pub fn is_after_deed(tail: [Text]) -> Bool { tail is ["so", _, ..] }
