@@ -138,7 +138,7 @@ fn likeliest_cue(cue_words: [Text], game: Game) -> Cue {
 
   // A wrestler can be named in a signal, as in "Yacine sings Ngor's line", but can't give one.
   named = figures(words)
-  if named.first() is not :saliou | :rival and signal(words) is some(cue) { return cue }
+  if named.first() is not :saliou | :rival and givers.signal(words) is some(cue) { return cue }
   if named.any(figure => figure is :saliou | :rival) { fail Puzzle.procession_cue }
   if event(words, content, game) is some(cue) { return cue }
 
@@ -156,20 +156,6 @@ pub fn without_onlooker(words: [Text]) -> [Text] {
   name = without(words[..at], "{fillers} your {vocabulary.role_words}")
   is_named = not name.is_empty() and name.all(word => vocabulary.helper_named(word) is not none)
   if is_named { words[at..] } else { words }
-}
-
-// A cue that someone gives on purpose.
-fn signal(words: [Text]) -> Cue? {
-  if words is ["i", verb, ..] and is_in(verb, "wave whistle sing drum") { fail Puzzle.hands_full }
-  if mentions(words, "signal cue") { fail Puzzle.not_one_word }
-  if mentions(words, givers.wave_words) {
-    return if first_helper(words) is some(who) { :wave(who) } else { :any_wave }
-  }
-
-  if mentions(words, givers.whistle_words) { return :whistle }
-  if mentions(words, givers.song_words) { return :song }
-  if mentions(words, givers.drum_words) { return :drum }
-  none
 }
 
 // A way that opens, or Maam's progress. `content` is the words without their fillers.

@@ -166,6 +166,7 @@ fn Game.favor_refusal(self, who: Helper, favor: Favor) -> Refusal? {
     :now(deed) | :on_cue(deed, _) if not who.can(deed) => :cannot(who, deed)
     :now(:clear(:crew)) | :on_cue(:clear(:crew), _) | :on_cue(_, :clear(:crew))
       if @evening.crew is none => :no_crew
+    // Any other signal that can't come is refused as it's read, in src/givers.stet.
     :on_cue(_, :wave(waver)) if not waver.can(:wave) => :cannot(waver, :wave)
     :post(_) | :stay if not can_be_posted(who) => :has_errands(who)
     :post(place) if needs_pass(place) => :no_pass(who, place)

@@ -327,6 +327,21 @@ test "my own signal gets the answer that \"when I wave\" gets" {
   expect_answer("Pape, whistle when you see me wave", "Your arms", listening_for(["wave"]))
 }
 
+test "\"I wave\" after a deed is no second cue, though \"me wave\" is" {
+  expect_heard("yacine when lion sing I wave", :yacine, [
+    :on_cue(:clear(:entourage), :word("lion")),
+  ])
+  expect_answer("yacine when lion sing me wave", one_cue)
+}
+
+test "a deed that can't be done is told of before a wave that can't come, but not before a song" {
+  start = Session.new()
+  expect free_reply(start, "Awa, whistle when Mbaye waves")
+    == "Awa can't whistle. That's a job for Pape."
+  expect free_reply(start, "Awa, whistle when Fatou sings")
+    == "Fatou can't sing the entourage aside. That's a job for Yacine."
+}
+
 test "a signal of Maam's or an obstacle's is no cue" {
   set_time_limit(120s)
   signal = each(Signal.all)

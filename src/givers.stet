@@ -1,16 +1,40 @@
-// Finds who's said to give a wave, a whistle, a song or a drum, which can't come if they can't.
+// Reads a wave, a whistle, a song or a drum as a cue, and refuses one that its giver can't give.
+//
+// `reject_unable` is the rule. It fails with `cannot_give`, once a cue's end has been found. Two
+// cases are refused elsewhere, because to move either would change some answers:
+// - "I wave" fails sooner, in `signal`, with `hands_full`. That has the same wording, but isn't
+//   taken for a cue at all. So `yacine when lion sing I wave` is a promise with some words passed
+//   over, while with "me wave" it's refused for having two cues.
+// - "Mbaye waves" is left to `Game.refusal`. A wave is the only cue that keeps its giver's name,
+//   and so the only one that the game can check. It tells of the rites, or of a deed that the
+//   helper can't do, first.
 import ./cast { Cue, Deed }
-import ./vocabulary { Giver, Puzzle, figure_named, first_place, is_in, without }
+import ./vocabulary { Giver, Puzzle, figure_named, first_helper, is_in, mentions, without }
 
-pub const wave_words = "wave waves waving scarf"
-pub const whistle_words = "whistle whistles whistling"
-pub const song_words = "song sing sings singing"
-pub const drum_words = "drum drums drumming play plays rhythm"
+const wave_words = "wave waves waving scarf"
+const whistle_words = "whistle whistles whistling"
+const song_words = "song sing sings singing"
+const drum_words = "drum drums drumming play plays rhythm"
 
 const articles = "a an the her his your"
 
 // These say which signal it is, as in "my first whistle".
 const adjectives = "own first second next last loud big"
+
+// Reads a cue that someone gives on purpose, whoever is said to give it but "I". Fails with a
+// Puzzle.
+pub fn signal(words: [Text]) -> Cue? {
+  if words is ["i", verb, ..] and is_in(verb, "wave whistle sing drum") { fail Puzzle.hands_full }
+  if mentions(words, "signal cue") { fail Puzzle.not_one_word }
+  if mentions(words, wave_words) {
+    return if first_helper(words) is some(who) { :wave(who) } else { :any_wave }
+  }
+
+  if mentions(words, whistle_words) { return :whistle }
+  if mentions(words, song_words) { return :song }
+  if mentions(words, drum_words) { return :drum }
+  none
+}
 
 // `words` were read as `cue`. Fails with a Puzzle.
 pub fn reject_unable(words: [Text], cue: Cue) {
@@ -25,7 +49,7 @@ pub fn reject_unable(words: [Text], cue: Cue) {
   at = words.find_where(word => is_in(word, names)) else return
   giver = giver_of(words, at) else return
 
-  // The game itself refuses a cue that's the wave of a helper who can't.
+  // A helper's own wave is left to the game.
   if giver is :helper(who) and (who.can(deed) or cue == :wave(who)) { return }
   fail Puzzle.cannot_give(giver, deed)
 }

@@ -39,7 +39,7 @@ pub type Puzzle =
   | post_on_cue
   | delay
   | partial_release
-  | hands_full
+  | hands_full  // src/givers.stet says why this isn't `cannot_give(:player, _)`.
   | cannot_give(Giver, Deed)
   | procession_cue
   | no_need_to_walk(Helper)
