@@ -8,7 +8,7 @@ import ./parser
 import ./sentence { Sentence }
 import ./verbs
 import ./cue_parser
-import ./leading_cue
+import ./grammar
 import ./vocabulary
 import ./drums
 import ./wording
@@ -35,7 +35,7 @@ const joining_words: List<Text> = [
 fn loaded_words() -> List<Text> {
   lists = [
     "{verbs.say_verbs} {verbs.walk_verbs} {verbs.stay_verbs} {verbs.repeat_verbs}",
-    "{verbs.vague_verbs} {cue_parser.fillers} {leading_cue.unfinished}",
+    "{verbs.vague_verbs} {grammar.fillers} {grammar.unfinished}",
     "bring serve distract sing drum whistle wave clear forget song signal word maam saliou",
     "now on from in to or but while not stop coffee water uncle",
   ]

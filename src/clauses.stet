@@ -1,14 +1,15 @@
 // Splits a request at "and", "then" and the commas of a list, and separates each deed's words from
 // its cue.
 import ./cast { Cue, Helper }
-import ./cue_parser { cue_markers }
+import ./cue_parser
 import ./deed_lists
 import ./game { Game }
+import ./grammar { cue_markers, find_marker, unfinished }
 import ./leading_cue
 import ./own_cue { OwnCue }
 import ./second_helper
 import ./sentence { Sentence }
-import ./verbs { cue_say_verbs, is_verb, say_verbs, vague_verbs }
+import ./verbs { cue_say_verbs, is_verb, say_verbs, sense_verbs, vague_verbs }
 import ./vocabulary {
   Puzzle, figure_named, first_clause, helper_named, is_in, mentions, place_named, without,
 }
@@ -76,7 +77,7 @@ pub fn split(
 // Tests whether the clause at `start` could be more of the cue before it, and not a deed.
 fn is_more_cue(who: Helper, cue: Cue, words: [Text], start: Int, game: Game) -> Bool {
   clause = first_clause(words[start..])
-  marker = cue_parser.find_marker(clause)
+  marker = find_marker(clause)
   head = clause[..marker else clause.size]
   if head.is_empty() { return marker is not none }
   at = head.find_where(word => is_verb(who, word) or is_in(word, vague_verbs))
@@ -86,7 +87,7 @@ fn is_more_cue(who: Helper, cue: Cue, words: [Text], start: Int, game: Game) -> 
   verb = head[at]
   last = subject.last() else ""
   if is_in(verb, cue_say_verbs) and marker is none { return true }
-  if is_in(last, "i me is are see sees hear hears {leading_cue.unfinished}") { return true }
+  if is_in(last, "i me is are {sense_verbs} {unfinished}") { return true }
   if second_helper.names_another(who, clause) { return false }
   if marker is not none { return subject.first() is some(first) and begins_cue(first) }
 
@@ -101,7 +102,7 @@ fn is_more_cue(who: Helper, cue: Cue, words: [Text], start: Int, game: Game) -> 
 fn begins_cue(word: Str) -> Bool {
   figure_named(word) is :maam | :obstacle(_)
     or place_named(word) is not none
-    or is_in(word, "the it way path everything see sees hear hears")
+    or is_in(word, "the it way path everything {sense_verbs}")
 }
 
 // A place by itself is a post, unless it could be part of a list, as in "at the gate and the yard".
@@ -127,7 +128,7 @@ fn shares_words(before: [Text], head: [Text]) -> Bool {
 
   helper_named(subject) is not none
     and is_in(last, "wave sing whistle")
-    and mentions(before, "see sees hear hears")
+    and mentions(before, sense_verbs)
     and is_in(head[0], "wave {say_verbs}")
 }
 
@@ -141,7 +142,7 @@ fn read_clause(
   end = clause.find_where(word => is_in(word, cue_markers)) else clause.size
   head = without(clause[..end], "as please")
   own = own_cue.read(who, head, has_when, game)
-  if cue_parser.find_marker(clause) is some(at) {
+  if find_marker(clause) is some(at) {
     return Clause { head, own, stated: cue_parser.parse(clause[at + 1..], game) }
   }
 

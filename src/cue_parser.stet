@@ -3,20 +3,13 @@ import ./cast { Cue, Obstacle }
 import ./drums
 import ./game { Game }
 import ./givers
+import ./grammar { cue_markers, fillers }
 import ./remarks
-import ./verbs { say_verbs }
+import ./verbs { say_verbs, sense_verbs }
 import ./vocabulary {
   Puzzle, figure_named, figures, first_helper, first_obstacle, first_place, is_in, mentions,
   place_named, without,
 }
-
-pub const cue_markers = "when whenever once if after upon soon"
-
-pub const fillers =
-  "a an the my our i me you she he her his it is are has as that can see sees hear hears"
-
-// A "to" after one of these goes on with the cue, as in "Awa starts to wave".
-pub const starting = "start starts started begin begins about goes going"
 
 const plainly_clear = "clear cleared open opens free"
 
@@ -43,19 +36,6 @@ pub fn reject_negatives(words: [Text], agreed: [Text] = []) {
     is_cue = agreed.has(word) and vocabulary.first_clause(words[at..]).size == 1
     if is_in(word, negatives) and not is_shouted and not is_cue { fail Puzzle.negative(word) }
   }
-}
-
-// Finds the "when" that begins a cue. "At once" and "if you can" begin none.
-pub fn find_marker(words: [Text]) -> Size? {
-  for at, word in words {
-    if not is_in(word, cue_markers) { continue }
-    next = without(words[at + 1..], "as you can will would please possible").first()
-    if word == "when" or (next is some(told) and not is_in(told, "{cue_markers} and then")) {
-      return at
-    }
-  }
-
-  none
 }
 
 // Returns the word to be shouted, given all that follows "shout".
@@ -152,7 +132,7 @@ fn likeliest_cue(cue_words: [Text], game: Game) -> Cue {
 
 // Drops the "Pape" from "Pape sees Awa wave", which isn't about him.
 pub fn without_onlooker(words: [Text]) -> [Text] {
-  at = words.find_where(word => is_in(word, "see sees hear hears")) else return words
+  at = words.find_where(word => is_in(word, sense_verbs)) else return words
   name = without(words[..at], "{fillers} your {vocabulary.role_words}")
   is_named = not name.is_empty() and name.all(word => vocabulary.helper_named(word) is not none)
   if is_named { words[at..] } else { words }

@@ -1,7 +1,7 @@
 // Hears a comma between two deeds as "and". Without it, "whistle wave" is a deed and its cue.
 import ./cast { Helper }
-import ./cue_parser { cue_markers }
 import ./game { Game }
+import ./grammar { cue_markers, find_marker, is_link, is_lone_post, is_loose_order, is_pause }
 import ./leading_cue
 import ./releases
 import ./sentence { Sentence }
@@ -30,7 +30,7 @@ pub fn joined(
       has_loose_cue = false
     } else if verb is some(earlier) and follows_release(who, heard, earlier, at, game) {
       heard = heard.with_and(at)
-    } else if leading_cue.is_pause(heard, at) {
+    } else if is_pause(heard, at) {
       follows_deed = verb is some(earlier) and earlier < at
       is_in_cue = mentions(heard.words[min(verb else 0, at)..at], cue_markers)
       if verb_of_deed(who, heard, at, has_cue and not is_in_cue) is some(next) {
@@ -41,7 +41,7 @@ pub fn joined(
         }
 
         verb = next
-      } else if follows_deed and cue_parser.find_marker(heard.phrase_at(at)) is not none {
+      } else if follows_deed and find_marker(heard.phrase_at(at)) is not none {
         has_loose_cue = true
       }
     } else if may_end_with_out(who, heard, at) {
@@ -58,20 +58,19 @@ pub fn joined(
 // place stands for one. `has_cue` says that the cue is elsewhere, so these words can't be it.
 fn verb_of_deed(who: Helper, request: Sentence, start: Size, has_cue: Bool) -> Size? {
   words = request.words
-  at = start
-    + try words[start..].find_where(word => word == "then" or not leading_cue.is_link(who, word))
+  at = start + try words[start..].find_where(word => word == "then" or not is_link(who, word))
   is_cue =
     words[start..at].has("as") or words[start..at].last() == "i" or is_in(words[at], cue_say_verbs)
   if is_cue { return none }
   if is_verb(who, words[at]) { return at }
-  if has_cue and leading_cue.is_lone_post(who, request, at) { return at }
+  if has_cue and is_lone_post(who, request, at) { return at }
 
   // "Keep the steward busy" is a deed, but "keep him talking" only says more about one.
   phrase = first_clause(request.phrase_at(at))
-  head = phrase[..cue_parser.find_marker(phrase) else phrase.size]
+  head = phrase[..find_marker(phrase) else phrase.size]
   has_object = head.any(word => figure_named(word) is :maam | :obstacle(_))
   if is_in(words[at], vague_verbs) and has_object { return at }
-  if not has_cue or not leading_cue.is_loose_order(who, head) { return none }
+  if not has_cue or not is_loose_order(who, head) { return none }
   at + try head.find_where(word => is_verb(who, word))
 }
 
@@ -83,7 +82,7 @@ fn follows_release(who: Helper, request: Sentence, verb: Size, at: Size, game: G
   has_ended = request.follows_comma[at] or releases.is_complete(objects)
   if not has_ended or releases.is_partial(who, objects, game) { return false }
   first = first_clause(request.words[at..]).first_where(word => word != "please") else return false
-  is_post = request.follows_comma[at] and leading_cue.is_lone_post(who, request, at)
+  is_post = request.follows_comma[at] and is_lone_post(who, request, at)
 
   // "Pape, forget, whistle" may be "forget the whistle", with commas in it.
   if is_post or is_verb(who, first) { return not objects.is_empty() }

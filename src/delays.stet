@@ -1,6 +1,6 @@
 // Notices that a deed is asked for later than the beat after its cue, which nobody can promise.
 import ./cast { Helper }
-import ./leading_cue
+import ./grammar { is_link }
 import ./verbs { is_shouted, is_verb }
 import ./vocabulary { Puzzle, first_place, is_in, place_named, without }
 
@@ -35,6 +35,6 @@ fn goes_with_wait(word: Str) -> Bool {
 pub fn is_bare_wait(who: Helper, clause: [Text]) -> Bool {
   at = clause.find_where(word => is_verb(who, word)) else return false
   if clause[at] != "wait" or first_place(clause[..at]) is not none { return false }
-  next = clause[at + 1..].first_where(word => word == "to" or not leading_cue.is_link(who, word))
+  next = clause[at + 1..].first_where(word => word == "to" or not is_link(who, word))
   is_verb(who, next else return true)
 }

@@ -6,6 +6,7 @@ import ./cue_parser
 import ./deed_parser { read_alone, read_with_cue }
 import ./delays
 import ./game { Favor, Game }
+import ./grammar { find_marker }
 import ./own_cue
 import ./sentence { Sentence }
 import ./vocabulary { Puzzle }
@@ -22,7 +23,7 @@ pub fn favors(who: Helper, said: Sentence, game: Game, preface: Preface?) -> Lis
     leading = cue_parser.parse(cue_words, game)
   }
 
-  has_when = preface?.has_when == true or cue_parser.find_marker(said.words) is not none
+  has_when = preface?.has_when == true or find_marker(said.words) is not none
   groups = clauses.split(who, said, leading, has_when, game)
   if groups.all(group => group.clauses.is_empty()) { fail Puzzle.no_deed(who) }
   if waits_with_cue(who, groups) { fail Puzzle.delay }

@@ -9,6 +9,7 @@
 //   and so the only one that the game can check. It tells of the rites, or of a deed that the
 //   helper can't do, first.
 import ./cast { Cue, Deed }
+import ./verbs { sense_verbs }
 import ./vocabulary { Giver, Puzzle, figure_named, first_helper, is_in, mentions, without }
 
 const wave_words = "wave waves waving scarf"
@@ -57,7 +58,7 @@ pub fn reject_unable(words: [Text], cue: Cue) {
 // The giver of the signal at `signal` is the last one named before it, or else the one it's from.
 fn giver_of(words: [Text], signal: Size) -> Giver? {
   if words[..=signal] is [.., name, "rhythm"] and figure_named(name) is :maam { return none }
-  sense = words[..signal].find_last_where(word => is_in(word, "see sees hear hears"))
+  sense = words[..signal].find_last_where(word => is_in(word, sense_verbs))
   subject = words[sense.map(at => at + 1) else 0..signal]
 
   // In "wave to Awa on the song" she isn't the singer, as she is in "you hear Awa on the drum".

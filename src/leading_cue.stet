@@ -1,30 +1,22 @@
 // Finds the end of a cue that comes before its deed. There may be no comma, and many words can be
 // part of either: the first "clear" in "when the gate is clear clear the crew" isn't the deed.
 import ./cast { Cue, Helper }
-import ./cue_parser { cue_markers, fillers, without_onlooker }
+import ./cue_parser { without_onlooker }
 import ./delays
 import ./game { Game, can_be_posted }
+import ./grammar {
+  could_be_subject, cue_markers, ends_with_shouted_word, fillers, find_marker, is_link,
+  is_lone_post, is_loose_order, is_pause, links, starting, unfinished, without_links,
+}
 import ./own_cue
 import ./sentence { Sentence }
 import ./verbs {
-  cue_say_verbs, deed_named, is_verb, say_verbs, stay_verbs, vague_verbs, walk_verbs,
+  cue_say_verbs, deed_named, is_any_verb, is_verb, say_verbs, sense_verbs, stay_verbs, walk_verbs,
 }
 import ./vocabulary {
-  Puzzle, figure_named, first_clause, first_helper, first_place, helper_named, is_in, mentions,
-  obstacle_named, place_named, without,
+  Puzzle, figure_named, first_clause, first_helper, first_place, is_in, mentions, obstacle_named,
+  place_named, without,
 }
-
-// These can come between a name, a cue and a deed, and belong to none of them.
-const links =
-  "please then that as to only just also both first now quickly i want need you he she should "
-    + "must can could will would"
-
-// A cue doesn't end with one of these, unless it's the word that's shouted.
-pub const unfinished = "the a an my his someone somebody anyone anybody they people all coast"
-
-// After a comma, one of these says more about what came before it.
-const connectives =
-  "or but while so for from in at on by with near past through behind beside like rather instead"
 
 pub data Opening { cue: Cue, deed_at: Size? }  // A cue may have no deed after it.
 
@@ -69,7 +61,7 @@ fn owned_signal(who: Helper, request: Sentence, marker: Size) -> Size? {
 // "On" begins a cue only in a clause that has no "when".
 fn opening_marker(who: Helper, words: [Text]) -> Size? {
   clause = first_clause(words)
-  marker = try (cue_parser.find_marker(clause) else clause.find("on"))
+  marker = try (find_marker(clause) else clause.find("on"))
   is_first = words[..marker].all(word => is_link(who, word) or is_in(word, "her him {cue_markers}"))
   if is_first { marker } else { none }
 }
@@ -137,25 +129,6 @@ fn with_now(who: Helper, request: Sentence, cue_end: Size, verb: Size) -> Size {
   if is_deeds { now } else { verb }
 }
 
-pub fn is_link(who: Helper, word: Str) -> Bool { is_in(word, links) or helper_named(word) == who }
-
-// Drops the "she should" from "I shout lion she should", and any word in `extra` too.
-pub fn without_links(who: Helper, words: [Text], extra: Str = "") -> List<Text> {
-  var kept = copy words
-  while kept.size > 1 and not ends_with_shouted_word(kept) {
-    last = kept[kept.size - 1]
-    if not is_link(who, last) and not is_in(last, extra) { break }
-    kept.truncate(kept.size - 1)
-  }
-
-  kept
-}
-
-pub fn ends_with_shouted_word(words: [Text]) -> Bool {
-  words.size > 1
-    and (is_in(words[words.size - 2], "word out") or verbs.is_shouted(words, words.size - 1))
-}
-
 // The deed begins at the first verb that has a whole cue before it, and either follows a comma or
 // doesn't go on with that cue. After a comma, it can begin with other words too.
 fn deed_start(who: Helper, said: Sentence, from: Size, game: Game) -> Size? {
@@ -202,43 +175,12 @@ fn deed_start(who: Helper, said: Sentence, from: Size, game: Game) -> Size? {
   none
 }
 
-fn is_any_verb(who: Helper, word: Str) -> Bool { is_verb(who, word) or is_in(word, vague_verbs) }
-
-// Tests whether a phrase is a deed in the player's own words, as "be sure to wave" and "flirt with
-// the steward" are, and "walking past the steward" isn't.
-pub fn is_loose_order(who: Helper, phrase: [Text]) -> Bool {
-  start = phrase.find_where(word => not is_link(who, word)) else return false
-  first = phrase[start]
-  goes_on = is_in(first, "{fillers} {unfinished} {cue_markers} {connectives}")
-    or first.ends_with("ing")
-    or figure_named(first) is not none
-    or place_named(first) is not none
-  not goes_on
-    and not is_any_verb(who, first)
-    and phrase.any(word => is_any_verb(who, word) or figure_named(word) is :maam | :obstacle(_))
-}
-
-// Tests whether the word at `at` is a place by itself, as in "Pape, stands, wave when lion".
-pub fn is_lone_post(who: Helper, request: Sentence, at: Size) -> Bool {
-  next = request.phrase_at(at).get(1) else "and"
-  can_be_posted(who) and place_named(request.words[at]) is not none and is_in(next, "and then when")
-}
-
-// A comma ends nothing in "I shout, go" or "the gate is, at last, clear".
-pub fn is_pause(request: Sentence, at: Size) -> Bool {
-  if at == 0 or not request.follows_comma[at] { return false }
-  if request.words[..at] is [.., "drum", "call"] { return true }
-  last = request.words[at - 1]
-  is_shouted = at > 1 and is_in(request.words[at - 2], "{say_verbs} word")
-  (is_shouted and last != "out") or not is_in(last, "{say_verbs} word out is are {unfinished}")
-}
-
 // "You see the steward" and "the steward starts" are whole cues, but may go on to say what he does.
 // `last` is the word before the verb that would say so.
 fn lacks_verb(cue_words: [Text], last: Str) -> Bool {
-  is_starting = last == "to" and mentions(cue_words, cue_parser.starting)
-  (is_starting or mentions(cue_words, "see sees hear hears"))
-    and without(cue_words, "{fillers} {cue_parser.starting}").all(
+  is_starting = last == "to" and mentions(cue_words, starting)
+  (is_starting or mentions(cue_words, sense_verbs))
+    and without(cue_words, "{fillers} {starting}").all(
       word => figure_named(word) is not none or (place_named(word) is not none and word != "drums")
     )
 }
@@ -254,7 +196,7 @@ fn has_deed_after_comma(who: Helper, said: Sentence, verb: Size, end: Size) -> B
 // After "Maam comes while you hear Yacine", a verb is a second cue's. But a cue is whole after "Awa
 // or Pape shouts lion" and "I shout lion from the gate or the yard".
 fn is_in_second_cue(who: Helper, before: [Text], verb: Str) -> Bool {
-  if last_joiner(before) is none and cue_parser.find_marker(before) is none { return false }
+  if last_joiner(before) is none and find_marker(before) is none { return false }
   cue_words = without_links(who, before)
   ends_with_place = place_named(cue_words[cue_words.size - 1]) is not none
   not ends_with_shouted_word(cue_words) and (not ends_with_place or is_in(verb, "clear play beat"))
@@ -268,10 +210,6 @@ fn last_joiner(words: [Text]) -> Size? {
   }
 
   none
-}
-
-pub fn could_be_subject(word: Str) -> Bool {
-  figure_named(word) is not none or is_in(word, "{fillers} {unfinished} {say_verbs} word to")
 }
 
 // `before` could be read as `cue`, and `rest` begins with the verb.
@@ -298,7 +236,7 @@ fn owner(who: Helper, cue: Cue, before: [Text], rest: [Text]) -> Owner {
 
 // A cue such as "you see the crowd" has no verb yet, so it takes one that suits its subject.
 fn owner_after_subject(who: Helper, cue: Cue, before: [Text], rest: [Text]) -> Owner {
-  subject = without(before, "{fillers} {links} {cue_parser.starting}")
+  subject = without(before, "{fillers} {links} {starting}")
   verb = rest[0]
   next = without(rest[1..], "the a an").first() else ""
   is_heard = mentions(before, "hear hears") and is_in(verb, "{say_verbs} sing whistle drum")

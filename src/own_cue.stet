@@ -11,7 +11,7 @@ import ./cast { Cue, Deed, Helper, Task }
 import ./cue_parser
 import ./deed_parser
 import ./game { Game }
-import ./leading_cue
+import ./grammar { ends_with_shouted_word, fillers }
 import ./verbs { deed_named, is_verb, stay_verbs, vague_verbs, walk_verbs }
 import ./vocabulary { Puzzle, figure_named, first_place, is_in }
 
@@ -90,8 +90,7 @@ fn trial(who: Helper, head: [Text], game: Game) -> Trial {
   favors = deed_parser.read_alone(who, head, game) catch puzzle {
     return match puzzle {
       :no_place_for_maam | :cannot_give(..) => :bad_cue(puzzle)
-      :reserved(word) if head.last() == word and not leading_cue.ends_with_shouted_word(head) =>
-        :command
+      :reserved(word) if head.last() == word and not ends_with_shouted_word(head) => :command
       else => :unreadable
     }
   }
@@ -102,7 +101,7 @@ fn trial(who: Helper, head: [Text], game: Game) -> Trial {
 // "Wave now" and "wave on the song" are timed, "wave at Mbaye" is descriptive, and "wave song" is
 // bare.
 fn shape_of(who: Helper, head: [Text], game: Game) -> Shape {
-  if head is [.., "now"] | [.., "right", "away"] and not leading_cue.ends_with_shouted_word(head) {
+  if head is [.., "now"] | [.., "right", "away"] and not ends_with_shouted_word(head) {
     return :timed
   }
 
@@ -171,11 +170,11 @@ fn named_word(who: Helper, head: [Text], repeats: Bool, game: Game) -> Text? {
 fn lone_word(words: [Text], game: Game) -> Text? {
   named = words[words.first_items(2).find("word").map(at => at + 1) else 0..]
   word = try named.first()
-  others = "{describers} {cue_parser.fillers} this everything on in from through well now"
+  others = "{describers} {fillers} this everything on in from through well now"
   describes = is_in(word, others) or word.ends_with("ly")
   is_word = not describes or (named.size == 1 and word != "it" and game.agreed_words().has(word))
   next = named.get(1) else "on"
-  is_alone = (is_in(next, others) and not is_in(next, cue_parser.fillers)) or next.ends_with("ly")
+  is_alone = (is_in(next, others) and not is_in(next, fillers)) or next.ends_with("ly")
   if is_word and is_alone { word } else { none }
 }
 

@@ -1,12 +1,12 @@
 // Turns the player's words into a command. It goes by key words, so that a whole polite sentence
 // and three breathless words can mean the same.
 import ./cast { Helper }
-import ./cue_parser { cue_markers }
+import ./cue_parser
 import ./delays
 import ./drums
 import ./favor_parser { Preface }
 import ./game { Act, Game }
-import ./leading_cue
+import ./grammar { cue_markers, ends_with_shouted_word, find_marker, is_pause, without_links }
 import ./remarks
 import ./second_act
 import ./second_helper
@@ -97,7 +97,7 @@ fn walk(said: Sentence, game: Game) -> Command {
   named = first_helper(words)
     else return :act(:go(vocabulary.destination(words) else fail Puzzle.no_place))
   at = find_asking(words) else fail Puzzle.no_need_to_walk(named)
-  marker = cue_parser.find_marker(words[..at])
+  marker = find_marker(words[..at])
   who = first_helper(words[..marker else at])
     else first_helper(words[at..])
     else fail Puzzle.no_helper
@@ -114,9 +114,9 @@ fn walk(said: Sentence, game: Game) -> Command {
 
 // `words` are those between "when" and the asking, which may begin "go and ask".
 fn cue_before_asking(who: Helper, words: [Text]) -> List<Text> {
-  cue_words = leading_cue.without_links(who, words, "and get have {courtesies}")
+  cue_words = without_links(who, words, "and get have {courtesies}")
   [.., before, "go"] = cue_words else return cue_words
-  is_word = is_in(before, "hear hears me") or leading_cue.ends_with_shouted_word(cue_words)
+  is_word = is_in(before, "hear hears me") or ends_with_shouted_word(cue_words)
   if is_word { cue_words } else { cue_words[..cue_words.size - 1] }
 }
 
@@ -153,7 +153,7 @@ fn request_after_cue(said: Sentence, game: Game) -> Command {
   second_helper.reject_before(who, said, at)
 
   // "If you can" is no cue, but "as Maam comes" is.
-  found = cue_parser.find_marker(words[..at])
+  found = find_marker(words[..at])
   if found is none and words[0] == "if" { return request(said.from(at), none, game) }
   marker = found else 0
   cue_words = cue_before_asking(who, words[marker + 1..at])
@@ -197,7 +197,7 @@ fn name_start(who: Helper, said: Sentence, at: Size) -> Size {
 // Finds the end of the last name that stands by itself after a comma.
 fn find_set_off(said: Sentence) -> Size? {
   for at in reverse 1..said.words.size {
-    if not leading_cue.is_pause(said, at) { continue }
+    if not is_pause(said, at) { continue }
     phrase = said.phrase_at(at)
     who = helper_named(phrase[phrase.size - 1]) else continue
     if without(phrase, courtesies).all(word => helper_named(word) == who) {

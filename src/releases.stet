@@ -1,7 +1,7 @@
 // Tells "forget it" from "forget the whistle". A helper's promises are only released all together.
 import ./cast { Helper }
 import ./game { Game }
-import ./leading_cue
+import ./grammar { ends_with_shouted_word, is_link }
 import ./verbs { is_verb }
 import ./vocabulary { Puzzle, figure_named, is_in, place_named, without }
 
@@ -13,13 +13,13 @@ const general_words =
 // Fails with a Puzzle if the clause has a "forget" that names a deed, a cue or a place.
 pub fn reject_partial(who: Helper, clause: [Text], game: Game) {
   at = clause.find("forget") else return
-  if leading_cue.ends_with_shouted_word(clause[..=at]) { return }
+  if ends_with_shouted_word(clause[..=at]) { return }
   if is_partial(who, clause[at + 1..], game) { fail Puzzle.partial_release }
 }
 
 // `objects` is the words after "forget".
 pub fn is_partial(who: Helper, objects: [Text], game: Game) -> Bool {
-  told = objects.filter(word => word != "about" and not leading_cue.is_link(who, word))
+  told = objects.filter(word => word != "about" and not is_link(who, word))
   named = without(told, general_words)
 
   // A word by itself is a cue, as it is in "pape wave tiger".

@@ -8,9 +8,9 @@
 //   they begin a remark only after a whole one.
 // - `is_after_deed` takes any other "so" after a deed, once its object is known to have ended.
 import ./cast { Helper }
-import ./cue_parser { fillers }
+import ./cue_parser
 import ./game { Game }
-import ./leading_cue
+import ./grammar { fillers, find_marker, starting, unfinished }
 import ./sentence { Sentence }
 import ./verbs { is_shouted, is_verb, say_verbs }
 import ./vocabulary {
@@ -49,7 +49,7 @@ fn begins_reason(who: Helper, said: Sentence, at: Size) -> Bool {
     return not is_in(next, "should must") and not is_verb(who, next)
   }
 
-  is_in(subject, "{cue_parser.fillers} {leading_cue.unfinished} we everyone nobody")
+  is_in(subject, "{fillers} {unfinished} we everyone nobody")
     or figure_named(subject) is not none
     or is_in(next, auxiliaries)
 }
@@ -71,9 +71,9 @@ fn reason_end(said: Sentence, start: Size) -> Size? {
   if is_address(words[..start]) {
     // Only a comma could show where the deed begins in "Pape since you are here wave".
     if end < comma or end == words.size { return none }
-  } else if cue_parser.find_marker(words[end..].first_items(2)) != 0 and not has_cue(said, start) {
+  } else if find_marker(words[end..].first_items(2)) != 0 and not has_cue(said, start) {
     reason = words[start..end]
-    end = start + (reason.find("when") else cue_parser.find_marker(reason) else reason.size)
+    end = start + (reason.find("when") else find_marker(reason) else reason.size)
   }
 
   // By itself it's a cue, as in "pape wave since".
@@ -104,11 +104,11 @@ fn is_address(words: [Text]) -> Bool {
 // Tests whether the deed before `at` has a "when", either after it or at the start of the request.
 fn has_cue(said: Sentence, at: Size) -> Bool {
   before = said.words[..at]
-  first = cue_parser.find_marker(before) else return false
+  first = find_marker(before) else return false
   joiner = before.find_last_where(word => is_in(word, "and then")) else 0
   comma = said.follows_comma[..at].find_last_where(is_after => is_after) else 0
   is_address(without(before[..first], "as"))
-    or cue_parser.find_marker(before[max(joiner, comma)..]) is not none
+    or find_marker(before[max(joiner, comma)..]) is not none
 }
 
 // Finds the end of "with your scarf" anywhere after a wave, or of "his red scarf" just after one.
@@ -140,7 +140,7 @@ fn begins_remark(words: [Text], at: Size) -> Bool {
   if is_in(last, "is are") { return false }
   if word == "with" { return not goes_on_past_with(words[..at], words[at + 1..]) }
   is_noun = is_in(next, fillers) or figure_named(next) is not none or place_named(next) is not none
-  word == "so" or (word == "to" and not is_noun and not is_in(last, cue_parser.starting))
+  word == "so" or (word == "to" and not is_noun and not is_in(last, starting))
 }
 
 // The cue isn't whole at the "with" of "Awa signals with her scarf", "Maam, with Awa, reaches the

@@ -1,9 +1,8 @@
 // Notices that the player's own walk or wait has a second act after it, which no turn has room for.
-import ./cue_parser { cue_markers }
 import ./game { Game }
-import ./leading_cue
+import ./grammar { could_be_subject, cue_markers, is_pause }
 import ./sentence { Sentence }
-import ./verbs { cue_say_verbs, say_verbs, stay_verbs, walk_verbs }
+import ./verbs { cue_say_verbs, say_verbs, sense_verbs, stay_verbs, walk_verbs }
 import ./vocabulary { Puzzle, first_place, is_in, mentions, place_named, without }
 
 // What follows one of these says when or why, as in "wait for Awa to shout".
@@ -37,7 +36,7 @@ pub fn is_rehearsed(word: Str, game: Game) -> Bool {
 fn phrases(said: Sentence, end: Size) -> List<List<Text>> {
   var words = List<Text>()
   for at in 0..end {
-    if leading_cue.is_pause(said, at) { words.push("and") }
+    if is_pause(said, at) { words.push("and") }
     if not is_in(said.words[at], "please just first") { words.push(said.words[at]) }
   }
 
@@ -55,7 +54,7 @@ fn is_wait(phrase: [Text], follows_walk: Bool) -> Bool {
 
   // It's the player's in "when Maam comes wait", but not in "when you see Maam wait".
   [.., last, "wait"] = phrase else return false
-  not leading_cue.could_be_subject(last) and not mentions(phrase, "see sees hear hears")
+  not could_be_subject(last) and not mentions(phrase, sense_verbs)
 }
 
 fn before_condition(phrase: [Text]) -> [Text] {
@@ -69,6 +68,6 @@ fn has_own_shout(phrase: [Text]) -> Bool {
   if is_in(phrase[at], cue_say_verbs) or phrase[..=at] is [.., "drum", "call"] { return false }
 
   // A shout isn't seen, so it's not Maam's in "when I see Maam shout lion".
-  could_be_anothers = last != "i" and leading_cue.could_be_subject(last) and not before.has("see")
+  could_be_anothers = last != "i" and could_be_subject(last) and not before.has("see")
   not (could_be_anothers and mentions(before, conditions))
 }

@@ -5,12 +5,13 @@
 // "mbaye drum, pape waves". Only reading the request both ways can tell, so `reject_orders` does
 // that first.
 import ./cast { Deed, Helper }
-import ./cue_parser { cue_markers }
+import ./cue_parser
 import ./deed_parser { read_alone }
 import ./favor_parser { Preface }
 import ./game { Favor, Game }
+import ./grammar { cue_markers, find_marker }
 import ./sentence { Sentence }
-import ./verbs { is_shouted, is_verb }
+import ./verbs { is_shouted, is_verb, sense_verbs }
 import ./vocabulary {
   Puzzle, figure_named, first_clause, helper_named, is_in, mentions, place_named, without,
 }
@@ -72,7 +73,7 @@ fn orders(first: Helper, said: Sentence) -> List<Order> {
 fn is_only_cue(who: Helper, said: Sentence, order: Order, game: Game, preface: Preface?) -> Bool {
   cue_words = as_cue(said, order) else return false
   end = order.start + cue_words.size
-  if said.words.has("now") or cue_parser.find_marker(cue_words) is not none { return false }
+  if said.words.has("now") or find_marker(cue_words) is not none { return false }
 
   // "Pape wave" can be a cue too, but not with a cue, a post or another deed of Pape's after it.
   told = without(said.words[order.after_name..end], "please")
@@ -95,7 +96,7 @@ fn uncued_favors(who: Helper, rest: Sentence, game: Game, preface: Preface?) -> 
   is_one_deed = preface is none
     and not rest.words.is_empty()
     and rest.phrase_at(0) == rest.words
-    and not mentions(rest.words, "and then {cue_parser.cue_markers}")
+    and not mentions(rest.words, "and then {cue_markers}")
   if is_one_deed {
     favor_parser.at_once(who, rest.words, game)
   } else {
@@ -155,7 +156,7 @@ fn goes_on(said: Sentence, order: Order) -> Bool {
   is_alone = said.phrase_at(order.start).size == order.after_name - order.start
   is_word = is_shouted(said.words, order.start) or last == "word"
   if is_alone and (is_word or helper_named(last) == order.who) { return true }
-  marker = before.find_last_where(word => is_in(word, cue_parser.cue_markers)) else return false
+  marker = before.find_last_where(word => is_in(word, cue_markers)) else return false
   next = said.words[order.after_name..].first_where(word => helper_named(word) is none)
-  without(before[marker + 1..], "as see sees hear hears you").is_empty() or next == "or"
+  without(before[marker + 1..], "as {sense_verbs} you").is_empty() or next == "or"
 }

@@ -7,6 +7,7 @@ pub const cue_say_verbs = "shouts says yells calls cries"  // These tell what so
 pub const walk_verbs = "go walk run head climb move find"
 pub const stay_verbs = "stay wait remain stand"
 pub const repeat_verbs = "repeat echo relay pass"
+pub const sense_verbs = "see sees hear hears"
 const clear_verbs = "distract clear part talk speak"
 
 // These name no deed, but can begin one, as in "keep the steward busy".
@@ -16,6 +17,10 @@ pub const vague_verbs =
 pub fn is_verb(who: Helper, word: Str) -> Bool {
   deed_named(who, word, []) is not none
     or is_in(word, "{say_verbs} {repeat_verbs} {walk_verbs} {stay_verbs} forget")
+}
+
+pub fn is_any_verb(who: Helper, word: Str) -> Bool {
+  is_verb(who, word) or is_in(word, vague_verbs)
 }
 
 // Tests whether the word at `at` is one to shout. "Ask" isn't in "I shout call, ask Pape", or in
