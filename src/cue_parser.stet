@@ -5,6 +5,7 @@ import ./game { Game }
 import ./givers
 import ./grammar { cue_markers, fillers }
 import ./remarks
+import ./shouted_words { is_shouted }
 import ./verbs { say_verbs, sense_verbs }
 import ./vocabulary {
   Puzzle, figure_named, figures, first_helper, first_obstacle, first_place, is_in, mentions,
@@ -32,9 +33,9 @@ const negatives =
 // Any of them can still be a word to shout, as in "I shout never", and then "Awa wave never".
 pub fn reject_negatives(words: [Text], agreed: [Text] = []) {
   for at, word in words {
-    is_shouted = at > 0 and is_in(words[at - 1], "{say_verbs} word")
+    if not is_in(word, negatives) or is_shouted(words, at, :negative) { continue }
     is_cue = agreed.has(word) and vocabulary.first_clause(words[at..]).size == 1
-    if is_in(word, negatives) and not is_shouted and not is_cue { fail Puzzle.negative(word) }
+    if not is_cue { fail Puzzle.negative(word) }
   }
 }
 

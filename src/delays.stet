@@ -1,7 +1,8 @@
 // Notices that a deed is asked for later than the beat after its cue, which nobody can promise.
 import ./cast { Helper }
 import ./grammar { is_link }
-import ./verbs { is_shouted, is_verb }
+import ./shouted_words { is_shouted }
+import ./verbs { is_verb }
 import ./vocabulary { Puzzle, first_place, is_in, place_named, without }
 
 const counts =

@@ -3,6 +3,7 @@
 import ./cast { Helper }
 import ./game { can_be_posted }
 import ./sentence { Sentence }
+import ./shouted_words { ends_with_shouted_word, is_shouted }
 import ./verbs { is_any_verb, say_verbs, sense_verbs }
 import ./vocabulary { figure_named, helper_named, is_in, place_named, without }
 
@@ -60,8 +61,8 @@ pub fn is_pause(request: Sentence, at: Size) -> Bool {
   if at == 0 or not request.follows_comma[at] { return false }
   if request.words[..at] is [.., "drum", "call"] { return true }
   last = request.words[at - 1]
-  is_shouted = at > 1 and is_in(request.words[at - 2], "{say_verbs} word")
-  (is_shouted and last != "out") or not is_in(last, "{say_verbs} word out is are {unfinished}")
+  (is_shouted(request.words, at - 1, :comma) and last != "out")
+    or not is_in(last, "{say_verbs} word out is are {unfinished}")
 }
 
 pub fn could_be_subject(word: Str) -> Bool {
@@ -86,9 +87,4 @@ pub fn is_loose_order(who: Helper, phrase: [Text]) -> Bool {
 pub fn is_lone_post(who: Helper, request: Sentence, at: Size) -> Bool {
   next = request.phrase_at(at).get(1) else "and"
   can_be_posted(who) and place_named(request.words[at]) is not none and is_in(next, "and then when")
-}
-
-pub fn ends_with_shouted_word(words: [Text]) -> Bool {
-  words.size > 1
-    and (is_in(words[words.size - 2], "word out") or verbs.is_shouted(words, words.size - 1))
 }

@@ -5,11 +5,12 @@ import ./cue_parser { without_onlooker }
 import ./delays
 import ./game { Game, can_be_posted }
 import ./grammar {
-  could_be_subject, cue_markers, ends_with_shouted_word, fillers, find_marker, is_link,
-  is_lone_post, is_loose_order, is_pause, links, starting, unfinished, without_links,
+  could_be_subject, cue_markers, fillers, find_marker, is_link, is_lone_post, is_loose_order,
+  is_pause, links, starting, unfinished, without_links,
 }
 import ./own_cue
 import ./sentence { Sentence }
+import ./shouted_words { ends_with_shouted_word }
 import ./verbs {
   cue_say_verbs, deed_named, is_any_verb, is_verb, say_verbs, sense_verbs, stay_verbs, walk_verbs,
 }

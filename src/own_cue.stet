@@ -11,7 +11,8 @@ import ./cast { Cue, Deed, Helper, Task }
 import ./cue_parser
 import ./deed_parser
 import ./game { Game }
-import ./grammar { ends_with_shouted_word, fillers }
+import ./grammar { fillers }
+import ./shouted_words { ends_with_shouted_word }
 import ./verbs { deed_named, is_verb, stay_verbs, vague_verbs, walk_verbs }
 import ./vocabulary { Puzzle, figure_named, first_place, is_in }
 

@@ -6,12 +6,13 @@ import ./delays
 import ./drums
 import ./favor_parser { Preface }
 import ./game { Act, Game }
-import ./grammar { cue_markers, ends_with_shouted_word, find_marker, is_pause, without_links }
+import ./grammar { cue_markers, find_marker, is_pause, without_links }
 import ./remarks
 import ./second_act
 import ./second_helper
 import ./sentence { Sentence }
-import ./verbs { is_shouted, is_verb, say_verbs, stay_verbs, walk_verbs }
+import ./shouted_words { ends_with_shouted_word, is_shouted }
+import ./verbs { is_verb, say_verbs, stay_verbs, walk_verbs }
 import ./vocabulary {
   Aside, Figure, Puzzle, figure_named, first_helper, first_place, helper_named, is_in, mentions,
   without,

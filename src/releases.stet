@@ -1,7 +1,8 @@
 // Tells "forget it" from "forget the whistle". A helper's promises are only released all together.
 import ./cast { Helper }
 import ./game { Game }
-import ./grammar { ends_with_shouted_word, is_link }
+import ./grammar { is_link }
+import ./shouted_words { ends_with_shouted_word }
 import ./verbs { is_verb }
 import ./vocabulary { Puzzle, figure_named, is_in, place_named, without }
 

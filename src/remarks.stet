@@ -12,7 +12,8 @@ import ./cue_parser
 import ./game { Game }
 import ./grammar { fillers, find_marker, starting, unfinished }
 import ./sentence { Sentence }
-import ./verbs { is_shouted, is_verb, say_verbs }
+import ./shouted_words { is_shouted }
+import ./verbs { is_verb }
 import ./vocabulary {
   figure_named, figures, first_helper, helper_named, is_in, mentions, place_named, without,
 }
@@ -40,7 +41,7 @@ pub fn dropped_from_line(line: Sentence) -> Sentence {
 
 fn begins_reason(who: Helper, said: Sentence, at: Size) -> Bool {
   words = said.words
-  if not is_in(words[at], "because since so") or is_word_to_shout(words, at) { return false }
+  if not is_in(words[at], "because since so") or is_shouted(words, at, :reason) { return false }
   if words[at] != "so" { return true }
 
   // It begins none in "be so kind", "so when Maam comes" and "so you should bring her in".
@@ -52,13 +53,6 @@ fn begins_reason(who: Helper, said: Sentence, at: Size) -> Bool {
   is_in(subject, "{fillers} {unfinished} we everyone nobody")
     or figure_named(subject) is not none
     or is_in(next, auxiliaries)
-}
-
-fn is_word_to_shout(words: [Text], at: Size) -> Bool {
-  before = words[..at]
-  is_shouted(words, at)
-    or (before.last() is "word" | "out"
-      and is_in(without(before, "the word out").last() else "", say_verbs))
 }
 
 // A reason runs to the next comma, or to an "and" that ends it, or to the cue of its deed.

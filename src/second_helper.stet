@@ -11,7 +11,8 @@ import ./favor_parser { Preface }
 import ./game { Favor, Game }
 import ./grammar { cue_markers, find_marker }
 import ./sentence { Sentence }
-import ./verbs { is_shouted, is_verb, sense_verbs }
+import ./shouted_words { is_shouted }
+import ./verbs { is_verb, sense_verbs }
 import ./vocabulary {
   Puzzle, figure_named, first_clause, helper_named, is_in, mentions, place_named, without,
 }
@@ -154,7 +155,7 @@ fn goes_on(said: Sentence, order: Order) -> Bool {
   before = said.words[..order.start]
   last = before.last() else return false
   is_alone = said.phrase_at(order.start).size == order.after_name - order.start
-  is_word = is_shouted(said.words, order.start) or last == "word"
+  is_word = is_shouted(said.words, order.start, :second_name)
   if is_alone and (is_word or helper_named(last) == order.who) { return true }
   marker = before.find_last_where(word => is_in(word, cue_markers)) else return false
   next = said.words[order.after_name..].first_where(word => helper_named(word) is none)

@@ -23,13 +23,6 @@ pub fn is_any_verb(who: Helper, word: Str) -> Bool {
   is_verb(who, word) or is_in(word, vague_verbs)
 }
 
-// Tests whether the word at `at` is one to shout. "Ask" isn't in "I shout call, ask Pape", or in
-// "you hear the drum call, ask Pape".
-pub fn is_shouted(words: [Text], at: Size) -> Bool {
-  if at == 0 or words[..at] is [.., "drum", "call"] { return false }
-  is_in(words[at - 1], say_verbs) and not is_shouted(words, at - 1)
-}
-
 // `objects` is the words after the verb.
 pub fn deed_named(who: Helper, verb: Str, objects: [Text]) -> Deed? {
   if is_in(verb, clear_verbs) {
