@@ -1,5 +1,22 @@
 // Turns the player's words into a command. It goes by key words, so that a whole polite sentence
 // and three breathless words can mean the same.
+//
+// A line comes here as a `Sentence`, and passes through these modules in order. The first to fail
+// with a Puzzle gives the answer, so the order matters.
+// 1. This one picks out a one-word command, and any line that names the marshal.
+// 2. `remarks` drops the reasons.
+// 3. This one tells my own act from a request, and finds who's asked. On the way, `delays` refuses
+//    counted beats, and `second_act` two acts of mine.
+// 4. `second_helper` refuses an order to someone else after a comma.
+// 5. `favor_parser` has negatives refused, and then has `clauses` split the request. That asks
+//    `deed_lists` which commas part deeds, `leading_cue` where a cue that comes first ends, and
+//    `own_cue` whether each deed names a cue of its own.
+// 6. `favor_parser` has a bare "wait" refused, and shares the cues among the clauses.
+// 7. `deed_parser` reads each deed, once `releases` has refused a partial "forget".
+//
+// Wherever a cue is met, `cue_parser` reads it, with `remarks` and `givers`. Every step can use the
+// word lists and tests in `vocabulary`, `verbs`, `grammar` and `shouted_words`. Whether the helper
+// can do what's asked is left to `Game.refusal`.
 import ./cast { Helper }
 import ./cue_parser
 import ./delays
