@@ -1,7 +1,5 @@
 import ./cast { Helper, Obstacle }
-import ./evening
-import ./parser
-import ./sentence { Sentence }
+import ./helpers { read_line }
 
 test "each way that a solution words a promise is read back as that promise" {
   var cues: List<Cue> = [
@@ -18,16 +16,13 @@ test "each way that a solution words a promise is read back as that promise" {
   var tasks: List<(Helper, Deed)> = [(:awa, :bring), (:pape, :whistle), (:samba, :wave)]
   tasks += Obstacle.all.map(obstacle => (obstacle.opener, Deed.clear(obstacle)))
 
-  game = Game.new(evening.first())
   for (who, deed) in tasks {
     for cue in cues {
       // Nobody can be cued by their own deed, or by Maam before she's been fetched.
       is_own = cue is :clear(obstacle) and deed == :clear(obstacle) or (cue, who) == (:drum, :mbaye)
       if is_own or (deed == :bring and cue is :maam_coming | :maam_at(_)) { continue }
       act = Act.ask(who, [:on_cue(deed, cue)])
-      for line in phrasings(act) {
-        expect (line, parser.parse(Sentence.of(line), game)) == (line, :act(act))
-      }
+      for line in phrasings(act) { expect (line, read_line(line)) == (line, :act(act)) }
     }
   }
 }

@@ -1,31 +1,17 @@
 // Holds rules 7 and 8 against requests that nobody picked: any word to shout, and any list.
 import ./arena { Place }
 import ./cast { Cue, Deed, Helper, Obstacle }
-import ./evening
-import ./game { Act, Favor, Game }
-import ./requests { expect_heard, expect_refused, misheard }
-import ./parser
-import ./sentence { Sentence }
-import ./verbs
 import ./cue_parser
-import ./grammar
-import ./vocabulary
 import ./drums
-import ./wording
-
-// Every way of putting a cue before or after the deeds.
-pub fn wordings(who: Helper, deeds: Str, cue: Str) -> List<Text> {
-  name = who.title
-  [
-    "{name}, {deeds} when {cue}",
-    "{name}, {deeds}, when {cue}",
-    "ask {name} to {deeds} when {cue}",
-    "{name}, when {cue}, {deeds}",
-    "when {cue}, ask {name} to {deeds}",
-    "when {cue}, {name}, {deeds}",
-    "when {cue}, {deeds}, {name}",
-  ]
+import ./game { Act, Favor }
+import ./grammar
+import ./helpers {
+  asks, expect_heard, expect_meaning, expect_refused, listening_for, read_line, reading,
 }
+import ./phrases { lion, wordings }
+import ./verbs
+import ./vocabulary
+import ./wording
 
 const joining_words: List<Text> = [
   "and", "then", "out", "as", "please", "when", "once", "if", "after",
@@ -81,7 +67,7 @@ test "a word that holds sentences together is shouted as it was meant, or else r
   ]
   for (deeds, cue_text, promised) in cases {
     for line in wordings(:pape, deeds, cue_text) {
-      if misheard(line, Act.ask(:pape, promised)) is not none { expect_refused(line) }
+      if reading(line) != :understood(asks(:pape, promised)) { expect_refused(line) }
     }
   }
 }
@@ -103,15 +89,9 @@ type Agreed = lion | go | wave | whistle | clear | gate | maam | sing | drum | h
 
 type Later = List<(Joint, u8)> where it.size <= 3
 
-fn listening_for(words: [Agreed]) -> Game {
-  var game = Game.new(evening.first())
-  _ = game.play(:ask(:awa, words.map(word => Favor.on_cue(:wave, :word(word.name)))))
-  game
-}
-
 fn deeds_of(who: Helper) -> List<(Text, Deed)> {
   anyones: List<(Text, Deed)> = [("wave", :wave), ("shout go", :shout("go"))]
-  anyones + requests.deeds.filter(row => row.0 == who).map(row => (row.1, row.2))
+  anyones + phrases.deeds.filter(row => row.0 == who).map(row => (row.1, row.2))
 }
 
 test "a generated list makes the same promises in every wording, and no others" (
@@ -121,7 +101,7 @@ test "a generated list makes the same promises in every wording, and no others" 
   agreed: List<Agreed>,
 ) {
   set_time_limit(120s)
-  game = listening_for(agreed)
+  game = listening_for(agreed.map(word => Text(word.name)))
   known = deeds_of(who)
   (first_text, first_deed) = known[Int(first) % known.size]
   var list = copy first_text, asked: List<Deed> = [first_deed]
@@ -131,25 +111,25 @@ test "a generated list makes the same promises in every wording, and no others" 
     asked.push(deed)
   }
 
-  for (cue_text, known_cue) in requests.cues {
+  for (cue_text, known_cue) in phrases.cues {
     cue = if game.agreed_words().has(cue_text) { Cue.word(cue_text) } else { known_cue }
-    meant = parser.Command.act(:ask(who, asked.map(deed => Favor.on_cue(deed, cue))))
+    meant = asks(who, asked.map(deed => Favor.on_cue(deed, cue)))
     for line in wordings(who, list, cue_text) {
-      expect (line, parser.parse(Sentence.of(line), game)) == (line, meant)
+      expect (line, read_line(line, game)) == (line, meant)
     }
   }
 }
 
 test "a deed's object isn't its cue just because someone is listening for that word" {
-  meant = parser.Command.act(:ask(:awa, [:on_cue(:wave, :song), :on_cue(:bring, :song)]))
+  meant = asks(:awa, [:on_cue(:wave, :song), :on_cue(:bring, :song)])
   for line in wordings(:awa, "wave and fetch Maam", "Yacine sings") {
-    expect parser.parse(Sentence.of(line), listening_for([:maam])) == meant
+    expect read_line(line, listening_for(["maam"])) == meant
   }
 }
 
 test "a promise that's typed just as the game says it back is the same promise" {
   set_time_limit(120s)
-  var cues: List<Cue> = [:word("lion"), :any_wave, :whistle, :song, :drum, :maam_coming]
+  var cues: List<Cue> = [lion, :any_wave, :whistle, :song, :drum, :maam_coming]
   cues += Helper.all.map(who => Cue.wave(who)) + Obstacle.all.map(obstacle => Cue.clear(obstacle))
   cues += [:maam_at(:gate), :maam_at(:yard), :maam_at(:tunnel), :maam_at(:ringside)]
   var tasks: List<(Helper, Deed)> = [
@@ -168,9 +148,8 @@ test "a promise that's typed just as the game says it back is the same promise" 
   }
 }
 
-expect misheard("Pape, when you hear the drum call, please wave", Act.ask(:pape, [
-  :on_cue(:wave, :drum),
-])) == none
+expect read_line("Pape, when you hear the drum call, please wave")
+  == asks(:pape, [:on_cue(:wave, :drum)])
 
 test "a verb just before a cue's comma is the cue's" {
   for line in wordings(:pape, "whistle", "you see her wave") {
@@ -178,7 +157,7 @@ test "a verb just before a cue's comma is the cue's" {
   }
 
   for line in wordings(:pape, "whistle", "you see Maam wave") {
-    expect parser.parse(Sentence.of(line), listening_for([])) fails :cannot_give(:other, :wave)
+    expect read_line(line) fails :cannot_give(:other, :wave)
   }
 }
 
@@ -189,21 +168,23 @@ test "whatever someone is seen or heard to do is part of the cue, on either side
     for verb in ["wave", "whistle", "sing", "clear", "move away", "wait", "talk", "shout go"] {
       for deeds in ["wave", "whistle, wave", "shout go", "go to the stands and wave"] {
         lines = wordings(:pape, deeds, "you {sense} {subject} {verb}")
-        for line in lines { expect (line, heard(line)) == (line, heard(lines[0])) }
+        first = reading(lines[0])
+        for line in lines {
+          if first is :refused(_) {
+            expect_refused(line)
+          } else {
+            expect (line, reading(line)) == (line, first)
+          }
+        }
       }
     }
   }
 }
 
-expect misheard("Pape, when you see Maam call, wave", none) == none
+expect reading("Pape, when you see Maam call, wave") is :refused(_)
 
-fn heard(line: Str) -> parser.Command? {
-  parser.parse(Sentence.of(line), listening_for([])) catch _ { none }
-}
-
-expect misheard("Pape when you hear the drum call go", Act.ask(:pape, [
-  :on_cue(:shout("go"), :drum),
-])) == none
+expect read_line("Pape when you hear the drum call go")
+  == asks(:pape, [:on_cue(:shout("go"), :drum)])
 
 // These come from English grammar, and not from the parser's list.
 fn denials() -> List<Text> {
@@ -225,18 +206,17 @@ test "no request is heard as its opposite" {
 
 test "a negative that's been agreed as a word can be used like any other" {
   word = each("no", "never", "nobody")
-  var game = Game.new(evening.first())
-  _ = game.play(:ask(:awa, [:on_cue(:wave, :word(word))]))
-  meant = parser.Command.act(:ask(:pape, [:on_cue(:wave, :word(word))]))
+  game = listening_for([word])
+  meant = asks(:pape, [:on_cue(:wave, :word(word))])
   line = "pape wave {each("", "when", "when I shout", "when you hear the word")} {word}"
-  expect (line, parser.parse(Sentence.of(line), game)) == (line, meant)
-  expect parser.parse(Sentence.of("Pape, {word} wave when Maam comes"), game) fails :negative(_)
+  expect (line, read_line(line, game)) == (line, meant)
+  expect read_line("Pape, {word} wave when Maam comes", game) fails :negative(_)
 }
 
 test "a cue is the same when the one who's to notice it is named" {
   set_time_limit(120s)
   for who in Helper.all {
-    for (cue_text, cue) in requests.cues {
+    for (cue_text, cue) in phrases.cues {
       ["you", "see" | "hear", ..] = drums.words_of(cue_text) else continue
       for name in [who.title, who.role] {
         named = cue_text.replace("you see", "{name} sees").replace("you hear", "{name} hears")
@@ -267,7 +247,7 @@ test "nothing that a wrestler does is someone else's signal" {
 test "the reason for a deed is never its cue" {
   set_time_limit(120s)
   reason = each("so Mbaye can drum", "so that Yacine sings", "to signal Awa", "to clear the yard")
-  for (cue_text, cue) in requests.cues {
+  for (cue_text, cue) in phrases.cues {
     // "When the song starts to signal Awa" could be all cue.
     if "{cue_text} {reason}".contains("starts to signal") {
       expect_refused("Pape, wave when {cue_text} {reason}")
@@ -298,10 +278,9 @@ test "an agreed word changes no cue that's more than that word" {
     ("you hear the drum", :drum),
     ("a wave", :any_wave),
   ]
-  for (cue_text, cue) in requests.cues + more {
+  for (cue_text, cue) in phrases.cues + more {
     words = drums.words_of(cue_text)
-    var game = Game.new(evening.first())
-    _ = game.play(:ask(:awa, words.map(word => Favor.on_cue(:wave, :word(word)))))
+    game = listening_for(words)
     meant = if words is [word] { Cue.word(word) } else { cue }
     expect (cue_text, cue_parser.parse(words, game)) == (cue_text, meant)
   }
@@ -310,7 +289,7 @@ test "an agreed word changes no cue that's more than that word" {
 test "an agreed word is the cue by itself, or when it's what is heard" {
   word = each(Agreed.whistle, :clear, :gate, :maam, :drum, :lion)
   words = drums.words_of("{each("", "you hear", "she hears", "you hear me")} {word.name}")
-  expect cue_parser.parse(words, listening_for([word])) == :word(word.name)
+  expect cue_parser.parse(words, listening_for([word.name])) == :word(word.name)
 }
 
 test "the place in a cue is no post, even with no \"when\"" {
@@ -323,7 +302,7 @@ test "the place in a cue is no post, even with no \"when\"" {
       ("as Maam is {place.at}", :maam_at(place)),
       ("as she is {place.at}", :maam_at(place)),
       ("the moment you see Grandmother {place.at}", :maam_at(place)),
-      ("as I shout lion from {place.title}", :word("lion")),
+      ("as I shout lion from {place.title}", lion),
     ]
     for (cue_text, cue) in cues {
       expect_heard("Pape, {deed_text} {cue_text}", :pape, [:on_cue(deed, cue)])
@@ -347,7 +326,7 @@ test "a request is the same however its helper is reached and named" {
   who = each(Helper.all)
   for name in [Text(who.title), Text(who.role), "{who.title} {who.role}"] {
     called = name.replace("your", "my")
-    for (cue_text, cue) in requests.cues {
+    for (cue_text, cue) in phrases.cues {
       lines: List<Text> = [
         "ask {called} to wave when {cue_text}",
         "go ask {called} to wave when {cue_text}",
@@ -367,7 +346,7 @@ test "a walk ends where it's going, whatever place it starts from or passes" {
     for end in Place.all {
       routes = ["{way} {other.title} to {end.title}", "to {end.title} {way} {other.title}"]
       for route in routes {
-        expect misheard("go {route}", Act.go(end)) == none
+        expect_meaning("go {route}", Act.go(end))
         expect_heard("tell Pape to run {route}", :pape, [:post(end)])
         if end is :gate | :yard | :tunnel and other != :drums {
           expect_heard("Pape, wave when Maam gets {route}", :pape, [:on_cue(:wave, :maam_at(end))])
@@ -390,7 +369,7 @@ test "a deed that begins with words the game doesn't know is the same on either 
     (Helper.pape, "I'd like you to wave", Deed.wave),
     (Helper.pape, "remember to shout go", Deed.shout("go")),
   )
-  for (cue_text, cue) in requests.cues {
+  for (cue_text, cue) in phrases.cues {
     promised = Favor.on_cue(deed, cue)
     for line in wordings(who, deed_text, cue_text) { expect_heard(line, who, [promised]) }
     for line in wordings(who, "{deed_text} and wave", cue_text) {
@@ -406,7 +385,7 @@ test "more of a cue after a comma is no deed" {
   if more.starts_with("with") {
     expect_heard(line, :fatou, [:on_cue(:wave, :maam_coming)])
   } else {
-    expect parser.parse(Sentence.of(line), listening_for([])) fails :no_place_for_maam
+    expect read_line(line) fails :no_place_for_maam
   }
 
   expect_refused("Fatou, when you see Maam at the gate, {more}")
@@ -424,11 +403,9 @@ test "a deed that names its own cue can't be given another" {
     ("drum", Cue.drum),
     ("clear", Cue.clear(:steward)),
   )
-  for (cue_text, cue) in requests.cues {
+  for (cue_text, cue) in phrases.cues {
     meant: Act? = if cue == own { Act.ask(:awa, [:on_cue(:bring, cue)]) } else { none }
-    for line in wordings(:awa, "bring {own_text}", cue_text) {
-      expect misheard(line, meant) == none
-    }
+    for line in wordings(:awa, "bring {own_text}", cue_text) { expect_meaning(line, meant) }
   }
 }
 
@@ -444,13 +421,13 @@ test "words that only say more about a deed are no second cue" {
     (Helper.awa, "bring Maam on in", Deed.bring),
   )
   for line in wordings(who, deed_text, "I shout lion") {
-    expect_heard(line, who, [:on_cue(deed, :word("lion"))])
+    expect_heard(line, who, [:on_cue(deed, lion)])
   }
 }
 
 test "the one who's addressed is the one who's asked, whoever else is named" {
   who = each(Helper.awa, :pape, :samba)
-  wave = Favor.on_cue(:wave, :word("lion"))
+  wave = Favor.on_cue(:wave, lion)
   for other in Helper.all.filter(other => other != who) {
     for line in wordings(who, "wave so {other.title} can see", "I shout lion") {
       expect_heard(line, who, [wave])
@@ -468,7 +445,7 @@ test "the one who's addressed is the one who's asked, whoever else is named" {
 test "a deed in a list can have other words before its verb" {
   set_time_limit(120s)
   whistle_text = each("blow your whistle", "be sure to whistle")
-  for (cue_text, cue) in requests.cues {
+  for (cue_text, cue) in phrases.cues {
     (whistle, shout) = (Favor.on_cue(:whistle, cue), Favor.on_cue(:shout("go"), cue))
     for line in wordings(:pape, "{whistle_text}, shout go", cue_text) {
       expect_heard(line, :pape, [whistle, shout])

@@ -1,6 +1,6 @@
-import ./evening
+import ./helpers { first_evening }
 
-fn cue(text: Str) -> Cue { parse(drums.words_of(text), Game.new(evening.first())) }
+fn cue(text: Str) -> Cue { parse(drums.words_of(text), first_evening) }
 
 test "a word to listen for" {
   text = each(

@@ -1,12 +1,9 @@
 // A helper does only what I told them, and waits only for the cue that I gave them.
-import ./any_request { wordings }
 import ./cast { Cue, Deed, Helper, Obstacle }
-import ./game { Act, Favor }
-import ./parser
-import ./requests { expect_heard, expect_refused, misheard }
-import ./sentence { Sentence }
+import ./game { Favor }
+import ./helpers { asks, expect_heard, expect_refused, listening_for, read_line, reading }
+import ./phrases { lion, one_cue, wordings }
 import ./session { Session }
-import ./whole_line { expect_answer, listening_for, reading }
 
 const one_person = "There's time to talk to only one person in a turn."
 
@@ -23,7 +20,7 @@ fn orders_for(who: Helper) -> List<Text> {
     "go to the gate",
     "hurry to the tunnel",
   ]
-  anyones + requests.deeds.filter(row => row.0 == who).map(row => row.1)
+  anyones + phrases.deeds.filter(row => row.0 == who).map(row => row.1)
 }
 
 test "no order to a second helper is heard after one that needs no cue" {
@@ -44,7 +41,7 @@ test "no order to a second helper is heard after one that needs no cue" {
     (name, role) = (other.title, other.role.replace("your", "my"))
     for order in orders_for(other) {
       for second in ["{name} {order}", "{name}, {order}", "please tell {role} to {order}"] {
-        expect_answer("{first}, {second}", one_person)
+        expect_refused("{first}, {second}", one_person)
       }
     }
   }
@@ -53,10 +50,10 @@ test "no order to a second helper is heard after one that needs no cue" {
 test "a second helper's order with a cue is refused, after any deed and any mark" {
   set_time_limit(120s)
   mark = each(",", ";", ".", "!", "?", " &")
-  for (who, deed_text, _) in requests.deeds {
+  for (who, deed_text, _) in phrases.deeds {
     name = (if who == :awa { Helper.pape } else { Helper.awa }).title
     for order in ["wave tiger", "wave when I shout lion", "when Maam comes, wave", "lion wave"] {
-      expect_answer("{who.title}, {deed_text}{mark} {name} {order}", one_person)
+      expect_refused("{who.title}, {deed_text}{mark} {name} {order}", one_person)
     }
   }
 }
@@ -65,7 +62,7 @@ test "a second helper's order is refused anywhere in a list, whichever side the 
   set_time_limit(120s)
   for order in orders_for(:awa) + ["waves", "sings"] {
     for list in ["whistle, Awa {order}", "whistle, Awa {order}, wave", "Awa {order}, whistle"] {
-      for line in wordings(:pape, list, "I shout lion") { expect_answer(line, one_person) }
+      for line in wordings(:pape, list, "I shout lion") { expect_refused(line, one_person) }
     }
   }
 }
@@ -88,12 +85,12 @@ test "what another helper does is the cue of a deed that has no other" {
 }
 
 test "so it is whatever words describe that deed, and on either side of it" {
-  for (who, deed_text, deed) in requests.deeds.filter(row => row.0 != :pape) {
+  for (who, deed_text, deed) in phrases.deeds.filter(row => row.0 != :pape) {
     // A deed such as "walk Maam in" needs a "when", with the comma or without.
-    meant = Act.ask(who, [:on_cue(deed, :wave(:pape))])
-    is_heard = misheard("{who.title}, {deed_text} Pape waves", meant) is none
+    promised: List<Favor> = [:on_cue(deed, :wave(:pape))]
+    is_heard = reading("{who.title}, {deed_text} Pape waves") == :understood(asks(who, promised))
     line = "{who.title}, {deed_text}, Pape waves"
-    if is_heard { expect misheard(line, meant) == none } else { expect_refused(line) }
+    if is_heard { expect_heard(line, who, promised) } else { expect_refused(line) }
   }
 
   expect_heard("Pape, wave to Awa, Mbaye drums", :pape, [:on_cue(:wave, :drum)])
@@ -110,16 +107,16 @@ test "but it's no cue if it could only be an order" {
     "Awa wave and shout go",
     "Awa waves from the stands",
   )
-  expect_answer("Pape, whistle, {order}", one_person)
+  expect_refused("Pape, whistle, {order}", one_person)
 }
 
 test "a name after a comma can still be part of a cue, or of another name" {
   (deeds, cue_text, cue) = each(
     ("whistle", "Fatou, the coffee seller, waves", Cue.wave(:fatou)),
-    ("whistle", "Awa, Fatou or Samba shouts lion", Cue.word("lion")),
+    ("whistle", "Awa, Fatou or Samba shouts lion", lion),
     ("whistle", "I shout, Awa", Cue.word("awa")),
     ("whistle", "you see Maam, Awa beside her", Cue.maam_coming),
-    ("whistle to my cousin, Awa,", "I shout lion", Cue.word("lion")),
+    ("whistle to my cousin, Awa,", "I shout lion", lion),
   )
   for line in ["Pape, {deeds} when {cue_text}", "Pape, when {cue_text}, {deeds}"] {
     expect_heard(line, :pape, [:on_cue(:whistle, cue)])
@@ -147,7 +144,7 @@ test "a reason changes no promise, wherever it's given" {
   start = each("because", "since", "so")
   (cue_text, cue) = each(
     ("the gate is clear", Cue.clear(:steward)),
-    ("I shout lion", Cue.word("lion")),
+    ("I shout lion", lion),
     ("you see Maam", Cue.maam_coming),
   )
   for reason in reasons.map(text => "{start} {text}") {
@@ -182,7 +179,7 @@ test "a reason at the end changes the answer to no request" {
     "go to Awa and ask her to wave",
     "Pape, wave when it rains",
   ]
-  for request in asked + requests.deeds.map(row => "{row.0.title}, {row.1}") {
+  for request in asked + phrases.deeds.map(row => "{row.0.title}, {row.1}") {
     for reason in reasons {
       line = "{request}{start} {reason}"
       expect (line, reading(line)) == (line, reading(request))
@@ -192,7 +189,7 @@ test "a reason at the end changes the answer to no request" {
 
 test "a reason can have a \"when\" of its own, if its deed has a cue" {
   reason = "because Mbaye drums {each("when", "once", "after")} you wave"
-  for (cue_text, cue) in requests.cues {
+  for (cue_text, cue) in phrases.cues {
     lines: List<Text> = [
       "Pape, wave when {cue_text}, {reason}",
       "Pape, when {cue_text}, wave {reason}",
@@ -211,7 +208,7 @@ test "a \"so\" that begins no reason drops nothing" {
 test "a word that could begin a reason needn't" {
   word = each("because", "since", "so")
   expect_heard("pape wave {word}", :pape, [:on_cue(:wave, :word(word))])
-  expect_heard("pape shout {word} lion", :pape, [:on_cue(:shout(word), :word("lion"))])
+  expect_heard("pape shout {word} lion", :pape, [:on_cue(:shout(word), lion)])
   expect_heard("Pape {word} you are here wave when Yacine sings", :pape, [:on_cue(:wave, :song)])
   expect_heard("Awa, Maam needs you, so {each("", "you should")} bring her in", :awa, [
     :now(:bring),
@@ -228,7 +225,7 @@ test "a phrase that begins \"with\" changes no whole cue, on either side" {
     "with the crowd",
   )
   comma = each("", ",")
-  for (cue_text, cue) in requests.cues {
+  for (cue_text, cue) in phrases.cues {
     for line in wordings(:pape, "wave", "{cue_text}{comma} {phrase}") {
       expect_heard(line, :pape, [:on_cue(:wave, cue)])
     }
@@ -321,17 +318,15 @@ test "a helper's signal is refused just as asking them for it is, and otherwise 
 
 test "my own signal gets the answer that \"when I wave\" gets" {
   for line in lines_awaiting(each(Signal.all), "I", "me", each("my", "my first")) {
-    expect_answer(line, reading("Pape, whistle when I wave"))
+    expect (line, reading(line)) == (line, reading("Pape, whistle when I wave"))
   }
 
-  expect_answer("Pape, whistle when you see me wave", "Your arms", listening_for(["wave"]))
+  expect_refused("Pape, whistle when you see me wave", "Your arms", listening_for(["wave"]))
 }
 
 test "\"I wave\" after a deed is no second cue, though \"me wave\" is" {
-  expect_heard("yacine when lion sing I wave", :yacine, [
-    :on_cue(:clear(:entourage), :word("lion")),
-  ])
-  expect_answer("yacine when lion sing me wave", one_cue)
+  expect_heard("yacine when lion sing I wave", :yacine, [:on_cue(:clear(:entourage), lion)])
+  expect_refused("yacine when lion sing me wave", one_cue)
 }
 
 test "a deed that can't be done is told of before a wave that can't come, but not before a song" {
@@ -347,7 +342,7 @@ test "a signal of Maam's or an obstacle's is no cue" {
   signal = each(Signal.all)
   for name in Obstacle.all.map(obstacle => Text(obstacle.title)) + ["Maam", "my grandmother"] {
     for line in lines_awaiting(signal, name, name, "{name}'s") {
-      expect_answer(line, "When, exactly?")
+      expect_refused(line, "When, exactly?")
     }
   }
 }
@@ -385,11 +380,9 @@ test "a signal that can't come isn't passed over because the request has another
   }
 
   for line in wordings(:yacine, "sing {each("my", "Maam's")} song", "I shout lion") {
-    expect_heard(line, :yacine, [:on_cue(:clear(:entourage), :word("lion"))])
+    expect_heard(line, :yacine, [:on_cue(:clear(:entourage), lion)])
   }
 }
-
-const one_cue = "A promise has one cue."
 
 test "a deed that names a word as its cue can be given no other cue" {
   set_time_limit(120s)
@@ -407,13 +400,13 @@ test "a deed that names a word as its cue can be given no other cue" {
     "bring Maam on the word tiger",
     "help Maam in on tiger too",
   )
-  for (cue_text, _) in requests.cues {
-    for line in wordings(:awa, deed, cue_text) { expect_answer(line, one_cue, game) }
+  for (cue_text, _) in phrases.cues {
+    for line in wordings(:awa, deed, cue_text) { expect_refused(line, one_cue, game) }
   }
 }
 
 test "Maam is a second cue too, after \"on\"" {
-  for line in wordings(:pape, "whistle on Maam", "I shout lion") { expect_answer(line, one_cue) }
+  for line in wordings(:pape, "whistle on Maam", "I shout lion") { expect_refused(line, one_cue) }
 }
 
 test "a deed that names the same word as its \"when\", or no word, has one cue" {
@@ -431,22 +424,22 @@ test "a deed that names the same word as its \"when\", or no word, has one cue" 
     ("wave on lion", Deed.wave),
     ("wave Maam on through", Deed.wave),
   )
-  meant = parser.Command.act(:ask(:awa, [:on_cue(deed, :word("lion"))]))
+  meant = asks(:awa, [:on_cue(deed, lion)])
   for line in wordings(:awa, deed_text, "I shout lion") {
-    expect (line, parser.parse(Sentence.of(line), game)) == (line, meant)
+    expect (line, read_line(line, game)) == (line, meant)
   }
 }
 
 test "in a list, a deed keeps its own word and the others get the \"when\", on either side" {
   game = listening_for([each("lion", "tiger")])
   (deed_text, deed) = each(("repeat tiger", Deed.shout("tiger")), ("wave on tiger", Deed.wave))
-  meant = parser.Command.act(:ask(:pape, [:on_cue(:whistle, :song), :on_cue(deed, :word("tiger"))]))
+  meant = asks(:pape, [:on_cue(:whistle, :song), :on_cue(deed, :word("tiger"))])
   for line in wordings(:pape, "whistle and {deed_text}", "Yacine sings") {
-    expect (line, parser.parse(Sentence.of(line), game)) == (line, meant)
+    expect (line, read_line(line, game)) == (line, meant)
   }
 
   for line in wordings(:pape, "go to the stands and {deed_text}", "Yacine sings") {
-    expect_answer(line, one_cue, game)
+    expect_refused(line, one_cue, game)
   }
 }
 
@@ -471,7 +464,7 @@ test "\"now\" means the same before a verb as after it, wherever its deed is" {
 test "any deed after \"now\" is done at once, and shares no cue from either side" {
   set_time_limit(120s)
   wave = Favor.on_cue(:wave, :song)
-  for (who, deed_text, deed) in requests.deeds {
+  for (who, deed_text, deed) in phrases.deeds {
     for line in wordings(who, "now {deed_text} and wave", "Yacine sings") {
       expect_heard(line, who, [:now(deed), wave])
     }

@@ -1,11 +1,6 @@
-import ./cast { Cue, Helper }
 import ./evening
-import ./game { Favor }
-
-fn read_line(text: Str) -> Command { parse(Sentence.of(text), Game.new(evening.first())) }
-fn asks(who: Helper, take wanted: List<Favor>) -> Command { :act(:ask(who, wanted)) }
-
-const lion = Cue.word("lion")
+import ./helpers { asks, listening_for, read_line }
+import ./phrases { lion }
 
 test "the spec's first example, and shorter ways to say it" {
   text = each(
@@ -81,8 +76,8 @@ expect read_line("go north") fails :no_place
 test "on the last turn a lone word is shouted, even if it names a place" {
   var game = Game.new(evening.first())
   while game.turn < drums.last_turn { _ = game.play(:wait) }
-  expect parse(Sentence.of("gate"), game) == :act(:shout("gate"))
-  expect parse(Sentence.of("map"), game) == :aside(:map)
+  expect read_line("gate", game) == :act(:shout("gate"))
+  expect read_line("map", game) == :aside(:map)
 }
 
 test "a deed's own words end where its cue begins" {
@@ -118,10 +113,8 @@ test "no part of a request is silently dropped" {
 }
 
 test "an agreed word can be rehearsed by itself" {
-  var game = Game.new(evening.first())
-  expect parse(Sentence.of("lion"), game) fails :unknown
-  _ = game.play(:ask(:awa, [:on_cue(:bring, lion)]))
-  expect parse(Sentence.of("lion"), game) == :act(:shout("lion"))
+  expect read_line("lion") fails :unknown
+  expect read_line("lion", listening_for(["lion"])) == :act(:shout("lion"))
   expect read_line("I shout lion") == :act(:shout("lion"))
 }
 
@@ -192,9 +185,8 @@ test "the reason for a deed can follow its cue" {
 }
 
 test "the whistle is still Pape's when someone is listening for WHISTLE" {
-  var game = Game.new(evening.first())
-  _ = game.play(:ask(:awa, [:on_cue(:wave, :word("whistle"))]))
-  expect parse(Sentence.of("Yacine, sing when you hear the whistle"), game)
+  game = listening_for(["whistle"])
+  expect read_line("Yacine, sing when you hear the whistle", game)
     == asks(:yacine, [:on_cue(:clear(:entourage), :whistle)])
 }
 

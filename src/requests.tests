@@ -1,123 +1,14 @@
 // Builds requests from phrases whose meanings are known, and checks that each is heard as it was
 // meant. The cues are full of words that could also be deeds.
 import ./cast { Cue, Deed, Helper }
-import ./evening
-import ./game { Act, Favor, Game }
-import ./parser
-import ./sentence { Sentence }
-
-const opening = Game.new(evening.first())
-
-pub const cues: List<(Text, Cue)> = [
-  ("I shout lion", :word("lion")),
-  ("lion", :word("lion")),
-  ("you shout go", :word("go")),
-  ("I call out go", :word("go")),
-  ("I say the word wave", :word("wave")),
-  ("I shout clear from the gate", :word("clear")),
-  ("you hear me shout please", :word("please")),
-  ("someone shouts lion", :word("lion")),
-  ("Awa shouts go", :word("go")),
-  ("you hear Awa shout go", :word("go")),
-  ("you hear the crowd shout lion", :word("lion")),
-  ("the gate is clear", :clear(:steward)),
-  ("the gate's clear", :clear(:steward)),
-  ("the gate is open", :clear(:steward)),
-  ("the gate is finally clear", :clear(:steward)),
-  ("the gate is clear for Maam", :clear(:steward)),
-  ("the coast's clear", :clear(:steward)),
-  ("Maam's way is clear", :clear(:steward)),
-  ("it's all clear", :clear(:steward)),
-  ("clear", :clear(:steward)),
-  ("you see the gate clear", :clear(:steward)),
-  ("you see Fatou clear the gate", :clear(:steward)),
-  ("you see the steward move away", :clear(:steward)),
-  ("the tunnel is clear", :clear(:entourage)),
-  ("you see the entourage make way", :clear(:entourage)),
-  ("you see the entourage clear the tunnel", :clear(:entourage)),
-  ("you see the crew move off", :clear(:crew)),
-  ("the television crew is clear", :clear(:crew)),
-  ("you see the crowd part", :clear(:crowd)),
-  ("the crowd starts to part", :clear(:crowd)),
-  ("ringside is clear", :clear(:crowd)),
-  ("Pape waves", :wave(:pape)),
-  ("you see Pape wave", :wave(:pape)),
-  ("you see Uncle Samba wave", :wave(:samba)),
-  ("Awa waves", :wave(:awa)),
-  ("you see a wave", :any_wave),
-  ("you see someone wave", :any_wave),
-  ("you hear the whistle", :whistle),
-  ("you hear Pape whistle", :whistle),
-  ("you hear someone whistle", :whistle),
-  ("you hear Yacine sing", :song),
-  ("you hear her sing", :song),
-  ("the song starts", :song),
-  ("you hear the drum beat", :drum),
-  ("you hear the drums play", :drum),
-  ("you hear Mbaye play the drum", :drum),
-  ("you see Maam", :maam_coming),
-  ("you see her", :maam_coming),
-  ("you see Maam walk in", :maam_coming),
-  ("you see Maam pass the steward at the gate", :maam_at(:gate)),
-  ("you see Maam get past the steward into the yard", :maam_at(:yard)),
-  ("you see Awa bring Maam", :maam_coming),
-  ("Maam is at the gate", :maam_at(:gate)),
-  ("she reaches the yard", :maam_at(:yard)),
-  ("you see Maam pass the gate", :maam_at(:gate)),
-]
-
-pub const deeds: List<(Helper, Text, Deed)> = [
-  (:awa, "bring Maam in", :bring),
-  (:awa, "take her in", :bring),
-  (:awa, "go fetch Maam", :bring),
-  (:awa, "walk Maam in", :bring),
-  (:awa, "help Maam in", :bring),
-  (:awa, "shout go", :shout("go")),
-  (:awa, "call out the word tiger", :shout("tiger")),
-  (:awa, "bring Maam along", :bring),
-  (:fatou, "distract the steward", :clear(:steward)),
-  (:fatou, "clear the gate", :clear(:steward)),
-  (:fatou, "keep the steward busy", :clear(:steward)),
-  (:fatou, "give the steward a coffee", :clear(:steward)),
-  (:pape, "whistle", :whistle),
-  (:pape, "wave", :wave),
-  (:pape, "wave your scarf", :wave),
-  (:pape, "wave at Mbaye", :wave),
-  (:yacine, "sing", :clear(:entourage)),
-  (:yacine, "sing to clear the tunnel", :clear(:entourage)),
-  (:yacine, "sing the entourage aside", :clear(:entourage)),
-  (:yacine, "sing her song", :clear(:entourage)),
-  (:samba, "clear the way", :clear(:crew)),
-  (:samba, "distract them", :clear(:crew)),
-  (:samba, "clear the crew", :clear(:crew)),
-  (:samba, "draw off the crew", :clear(:crew)),
-  (:samba, "talk to the crew", :clear(:crew)),
-  (:mbaye, "drum", :clear(:crowd)),
-  (:mbaye, "play the drum", :clear(:crowd)),
-  (:mbaye, "drum the crowd apart", :clear(:crowd)),
-  (:mbaye, "part the crowd", :clear(:crowd)),
-]
-
-// Returns the line and what it was taken to ask for, unless that's what was meant. A meaning of
-// none is a refusal.
-pub fn misheard(line: Str, meant: Act?) -> Text? {
-  command = parser.parse(Sentence.of(line), opening) catch puzzle {
-    return if meant is none { none } else { "{line}: {puzzle}" }
-  }
-
-  if command is :act(act) and meant == act { none } else { "{line}: {command}" }
-}
-
-pub fn expect_heard(line: Str, who: Helper, favors: List<Favor>) {
-  expect misheard(line, Act.ask(who, favors)) == none
-}
-
-pub fn expect_refused(line: Str) { expect misheard(line, none) == none }
+import ./game { Act, Favor }
+import ./helpers { asks, expect_heard, expect_meaning, expect_refused, read_line, reading }
+import ./phrases { lion }
 
 test "any deed is promised on any cue, whichever comes first" {
   set_time_limit(120s)
-  for (cue_text, cue) in cues {
-    for (who, deed_text, deed) in deeds {
+  for (cue_text, cue) in phrases.cues {
+    for (who, deed_text, deed) in phrases.deeds {
       promised: List<Favor> = [:on_cue(deed, cue)]
       expect_heard("{who.title}, {deed_text} when {cue_text}", who, promised)
       expect_heard("{who.title}, when {cue_text}, {deed_text}", who, promised)
@@ -129,7 +20,7 @@ test "a cue can come first in any kind of sentence" {
   set_time_limit(120s)
   who = each(Helper.pape, :samba)
   name = who.title
-  for (cue_text, cue) in cues {
+  for (cue_text, cue) in phrases.cues {
     lines: List<Text> = [
       "{name}, once {cue_text}, please wave",
       "{name}, whenever {cue_text}, wave at once",
@@ -150,7 +41,7 @@ test "a cue can come first in any kind of sentence" {
 
 test "a cue by itself asks for nothing" {
   who = each(Helper.all)
-  for (cue_text, _) in cues { expect_refused("{who.title}, when {cue_text}") }
+  for (cue_text, _) in phrases.cues { expect_refused("{who.title}, when {cue_text}") }
 }
 
 test "a deed isn't mistaken for a cue when the real cue makes no sense" {
@@ -171,13 +62,11 @@ test "words that could be the cue's or the deed's are refused" {
   )
 }
 
-const lion = Cue.word("lion")
-
 test "two deeds share a cue, whichever comes first" {
   set_time_limit(120s)
-  (cue_text, cue) = each(cues[0], ("the gate is clear", Cue.clear(:steward)))
-  for (who, first_text, first) in deeds {
-    for (other, second_text, second) in deeds {
+  (cue_text, cue) = each(phrases.cues[0], ("the gate is clear", Cue.clear(:steward)))
+  for (who, first_text, first) in phrases.deeds {
+    for (other, second_text, second) in phrases.deeds {
       if other != who and second != :wave { continue }
       both = "{first_text} and {second_text}"
       promised: List<Favor> = [:on_cue(first, cue), :on_cue(second, cue)]
@@ -189,7 +78,7 @@ test "two deeds share a cue, whichever comes first" {
 }
 
 test "any cue that comes first is for three deeds, and for none before it" {
-  for (cue_text, cue) in cues {
+  for (cue_text, cue) in phrases.cues {
     expect_heard("Pape, when {cue_text}, whistle, then wave and shout go", :pape, [
       :on_cue(:whistle, cue),
       :on_cue(:wave, cue),
@@ -231,9 +120,9 @@ test "posts and other favors are heard alike, whichever side the cue is on" {
     ("wave and dance", none),
   ]
   for (favors, meant) in cases {
-    expect misheard("Pape, {favors} when I shout lion", meant) == none
-    expect misheard("Pape, when I shout lion, {favors}", meant) == none
-    expect misheard("when I shout lion, tell Pape to {favors}", meant) == none
+    expect_meaning("Pape, {favors} when I shout lion", meant)
+    expect_meaning("Pape, when I shout lion, {favors}", meant)
+    expect_meaning("when I shout lion, tell Pape to {favors}", meant)
   }
 }
 
@@ -241,7 +130,7 @@ test "two cues for one deed are refused, however they're joined" {
   set_time_limit(120s)
   known = each("the gate is open", "I shout tiger")
   joiner = each("and", "and then", "or", "and when", "and also")
-  for (other, _) in cues {
+  for (other, _) in phrases.cues {
     for both in ["{known} {joiner} {other}", "{other} {joiner} {known}"] {
       expect_refused("ask Pape to wave when {both}")
       expect_refused("Fatou, distract the steward when {both} and wave when Maam comes")
@@ -255,7 +144,7 @@ test "the verb of a second cue is no deed" {
   set_time_limit(120s)
   first = each("I shout tiger from the gate", "Maam is in the tunnel")
   joiner = each("or", "but", "while", "after", "or if")
-  for (second, _) in cues {
+  for (second, _) in phrases.cues {
     // This one has no verb, and after a whole cue, a lone word is passed over.
     if second == "lion" { continue }
     expect_refused("Yacine, when {first} {joiner} {second}")
@@ -264,7 +153,7 @@ test "the verb of a second cue is no deed" {
   }
 }
 
-expect misheard("Pape, when you see Maam walk in while I shout lion, wave", none) == none
+expect reading("Pape, when you see Maam walk in while I shout lion, wave") is :refused(_)
 
 test "half of a second cue is no deed either" {
   expect_refused(
@@ -290,7 +179,7 @@ test "any deed can follow a cue and an \"and\"" {
   set_time_limit(120s)
   cue_text = each("I shout lion", "lion")
   link = each("and", "then", "and please", "and you should", "and I want you to")
-  for (who, deed_text, deed) in deeds {
+  for (who, deed_text, deed) in phrases.deeds {
     expect_heard("{who.title}, wave when {cue_text} {link} {deed_text} when Maam comes", who, [
       :on_cue(:wave, lion),
       :on_cue(deed, :maam_coming),
@@ -320,10 +209,8 @@ test "\"or\" needn't mean a second cue" {
   ])
 }
 
-expect misheard("pape wave clear and stands", Act.ask(:pape, [
-  :on_cue(:wave, :clear(:steward)),
-  :post(:stands),
-])) == none
+expect read_line("pape wave clear and stands")
+  == asks(:pape, [:on_cue(:wave, :clear(:steward)), :post(:stands)])
 
 test "a cue needs no \"when\" to come first, if it needs none to come last" {
   (cue_text, cue) = each(
@@ -361,7 +248,7 @@ test "words before a deed that are no cue are passed over" {
   expect_heard("If you can, ask Awa to wave when I shout lion", :awa, [:on_cue(:wave, lion)])
 }
 
-expect misheard("On the song, ask Awa to wave", Act.ask(:awa, [:on_cue(:wave, :song)])) == none
+expect read_line("On the song, ask Awa to wave") == asks(:awa, [:on_cue(:wave, :song)])
 
 test "a cue of one word ends where a deed with its own object begins" {
   distract = Deed.clear(:steward)
@@ -377,7 +264,7 @@ test "a list of deeds with commas shares a cue, whichever comes first" {
     "whistle, wave, shout go",
     "whistle; please wave, then shout go",
   )
-  for (cue_text, cue) in cues {
+  for (cue_text, cue) in phrases.cues {
     promised: List<Favor> = [
       :on_cue(:whistle, cue),
       :on_cue(:wave, cue),
@@ -392,8 +279,8 @@ test "a list of deeds with commas shares a cue, whichever comes first" {
 
 test "any two deeds can have a comma between them" {
   set_time_limit(120s)
-  for (who, first_text, first) in deeds {
-    for (other, second_text, second) in deeds {
+  for (who, first_text, first) in phrases.deeds {
+    for (other, second_text, second) in phrases.deeds {
       if other != who and second != :wave { continue }
       both = "{first_text}, {second_text}"
       promised: List<Favor> = [:on_cue(first, lion), :on_cue(second, lion)]
@@ -424,7 +311,7 @@ test "a comma that isn't between two deeds changes nothing" {
   expect_refused("Yacine, I shout lion, sing")
 }
 
-expect misheard("Pape, whistle, when Maam comes, wave", none) == none
+expect reading("Pape, whistle, when Maam comes, wave") is :refused(_)
 
 test "no part of a name that comes last is heard as part of a deed" {
   (name, who) = each(
@@ -441,8 +328,8 @@ test "no part of a name that comes last is heard as part of a deed" {
 
 test "a comma after a cue that comes first leaves no doubt whose the next verb is" {
   set_time_limit(120s)
-  for (cue_text, cue) in cues {
-    for (who, deed_text, deed) in deeds {
+  for (cue_text, cue) in phrases.cues {
+    for (who, deed_text, deed) in phrases.deeds {
       promised: List<Favor> = [:on_cue(deed, cue), :on_cue(:shout("go"), cue)]
       expect_heard("{who.title}, when {cue_text}, {deed_text}, then shout go", who, promised)
     }
@@ -456,7 +343,7 @@ test "a comma after a cue that comes first leaves no doubt whose the next verb i
 test "a place by itself is a post in a list, whichever side the cue is on" {
   set_time_limit(120s)
   comma = each(",", " and")
-  for (cue_text, cue) in cues {
+  for (cue_text, cue) in phrases.cues {
     (whistle, wave) = (Favor.on_cue(:whistle, cue), Favor.on_cue(:wave, cue))
     cases: List<(Text, Act?)> = [
       ("stands{comma} wave", Act.ask(:pape, [:post(:stands), wave])),
@@ -464,9 +351,9 @@ test "a place by itself is a post in a list, whichever side the cue is on" {
       ("whistle{comma} wave{comma} stands", none),
     ]
     for (favors, meant) in cases {
-      expect misheard("Pape, {favors} when {cue_text}", meant) == none
-      expect misheard("Pape, when {cue_text}, {favors}", meant) == none
-      expect misheard("when {cue_text}, Pape, {favors}", meant) == none
+      expect_meaning("Pape, {favors} when {cue_text}", meant)
+      expect_meaning("Pape, when {cue_text}, {favors}", meant)
+      expect_meaning("when {cue_text}, Pape, {favors}", meant)
     }
   }
 }

@@ -1,3 +1,6 @@
+import ./helpers { first_evening }
+import ./phrases { one_cue }
+
 pub const winning_lines: List<Text> = [
   "ask the coffee seller to distract the steward when you shout lion",
   "tell a cousin to bring her through once the gate is clear",
@@ -145,11 +148,10 @@ test "any jumble of words gets an answer, and takes a turn at most" (lines: List
 
 test "every three words get an answer" {
   set_time_limit(180s)
-  opening = Game.new(evening.first())
   for first in ["awa", "when", "go", "ask", "shout", "i"] {
     for second in lexicon.words() {
       for third in lexicon.words() {
-        var sitting = Session { game: opening }
+        var sitting = Session { game: first_evening }
         expect sitting.respond("{first} {second} {third}").size > 1
       }
     }
@@ -421,7 +423,6 @@ test "a signal that its giver can't give costs nothing" {
 
 test "a second cue for one deed costs nothing, whether or not anyone is listening for it" {
   var sitting = Session.new()
-  one_cue = "A promise has one cue. Join two promises with AND."
   for line in [
     "Pape, repeat tiger when I shout lion",
     "Pape, when I shout lion, repeat tiger",

@@ -1,25 +1,9 @@
 // A line is done as a whole or refused as a whole, whichever side its cue is on.
-import ./any_request { wordings }
 import ./arena { Place }
 import ./cast { Cue, Deed, Helper, Obstacle }
-import ./evening
-import ./game { Favor, Game }
-import ./parser
-import ./requests { expect_heard }
-import ./sentence { Sentence }
-import ./wording
-
-const opening = Game.new(evening.first())
-
-pub fn reading(line: Str, game: Game = opening) -> Text {
-  ("{parser.parse(Sentence.of(line), game)}") catch puzzle { wording.puzzle(puzzle) }
-}
-
-// `answer` is how the refusal begins.
-pub fn expect_answer(line: Str, answer: Str, game: Game = opening) {
-  reply = reading(line, game)
-  expect (line, if reply.starts_with(answer) { answer } else { reply[..] }) == (line, answer)
-}
+import ./game { Favor }
+import ./helpers { asks, expect_heard, expect_refused, listening_for, read_line, reading }
+import ./phrases { lion, wordings }
 
 const no_delay = "People act on the beat after their cue."
 
@@ -48,7 +32,7 @@ test "any count of beats is refused, wherever the request has it" {
     "pape wave maam {count} later",
     "Pape, wait {count}",
   ]
-  for line in lines { expect_answer(line, no_delay) }
+  for line in lines { expect_refused(line, no_delay) }
   delayed: List<Text> = [
     "wave {count} later",
     "whistle, and {count} later, wave",
@@ -58,7 +42,7 @@ test "any count of beats is refused, wherever the request has it" {
     "wait in the stands for {count} and wave",
   ]
   for deeds in delayed {
-    for line in wordings(:pape, deeds, "Maam comes") { expect_answer(line, no_delay) }
+    for line in wordings(:pape, deeds, "Maam comes") { expect_refused(line, no_delay) }
   }
 }
 
@@ -74,21 +58,21 @@ test "a wait by itself is refused with any cue" {
     "whistle, wait, then wave",
     "wave and wait",
   )
-  for (cue_text, _) in requests.cues {
-    for line in wordings(:pape, deeds, cue_text) { expect_answer(line, no_delay) }
+  for (cue_text, _) in phrases.cues {
+    for line in wordings(:pape, deeds, cue_text) { expect_refused(line, no_delay) }
   }
 }
 
 test "a wait by itself is refused with a cue that has no \"when\"" {
   cue_text = each("maam", "on lion", "on the song", "as Maam comes", "gate clear")
   deeds = each("wait and wave", "wait, then wave", "wait then wave")
-  expect_answer("Pape, {deeds} {cue_text}", no_delay)
-  expect_answer("Pape, {cue_text}, {deeds}", no_delay)
+  expect_refused("Pape, {deeds} {cue_text}", no_delay)
+  expect_refused("Pape, {cue_text}, {deeds}", no_delay)
 }
 
 test "a wait that says where, or has no cue, is still a post" {
   (wait, post) = each(("wait here", Favor.stay), ("wait in the stands", Favor.post(:stands)))
-  for (cue_text, cue) in requests.cues {
+  for (cue_text, cue) in phrases.cues {
     for line in wordings(:pape, "{wait} and wave", cue_text) {
       expect_heard(line, :pape, [post, :on_cue(:wave, cue)])
     }
@@ -111,17 +95,10 @@ test "a beat that isn't counted is no delay" {
 
 const all_together = "Promises are released all together."
 
-// Pape has promised to whistle on each of these words.
-pub fn listening_for(words: [Str]) -> Game {
-  var game = Game.new(evening.first())
-  _ = game.play(:ask(:pape, words.map(word => Favor.on_cue(:whistle, :word(word)))))
-  game
-}
-
 test "a forget that names any deed, cue or place is refused, whatever has been promised" {
   game = listening_for([each("lion", "tiger")])
-  for (who, deed_text, _) in requests.deeds {
-    expect_answer("{who.title}, forget your promise to {deed_text}", all_together, game)
+  for (who, deed_text, _) in phrases.deeds {
+    expect_refused("{who.title}, forget your promise to {deed_text}", all_together, game)
   }
 
   var named: List<Text> = [
@@ -138,10 +115,10 @@ test "a forget that names any deed, cue or place is refused, whatever has been p
     "everything about the whistle",
     "the coffee",
   ]
-  named += Place.all.map(place => Text(place.title)) + requests.cues.map(row => "when {row.0}")
+  named += Place.all.map(place => Text(place.title)) + phrases.cues.map(row => "when {row.0}")
   for text in named {
-    expect_answer("Pape, forget {text}", all_together, game)
-    expect_answer("tell Pape to forget about {text}", all_together, game)
+    expect_refused("Pape, forget {text}", all_together, game)
+    expect_refused("tell Pape to forget about {text}", all_together, game)
   }
 }
 
@@ -150,7 +127,7 @@ test "a forget that names something is refused in any list" {
   lists: List<Text> = [forget, "{forget} and wave", "{forget}, wave", "wave, then {forget}"]
   for list in lists {
     for line in wordings(:pape, list, "Yacine sings") {
-      expect_answer(line, all_together, listening_for(["lion"]))
+      expect_refused(line, all_together, listening_for(["lion"]))
     }
   }
 }
@@ -180,7 +157,7 @@ test "a deed after \"forget it\" is a new request, and not what's forgotten" {
 
 test "everything can be forgotten even if someone is listening for those words" {
   line = "Pape, forget {each("", "it", "about it", "everything")}"
-  expect parser.parse(Sentence.of(line), listening_for(["forget", "it", "about", "everything"]))
+  expect read_line(line, listening_for(["forget", "it", "about", "everything"]))
     == :act(:ask(:pape, [:forget]))
 }
 
@@ -206,44 +183,44 @@ test "no shout is dropped after any walk or wait" {
   shout = each("shout lion", "yell go", "I call out tiger", "say gate", "cry lion when Maam comes")
   for first in walks + waits + ["gate"] {
     for joint in ["", ",", ".", " and", " then", ", and then", " to"] {
-      expect_answer("{first}{joint} {shout}", one_thing)
+      expect_refused("{first}{joint} {shout}", one_thing)
     }
 
-    expect_answer("{first} and {shout}, then ask Awa to wave", one_thing)
+    expect_refused("{first} and {shout}, then ask Awa to wave", one_thing)
   }
 }
 
 test "my shout is refused with a cue on either side, and as an agreed word alone" {
   first = each("go to the gate", "wait")
-  expect_answer("when Maam comes, {first} and shout lion", one_thing)
-  expect_answer("{first} and when {each("Maam comes", "I see Maam")} shout lion", one_thing)
-  expect_answer("{first}{each(".", " then")} Lion!", one_thing, listening_for(["lion"]))
+  expect_refused("when Maam comes, {first} and shout lion", one_thing)
+  expect_refused("{first} and when {each("Maam comes", "I see Maam")} shout lion", one_thing)
+  expect_refused("{first}{each(".", " then")} Lion!", one_thing, listening_for(["lion"]))
 }
 
 test "any request is refused after my wait, and is just itself after my walk" {
   set_time_limit(120s)
-  for (cue_text, cue) in requests.cues {
+  for (cue_text, cue) in phrases.cues {
     asked: List<Text> = [
       "ask Awa to go to the stands and shout go when {cue_text}",
       "when {cue_text}, tell Awa to go to the stands and shout go",
     ]
     for request in asked {
-      for wait in waits { expect_answer("{wait}, and {request}", one_thing) }
+      for wait in waits { expect_refused("{wait}, and {request}", one_thing) }
       for walk in walks {
         expect_heard("{walk}, and {request}", :awa, [:post(:stands), :on_cue(:shout("go"), cue)])
       }
     }
 
     for request in ["ask Awa to wave", "Awa, wave"] {
-      expect_answer("wait, then {request} when {cue_text}", one_thing)
-      expect_answer("when {cue_text}, wait, then {request}", one_thing)
+      expect_refused("wait, then {request} when {cue_text}", one_thing)
+      expect_refused("when {cue_text}, wait, then {request}", one_thing)
     }
   }
 }
 
 test "a shout that I'm only waiting for is no second act" {
   awaited = each("for Awa to shout", "for the drum call", "until they shout lion", "for lion")
-  expect parser.parse(Sentence.of("wait {awaited}"), listening_for(["lion"])) == :act(:wait)
+  expect read_line("wait {awaited}", listening_for(["lion"])) == :act(:wait)
 }
 
 const name_the_place = "Name the place where Maam will be seen"
@@ -265,30 +242,30 @@ test "nobody watches for Maam at an obstacle, or at a place that she's leaving" 
     lines = wordings(:pape, "wave", "{name} {doing}")
       + wordings(:pape, "whistle, wave", "{name} {doing}")
       + ["pape once {name} {doing} wave", "pape whistle when lion and wave when {name} {doing}"]
-    for line in lines { expect_answer(line, name_the_place) }
+    for line in lines { expect_refused(line, name_the_place) }
   }
 }
 
 test "nor does anyone if she's said to be seen there" {
   doing = each("pass the steward", "get past the steward", "leave the yard", "come out of the yard")
   cue_text = "you see {each("Maam", "her")} {doing}"
-  for line in wordings(:pape, "wave", cue_text) { expect_answer(line, name_the_place) }
+  for line in wordings(:pape, "wave", cue_text) { expect_refused(line, name_the_place) }
 }
 
 test "nor does anyone if that cue has no \"when\"" {
   start = each("as Maam", "the moment Maam", "on Maam")
   for doing in placeless_doings() {
-    expect_answer("Pape, whistle and wave {start} {doing}", name_the_place)
-    expect_answer("Pape, {start} {doing}, whistle and wave", name_the_place)
+    expect_refused("Pape, whistle and wave {start} {doing}", name_the_place)
+    expect_refused("Pape, {start} {doing}, whistle and wave", name_the_place)
   }
 }
 
 test "such a cue isn't passed over because the request has another" {
   for line in wordings(:pape, "whistle and wave on Maam leaving the yard", "I shout lion") {
-    expect_answer(line, name_the_place)
+    expect_refused(line, name_the_place)
   }
 
-  expect_answer("pape when lion whistle and wave maam leaves yard", name_the_place)
+  expect_refused("pape when lion whistle and wave maam leaves yard", name_the_place)
 }
 
 test "a cue that says where Maam will be, or is about a way that opens, keeps its meaning" {
@@ -327,7 +304,7 @@ test "a new word after any deed is passed over, whichever side the cue is on" {
     (Helper.samba, "distract the crew", Deed.clear(:crew)),
     (Helper.mbaye, "drum", Deed.clear(:crowd)),
   )
-  for (cue_text, cue) in [("I shout lion", Cue.word("lion")), ("Maam comes", Cue.maam_coming)] {
+  for (cue_text, cue) in [("I shout lion", lion), ("Maam comes", Cue.maam_coming)] {
     (wave, other) = (Favor.on_cue(:wave, cue), Favor.on_cue(deed, cue))
     for marker in ["when", "once", "as soon as"] {
       for line in wordings(who, "wave and {deed_text} {stray}", cue_text) {
@@ -343,16 +320,15 @@ test "a new word after any deed is passed over, whichever side the cue is on" {
 
 test "a deed that's left with no cue is refused, and isn't done at once" {
   deed = "{each("wave", "shout hey")} {each(strays)}"
-  expect_answer("Pape, whistle when lion and {deed}", "When, exactly?")
-  expect_answer("Pape, {deed}, and when lion, whistle", "When, exactly?")
+  expect_refused("Pape, whistle when lion and {deed}", "When, exactly?")
+  expect_refused("Pape, {deed}, and when lion, whistle", "When, exactly?")
 }
 
 test "a word is still a deed's own cue after its own \"when\" or \"on\", or once it's agreed" {
   (own, agreed) = each(("when tiger", "lion"), ("on tiger", "lion"), ("tiger", "tiger"))
-  meant =
-    parser.Command.act(:ask(:pape, [:on_cue(:wave, :word("tiger")), :on_cue(:whistle, :song)]))
+  meant = asks(:pape, [:on_cue(:wave, :word("tiger")), :on_cue(:whistle, :song)])
   for line in wordings(:pape, "wave {own} and whistle", "Yacine sings") {
-    expect (line, parser.parse(Sentence.of(line), listening_for([agreed]))) == (line, meant)
+    expect (line, read_line(line, listening_for([agreed]))) == (line, meant)
   }
 }
 
@@ -378,7 +354,7 @@ test "\"too\" is passed over after a word to shout, but any other word could be 
     each("wave, shout big lion", "shout big lion, wave"),
     "Yacine sings",
   ) {
-    expect_answer(line, "Name a single word to shout")
+    expect_refused(line, "Name a single word to shout")
   }
 }
 
@@ -390,7 +366,7 @@ test "a deed's own \"on\" doesn't make a cue of the word after it" {
     ("pass it on as well", Deed.shout("lion")),
   )
   for line in wordings(:awa, "wave and {deed_text}", "I shout lion") {
-    expect_heard(line, :awa, [:on_cue(:wave, :word("lion")), :on_cue(deed, :word("lion"))])
+    expect_heard(line, :awa, [:on_cue(:wave, lion), :on_cue(deed, lion)])
   }
 }
 
@@ -399,12 +375,11 @@ test "after my walk, the \"her\" that I ask is the helper, and no cue" {
   expect_heard("{asking} wave", :awa, [:now(:wave)])
   expect_heard("{asking} forget it", :awa, [:forget])
   expect_heard("{asking} wave when she sees her", :awa, [:on_cue(:wave, :maam_coming)])
-  expect parser.parse(Sentence.of("{asking} wave"), listening_for(["her"]))
-    == :act(:ask(:awa, [:now(:wave)]))
+  expect read_line("{asking} wave", listening_for(["her"])) == :act(:ask(:awa, [:now(:wave)]))
 }
 
 test "any deed that I ask of \"her\" is heard as if I'd said her name" {
-  for (who, deed_text, _) in requests.deeds.filter(row => row.0.they == "she") {
+  for (who, deed_text, _) in phrases.deeds.filter(row => row.0.they == "she") {
     expect reading("go to {who.title} and ask her to {deed_text}")
       == reading("ask {who.title} to {deed_text}")
   }
@@ -424,7 +399,7 @@ test "the word after \"repeat\" is its cue, though nobody is listening for it ye
   }
 
   for line in wordings(:awa, "wave and {repeating}", "I shout lion") {
-    expect_heard(line, :awa, [:on_cue(:wave, :word("lion")), repeat])
+    expect_heard(line, :awa, [:on_cue(:wave, lion), repeat])
   }
 
   bringing = "Awa, bring Maam when the gate is clear"
