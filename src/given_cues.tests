@@ -1,7 +1,9 @@
 // A helper does only what I told them, and waits only for the cue that I gave them.
 import ./cast { Cue, Deed, Helper, Obstacle }
 import ./game { Favor }
-import ./helpers { asks, expect_heard, expect_refused, listening_for, read_line, reading }
+import ./helpers {
+  asks, expect_heard, expect_refused, free_refusal, listening_for, read_line, reading,
+}
 import ./phrases { lion, one_cue, wordings }
 import ./session { Session }
 
@@ -292,25 +294,18 @@ fn lines_awaiting(signal: Signal, subject: Str, object: Str, owner: Str) -> List
   terse + cues.flat_map(cue_text => wordings(:samba, "shout go", cue_text))
 }
 
-// Returns the reply to a first line if it was free, and none if it took the turn.
-fn free_reply(start: Session, line: Str) -> Text? {
-  var sitting = copy start
-  reply = sitting.respond(line)
-  if sitting.game == start.game { reply[0] } else { none }
-}
-
 test "a helper's signal is refused just as asking them for it is, and otherwise agreed" {
   set_time_limit(120s)
   (signal, start) = (each(Signal.all), Session.new())
   for giver in Helper.all {
     name = giver.title
-    answer = free_reply(start, "{name}, {signal.verb}")
+    answer = free_refusal(start, "{name}, {signal.verb}")
     expect (answer is none) == giver.can(signal.deed)
     cue = if signal == :wave { Cue.wave(giver) } else { signal.cue }
     for line in lines_awaiting(signal, name, name, "{name}'s") {
       // At the end of a cue that comes first, his own name only calls him.
       if giver == :samba and line.contains("from Uncle Samba,") { continue }
-      expect (line, free_reply(start, line)) == (line, answer)
+      expect (line, free_refusal(start, line)) == (line, answer)
       if answer is none { expect_heard(line, :samba, [:on_cue(:shout("go"), cue)]) }
     }
   }
@@ -331,9 +326,9 @@ test "\"I wave\" after a deed is no second cue, though \"me wave\" is" {
 
 test "a deed that can't be done is told of before a wave that can't come, but not before a song" {
   start = Session.new()
-  expect free_reply(start, "Awa, whistle when Mbaye waves")
+  expect free_refusal(start, "Awa, whistle when Mbaye waves")
     == "Awa can't whistle. That's a job for Pape."
-  expect free_reply(start, "Awa, whistle when Fatou sings")
+  expect free_refusal(start, "Awa, whistle when Fatou sings")
     == "Fatou can't sing the entourage aside. That's a job for Yacine."
 }
 

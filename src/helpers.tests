@@ -4,6 +4,7 @@ import ./evening
 import ./game { Act, Favor, Game }
 import ./parser
 import ./sentence { Sentence }
+import ./session { Session }
 import ./wording
 
 pub const first_evening = Game.new(evening.first())
@@ -45,4 +46,26 @@ pub fn expect_refused(line: Str, answer: Str = "", game: Game = first_evening) {
 pub fn expect_meaning(line: Str, meant: Act?) {
   act = meant else return expect_refused(line)
   expect (line, reading(line)) == (line, :understood(:act(act)))
+}
+
+// Types these lines from the start of an evening.
+pub fn after(number: Int, lines: [Text]) -> Session {
+  var sitting = Session.new(number)
+  for line in lines { _ = sitting.respond(line) }
+  sitting
+}
+
+// Returns the answer to a line that's refused for free, or none if the line changes the game.
+pub fn free_refusal(start: Session, line: Str) -> Text? {
+  var sitting = copy start
+  prompt = sitting.respond("")  // A blank line gets nothing else.
+  reply = sitting.respond(line)
+  if sitting.game != start.game { return none }
+  expect sitting == start
+  expect (line, reply[1..]) == (line, prompt[..])
+  reply[0]
+}
+
+pub fn expect_free_refusal(start: Session, line: Str, answer: Text) {
+  expect (line, free_refusal(start, line)) == (line, some(answer))
 }

@@ -1,13 +1,8 @@
 // Plays the marshal's evenings by typing, and reads what's printed.
 import ./arena { Place }
 import ./cast { Obstacle }
+import ./helpers { after }
 import ./session { Session }
-
-fn after(number: Int, lines: [Text]) -> Session {
-  var sitting = Session.new(number)
-  for line in lines { _ = sitting.respond(line) }
-  sitting
-}
 
 const on_duty =
   "The promoter's marshal is on duty, and he'll follow you. If he overhears a promise to clear "

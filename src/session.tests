@@ -1,7 +1,7 @@
-import ./helpers { first_evening }
+import ./helpers { after, expect_free_refusal, first_evening }
 import ./phrases { one_cue }
 
-pub const winning_lines: List<Text> = [
+const winning_lines: List<Text> = [
   "ask the coffee seller to distract the steward when you shout lion",
   "tell a cousin to bring her through once the gate is clear",
   "ask Pape to wave when he sees Maam",
@@ -14,20 +14,14 @@ pub const winning_lines: List<Text> = [
   "Lion!",
 ]
 
-fn after(lines: [Text]) -> Session {
-  var sitting = Session.new()
-  for line in lines { _ = sitting.respond(line) }
-  sitting
-}
-
 fn Session.say(edit self, line: Str) -> Text { @respond(line).join("\n") }
 
-expect after(winning_lines).game.is_won()
+expect after(1, winning_lines).game.is_won()
 
 test "on every turn, a command at the limit is heard and one word more isn't" {
   turn = each(1..=10)
   limit = [16, 14, 12, 9, 7, 5, 4, 3, 2, 1][turn - 1]
-  var sitting = after(winning_lines[..turn - 1])
+  var sitting = after(1, winning_lines[..turn - 1])
   before = copy sitting.game
   expect sitting.say("wait ".repeat(limit + 1))
     .contains("that's {limit + 1} words, with room for {limit}")
@@ -38,22 +32,22 @@ test "on every turn, a command at the limit is heard and one word more isn't" {
 
 test "a blank line, a misunderstanding and a refusal are all free" {
   line = each("", "?!", "xyzzy", "ask Awa to whistle", "go to the yard")
-  expect after([line]).game == Session.new().game
+  expect after(1, [line]).game == Session.new().game
 }
 
 test "undo takes back the last word, or a restart" {
-  expect after(winning_lines[..9] + ["loin", "undo", "lion"]).game.is_won()
-  expect after(winning_lines + ["again"]).game == Session.new().game
-  expect after(winning_lines + ["again", "undo"]).game.is_won()
+  expect after(1, winning_lines[..9] + ["loin", "undo", "lion"]).game.is_won()
+  expect after(1, winning_lines + ["again"]).game == Session.new().game
+  expect after(1, winning_lines + ["again", "undo"]).game.is_won()
 }
 
 test "no turn can be taken once the evening is over" {
-  var sitting = after(winning_lines)
+  var sitting = after(1, winning_lines)
   expect sitting.say("go to the gate").contains("over") and sitting.game.is_won()
 }
 
 test "the last word's chain is told beat by beat" {
-  told = after(winning_lines[..9]).say("lion")
+  told = after(1, winning_lines[..9]).say("lion")
   expect told.contains("Beat 1. \"LION!\" you shout.")
   expect told.contains("Beat 2. Fatou, in the yard, hears the word LION. She presses")
   expect told.contains("Beat 3. Awa, in the street, sees the gate clear. She hurries")
@@ -61,43 +55,47 @@ test "the last word's chain is told beat by beat" {
 }
 
 test "errands and the entourage's moves are reported as they happen" {
-  expect after(["wait"]).say("wait").contains("Fatou takes her kettle to the stands.")
-  expect after(["wait", "wait"]).say("wait").contains("entourage carries its banners to ringside.")
+  expect after(1, ["wait"]).say("wait").contains("Fatou takes her kettle to the stands.")
+  expect after(1, ["wait", "wait"])
+    .say("wait")
+    .contains("entourage carries its banners to ringside.")
 }
 
 test "a rehearsal is told, and then undone" {
-  told = after(winning_lines[..8]).say("shout lion")
+  told = after(1, winning_lines[..8]).say("shout lion")
   expect told.contains("Now do that when he kneels") and not told.contains("You have won")
 }
 
 test "asking for information is free, even on the last turn" {
-  var sitting = after(winning_lines[..9])
+  var sitting = after(1, winning_lines[..9])
   expect sitting.respond(each("help", "look", "map", "who", "promises")).size > 1
-  expect sitting.game == after(winning_lines[..9]).game
+  expect sitting.game == after(1, winning_lines[..9]).game
 }
 
 test "the ending explains a loss, and any link that a win didn't need" {
-  lost = after(winning_lines[..9]).say("tiger")
+  lost = after(1, winning_lines[..9]).say("tiger")
   expect lost.contains("lost, with Maam still in the street")
     and lost.contains("nobody shouted that word")
-  expect after(winning_lines[..9]).say("lion").contains("Every link held.")
+  expect after(1, winning_lines[..9]).say("lion").contains("Every link held.")
 
-  won = after(winning_lines[..6] + ["samba wave lion", "gate", "wait"]).say("lion")
+  won = after(1, winning_lines[..6] + ["samba wave lion", "gate", "wait"]).say("lion")
   expect won.contains("You have won") and won.contains("- Uncle Samba was to wave")
 }
 
 test "the next evening follows, and after the last comes the first" {
-  expect after(winning_lines).say("next").contains("Evening 2 of 99.")
+  expect after(1, winning_lines).say("next").contains("Evening 2 of 99.")
   expect Session.new(99).say("next").contains("Evening 1 of 99.")
 }
 
 test "a hint follows from the promises so far" {
   expect Session.new().say("hint").contains("Nobody is listening")
-  expect after(winning_lines[..4]).say("hint").contains("Mbaye had made no promise")
-  expect after(winning_lines[..5]).say("hint").contains("LION at the gate when Saliou kneels. Yes")
+  expect after(1, winning_lines[..4]).say("hint").contains("Mbaye had made no promise")
+  expect after(1, winning_lines[..5])
+    .say("hint")
+    .contains("LION at the gate when Saliou kneels. Yes")
 
   // On the last turn it's too late to stand anywhere else.
-  stranded = after(winning_lines[..8] + ["street"]).say("hint")
+  stranded = after(1, winning_lines[..8] + ["street"]).say("hint")
   expect stranded.contains("LION in the street") and stranded.contains("doesn't carry that far")
 }
 
@@ -117,7 +115,9 @@ test "every evening is won by typing its solution" {
 }
 
 test "a very long line does no harm once the drums have stopped" {
-  expect after(winning_lines).say("pape {"go ".repeat(100_000)}").contains("This evening is over.")
+  expect after(1, winning_lines)
+    .say("pape {"go ".repeat(100_000)}")
+    .contains("This evening is over.")
 }
 
 const lexicon =
@@ -159,11 +159,11 @@ test "every three words get an answer" {
 }
 
 test "any text at all gets a prompt" (turn: drums.Turn, line: Text) {
-  expect after(winning_lines[..turn - 1]).respond(line).size > 0
+  expect after(1, winning_lines[..turn - 1]).respond(line).size > 0
 }
 
 test "one cue for two deeds is told once" {
-  told = after(["ask Awa to wave and shout go when I shout lion"]).say("shout lion")
+  told = after(1, ["ask Awa to wave and shout go when I shout lion"]).say("shout lion")
   expect told.contains("hears the word LION. She waves a scarf high overhead. She also shouts")
 }
 
@@ -179,14 +179,13 @@ test "an evening is won with every cue said first" {
     "wait",
     "go gate",
   ]
-  told = after(lines).say("lion")
+  told = after(1, lines).say("lion")
   expect told.contains("You have won evening 1.") and told.contains("Every link held.")
 }
 
 test "two cues, or a cue with no deed, cost nothing" {
   var sitting = Session.new()
-  expect sitting.respond("ask Yacine to sing when the gate and the yard are clear")[0]
-    == "A promise has one cue. Join two promises with AND."
+  expect sitting.respond("ask Yacine to sing when the gate and the yard are clear")[0] == one_cue
   expect sitting.respond("Yacine, when the gate is clear")[0]
     == "Yacine doesn't follow. TALK TO YACINE to hear what she can do."
   expect sitting.game == Session.new().game
@@ -194,7 +193,7 @@ test "two cues, or a cue with no deed, cost nothing" {
 
 test "an evening that's lost with every promise kept still gives its reason" {
   lines = winning_lines[..2] + ["pape wave clear"] + winning_lines[3..9]
-  ending = after(lines).respond("lion")
+  ending = after(1, lines).respond("lion")
   expect ending.last_items(3) == [
     "*** The evening is lost, with Maam still in the tunnel. Here is why. ***",
     "- The crowd gave way on beats 4 and 5, but Maam was still in the tunnel, and the way closed again.",
@@ -216,7 +215,7 @@ test "a list of deeds is promised in full, and its commas aren't counted as word
     )
 
   // The sixth turn has room for five words.
-  expect after([
+  expect after(1, [
     "wait",
     "wait",
     "wait",
@@ -228,19 +227,13 @@ test "a list of deeds is promised in full, and its commas aren't counted as word
 
 test "a word that was only to be repeated is blamed on nobody's shouting it" {
   lines = ["awa repeat lion", "fatou distract lion"] + List.filled(7, Text("wait"))
-  ending = after(lines).respond("loin")
+  ending = after(1, lines).respond("loin")
   expect ending.has(
     "- Awa was to shout LION when she heard the word LION. But nobody shouted that word."
   )
   expect ending.has(
     "- Fatou was to distract the steward when she heard the word LION. But nobody shouted that word."
   )
-}
-
-fn Session.expect_free_refusal(edit self, line: Str, answer: Str) {
-  before = copy self
-  expect (line, @respond(line)) == (line, [Text(answer), before.prompt()])
-  expect self == before
 }
 
 test "a delay costs nothing, and promises nothing" {
@@ -253,7 +246,8 @@ test "a delay costs nothing, and promises nothing" {
     "Pape, wait, then wave when Maam comes",
   ]
   for line in lines {
-    sitting.expect_free_refusal(
+    expect_free_refusal(
+      sitting,
       line,
       "People act on the beat after their cue. To have it later, name a later cue.",
     )
@@ -269,7 +263,8 @@ test "forgetting one promise costs nothing, and releases none" {
   var sitting = Session.new(8)
   _ = sitting.respond("Pape, whistle when I shout lion and wave when you see Maam")
   for line in ["Pape, forget the whistle", "pape forget lion"] {
-    sitting.expect_free_refusal(
+    expect_free_refusal(
+      sitting,
       line,
       "Promises are released all together. Say FORGET IT, and ask again.",
     )
@@ -286,7 +281,7 @@ test "a second act after my walk or wait costs nothing, and neither is done" {
     "wait and shout lion",
     "wait then ask Awa to wave",
   ] {
-    sitting.expect_free_refusal(line, "There's time for only one thing in a turn.")
+    expect_free_refusal(sitting, line, "There's time for only one thing in a turn.")
   }
 
   expect sitting.respond("go to Fatou and ask her to distract the steward when I shout lion")[0]
@@ -301,7 +296,8 @@ test "a cue that doesn't say where Maam will be seen costs nothing" {
     "Samba, distract the crew when Maam leaves the yard",
   ]
   for line in lines {
-    sitting.expect_free_refusal(
+    expect_free_refusal(
+      sitting,
       line,
       "Name the place where Maam will be seen, as in WHEN MAAM REACHES THE YARD.",
     )
@@ -327,7 +323,7 @@ test "a stray word after a deed isn't its cue" {
 
 test "a deed with only a stray word costs nothing, unless the request has no \"when\"" {
   var sitting = Session.new(8)
-  sitting.expect_free_refusal("Pape, whistle when lion and wave too", wording.puzzle(:no_cue))
+  expect_free_refusal(sitting, "Pape, whistle when lion and wave too", wording.puzzle(:no_cue))
   expect sitting.respond("pape stands and wave tiger")[0].ends_with(
     "Pape will wait in the stands from now on. Pape will wave when he hears the word TIGER."
   )
@@ -342,7 +338,7 @@ test "a second helper's order after a comma costs nothing, unless it's the deed'
     "Fatou, distract the steward, Awa bring Maam, when I shout lion",
   ]
   for line in lines {
-    sitting.expect_free_refusal(line, "There's time to talk to only one person in a turn.")
+    expect_free_refusal(sitting, line, "There's time to talk to only one person in a turn.")
   }
 
   _ = sitting.respond("mbaye drum, pape waves")
@@ -361,12 +357,12 @@ test "a plan wins with a reason after one of its cues" {
     "wait",
     "go gate",
   ]
-  told = after(lines).say("lion")
+  told = after(1, lines).say("lion")
   expect told.contains("You have won evening 1.") and told.contains("Every link held.")
 }
 
 test "neither a reason nor the scarf replaces a cue" {
-  var sitting = after([
+  var sitting = after(1, [
     "Awa, when I shout lion, wave, since Mbaye will drum",
     "Pape, wave when the gate is clear with your scarf",
     "Samba, wave when Maam comes, with your scarf",
@@ -398,13 +394,15 @@ test "a signal that its giver can't give costs nothing" {
     "Awa, when you hear me whistle, wave",
     "Mbaye, drum on my whistle",
   ] {
-    sitting.expect_free_refusal(
+    expect_free_refusal(
+      sitting,
       line,
       "Your arms are full of Saliou's bottles. Your voice is what you have.",
     )
   }
 
-  sitting.expect_free_refusal(
+  expect_free_refusal(
+    sitting,
     "Awa, wave when Fatou whistles",
     "Fatou can't whistle. That's a job for Pape.",
   )
@@ -412,7 +410,7 @@ test "a signal that its giver can't give costs nothing" {
     "Pape, when you hear the steward whistle, wave",
     "Pape, whistle when you see Maam wave",
   ] {
-    sitting.expect_free_refusal(line, wording.puzzle(:no_cue))
+    expect_free_refusal(sitting, line, wording.puzzle(:no_cue))
   }
 
   expect sitting.respond("Mbaye, drum when Pape waves to me")[0]
@@ -428,14 +426,14 @@ test "a second cue for one deed costs nothing, whether or not anyone is listenin
     "Pape, when I shout lion, repeat tiger",
     "Pape, wave on tiger when I shout lion",
   ] {
-    sitting.expect_free_refusal(line, one_cue)
+    expect_free_refusal(sitting, line, one_cue)
   }
 
   for line in ["Pape, repeat lion when I shout lion", "awa wave tiger"] {
     _ = sitting.respond(line)
   }
 
-  sitting.expect_free_refusal("Fatou, repeat tiger when I shout lion", one_cue)
+  expect_free_refusal(sitting, "Fatou, repeat tiger when I shout lion", one_cue)
   expect sitting.respond("promises")[0].lines() == [
     "Pape will shout LION when he hears the word LION.",
     "Awa will wave when she hears the word TIGER.",
@@ -491,7 +489,7 @@ test "each request that can't be granted gets its own answer, and costs nothing"
     ("shout help", "You'll need HELP as a command, so choose another word to shout."),
   ]
   var sitting = Session.new()
-  for (line, answer) in cases { sitting.expect_free_refusal(line, answer) }
+  for (line, answer) in cases { expect_free_refusal(sitting, line, answer) }
 }
 
 test "the pages of a dusty evening tell what the dust hides, and where everyone will be" {
@@ -516,12 +514,12 @@ const terse_plan: List<Text> = [
 
 test "a hint names the one promise that's missing, and the solution starts afresh" {
   supposing = "You think it through. Suppose that you shout LION at the gate when Saliou kneels."
-  expect after(terse_plan[..4]).respond("hint")[..2] == [
+  expect after(1, terse_plan[..4]).respond("hint")[..2] == [
     "{supposing} Maam would be left in the tunnel. Afterward you'd hear why:",
     "- Mbaye had made no promise to drum the crowd apart.",
   ]
-  expect after(terse_plan).respond("hint")[0] == "{supposing} Yes: she reaches him."
-  expect after(terse_plan).respond("solution")[1].lines() == [
+  expect after(1, terse_plan).respond("hint")[0] == "{supposing} Yes: she reaches him."
+  expect after(1, terse_plan).respond("solution")[1].lines() == [
     "   1. ask Fatou to distract the steward when I shout lion",
     "   2. ask Awa to bring Maam when I shout lion",
     "   3. ask Yacine to sing when the gate is clear",
@@ -536,7 +534,7 @@ test "a hint names the one promise that's missing, and the solution starts afres
 }
 
 test "a rehearsed plan is lost by the wrong last word, and won once that's taken back" {
-  var sitting = after(terse_plan + ["wait", "wait", "go gate"])
+  var sitting = after(1, terse_plan + ["wait", "wait", "go gate"])
   expect sitting.say("lion").contains("One word. People are listening for LION.")
   expect sitting.say("slow").starts_with("Mbaye won't hold back the sabars while Saliou kneels.")
   lost = sitting.respond("tiger")
@@ -551,9 +549,8 @@ test "a rehearsed plan is lost by the wrong last word, and won once that's taken
 }
 
 test "the ending blames the dust for a cue that it hid" {
-  var sitting = Session.new(4)
   lines: List<Text> = ["fatou distract lion", "pape stands", "Pape, wave when the gate is clear"]
-  for line in lines + List.filled(5, Text("wait")) + ["go gate"] { _ = sitting.respond(line) }
+  var sitting = after(4, lines + List.filled(5, Text("wait")) + ["go gate"])
   expect sitting.respond("lion").last_items(7)[..6] == [
     "*** The evening is lost, with Maam still in the street. Here is why. ***",
     "- Pape was to wave when he saw the gate clear. It came from the gate, but he was in the stands, and the dust hid it.",
@@ -579,10 +576,7 @@ test "a \"when\" just after a deed that says its own time is that deed's, unless
     "Pape will whistle when he hears the word LION. Pape will wave when he hears the word LION."
   )
   _ = sitting.respond("undo")
-  sitting.expect_free_refusal(
-    "Pape, whistle and wave on the song when I shout lion",
-    "A promise has one cue. Join two promises with AND.",
-  )
+  expect_free_refusal(sitting, "Pape, whistle and wave on the song when I shout lion", one_cue)
   for line in [
     "Pape, when I shout lion, whistle and wave on the song",
     "Awa, wave and shout go on tiger when I shout lion",

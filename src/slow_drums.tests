@@ -1,4 +1,5 @@
 // Slows the drums by typing, and reads what's printed.
+import ./helpers { after }
 import ./session { Session }
 import ./wording
 
@@ -7,12 +8,6 @@ const spent = "Mbaye has already held back the sabars once tonight."
 
 const usual_room = [16, 14, 12, 9, 7, 5, 4, 3, 2, 1]
 const slowed_room = [18, 16, 14, 11, 9, 7, 5, 4, 3]
-
-fn after(number: Int, lines: [Text]) -> Session {
-  var sitting = Session.new(number)
-  for line in lines { _ = sitting.respond(line) }
-  sitting
-}
 
 fn waits(count: Size) -> List<Text> { List.filled(count, Text("wait")) }
 
