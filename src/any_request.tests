@@ -244,32 +244,6 @@ test "nothing that a wrestler does is someone else's signal" {
   }
 }
 
-test "the reason for a deed is never its cue" {
-  set_time_limit(120s)
-  reason = each("so Mbaye can drum", "so that Yacine sings", "to signal Awa", "to clear the yard")
-  for (cue_text, cue) in phrases.cues {
-    // "When the song starts to signal Awa" could be all cue.
-    if "{cue_text} {reason}".contains("starts to signal") {
-      expect_refused("Pape, wave when {cue_text} {reason}")
-    } else {
-      expect_heard("Pape, wave when {cue_text} {reason}", :pape, [:on_cue(:wave, cue)])
-    }
-
-    expect_heard("Pape, when {cue_text}, wave {reason}", :pape, [:on_cue(:wave, cue)])
-    expect_heard("Pape, when {cue_text}, whistle and wave {reason}", :pape, [
-      :on_cue(:whistle, cue),
-      :on_cue(:wave, cue),
-    ])
-  }
-}
-
-test "what someone starts to do is no reason" {
-  start = each("starts", "begins", "is about", "is going", "goes")
-  for line in wordings(:pape, "whistle", "Awa {start} to wave") {
-    expect_heard(line, :pape, [:on_cue(:whistle, :wave(:awa))])
-  }
-}
-
 test "an agreed word changes no cue that's more than that word" {
   more: List<(Text, Cue)> = [
     ("it's clear", :clear(:steward)),

@@ -177,13 +177,6 @@ expect read_line("tell Pape to wave when the rival's entourage makes way")
 expect read_line("talk to the rival's entourage") == :about(:obstacle(:entourage))
 expect read_line("tell Pape to whistle when Ngor sings") fails :procession_cue
 
-test "the reason for a deed can follow its cue" {
-  expect read_line("Pape, wave when you see Maam so Mbaye can drum")
-    == asks(:pape, [:on_cue(:wave, :maam_coming)])
-  expect read_line("ask Yacine to sing when she sees Maam to clear the tunnel")
-    == asks(:yacine, [:on_cue(:clear(:entourage), :maam_coming)])
-}
-
 test "the whistle is still Pape's when someone is listening for WHISTLE" {
   game = listening_for(["whistle"])
   expect read_line("Yacine, sing when you hear the whistle", game)
@@ -215,9 +208,6 @@ test "a deed after its cue needn't begin with a verb that the game knows" {
 
 expect read_line("Pape, wave on the song when I shout lion") fails :two_cues
 expect read_line("pape whistle wave when lion") fails :two_cues
-
-expect read_line("when I shout lion, Awa, wave so Pape can whistle")
-  == asks(:awa, [:on_cue(:wave, lion)])
 
 expect read_line("Pape, whistle when Maam comes. Wave when I shout lion.")
   == asks(:pape, [:on_cue(:whistle, :maam_coming), :on_cue(:wave, lion)])

@@ -109,3 +109,5 @@ pub fn wordings(who: Helper, list: Str, cue: Str) -> List<Text> {
 }
 
 pub const one_cue = "A promise has one cue. Join two promises with AND."
+
+pub const waves_now = "You name no cue, so Pape sets off to wave right now."

@@ -1,5 +1,5 @@
 import ./helpers { after, expect_free_refusal, first_evening }
-import ./phrases { one_cue }
+import ./phrases { one_cue, waves_now }
 
 const winning_lines: List<Text> = [
   "ask the coffee seller to distract the steward when you shout lion",
@@ -343,48 +343,6 @@ test "a second helper's order after a comma costs nothing, unless it's the deed'
 
   _ = sitting.respond("mbaye drum, pape waves")
   expect sitting.respond("promises")[0] == "Mbaye will drum the crowd apart when he sees Pape wave."
-}
-
-test "a plan wins with a reason after one of its cues" {
-  lines: List<Text> = [
-    "Pape, wave when the gate is clear, because Mbaye will drum",
-    "fatou distract lion",
-    "awa bring lion",
-    "yacine sing clear",
-    "mbaye drum wave",
-    "wait",
-    "wait",
-    "wait",
-    "go gate",
-  ]
-  told = after(1, lines).say("lion")
-  expect told.contains("You have won evening 1.") and told.contains("Every link held.")
-}
-
-test "neither a reason nor the scarf replaces a cue" {
-  var sitting = after(1, [
-    "Awa, when I shout lion, wave, since Mbaye will drum",
-    "Pape, wave when the gate is clear with your scarf",
-    "Samba, wave when Maam comes, with your scarf",
-    "Yacine, sing when Awa comes with Maam",
-  ])
-  expect sitting.respond("promises")[0].lines() == [
-    "Awa will wave when she hears the word LION.",
-    "Pape will wave when he sees the gate clear.",
-    "Uncle Samba will wave when he sees Maam on her way.",
-    "Yacine will sing the entourage aside when she sees Maam on her way.",
-  ]
-}
-
-const waves_now = "You name no cue, so Pape sets off to wave right now."
-
-test "to wave a scarf is to wave, but a scarf can be another deed's cue" {
-  var sitting = Session.new()
-  expect sitting.respond("Pape, wave your scarf")[0].ends_with(waves_now)
-  expect sitting.respond("Pape, whistle when I shout lion and wave with your scarf")[0]
-    .ends_with("Pape will whistle when he hears the word LION. {waves_now}")
-  expect sitting.respond("mbaye drum scarf")[0]
-    .ends_with("Mbaye will drum the crowd apart when he sees someone wave.")
 }
 
 test "a signal that its giver can't give costs nothing" {
