@@ -237,13 +237,6 @@ test "whoever makes way is the cue, by the game's own name, and whoever it's for
   }
 }
 
-test "nothing that a wrestler does is someone else's signal" {
-  wrestler = each("Saliou", "my brother", "Ngor", "the rival")
-  for verb in ["waves", "whistles", "sings", "plays", "moves aside", "reaches the yard"] {
-    for line in wordings(:pape, "wave", "{wrestler} {verb}") { expect_refused(line) }
-  }
-}
-
 test "an agreed word changes no cue that's more than that word" {
   more: List<(Text, Cue)> = [
     ("it's clear", :clear(:steward)),

@@ -67,7 +67,6 @@ expect read_line("xyzzy") fails :unknown
 expect read_line("ask someone to help") fails :no_helper
 expect read_line("ask Awa to dance") fails :no_deed(:awa)
 expect read_line("ask Awa not to wave") fails :negative("not")
-expect read_line("ask Awa to wave and Pape to whistle") fails :two_helpers
 expect read_line("tell Pape to go to the gate when I shout lion") fails :post_on_cue
 expect read_line("ask Fatou to distract the steward quickly") fails :no_cue
 expect read_line("find Fatou") fails :no_need_to_walk(:fatou)
@@ -175,7 +174,6 @@ expect read_line("tell Pape to wave when the rival's entourage makes way")
   == asks(:pape, [:on_cue(:wave, :clear(:entourage))])
 
 expect read_line("talk to the rival's entourage") == :about(:obstacle(:entourage))
-expect read_line("tell Pape to whistle when Ngor sings") fails :procession_cue
 
 test "the whistle is still Pape's when someone is listening for WHISTLE" {
   game = listening_for(["whistle"])

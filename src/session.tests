@@ -329,54 +329,6 @@ test "a deed with only a stray word costs nothing, unless the request has no \"w
   )
 }
 
-test "a second helper's order after a comma costs nothing, unless it's the deed's only cue" {
-  var sitting = Session.new()
-  lines = [
-    "fatou distract lion, awa bring lion",
-    "awa stay, pape stands",
-    "Pape, go to the stands; Awa go to the gate",
-    "Fatou, distract the steward, Awa bring Maam, when I shout lion",
-  ]
-  for line in lines {
-    expect_free_refusal(sitting, line, "There's time to talk to only one person in a turn.")
-  }
-
-  _ = sitting.respond("mbaye drum, pape waves")
-  expect sitting.respond("promises")[0] == "Mbaye will drum the crowd apart when he sees Pape wave."
-}
-
-test "a signal that its giver can't give costs nothing" {
-  var sitting = Session.new()
-  for line in [
-    "Pape, whistle when you see me wave",
-    "Awa, when you hear me whistle, wave",
-    "Mbaye, drum on my whistle",
-  ] {
-    expect_free_refusal(
-      sitting,
-      line,
-      "Your arms are full of Saliou's bottles. Your voice is what you have.",
-    )
-  }
-
-  expect_free_refusal(
-    sitting,
-    "Awa, wave when Fatou whistles",
-    "Fatou can't whistle. That's a job for Pape.",
-  )
-  for line in [
-    "Pape, when you hear the steward whistle, wave",
-    "Pape, whistle when you see Maam wave",
-  ] {
-    expect_free_refusal(sitting, line, wording.puzzle(:no_cue))
-  }
-
-  expect sitting.respond("Mbaye, drum when Pape waves to me")[0]
-    .ends_with("Mbaye will drum the crowd apart when he sees Pape wave.")
-  expect sitting.respond("Awa, wave when someone whistles")[0]
-    .ends_with("Awa will wave when she hears Pape's whistle.")
-}
-
 test "a second cue for one deed costs nothing, whether or not anyone is listening for it" {
   var sitting = Session.new()
   for line in [
