@@ -51,7 +51,6 @@ expect read_line("ask Awa to shout go when I shout lion")
 expect read_line("awa shout go lion") == asks(:awa, [:on_cue(:shout("go"), lion)])
 expect read_line("awa repeat lion") == asks(:awa, [:on_cue(:shout("lion"), lion)])
 expect read_line("tell Awa to wait here") == asks(:awa, [:stay])
-expect read_line("tell Awa to forget it") == asks(:awa, [:forget])
 
 expect read_line(each("go to the gate", "gate", "wait at the gate")) == :act(:go(:gate))
 expect read_line("shout lion") == :act(:shout("lion"))

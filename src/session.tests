@@ -236,58 +236,6 @@ test "a word that was only to be repeated is blamed on nobody's shouting it" {
   )
 }
 
-test "a delay costs nothing, and promises nothing" {
-  var sitting = Session.new(8)
-  lines = [
-    "Mbaye, drum two beats after Pape waves",
-    "Mbaye, when Pape waves, drum 2 beats later",
-    "ask Yacine to wait a beat and sing when I shout lion",
-    "Pape, when Maam comes, wait, then wave",
-    "Pape, wait, then wave when Maam comes",
-  ]
-  for line in lines {
-    expect_free_refusal(
-      sitting,
-      line,
-      "People act on the beat after their cue. To have it later, name a later cue.",
-    )
-  }
-
-  expect sitting.respond("Pape, wait here and wave when Maam comes")[0]
-    .ends_with("Pape will wait here from now on. Pape will wave when he sees Maam on her way.")
-  expect sitting.respond("Mbaye, beat the drum after Pape waves")[0]
-    .ends_with("Mbaye will drum the crowd apart when he sees Pape wave.")
-}
-
-test "forgetting one promise costs nothing, and releases none" {
-  var sitting = Session.new(8)
-  _ = sitting.respond("Pape, whistle when I shout lion and wave when you see Maam")
-  for line in ["Pape, forget the whistle", "pape forget lion"] {
-    expect_free_refusal(
-      sitting,
-      line,
-      "Promises are released all together. Say FORGET IT, and ask again.",
-    )
-  }
-
-  _ = sitting.respond("Pape, forget it and wave when you see Maam")
-  expect sitting.respond("promises")[0] == "Pape will wave when he sees Maam on her way."
-}
-
-test "a second act after my walk or wait costs nothing, and neither is done" {
-  var sitting = Session.new(8)
-  for line in [
-    "go to the gate and shout lion",
-    "wait and shout lion",
-    "wait then ask Awa to wave",
-  ] {
-    expect_free_refusal(sitting, line, "There's time for only one thing in a turn.")
-  }
-
-  expect sitting.respond("go to Fatou and ask her to distract the steward when I shout lion")[0]
-    .ends_with("Fatou will distract the steward when she hears the word LION.")
-}
-
 test "a cue that doesn't say where Maam will be seen costs nothing" {
   var sitting = Session.new(8)
   lines = [

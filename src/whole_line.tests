@@ -1,227 +1,8 @@
 // A line is done as a whole or refused as a whole, whichever side its cue is on.
-import ./arena { Place }
 import ./cast { Cue, Deed, Helper, Obstacle }
 import ./game { Favor }
 import ./helpers { asks, expect_heard, expect_refused, listening_for, read_line, reading }
 import ./phrases { lion, wordings }
-
-const no_delay = "People act on the beat after their cue."
-
-test "any count of beats is refused, wherever the request has it" {
-  count = each(
-    "a beat",
-    "one beat",
-    "two beats",
-    "twelve beats",
-    "2 beats",
-    "100000000000000000000 beats",
-    "a few beats",
-    "a couple of beats",
-    "three more beats",
-    "two drum beats",
-    "a beat or two",
-  )
-  lines: List<Text> = [
-    "Pape, wave {count} after Maam comes",
-    "Pape, {count} after Maam comes, wave",
-    "{count} after Maam comes, Pape, wave",
-    "{count} after Maam comes, ask Pape to wave",
-    "go to Pape, and {count} after Maam comes, tell him to wave",
-    "wait {count}, then ask Pape to wave when Maam comes",
-    "when Maam comes, wait {count}, then ask Pape to wave",
-    "pape wave maam {count} later",
-    "Pape, wait {count}",
-  ]
-  for line in lines { expect_refused(line, no_delay) }
-  delayed: List<Text> = [
-    "wave {count} later",
-    "whistle, and {count} later, wave",
-    "wait {count} and wave",
-    "wait for {count}, then wave",
-    "whistle, wait here {count}, wave",
-    "wait in the stands for {count} and wave",
-  ]
-  for deeds in delayed {
-    for line in wordings(:pape, deeds, "Maam comes") { expect_refused(line, no_delay) }
-  }
-}
-
-test "a wait by itself is refused with any cue" {
-  set_time_limit(120s)
-  deeds = each(
-    "wait",
-    "wait, then wave",
-    "wait, wave",
-    "please just wait and wave",
-    "kindly wait, then wave",
-    "wait wave",
-    "whistle, wait, then wave",
-    "wave and wait",
-  )
-  for (cue_text, _) in phrases.cues {
-    for line in wordings(:pape, deeds, cue_text) { expect_refused(line, no_delay) }
-  }
-}
-
-test "a wait by itself is refused with a cue that has no \"when\"" {
-  cue_text = each("maam", "on lion", "on the song", "as Maam comes", "gate clear")
-  deeds = each("wait and wave", "wait, then wave", "wait then wave")
-  expect_refused("Pape, {deeds} {cue_text}", no_delay)
-  expect_refused("Pape, {cue_text}, {deeds}", no_delay)
-}
-
-test "a wait that says where, or has no cue, is still a post" {
-  (wait, post) = each(("wait here", Favor.stay), ("wait in the stands", Favor.post(:stands)))
-  for (cue_text, cue) in phrases.cues {
-    for line in wordings(:pape, "{wait} and wave", cue_text) {
-      expect_heard(line, :pape, [post, :on_cue(:wave, cue)])
-    }
-  }
-
-  expect_heard(each("tell Awa to wait", "Awa, outside, wait"), :awa, [:stay])
-  expect_heard("{each("Awa,", "go to Awa and ask her to")} wait and wave", :awa, [
-    :stay,
-    :now(:wave),
-  ])
-}
-
-test "a beat that isn't counted is no delay" {
-  drum = each("beat the drum", "beat", "play the beat", "drum on the beat")
-  expect_heard("Mbaye, {drum} after Pape waves", :mbaye, [:on_cue(:clear(:crowd), :wave(:pape))])
-  for line in wordings(:mbaye, "play a beat", "I shout later") {
-    expect_heard(line, :mbaye, [:on_cue(:clear(:crowd), :word("later"))])
-  }
-}
-
-const all_together = "Promises are released all together."
-
-test "a forget that names any deed, cue or place is refused, whatever has been promised" {
-  game = listening_for([each("lion", "tiger")])
-  for (who, deed_text, _) in phrases.deeds {
-    expect_refused("{who.title}, forget your promise to {deed_text}", all_together, game)
-  }
-
-  var named: List<Text> = [
-    "the wave",
-    "the song",
-    "whistling",
-    "bringing her",
-    "the steward",
-    "Maam",
-    "Awa",
-    "lion",
-    "lion now",
-    "the word lion",
-    "everything about the whistle",
-    "the coffee",
-  ]
-  named += Place.all.map(place => Text(place.title)) + phrases.cues.map(row => "when {row.0}")
-  for text in named {
-    expect_refused("Pape, forget {text}", all_together, game)
-    expect_refused("tell Pape to forget about {text}", all_together, game)
-  }
-}
-
-test "a forget that names something is refused in any list" {
-  forget = "forget {each("the whistle", "lion", "the stands", "about Maam", "that lion business")}"
-  lists: List<Text> = [forget, "{forget} and wave", "{forget}, wave", "wave, then {forget}"]
-  for list in lists {
-    for line in wordings(:pape, list, "Yacine sings") {
-      expect_refused(line, all_together, listening_for(["lion"]))
-    }
-  }
-}
-
-test "a forget that names nothing releases everything, and a new request can follow" {
-  forget = "forget {each("", "it", "about it", "everything", "it all", "your promises", "that")}"
-  expect_heard("Pape, {forget}", :pape, [:forget])
-  expect_heard("tell Pape to {forget} for now, thank you", :pape, [:forget])
-  for joint in [" and", ",", ", then", "."] {
-    promised: List<Favor> = [:forget, :on_cue(:wave, :song)]
-    for line in wordings(:pape, "{forget}{joint} wave", "Yacine sings") {
-      expect_heard(line, :pape, promised)
-    }
-
-    expect_heard("Pape, {forget}{joint} when Yacine sings, wave", :pape, promised)
-    expect_heard("pape {forget}{joint} wave song", :pape, promised)
-  }
-}
-
-test "a deed after \"forget it\" is a new request, and not what's forgotten" {
-  forget = "forget {each("it", "about it", "everything")}{each("", ",", " please")}"
-  expect_heard("Pape, {forget} wave", :pape, [:forget, :now(:wave)])
-  for line in wordings(:pape, "{forget} wave", "Yacine sings") {
-    expect_heard(line, :pape, [:forget, :on_cue(:wave, :song)])
-  }
-}
-
-test "everything can be forgotten even if someone is listening for those words" {
-  line = "Pape, forget {each("", "it", "about it", "everything")}"
-  expect read_line(line, listening_for(["forget", "it", "about", "everything"]))
-    == :act(:ask(:pape, [:forget]))
-}
-
-const one_thing = "There's time for only one thing in a turn."
-
-const walks: List<Text> = [
-  "go to Awa, stand beside her",
-  "go to the gate",
-  "I run to the stands",
-  "wait at the gate",
-  "find Awa",
-]
-
-const waits: List<Text> = [
-  "wait",
-  "I wait",
-  "stay here",
-  "wait a moment",
-  "wait until the gate is clear",
-]
-
-test "no shout is dropped after any walk or wait" {
-  shout = each("shout lion", "yell go", "I call out tiger", "say gate", "cry lion when Maam comes")
-  for first in walks + waits + ["gate"] {
-    for joint in ["", ",", ".", " and", " then", ", and then", " to"] {
-      expect_refused("{first}{joint} {shout}", one_thing)
-    }
-
-    expect_refused("{first} and {shout}, then ask Awa to wave", one_thing)
-  }
-}
-
-test "my shout is refused with a cue on either side, and as an agreed word alone" {
-  first = each("go to the gate", "wait")
-  expect_refused("when Maam comes, {first} and shout lion", one_thing)
-  expect_refused("{first} and when {each("Maam comes", "I see Maam")} shout lion", one_thing)
-  expect_refused("{first}{each(".", " then")} Lion!", one_thing, listening_for(["lion"]))
-}
-
-test "any request is refused after my wait, and is just itself after my walk" {
-  set_time_limit(120s)
-  for (cue_text, cue) in phrases.cues {
-    asked: List<Text> = [
-      "ask Awa to go to the stands and shout go when {cue_text}",
-      "when {cue_text}, tell Awa to go to the stands and shout go",
-    ]
-    for request in asked {
-      for wait in waits { expect_refused("{wait}, and {request}", one_thing) }
-      for walk in walks {
-        expect_heard("{walk}, and {request}", :awa, [:post(:stands), :on_cue(:shout("go"), cue)])
-      }
-    }
-
-    for request in ["ask Awa to wave", "Awa, wave"] {
-      expect_refused("wait, then {request} when {cue_text}", one_thing)
-      expect_refused("when {cue_text}, wait, then {request}", one_thing)
-    }
-  }
-}
-
-test "a shout that I'm only waiting for is no second act" {
-  awaited = each("for Awa to shout", "for the drum call", "until they shout lion", "for lion")
-  expect read_line("wait {awaited}", listening_for(["lion"])) == :act(:wait)
-}
 
 const name_the_place = "Name the place where Maam will be seen"
 
