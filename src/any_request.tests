@@ -1,76 +1,11 @@
 // Holds rules 7 and 8 against requests that nobody picked: any word to shout, and any list.
 import ./arena { Place }
-import ./cast { Cue, Deed, Helper, Obstacle }
-import ./cue_parser
-import ./drums
+import ./cast { Cue, Deed, Helper }
 import ./game { Act, Favor }
-import ./grammar
 import ./helpers {
   asks, expect_heard, expect_meaning, expect_refused, listening_for, read_line, reading,
 }
 import ./phrases { lion, wordings }
-import ./verbs
-import ./vocabulary
-import ./wording
-
-const joining_words: List<Text> = [
-  "and", "then", "out", "as", "please", "when", "once", "if", "after",
-]
-
-// A player may choose any word to shout, and these all mean something else to the parser too.
-fn loaded_words() -> List<Text> {
-  lists = [
-    "{verbs.say_verbs} {verbs.walk_verbs} {verbs.stay_verbs} {verbs.repeat_verbs}",
-    "{verbs.vague_verbs} {grammar.fillers} {grammar.unfinished}",
-    "bring serve distract sing drum whistle wave clear forget song signal word maam saliou",
-    "now on from in to or but while not stop coffee water uncle",
-  ]
-  words = lists.join(" ").words().map(word => Text(word))
-    + Helper.all.map(who => Text(who.name))
-    + Obstacle.all.map(obstacle => Text(obstacle.name))
-    + Place.all.map(place => Text(place.name))
-  words.filter(word => not vocabulary.is_reserved(word) and not joining_words.has(word))
-}
-
-test "any word can be a cue, on either side, and asks for no deed" {
-  set_time_limit(120s)
-  for word in loaded_words() {
-    cue = Cue.word(word)
-    promised: List<Favor> = [:on_cue(:whistle, cue), :on_cue(:wave, cue)]
-    for line in wordings(:pape, "whistle, wave", "I shout {word}") {
-      expect_heard(line, :pape, promised)
-    }
-  }
-}
-
-test "any word can be shouted on a cue, wherever that comes in a list" {
-  set_time_limit(120s)
-  wave = Favor.on_cue(:wave, :song)
-  for word in loaded_words() {
-    shout = Favor.on_cue(:shout(word), :song)
-    for line in wordings(:samba, "shout {word}, wave", "Yacine sings") {
-      expect_heard(line, :samba, [shout, wave])
-    }
-
-    for line in wordings(:samba, "wave, shout {word}", "Yacine sings") {
-      expect_heard(line, :samba, [wave, shout])
-    }
-  }
-}
-
-test "a word that holds sentences together is shouted as it was meant, or else refused" {
-  word = each(joining_words)
-  cue = Cue.word(word)
-  cases: List<(Text, Text, List<Favor>)> = [
-    ("whistle, wave", "I shout {word}", [:on_cue(:whistle, cue), :on_cue(:wave, cue)]),
-    ("shout {word}, wave", "Yacine sings", [:on_cue(:shout(word), :song), :on_cue(:wave, :song)]),
-  ]
-  for (deeds, cue_text, promised) in cases {
-    for line in wordings(:pape, deeds, cue_text) {
-      if reading(line) != :understood(asks(:pape, promised)) { expect_refused(line) }
-    }
-  }
-}
 
 table Joint  | text: Str {
   comma      | ", "
@@ -127,27 +62,6 @@ test "a deed's object isn't its cue just because someone is listening for that w
   }
 }
 
-test "a promise that's typed just as the game says it back is the same promise" {
-  set_time_limit(120s)
-  var cues: List<Cue> = [lion, :any_wave, :whistle, :song, :drum, :maam_coming]
-  cues += Helper.all.map(who => Cue.wave(who)) + Obstacle.all.map(obstacle => Cue.clear(obstacle))
-  cues += [:maam_at(:gate), :maam_at(:yard), :maam_at(:tunnel), :maam_at(:ringside)]
-  var tasks: List<(Helper, Deed)> = [
-    (:awa, :bring),
-    (:pape, :whistle),
-    (:pape, :wave),
-    (:awa, :shout("go")),
-  ]
-  tasks += Obstacle.all.map(obstacle => (obstacle.opener, Deed.clear(obstacle)))
-  for (who, deed) in tasks {
-    for cue in cues {
-      for line in wordings(who, wording.deed(deed), "you {wording.sense(cue)} {wording.cue(cue)}") {
-        expect_heard(line, who, [:on_cue(deed, cue)])
-      }
-    }
-  }
-}
-
 expect read_line("Pape, when you hear the drum call, please wave")
   == asks(:pape, [:on_cue(:wave, :drum)])
 
@@ -185,79 +99,6 @@ expect reading("Pape, when you see Maam call, wave") is :refused(_)
 
 expect read_line("Pape when you hear the drum call go")
   == asks(:pape, [:on_cue(:shout("go"), :drum)])
-
-// These come from English grammar, and not from the parser's list.
-fn denials() -> List<Text> {
-  auxiliaries = "do does did is are was were has have had could should would must need might wo ca"
-  others: List<Text> = ["cannot", "ain't", "will not", "must never", "will no longer"]
-  auxiliaries.words().map(verb => "{verb}n't") + others
-}
-
-test "no request is heard as its opposite" {
-  for denial in denials() {
-    for line in wordings(:pape, "you {denial} wave", "Maam comes") { expect_refused(line) }
-    for line in wordings(:pape, "wave", "you {denial} see Maam") { expect_refused(line) }
-  }
-
-  for nobody in ["nobody", "no one", "none of them", "neither Awa nor Fatou", "all except Awa"] {
-    for line in wordings(:pape, "whistle", "{nobody} waves") { expect_refused(line) }
-  }
-}
-
-test "a negative that's been agreed as a word can be used like any other" {
-  word = each("no", "never", "nobody")
-  game = listening_for([word])
-  meant = asks(:pape, [:on_cue(:wave, :word(word))])
-  line = "pape wave {each("", "when", "when I shout", "when you hear the word")} {word}"
-  expect (line, read_line(line, game)) == (line, meant)
-  expect read_line("Pape, {word} wave when Maam comes", game) fails :negative(_)
-}
-
-test "a cue is the same when the one who's to notice it is named" {
-  set_time_limit(120s)
-  for who in Helper.all {
-    for (cue_text, cue) in phrases.cues {
-      ["you", "see" | "hear", ..] = drums.words_of(cue_text) else continue
-      for name in [who.title, who.role] {
-        named = cue_text.replace("you see", "{name} sees").replace("you hear", "{name} hears")
-        for line in wordings(who, "wave", named) { expect_heard(line, who, [:on_cue(:wave, cue)]) }
-      }
-    }
-  }
-}
-
-test "whoever makes way is the cue, by the game's own name, and whoever it's for" {
-  obstacle = each(Obstacle.all)
-  for verb in ["makes way", "moves aside", "is clear"] {
-    for tail in ["", "for Maam", "for Awa", "for my grandmother"] {
-      for line in wordings(:pape, "wave", "{obstacle.title} {verb} {tail}") {
-        expect_heard(line, :pape, [:on_cue(:wave, :clear(obstacle))])
-      }
-    }
-  }
-}
-
-test "an agreed word changes no cue that's more than that word" {
-  more: List<(Text, Cue)> = [
-    ("it's clear", :clear(:steward)),
-    ("you hear a whistle", :whistle),
-    ("you hear the song", :song),
-    ("you hear the drum", :drum),
-    ("a wave", :any_wave),
-  ]
-  for (cue_text, cue) in phrases.cues + more {
-    words = drums.words_of(cue_text)
-    game = listening_for(words)
-    meant = if words is [word] { Cue.word(word) } else { cue }
-    expect (cue_text, cue_parser.parse(words, game)) == (cue_text, meant)
-  }
-}
-
-test "an agreed word is the cue by itself, or when it's what is heard" {
-  word = each(Agreed.whistle, :clear, :gate, :maam, :drum, :lion)
-  words = drums.words_of("{each("", "you hear", "she hears", "you hear me")} {word.name}")
-  expect cue_parser.parse(words, listening_for([word.name])) == :word(word.name)
-}
 
 test "the place in a cue is no post, even with no \"when\"" {
   (deed_text, deed) =

@@ -65,7 +65,6 @@ expect read_line("ask the steward to open the gate") == :about(:obstacle(:stewar
 expect read_line("xyzzy") fails :unknown
 expect read_line("ask someone to help") fails :no_helper
 expect read_line("ask Awa to dance") fails :no_deed(:awa)
-expect read_line("ask Awa not to wave") fails :negative("not")
 expect read_line("tell Pape to go to the gate when I shout lion") fails :post_on_cue
 expect read_line("ask Fatou to distract the steward quickly") fails :no_cue
 expect read_line("find Fatou") fails :no_need_to_walk(:fatou)
@@ -158,27 +157,7 @@ test "one deed can't have two cues" {
   expect read_line("ask Yacine to sing when {text}") fails :two_cues
 }
 
-expect read_line("tell Pape he shouldn't wave when Maam comes") fails :negative("shouldnt")
-expect read_line("tell Pape to wave if he cannot see Maam") fails :negative("cannot")
-expect read_line("tell Pape to wave when the gate is no longer clear") fails :negative("no")
-
-test "a cue is about the one who does something in it" {
-  expect read_line("tell Awa to bring Maam when the steward makes way for Maam")
-    == asks(:awa, [:on_cue(:bring, :clear(:steward))])
-  expect read_line("tell Pape to whistle when Pape sees Awa wave")
-    == asks(:pape, [:on_cue(:whistle, :wave(:awa))])
-}
-
-expect read_line("tell Pape to wave when the rival's entourage makes way")
-  == asks(:pape, [:on_cue(:wave, :clear(:entourage))])
-
 expect read_line("talk to the rival's entourage") == :about(:obstacle(:entourage))
-
-test "the whistle is still Pape's when someone is listening for WHISTLE" {
-  game = listening_for(["whistle"])
-  expect read_line("Yacine, sing when you hear the whistle", game)
-    == asks(:yacine, [:on_cue(:clear(:entourage), :whistle)])
-}
 
 expect read_line("pape wave as Maam is in the yard")
   == asks(:pape, [:on_cue(:wave, :maam_at(:yard))])

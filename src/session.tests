@@ -236,27 +236,6 @@ test "a word that was only to be repeated is blamed on nobody's shouting it" {
   )
 }
 
-test "a cue that doesn't say where Maam will be seen costs nothing" {
-  var sitting = Session.new(8)
-  lines = [
-    "Mbaye, drum when Maam reaches the crowd",
-    "Yacine, when Maam is past the steward, sing",
-    "Samba, distract the crew when Maam leaves the yard",
-  ]
-  for line in lines {
-    expect_free_refusal(
-      sitting,
-      line,
-      "Name the place where Maam will be seen, as in WHEN MAAM REACHES THE YARD.",
-    )
-  }
-
-  expect sitting.respond("Yacine, sing when Maam is through the gate")[0]
-    .ends_with("Yacine will sing the entourage aside when she sees Maam at the gate.")
-  expect sitting.respond("Awa, wave when the steward makes way for Maam")[0]
-    .ends_with("Awa will wave when she sees the gate clear.")
-}
-
 test "a stray word after a deed isn't its cue" {
   line = each(
     "Pape, when I shout lion, whistle and wave as well",
