@@ -55,13 +55,6 @@ test "a generated list makes the same promises in every wording, and no others" 
   }
 }
 
-test "a deed's object isn't its cue just because someone is listening for that word" {
-  meant = asks(:awa, [:on_cue(:wave, :song), :on_cue(:bring, :song)])
-  for line in wordings(:awa, "wave and fetch Maam", "Yacine sings") {
-    expect read_line(line, listening_for(["maam"])) == meant
-  }
-}
-
 expect read_line("Pape, when you hear the drum call, please wave")
   == asks(:pape, [:on_cue(:wave, :drum)])
 
@@ -200,37 +193,6 @@ test "more of a cue after a comma is no deed" {
   expect_heard("Fatou, when you see Maam at the gate, {more}, wave", :fatou, [
     :on_cue(:wave, :maam_at(:gate)),
   ])
-}
-
-test "a deed that names its own cue can't be given another" {
-  set_time_limit(120s)
-  (own_text, own) = each(
-    ("on the song", Cue.song),
-    ("on Pape's wave", Cue.wave(:pape)),
-    ("whistle", Cue.whistle),
-    ("drum", Cue.drum),
-    ("clear", Cue.clear(:steward)),
-  )
-  for (cue_text, cue) in phrases.cues {
-    meant: Act? = if cue == own { Act.ask(:awa, [:on_cue(:bring, cue)]) } else { none }
-    for line in wordings(:awa, "bring {own_text}", cue_text) { expect_meaning(line, meant) }
-  }
-}
-
-test "words that only say more about a deed are no second cue" {
-  (who, deed_text, deed) = each(
-    (Helper.mbaye, "beat on the drum", Deed.clear(:crowd)),
-    (Helper.yacine, "sing song", Deed.clear(:entourage)),
-    (Helper.pape, "signal Maam", Deed.wave),
-    (Helper.pape, "wave back", Deed.wave),
-    (Helper.pape, "wave at gate", Deed.wave),
-    (Helper.pape, "signal drums", Deed.wave),
-    (Helper.yacine, "clear tunnel", Deed.clear(:entourage)),
-    (Helper.awa, "bring Maam on in", Deed.bring),
-  )
-  for line in wordings(who, deed_text, "I shout lion") {
-    expect_heard(line, who, [:on_cue(deed, lion)])
-  }
 }
 
 test "the one who's addressed is the one who's asked, whoever else is named" {

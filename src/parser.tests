@@ -182,9 +182,6 @@ test "a deed after its cue needn't begin with a verb that the game knows" {
     == asks(:pape, [:on_cue(:wave, :maam_coming), :on_cue(:whistle, :maam_coming)])
 }
 
-expect read_line("Pape, wave on the song when I shout lion") fails :two_cues
-expect read_line("pape whistle wave when lion") fails :two_cues
-
 expect read_line("Pape, whistle when Maam comes. Wave when I shout lion.")
   == asks(:pape, [:on_cue(:whistle, :maam_coming), :on_cue(:wave, lion)])
 

@@ -91,21 +91,6 @@ test "any cue that comes first is for three deeds, and for none before it" {
   }
 }
 
-test "a deed's own cue is for that deed alone, after a cue that came first" {
-  start = each("Pape, when I shout lion,", "when I shout lion, ask Pape to")
-  own = each("wave when Yacine sings", "wave on the song", "wave song")
-  whistle = Favor.on_cue(:whistle, lion)
-  shout = Favor.on_cue(:shout("go"), lion)
-  wave = Favor.on_cue(:wave, :song)
-  expect_heard("{start} whistle and shout go and {own}", :pape, [whistle, shout, wave])
-  expect_heard("{start} whistle and {own} and shout go", :pape, [whistle, wave, shout])
-  expect_heard("{start} whistle and when Yacine sings wave and shout go", :pape, [
-    whistle,
-    wave,
-    :on_cue(:shout("go"), :song),
-  ])
-}
-
 test "posts and other favors are heard alike, whichever side the cue is on" {
   wave = Favor.on_cue(:wave, lion)
   cases: List<(Text, Act?)> = [

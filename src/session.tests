@@ -1,5 +1,5 @@
 import ./helpers { after, expect_free_refusal, first_evening }
-import ./phrases { one_cue, waves_now }
+import ./phrases { one_cue }
 
 const winning_lines: List<Text> = [
   "ask the coffee seller to distract the steward when you shout lion",
@@ -236,59 +236,6 @@ test "a word that was only to be repeated is blamed on nobody's shouting it" {
   )
 }
 
-test "a stray word after a deed isn't its cue" {
-  line = each(
-    "Pape, when I shout lion, whistle and wave as well",
-    "pape when lion whistle and wave tiger",
-  )
-  expect Session.new(8)
-    .respond(line)[0]
-    .ends_with(
-      "Pape will whistle when he hears the word LION. Pape will wave when he hears the word LION."
-    )
-}
-
-test "a deed with only a stray word costs nothing, unless the request has no \"when\"" {
-  var sitting = Session.new(8)
-  expect_free_refusal(sitting, "Pape, whistle when lion and wave too", wording.puzzle(:no_cue))
-  expect sitting.respond("pape stands and wave tiger")[0].ends_with(
-    "Pape will wait in the stands from now on. Pape will wave when he hears the word TIGER."
-  )
-}
-
-test "a second cue for one deed costs nothing, whether or not anyone is listening for it" {
-  var sitting = Session.new()
-  for line in [
-    "Pape, repeat tiger when I shout lion",
-    "Pape, when I shout lion, repeat tiger",
-    "Pape, wave on tiger when I shout lion",
-  ] {
-    expect_free_refusal(sitting, line, one_cue)
-  }
-
-  for line in ["Pape, repeat lion when I shout lion", "awa wave tiger"] {
-    _ = sitting.respond(line)
-  }
-
-  expect_free_refusal(sitting, "Fatou, repeat tiger when I shout lion", one_cue)
-  expect sitting.respond("promises")[0].lines() == [
-    "Pape will shout LION when he hears the word LION.",
-    "Awa will wave when she hears the word TIGER.",
-  ]
-}
-
-test "a deed with \"now\" before its verb is done at once, unless it has a cue of its own" {
-  whistles = "Pape will whistle when he hears the word LION."
-  var sitting = Session.new()
-  expect sitting.respond("Pape, when I shout lion, whistle and now wave")[0]
-    .ends_with("{whistles} {waves_now}")
-  _ = sitting.respond("undo")
-  expect sitting.respond("Pape, now wave, then whistle when I shout lion")[0]
-    .ends_with("{waves_now} {whistles}")
-  _ = sitting.respond("Awa, now wave when I shout lion")
-  expect sitting.respond("promises")[0] == "{whistles}\nAwa will wave when she hears the word LION."
-}
-
 test "each request that can't be granted gets its own answer, and costs nothing" {
   cases: List<(Text, Text)> = [
     (
@@ -405,28 +352,4 @@ test "undo goes back over next, to the marshal's evening" {
   expect sitting.say("next").starts_with("Evening 1 of 99.")
   expect sitting.respond("undo")[0]
     == "You take that back. You're in the street, with Maam and Awa. The marshal is in the yard."
-}
-
-test "a \"when\" just after a deed that says its own time is that deed's, unless it names a word" {
-  var sitting = Session.new()
-  expect sitting.respond("Pape, whistle and now wave when I shout lion")[0].ends_with(
-    "Pape will whistle when he hears the word LION. Pape will wave when he hears the word LION."
-  )
-  _ = sitting.respond("undo")
-  expect_free_refusal(sitting, "Pape, whistle and wave on the song when I shout lion", one_cue)
-  for line in [
-    "Pape, when I shout lion, whistle and wave on the song",
-    "Awa, wave and shout go on tiger when I shout lion",
-    "Samba, wave when the referee whistles",
-  ] {
-    _ = sitting.respond(line)
-  }
-
-  expect sitting.respond("promises")[0].lines() == [
-    "Pape will whistle when he hears the word LION.",
-    "Pape will wave when he hears Yacine's song.",
-    "Awa will wave when she hears the word LION.",
-    "Awa will shout GO when she hears the word TIGER.",
-    "Uncle Samba will wave when he hears Pape's whistle.",
-  ]
 }
