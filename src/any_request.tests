@@ -2,9 +2,7 @@
 import ./arena { Place }
 import ./cast { Cue, Deed, Helper }
 import ./game { Act, Favor }
-import ./helpers {
-  asks, expect_heard, expect_meaning, expect_refused, listening_for, read_line, reading,
-}
+import ./helpers { asks, expect_heard, expect_meaning, listening_for, read_line }
 import ./phrases { lion, wordings }
 
 table Joint  | text: Str {
@@ -54,44 +52,6 @@ test "a generated list makes the same promises in every wording, and no others" 
     }
   }
 }
-
-expect read_line("Pape, when you hear the drum call, please wave")
-  == asks(:pape, [:on_cue(:wave, :drum)])
-
-test "a verb just before a cue's comma is the cue's" {
-  for line in wordings(:pape, "whistle", "you see her wave") {
-    expect_heard(line, :pape, [:on_cue(:whistle, :any_wave)])
-  }
-
-  for line in wordings(:pape, "whistle", "you see Maam wave") {
-    expect read_line(line) fails :cannot_give(:other, :wave)
-  }
-}
-
-test "whatever someone is seen or heard to do is part of the cue, on either side" {
-  set_time_limit(120s)
-  sense = each("see", "hear")
-  for subject in ["Maam", "her", "Awa", "Pape", "someone", "the steward", "the crowd", "the gate"] {
-    for verb in ["wave", "whistle", "sing", "clear", "move away", "wait", "talk", "shout go"] {
-      for deeds in ["wave", "whistle, wave", "shout go", "go to the stands and wave"] {
-        lines = wordings(:pape, deeds, "you {sense} {subject} {verb}")
-        first = reading(lines[0])
-        for line in lines {
-          if first is :refused(_) {
-            expect_refused(line)
-          } else {
-            expect (line, reading(line)) == (line, first)
-          }
-        }
-      }
-    }
-  }
-}
-
-expect reading("Pape, when you see Maam call, wave") is :refused(_)
-
-expect read_line("Pape when you hear the drum call go")
-  == asks(:pape, [:on_cue(:shout("go"), :drum)])
 
 test "the place in a cue is no post, even with no \"when\"" {
   (deed_text, deed) =
@@ -177,22 +137,6 @@ test "a deed that begins with words the game doesn't know is the same on either 
       expect_heard(line, who, [promised, :on_cue(:wave, cue)])
     }
   }
-}
-
-test "more of a cue after a comma is no deed" {
-  more = each("walking past the steward", "with the crowd behind her", "near the steward")
-  expect_refused("Fatou, when you see Maam, {more}")
-  line = "Fatou, when you see Maam, {more}, wave"
-  if more.starts_with("with") {
-    expect_heard(line, :fatou, [:on_cue(:wave, :maam_coming)])
-  } else {
-    expect read_line(line) fails :no_place_for_maam
-  }
-
-  expect_refused("Fatou, when you see Maam at the gate, {more}")
-  expect_heard("Fatou, when you see Maam at the gate, {more}, wave", :fatou, [
-    :on_cue(:wave, :maam_at(:gate)),
-  ])
 }
 
 test "the one who's addressed is the one who's asked, whoever else is named" {

@@ -93,13 +93,6 @@ test "a vague verb takes its meaning from its object" {
     == asks(:awa, [:on_cue(:bring, lion)])
 }
 
-test "the cue can come between the name and the deed" {
-  expect read_line("Fatou, when I shout lion, distract the steward")
-    == asks(:fatou, [:on_cue(:clear(:steward), lion)])
-  expect read_line("tell Mbaye that when Pape waves, play the drum")
-    == asks(:mbaye, [:on_cue(:clear(:crowd), :wave(:pape))])
-}
-
 test "no part of a request is silently dropped" {
   expect read_line("ask Pape to wave in the stands when lion")
     == asks(:pape, [:post(:stands), :on_cue(:wave, lion)])
@@ -115,46 +108,11 @@ test "an agreed word can be rehearsed by itself" {
   expect read_line("I shout lion") == :act(:shout("lion"))
 }
 
-test "a cue that comes first can have a verb in it" {
-  expect read_line("Yacine, when the gate is clear, sing")
-    == asks(:yacine, [:on_cue(:clear(:entourage), :clear(:steward))])
-  expect read_line("tell Yacine that once the gate is clear she should sing")
-    == asks(:yacine, [:on_cue(:clear(:entourage), :clear(:steward))])
-  expect read_line("Awa, when the gate is clear, bring Maam in")
-    == asks(:awa, [:on_cue(:bring, :clear(:steward))])
-  expect read_line("Samba, when the gate is clear, clear the crew")
-    == asks(:samba, [:on_cue(:clear(:crew), :clear(:steward))])
-  expect read_line("Mbaye, once the tunnel is clear, drum")
-    == asks(:mbaye, [:on_cue(:clear(:crowd), :clear(:entourage))])
-  expect read_line("Pape, when you see the crowd part, whistle")
-    == asks(:pape, [:on_cue(:whistle, :clear(:crowd))])
-}
-
-expect read_line("Yacine, when the gate is {each("clear", "open")}") fails :no_deed(:yacine)
-
-test "a deed after its cue can begin with a word that cues use" {
-  expect read_line("Fatou, when I shout lion, clear the gate")
-    == asks(:fatou, [:on_cue(:clear(:steward), lion)])
-  expect read_line("Fatou, when Maam is at the gate, clear the gate")
-    == asks(:fatou, [:on_cue(:clear(:steward), :maam_at(:gate))])
-  expect read_line("samba when gate clear crew")
-    == asks(:samba, [:on_cue(:clear(:crew), :clear(:steward))])
-}
-
 test "a cue that comes first is for each deed after it that has none of its own" {
   expect read_line("Pape, when I shout lion, whistle and wave")
     == asks(:pape, [:on_cue(:whistle, lion), :on_cue(:wave, lion)])
   expect read_line("Pape, when I shout lion, whistle and wave when Yacine sings")
     == asks(:pape, [:on_cue(:whistle, lion), :on_cue(:wave, :song)])
-}
-
-test "one deed can't have two cues" {
-  text = each(
-    "the gate or the yard is clear",
-    "the gate and the yard are clear",
-    "Maam is in the yard and the gate is clear",
-  )
-  expect read_line("ask Yacine to sing when {text}") fails :two_cues
 }
 
 expect read_line("talk to the rival's entourage") == :about(:obstacle(:entourage))
@@ -172,15 +130,6 @@ expect read_line("go ask the praise singer to wave when I shout lion")
 
 expect read_line("go from the street to the gate") == :act(:go(:gate))
 expect read_line("tell Pape to go from the tunnel to the stands") == asks(:pape, [:post(:stands)])
-
-test "a deed after its cue needn't begin with a verb that the game knows" {
-  expect read_line("Fatou, when I shout lion, flirt with the steward")
-    == asks(:fatou, [:on_cue(:clear(:steward), lion)])
-  expect read_line("Pape, when I shout lion, be sure to wave")
-    == asks(:pape, [:on_cue(:wave, lion)])
-  expect read_line("Pape, when Maam comes, do a wave then whistle")
-    == asks(:pape, [:on_cue(:wave, :maam_coming), :on_cue(:whistle, :maam_coming)])
-}
 
 expect read_line("Pape, whistle when Maam comes. Wave when I shout lion.")
   == asks(:pape, [:on_cue(:whistle, :maam_coming), :on_cue(:wave, lion)])

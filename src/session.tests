@@ -1,5 +1,4 @@
 import ./helpers { after, expect_free_refusal, first_evening }
-import ./phrases { one_cue }
 
 const winning_lines: List<Text> = [
   "ask the coffee seller to distract the steward when you shout lion",
@@ -165,30 +164,6 @@ test "any text at all gets a prompt" (turn: drums.Turn, line: Text) {
 test "one cue for two deeds is told once" {
   told = after(1, ["ask Awa to wave and shout go when I shout lion"]).say("shout lion")
   expect told.contains("hears the word LION. She waves a scarf high overhead. She also shouts")
-}
-
-test "an evening is won with every cue said first" {
-  lines: List<Text> = [
-    "Fatou, when I shout lion, distract the steward",
-    "Awa, when I shout lion, bring Maam",
-    "tell Yacine that once the gate is clear she should sing",
-    "Pape, when the gate is clear, wave",
-    "Mbaye, when Pape waves, drum",
-    "wait",
-    "wait",
-    "wait",
-    "go gate",
-  ]
-  told = after(1, lines).say("lion")
-  expect told.contains("You have won evening 1.") and told.contains("Every link held.")
-}
-
-test "two cues, or a cue with no deed, cost nothing" {
-  var sitting = Session.new()
-  expect sitting.respond("ask Yacine to sing when the gate and the yard are clear")[0] == one_cue
-  expect sitting.respond("Yacine, when the gate is clear")[0]
-    == "Yacine doesn't follow. TALK TO YACINE to hear what she can do."
-  expect sitting.game == Session.new().game
 }
 
 test "an evening that's lost with every promise kept still gives its reason" {

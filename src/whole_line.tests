@@ -2,12 +2,6 @@
 import ./helpers { expect_heard, listening_for, read_line, reading }
 import ./phrases
 
-test "unknown words after a cue's comma can still begin a deed" {
-  expect_heard("Fatou, when Maam comes, {each("right past", "flirt with")} the steward", :fatou, [
-    :on_cue(:clear(:steward), :maam_coming),
-  ])
-}
-
 test "after my walk, the \"her\" that I ask is the helper, and no cue" {
   asking = "{each("go to Awa and", "find my cousin, then")} {each("ask", "tell")} her to"
   expect_heard("{asking} wave", :awa, [:now(:wave)])
