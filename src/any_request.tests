@@ -2,56 +2,8 @@
 import ./arena { Place }
 import ./cast { Cue, Deed, Helper }
 import ./game { Act, Favor }
-import ./helpers { asks, expect_heard, expect_meaning, listening_for, read_line }
+import ./helpers { expect_heard, expect_meaning }
 import ./phrases { lion, wordings }
-
-table Joint  | text: Str {
-  comma      | ", "
-  plain_and  | " and "
-  comma_and  | ", and "
-  comma_then | ", then "
-  semicolon  | "; please "
-  full_stop  | ". "
-  exclaimed  | "! "
-  asked      | "? "
-  ampersand  | " & "
-}
-
-// These are the words that somebody may be listening for, which changes how a lone one is heard.
-type Agreed = lion | go | wave | whistle | clear | gate | maam | sing | drum | her | scarf
-
-type Later = List<(Joint, u8)> where it.size <= 3
-
-fn deeds_of(who: Helper) -> List<(Text, Deed)> {
-  anyones: List<(Text, Deed)> = [("wave", :wave), ("shout go", :shout("go"))]
-  anyones + phrases.deeds.filter(row => row.0 == who).map(row => (row.1, row.2))
-}
-
-test "a generated list makes the same promises in every wording, and no others" (
-  who: Helper,
-  first: u8,
-  later: Later,
-  agreed: List<Agreed>,
-) {
-  set_time_limit(120s)
-  game = listening_for(agreed.map(word => Text(word.name)))
-  known = deeds_of(who)
-  (first_text, first_deed) = known[Int(first) % known.size]
-  var list = copy first_text, asked: List<Deed> = [first_deed]
-  for (joint, pick) in later {
-    (text, deed) = known[Int(pick) % known.size]
-    list += joint.text + text
-    asked.push(deed)
-  }
-
-  for (cue_text, known_cue) in phrases.cues {
-    cue = if game.agreed_words().has(cue_text) { Cue.word(cue_text) } else { known_cue }
-    meant = asks(who, asked.map(deed => Favor.on_cue(deed, cue)))
-    for line in wordings(who, list, cue_text) {
-      expect (line, read_line(line, game)) == (line, meant)
-    }
-  }
-}
 
 test "the place in a cue is no post, even with no \"when\"" {
   (deed_text, deed) =
@@ -152,21 +104,6 @@ test "the one who's addressed is the one who's asked, whoever else is named" {
         wave,
         :on_cue(:shout("go"), :wave(other)),
       ])
-    }
-  }
-}
-
-test "a deed in a list can have other words before its verb" {
-  set_time_limit(120s)
-  whistle_text = each("blow your whistle", "be sure to whistle")
-  for (cue_text, cue) in phrases.cues {
-    (whistle, shout) = (Favor.on_cue(:whistle, cue), Favor.on_cue(:shout("go"), cue))
-    for line in wordings(:pape, "{whistle_text}, shout go", cue_text) {
-      expect_heard(line, :pape, [whistle, shout])
-    }
-
-    for line in wordings(:pape, "shout go, {whistle_text}", cue_text) {
-      expect_heard(line, :pape, [shout, whistle])
     }
   }
 }

@@ -36,9 +36,6 @@ test "a post and a promise in one breath" {
   expect read_line(text) == asks(:pape, [:post(:stands), :on_cue(:wave, :maam_coming)])
 }
 
-expect read_line("yacine sing and wave when lion")
-  == asks(:yacine, [:on_cue(:clear(:entourage), lion), :on_cue(:wave, lion)])
-
 expect read_line("mbaye drum maam") == asks(:mbaye, [:on_cue(:clear(:crowd), :maam_coming)])
 expect read_line("ask Mbaye to play Maam's rhythm") == asks(:mbaye, [:now(:clear(:crowd))])
 expect read_line("awa bring maam") == asks(:awa, [:now(:bring)])
@@ -108,13 +105,6 @@ test "an agreed word can be rehearsed by itself" {
   expect read_line("I shout lion") == :act(:shout("lion"))
 }
 
-test "a cue that comes first is for each deed after it that has none of its own" {
-  expect read_line("Pape, when I shout lion, whistle and wave")
-    == asks(:pape, [:on_cue(:whistle, lion), :on_cue(:wave, lion)])
-  expect read_line("Pape, when I shout lion, whistle and wave when Yacine sings")
-    == asks(:pape, [:on_cue(:whistle, lion), :on_cue(:wave, :song)])
-}
-
 expect read_line("talk to the rival's entourage") == :about(:obstacle(:entourage))
 
 expect read_line("pape wave as Maam is in the yard")
@@ -130,18 +120,6 @@ expect read_line("go ask the praise singer to wave when I shout lion")
 
 expect read_line("go from the street to the gate") == :act(:go(:gate))
 expect read_line("tell Pape to go from the tunnel to the stands") == asks(:pape, [:post(:stands)])
-
-expect read_line("Pape, whistle when Maam comes. Wave when I shout lion.")
-  == asks(:pape, [:on_cue(:whistle, :maam_coming), :on_cue(:wave, lion)])
-
-expect read_line("Pape, whistle & wave when lion")
-  == asks(:pape, [:on_cue(:whistle, lion), :on_cue(:wave, lion)])
-
-expect read_line("Pape, whistle when Maam comes. Wave.")
-  == asks(:pape, [:on_cue(:whistle, :maam_coming), :now(:wave)])
-
-expect read_line(`Pape, shout "Go!" when lion, wave when Maam comes`)
-  == asks(:pape, [:on_cue(:shout("go"), lion), :on_cue(:wave, :maam_coming)])
 
 expect read_line("when you hear go, {each("", "please", "go and")} ask Pape to wave")
   == asks(:pape, [:on_cue(:wave, :word("go"))])

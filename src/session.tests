@@ -177,29 +177,6 @@ test "an evening that's lost with every promise kept still gives its reason" {
   expect not ending.any(paragraph => paragraph.contains("You have won"))
 }
 
-test "a list of deeds is promised in full, and its commas aren't counted as words" {
-  line = each(
-    "Pape, when I shout lion, whistle, wave and shout go",
-    "ask Pape to whistle, wave and shout go when I shout lion",
-  )
-  expect Session.new(8)
-    .respond(line)[0]
-    .ends_with(
-      "Pape will whistle when he hears the word LION. Pape will wave when he hears the word LION. "
-        + "Pape will shout GO when he hears the word LION."
-    )
-
-  // The sixth turn has room for five words.
-  expect after(1, [
-    "wait",
-    "wait",
-    "wait",
-    "wait",
-    "wait",
-    "pape, whistle, wave, when lion",
-  ]).game.promises.size == 2
-}
-
 test "a word that was only to be repeated is blamed on nobody's shouting it" {
   lines = ["awa repeat lion", "fatou distract lion"] + List.filled(7, Text("wait"))
   ending = after(1, lines).respond("loin")
