@@ -1,5 +1,6 @@
 import ./helpers { after, expect_free_refusal, first_evening }
 
+// This is the example in README.md.
 const winning_lines: List<Text> = [
   "ask the coffee seller to distract the steward when you shout lion",
   "tell a cousin to bring her through once the gate is clear",
