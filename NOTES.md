@@ -48,7 +48,7 @@ README.md lists the lines that are known to be misread.
 - A walk ends at the first place that doesn't follow "from", "out of", "through", "across", "past" or
   "via", so `go through the gate` is refused.
 - A request with "not", "never" or another negative that the game knows is refused, unless that's in a
-  reason, or is the word to shout just after "shout" or "word", or is an agreed word.
+  reason, comes just after "shout" or "word", or is an agreed word at the end of its clause.
 - A reason after "because", "since" or "so" is passed over with any delay or deed in it. So `go to the
   stands so you can wave when…` is refused as a post on a cue.
 - After a whole cue, a phrase that begins "with" is passed over. But the place counts in `when Awa
